@@ -1,0 +1,132 @@
+// Every language's messages, and what state each of them is in. This module knows nothing about
+// files or the screen.
+import json { Json }
+import ./fallbacks { Fallbacks }
+
+// The position of the language that the others are translated from.
+pub const source = 0
+
+pub type Messages = Map<Text, Text>
+
+// Says that `text` was a good translation of the wording in `source`. It includes the text so that
+// it can't vouch for one that was put in the file afterward.
+pub data Approval is Json { source: Text, text: Text }
+
+// `messages` has only the language's own text, and is what its file holds.
+pub data Language { name: Text, messages: Messages, approvals: Map<Text, Approval> = Map() }
+
+// The languages are Frozen so that changing a copy of a Catalog copies just one of them.
+pub type Catalog {
+  pub readonly languages: List<Frozen<Language>>,
+  pub readonly fallbacks: Fallbacks,
+}
+  claim @languages.size > 0 and @fallbacks.chains.size == @languages.size
+  claim @fallbacks.parent(source) is none
+
+// A cell is `inherited` from the language at that position. It's `missing` if no language in its
+// chain has the message, and users then see the source wording.
+pub type Status = current | outdated | missing | inherited(from: Size)
+
+pub type Refusal = is_source
+
+// The first language is the source. None of them has a parent yet.
+pub fn Catalog.new(take languages: List<Frozen<Language>>) -> Catalog {
+  require languages.size > 0
+
+  claim identical(result.languages, old languages)
+
+  Catalog { fallbacks: Fallbacks.new(languages.size), languages }
+}
+
+pub fn Catalog.find(self, name: Str) -> Size? { @languages.find_where(each => each.name == name) }
+
+// The source decides which messages there are.
+pub fn Catalog.has(self, key: Str) -> Bool { @languages[source].messages.has(key) }
+
+pub fn Catalog.wording(self, key: Str) -> Str {
+  require @has(key)
+
+  @languages[source].messages[key]
+}
+
+pub fn Catalog.own_text(self, language: Size, key: Str) -> Str? {
+  require language < @languages.size
+
+  @languages[language].messages.get(key)
+}
+
+// Returns the nearest of the language's ancestors that has its own text for this key.
+pub fn Catalog.donor(self, language: Size, key: Str) -> Size? {
+  require language < @languages.size
+
+  ancestors = @fallbacks.chains[language][1..]
+  step = try ancestors.find_where(ancestor => @languages[ancestor].messages.has(key))
+  ancestors[step]
+}
+
+// The source's own cells are always current.
+pub fn Catalog.status(self, language: Size, key: Str) -> Status {
+  require language < @languages.size, @has(key)
+
+  spec own = @languages[language]
+  spec chain = @fallbacks.chains[language]
+
+  // A translation is current exactly when this text was approved for today's source.
+  claim if language != source {
+    (result is :current)
+      == (own.approvals.get(key) is some(approval)
+        and @languages[source].messages.get(key) == approval.source
+        and own.messages.get(key) == approval.text)
+  }
+
+  claim (result is :current | :outdated) == own.messages.has(key)
+  claim (result is :missing) == every each in chain { not @languages[each].messages.has(key) }
+  claim if result is :inherited(from) {
+    from != language and chain.has(from) and @languages[from].messages.has(key)
+  }
+
+  if language == source { return :current }
+  text = @own_text(language, key) else {
+    return if @donor(language, key) is some(from) { :inherited(from) } else { :missing }
+  }
+
+  approval = @languages[language].approvals.get(key) else return :outdated
+  if approval.source == @wording(key) and approval.text == text { :current } else { :outdated }
+}
+
+// Returns what the users of a language see.
+pub fn Catalog.shown(self, language: Size, key: Str) -> Str {
+  require language < @languages.size, @has(key)
+
+  spec chain = @fallbacks.chains[language]
+
+  // It's the text of the first language in the chain that has one, or else the source's.
+  claim every step, each in chain {
+    if @languages[each].messages.has(key)
+        and every nearer in 0..step { not @languages[chain[nearer]].messages.has(key) } {
+      result == @languages[each].messages[key]
+    }
+  }
+
+  claim if every each in chain { not @languages[each].messages.has(key) } {
+    result == @languages[source].messages[key]
+  }
+
+  @own_text(language, key) else @languages[@donor(language, key) else source].messages[key]
+}
+
+pub fn Catalog.set_parent(edit self, language: Size, parent: Size?) {
+  require language < @languages.size
+  require if parent is some(other) { other < @languages.size }
+
+  // No text moves when a fallback changes.
+  claim identical(@languages, old @languages)
+  claim if fails { identical(self, old self) }
+  claim if succeeds { @fallbacks.parent(language) == parent }
+  claim fails
+    == (language == source
+      or (parent is some(other) and (old @fallbacks).chains[other].has(language)))
+
+  if language == source { fail Refusal.is_source }
+  @fallbacks.set_parent(language, parent)
+}
