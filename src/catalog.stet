@@ -27,7 +27,11 @@ pub type Catalog {
 // chain has the message, and users then see the source wording.
 pub type Status = current | outdated | missing | inherited(from: Size)
 
-pub type Refusal = is_source
+pub table Refusal   | message: Str {
+  is_source         | "That's the source language."
+  no_own_text       | "This language has no text of its own here."
+  same_as_inherited | "That's the inherited text, which is never saved as a language's own."
+}
 
 // The first language is the source. None of them has a parent yet.
 pub fn Catalog.new(take languages: List<Frozen<Language>>) -> Catalog {
@@ -129,4 +133,120 @@ pub fn Catalog.set_parent(edit self, language: Size, parent: Size?) {
 
   if language == source { fail Refusal.is_source }
   @fallbacks.set_parent(language, parent)
+}
+
+// Changes the source wording. No approval is touched, which is why changing it back undoes all of
+// the effect.
+pub fn Catalog.reword(edit self, key: Str, text: Str) {
+  require @has(key)
+
+  claim @own_text(source, key) == text
+  claim only_cell_differs(old self, self, source, key)
+  claim identical(@languages[source].approvals, (old @languages)[source].approvals)
+
+  @languages[source].edit_value(own => own.messages[key] = text)
+}
+
+// Gives a language its own text, made from today's source.
+pub fn Catalog.translate(edit self, language: Size, key: Str, text: Str) {
+  require language < @languages.size, @has(key)
+
+  claim fails == (language == source or (old self).would_copy(language, key, text))
+  claim if fails { identical(self, old self) }
+  claim if succeeds {
+    @own_text(language, key) == text and @status(language, key) is :current
+  }
+
+  claim only_cell_differs(old self, self, language, key)
+
+  // Confirming what an inherited cell shows never makes it the language's own.
+  claim if (old self).status(language, key) is :inherited(_)
+      and text == (old self).shown(language, key) {
+    fails
+  }
+
+  if language == source { fail Refusal.is_source }
+  if @would_copy(language, key, text) { fail Refusal.same_as_inherited }
+
+  approval = Approval { source: @wording(key), text }
+  @languages[language].edit_value(own => {
+    own.messages[key] = text
+    own.approvals[key] = approval
+  })
+}
+
+// Text that the language already has isn't a copy, even if its parent says the same.
+fn Catalog.would_copy(self, language: Size, key: Str, text: Str) -> Bool {
+  require language < @languages.size
+
+  @own_text(language, key) != text
+    and @donor(language, key) is some(from)
+    and @own_text(from, key) == text
+}
+
+// Records that a translation is right for today's source as it is.
+pub fn Catalog.approve(edit self, language: Size, key: Str) {
+  require language < @languages.size, @has(key)
+
+  claim fails == (language == source or (old self).own_text(language, key) is none)
+  claim if fails { identical(self, old self) }
+  claim if succeeds { @status(language, key) is :current }
+  claim only_cell_differs(old self, self, language, key)
+  claim @own_text(language, key) == (old self).own_text(language, key)
+
+  text = copy (@own_text(language, key) else fail Refusal.no_own_text)
+  @translate(language, key, text)
+}
+
+// Removes a language's own text, so that the cell falls back.
+pub fn Catalog.remove(edit self, language: Size, key: Str) {
+  require language < @languages.size
+
+  claim fails == (language == source or (old self).own_text(language, key) is none)
+  claim if fails { identical(self, old self) }
+  claim if succeeds { @own_text(language, key) is none }
+  claim only_cell_differs(old self, self, language, key)
+
+  if language == source { fail Refusal.is_source }
+  if @own_text(language, key) is none { fail Refusal.no_own_text }
+
+  // Unlike `swap_remove`, this keeps the order of the file.
+  @languages[language].edit_value(own => {
+    own.messages.retain((other, _) => other != key)
+    own.approvals.retain((other, _) => other != key)
+  })
+}
+
+// In particular, the languages that inherit the cell get no text of their own.
+spec fn only_cell_differs(before: Catalog, after: Catalog, language: Size, key: Str) -> Bool {
+  identical(after.fallbacks, before.fallbacks)
+    and after.languages.size == before.languages.size
+    and language < after.languages.size
+    and every other in 0..after.languages.size {
+      other == language or identical(after.languages[other], before.languages[other])
+    }
+    and only_key_differs(before.languages[language].value, after.languages[language].value, key)
+}
+
+spec fn only_key_differs(before: Language, after: Language, key: Str) -> Bool {
+  after.name == before.name and every other: Text {
+    other == key
+      or (after.messages.get(other) == before.messages.get(other)
+        and after.approvals.get(other) == before.approvals.get(other))
+  }
+}
+
+// This function exists for its claim, since a lemma can't call one that edits.
+pub fn follows_the_source(take catalog: Catalog, language: Size, key: Str, other: Str) -> Bool {
+  require source < language < catalog.languages.size, catalog.has(key)
+  require catalog.status(language, key) is :current, other != catalog.wording(key)
+
+  // Any change to the source outdates a current translation, and reverting it restores that.
+  claim result
+
+  original: Text = copy catalog.wording(key)
+  catalog.reword(key, other)
+  was_outdated = catalog.status(language, key) is :outdated
+  catalog.reword(key, original)
+  was_outdated and catalog.status(language, key) is :current
 }
