@@ -44,6 +44,10 @@ pub fn Catalog.new(take languages: List<Frozen<Language>>) -> Catalog {
 
 pub fn Catalog.find(self, name: Str) -> Size? { @languages.find_where(each => each.name == name) }
 
+pub fn Catalog.names(self, languages: [Size]) -> List<Text> {
+  languages.map(language => @languages[language].name)
+}
+
 // The source decides which messages there are.
 pub fn Catalog.has(self, key: Str) -> Bool { @languages[source].messages.has(key) }
 

@@ -1,0 +1,103 @@
+// What a folder's files hold, with languages known by name, and how that maps to a Catalog.
+import json { Json }
+import ./catalog { Approval, Catalog, Language, Messages }
+import ./fallbacks
+
+// All that the editor remembers. It has a file of its own, so that the product's files hold only
+// messages.
+pub data Record {
+  source: Text,
+  // This has only the parents that differ from what the languages' names imply.
+  parents: Map<Text, Text?> = Map(),
+  approvals: Map<Text, Map<Text, Approval>> = Map(),
+}
+
+pub Record is Json { is_saved = true }
+
+// `messages` has an entry for each language's file.
+pub data Contents { messages: Map<Text, Messages>, record: Record }
+
+pub data Problem { message: Text }
+
+// Accepts tags such as fr, pt_BR and zh-Hant-TW, and not the names of other files, such as package.
+pub fn is_language_name(name: Str) -> Bool {
+  parts = name.replace("_", "-").split('-').map(part => copy part)
+  2 <= parts[0].size <= 3
+    and parts[0].bytes.all(byte => byte.is_letter())
+    and parts.all(part => not part.is_empty() and part.bytes.all(is_letter_or_digit))
+}
+
+fn is_letter_or_digit(byte: u8) -> Bool { byte.is_letter() or byte.is_digit() }
+
+// Returns the longest name that's a shorter form of this one, as fr is of fr-CA.
+fn Contents.implied_parent(self, name: Str) -> Text? {
+  @messages.keys()
+    .filter(other => name.starts_with("{other}-") or name.starts_with("{other}_"))
+    .max_by(other => other.size)
+}
+
+fn Contents.parent(self, name: Str) -> Text? {
+  if @record.parents.has(name) { @record.parents[name] } else { @implied_parent(name) }
+}
+
+// The source comes first, and the rest are sorted, which puts a region after its language.
+pub fn Contents.to_catalog(self) -> Catalog fails Problem {
+  if not @messages.has(@record.source) {
+    fail Problem { message: "there's no {@record.source}.json for the source language" }
+  }
+
+  names = [@record.source] + @messages.keys().filter(name => name != @record.source).sorted()
+  var loaded = Catalog.new(names.map(name => Frozen.of(@language(name))))
+  for language in 1..names.size {
+    name = names[language]
+    parent_name = @parent(name) else continue
+    parent = loaded.find(parent_name)
+      else fail Problem { message: "{name} falls back to {parent_name}, which has no file" }
+
+    loaded.set_parent(language, parent) catch e {
+      match e {
+        fallbacks.Circular(circle) => fail Problem { message: describe_circle(loaded, circle) }
+        catalog.Refusal(_) => panic("only the source is refused any parent")
+      }
+    }
+  }
+
+  loaded
+}
+
+fn Contents.language(self, name: Str) -> Language {
+  require @messages.has(name)
+
+  Language { name, messages: @messages[name], approvals: @record.approvals.get(name) else Map() }
+}
+
+pub fn describe_circle(loaded: Catalog, circle: fallbacks.Circular) -> Text {
+  "a circular fallback is refused: {loaded.names(circle.chain).join(" → ")}"
+}
+
+// Returns what the files should hold for a catalog that was loaded from these contents. What's
+// remembered about a language whose file is away, as on another branch, is kept.
+pub fn Contents.updated(self, edited: Catalog) -> Contents {
+  // A language's file gets its own messages, and nothing that it inherits.
+  claim every name, messages in result.messages {
+    any language in edited.languages {
+      language.name == name and identical(messages, language.messages)
+    }
+  }
+
+  claim every language in edited.languages { result.messages.has(language.name) }
+
+  var record = copy @record
+  for at, language in edited.languages {
+    if not language.approvals.is_empty() or record.approvals.has(language.name) {
+      record.approvals[language.name] = language.approvals
+    }
+
+    parent = edited.fallbacks.parent(at).map(other => copy edited.languages[other].name)
+    if at == catalog.source or parent == @parent(language.name) { continue }
+    record.parents.retain((name, _) => name != language.name)
+    if parent != @implied_parent(language.name) { record.parents[language.name] = parent }
+  }
+
+  Contents { messages: Map.of(edited.languages, each => (each.name, each.messages)), record }
+}

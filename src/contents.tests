@@ -1,0 +1,59 @@
+// Returns contents with an empty file for each name, of which the first is the source.
+fn with_languages(names: [Str], parents: Str = "\{}") -> Contents {
+  Contents {
+    messages: Map.of(names, name => (copy name, Messages())),
+    record: json.decode_saved<Record>("\{\"source\": \"{names[0]}\", \"parents\": {parents}}"),
+  }
+}
+
+fn chains(contents: Contents) -> List<Text> {
+  loaded = contents.to_catalog()
+  loaded.fallbacks.chains.map(chain => loaded.names(chain).join(" "))
+}
+
+expect is_language_name(each("fr", "fil", "pt_BR", "zh-Hant-TW", "es-419"))
+expect not is_language_name(each("", "f", "package", "fr-", "-fr", "fr.old", "12", "fr CA"))
+
+test "a region falls back to the longest name that it starts with" {
+  expect chains(with_languages([
+    "en", "zh-Hant-TW", "zh", "zh-Hant", "en_GB", "fil", "fi", "pt-BR",
+  ])) == ["en", "en_GB en", "fi", "fil", "pt-BR", "zh", "zh-Hant zh", "zh-Hant-TW zh-Hant zh"]
+}
+
+expect chains(with_languages(["en-US", "en"])) == ["en-US", "en"]
+
+test "a recorded parent comes before an implied one" {
+  expect chains(with_languages(["en", "fr", "fr-CA"], `{"fr": "fr-CA", "fr-CA": null}`))
+    == ["en", "fr fr-CA", "fr-CA"]
+}
+
+test "a circular chain in the record is refused" {
+  expect with_languages(["en", "de", "fr", "fr-CA"], `{"fr": "de", "de": "fr-CA"}`)
+    .to_catalog() fails Problem {
+      message: "a circular fallback is refused: fr-CA → fr → de → fr-CA",
+    }
+}
+
+test "a parent that has no file is refused" {
+  expect with_languages(["en", "ca"], `{"ca": "es"}`).to_catalog() fails Problem {
+    message: "ca falls back to es, which has no file",
+  }
+}
+
+test "what's remembered about a language is kept while its file is away" {
+  var contents = with_languages(["en"], `{"ca": "es"}`)
+  contents.record.approvals["ca"] = Map.of_pairs([("a", Approval { source: "One", text: "Un" })])
+  expect contents.updated(contents.to_catalog()) == contents
+}
+
+type Position = Int where 0 <= it <= 4
+
+test "whichever parents are chosen, they load again" (choices: List<(Position, Position?)>) {
+  var contents = with_languages(["en", "de", "fr", "fr-CA", "fr-CA-QC"])
+  for (language, parent) in choices {
+    var edited = contents.to_catalog()
+    edited.set_parent(language, parent) catch _ { continue }
+    contents = contents.updated(edited)
+    expect contents.to_catalog().fallbacks.chains == edited.fallbacks.chains
+  }
+}
