@@ -51,6 +51,10 @@ pub fn Catalog.names(self, languages: [Size]) -> List<Text> {
 // The source decides which messages there are.
 pub fn Catalog.has(self, key: Str) -> Bool { @languages[source].messages.has(key) }
 
+pub fn Catalog.keys(self) -> List<Text> { @languages[source].messages.keys() }
+
+pub fn Catalog.name(self, language: Size) -> Str { @languages[language].name }
+
 pub fn Catalog.wording(self, key: Str) -> Str {
   require @has(key)
 
@@ -100,6 +104,11 @@ pub fn Catalog.status(self, language: Size, key: Str) -> Status {
 
   approval = @languages[language].approvals.get(key) else return :outdated
   if approval.source == @wording(key) and approval.text == text { :current } else { :outdated }
+}
+
+// Whether a cell passes on a parent's translation that's outdated.
+pub fn Catalog.inherits_outdated(self, language: Size, key: Str) -> Bool {
+  @status(language, key) is :inherited(from) and @status(from, key) is :outdated
 }
 
 // Returns what the users of a language see.

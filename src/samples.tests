@@ -1,5 +1,6 @@
 // A small catalog that the tests share.
 import ./catalog { Approval, Catalog, Language }
+import ./contents { Contents, Record }
 
 pub const en = 0
 pub const de = 1
@@ -19,6 +20,16 @@ pub fn shop() -> Catalog {
   ])
   shop.set_parent(fr_ca, fr) catch _ { panic("the sample's fallback was refused") }
   shop
+}
+
+pub fn shop_contents() -> Contents {
+  names = ["en", "de", "fr", "fr-CA"]
+  blank = Contents {
+    messages: Map.of(names, name => (copy name, Map<Text, Text>())),
+    record: Record { source: "en" },
+  }
+
+  blank.updated(shop())
 }
 
 // Each row has a key, the source that was approved, and the translation.
