@@ -2,6 +2,8 @@
 import ./catalog { Catalog }
 import ./contents { Contents }
 
+pub type Dialog = details(key: Text)
+
 // The state is copied for each key that's pressed, so its large parts are Frozen.
 pub type App {
   pub readonly catalog: Catalog,
@@ -10,6 +12,7 @@ pub type App {
   pub row: Size = 0,
   // A column's position is also its language's.
   pub readonly column: Size = 0,
+  pub dialog: Dialog? = none,
 }
 
 pub fn App.new(loaded: Contents) -> App {

@@ -6,6 +6,7 @@ import ./samples { shop_contents }
 const down = "\x1b[B"
 const right = "\x1b[C"
 const left = "\x1b[D"
+const page_down = "\x1b[6~"
 
 type Editor { app: App, session: ui.Session }
 
@@ -47,4 +48,29 @@ test "a narrow screen keeps the source beside the selected language" {
   var editor = Editor.new(size: (60, 24))
   expect editor.press("").contains("key en (source) de ›\n")
   expect editor.press(right + right).contains("key en (source) ‹ fr ›\n")
+}
+
+test "selecting an outdated cell shows the words that changed in the source" {
+  expect not screen_after("").contains("basket")
+  screen = screen_after(right + right)
+  expect screen.contains("cart · fr · outdated")
+  expect screen.contains(`Changes Add to [-basket-]{+cart+}`)
+}
+
+test "an inherited cell says where it comes from, and what changed there" {
+  screen = screen_after(right.repeat(3))
+  expect screen.contains("It comes from fr.") and screen.contains("Fallbacks fr-CA → fr")
+  expect screen.contains(`[-basket-]{+cart+}`)
+}
+
+test "a source cell sums up its translations" {
+  expect screen_after(down).contains("outdated: de current: fr fr-CA")
+}
+
+test "v shows a message that's too long for the panel" {
+  var loaded = shop_contents()
+  loaded.messages["en"]["cart"] = "word ".repeat(600) + "finally"
+  var editor = Editor.new(loaded)
+  expect not editor.press("").contains("finally")
+  expect editor.press("v" + page_down.repeat(3)).contains("finally")
 }

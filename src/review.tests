@@ -1,0 +1,31 @@
+import ./samples { de, fr, shop, shop_contents }
+
+fn changes_after_rewording(text: Str) -> Text {
+  var sample = shop()
+  sample.reword("cart", text)
+  Review.of(sample, fr, "cart").source_changes.map(marked).join("")
+}
+
+expect changes_after_rewording("Add to cart") == `Add to [-basket-]{+cart+}`
+expect changes_after_rewording("Add to basket ") == `Add to basket{+ +}`
+expect changes_after_rewording("Add it to basket") == `Add {+it +}to basket`
+
+test "the changes spell out both the approved wording and today's" (text: Text) {
+  var sample = shop()
+  sample.reword("cart", text)
+  if text == "Add to basket" { return }
+  changes = Review.of(sample, fr, "cart").source_changes
+  expect changes.filter(each => each.kind != :added).map(each => each.text).join("")
+    == "Add to basket"
+  expect changes.filter(each => each.kind != :removed).map(each => each.text).join("") == text
+}
+
+expect Review.of(shop(), de, "hello").reason == "It has never been approved."
+
+test "an approval doesn't cover text that was put in the file afterward" {
+  var loaded = shop_contents()
+  loaded.messages["fr"]["hello"] = "Salut"
+  sample = loaded.to_catalog()
+  review = Review.of(sample, fr, "hello")
+  expect review.approved_text == "Bonjour" and review.source_changes.is_empty()
+}
