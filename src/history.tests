@@ -1,0 +1,54 @@
+import ./samples { de, fr, shop, shop_contents }
+
+test "adopting approves only what has never been approved, and isn't empty" {
+  var loaded = shop_contents()
+  loaded.messages["de"]["quit"] = ""
+  var history = History.new(loaded.to_catalog())
+  history.apply(:adopt(de))
+  history.apply(:adopt(fr))
+  expect history.now.status(de, "hello") == :current
+  expect history.now.status(de, "quit") == :outdated and history.now.status(fr, "cart") == :outdated
+}
+
+// With so few choices, generated steps often meet the same cell and the same text.
+type Position = Int where 0 <= it <= 3
+type Name = cart | hello | quit
+type Word = one | two
+
+type Step =
+  | write(Position, Name, Word)
+  | approve(Position, Name)
+  | adopt(Position)
+  | remove(Position, Name)
+  | set_parent(Position, Position?)
+  | undo
+
+fn Step.change(self) -> Change? {
+  match self {
+    :write(language, key, text) => :write(language, key.name, text.name)
+    :approve(language, key) => :approve(language, key.name)
+    :adopt(language) => :adopt(language)
+    :remove(language, key) => :remove(language, key.name)
+    :set_parent(language, parent) => :set_parent(language, parent)
+    :undo => none
+  }
+}
+
+test "undo agrees with a list of whole versions" (steps: List<Step>) {
+  var history = History.new(shop()), earlier = List<Catalog>()
+  for step in steps {
+    before = copy history.now
+    change = step.change() else {
+      expect (history.undo() is none) == earlier.is_empty()
+      expect history.now == (earlier.pop() else before)
+      continue
+    }
+
+    history.apply(change) catch _ {
+      expect history.now == before
+      continue
+    }
+
+    earlier.push(before)
+  }
+}
