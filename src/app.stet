@@ -1,38 +1,115 @@
 // The state of the editor, and what the user can do to it. There are no ports here.
-import ./catalog { Catalog }
+import ./catalog { Catalog, source }
 import ./contents { Contents }
+import ./fallbacks
+import ./history { Change, History }
 
-pub type Dialog = details(key: Text)
+pub type Dialog = details(key: Text) | write(key: Text) | adopt(count: Size)
+
+pub data Notice { text: Text, is_warning: Bool }
 
 // The state is copied for each key that's pressed, so its large parts are Frozen.
 pub type App {
-  pub readonly catalog: Catalog,
+  history: History,
   // The key of each row of the grid.
   pub readonly rows: Frozen<List<Text>>,
   pub row: Size = 0,
   // A column's position is also its language's.
   pub readonly column: Size = 0,
   pub dialog: Dialog? = none,
+  // What has been typed into the dialog.
+  pub draft: Text = "",
+  pub notice: Notice? = none,
 }
 
 pub fn App.new(loaded: Contents) -> App {
   catalog = loaded.to_catalog()
-  App { rows: Frozen.of(catalog.keys()), catalog }
+  App { rows: Frozen.of(catalog.keys()), history: History.new(catalog) }
 }
+
+pub fn App.catalog(self) -> read Catalog { @history.now }
 
 // The key of the selected row, or none if there are no rows.
 pub fn App.key(self) -> Text? { @rows.value.get(@row) }
+
+pub fn App.tell(edit self, text: Str) { @notice = Notice { text, is_warning: false } }
+
+pub fn App.warn(edit self, text: Str) { @notice = Notice { text, is_warning: true } }
 
 pub fn App.move_left(edit self) {
   if @column > 0 { @column -= 1 }
 }
 
 pub fn App.move_right(edit self) {
-  if @column + 1 < @catalog.languages.size { @column += 1 }
+  if @column + 1 < @catalog().languages.size { @column += 1 }
 }
 
-pub fn App.select(edit self, row: Size, column: Size) {
-  require column < @catalog.languages.size
+fn App.select(edit self, language: Size, key: Str) {
+  @column = language
+  if @rows.value.find_where(each => each == key) is some(row) { @row = row }
+}
 
-  (@row, @column) = (row, column)
+// Makes the change and closes the dialog, or else says why it was refused.
+fn App.apply(edit self, change: Change) {
+  @history.apply(change) catch e {
+    return match e {
+      catalog.Refusal(refusal) => @warn(refusal.message)
+      fallbacks.Circular(circle) => @warn("No: {contents.describe_circle(@catalog(), circle)}")
+    }
+  }
+
+  @dialog = none
+}
+
+// An inherited cell starts from its parent's text, since a region's usually differs only a little.
+pub fn App.start_writing(edit self, key: Str) {
+  is_missing = @catalog().status(@column, key) is :missing
+  @draft = if is_missing { "" } else { @catalog().shown(@column, key) }
+  @dialog = :write(key)
+}
+
+pub fn App.finish_writing(edit self, key: Str) {
+  if @catalog().status(@column, key) is :current and @catalog().shown(@column, key) == @draft {
+    @dialog = none
+  } else if @draft.is_empty() {
+    @warn("Users would see nothing. To remove a translation, press Esc and then x.")
+  } else {
+    @apply(:write(@column, key, @draft))
+  }
+}
+
+pub fn App.approve(edit self, key: Str) {
+  if @column != source and @catalog().status(@column, key) is :current {
+    return @tell("It's already current.")
+  }
+
+  @apply(:approve(@column, key))
+}
+
+pub fn App.remove(edit self, key: Str) { @apply(:remove(@column, key)) }
+
+pub fn App.ask_to_adopt(edit self) {
+  count = history.adoptable(@catalog(), @column).size
+  if count == 0 {
+    return @tell("This column has nothing that awaits its first approval.")
+  }
+
+  @dialog = :adopt(count)
+}
+
+pub fn App.adopt(edit self) { @apply(:adopt(@column)) }
+
+// Selects what was undone, so that the user sees it.
+pub fn App.undo(edit self) {
+  change = @history.undo() else return @tell("There's nothing to undo.")
+  match change {
+    :write(language, key, _) | :approve(language, key) | :remove(language, key) => {
+      @select(language, key)
+      @tell("Undid a change to {key} in {@catalog().name(language)}.")
+    }
+    :adopt(language) | :set_parent(language, _) => {
+      @column = language
+      @tell("Undid a change to {@catalog().name(language)}.")
+    }
+  }
 }

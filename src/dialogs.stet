@@ -1,21 +1,51 @@
 // The boxes that open over the grid.
 import extra/term_ui as ui
-import ./app { App }
+import extra/tui { Style }
+import ./app { App, Notice }
+import ./catalog { source }
 import ./details
 
 const wide = ui.Length.percent(90)
+const max_input_rows = 6
 
 pub fn show(edit app: App) {
   dialog = app.dialog else return
   match dialog {
     :details(key) => full_details(edit app, key)
+    :write(key) => write(edit app, key)
+    :adopt(count) => adopt(edit app, count)
   }
 }
 
 // A long message doesn't fit in the panel below the grid, but a dialog scrolls.
 fn full_details(edit app: App, key: Str) {
-  ui.dialog("details", details.title(app.catalog, app.column, key), width: wide, () => {
-    details.show(app.catalog, app.column, key)
+  ui.dialog("details", details.title(app.catalog(), app.column, key), width: wide, () => {
+    details.show(app.catalog(), app.column, key)
+    footer(edit app)
+  })
+}
+
+fn write(edit app: App, key: Str) {
+  ui.dialog("write", details.title(app.catalog(), app.column, key), width: wide, () => {
+    details.show(app.catalog(), app.column, key)
+    ui.separator()
+    if ui.text_input("text", edit app.draft, max_rows: max_input_rows) { app.finish_writing(key) }
+
+    // The input takes these keys. They're only here to be listed.
+    _ = ui.is_pressed(
+      :enter,
+      help: if app.column == source { "reword" } else { "approve this text" },
+    )
+    _ = ui.is_pressed(:char('j'), mods: :ctrl, help: "new line")
+    footer(edit app)
+  })
+}
+
+fn adopt(edit app: App, count: Size) {
+  ui.dialog("adopt", "Approve {app.catalog().name(app.column)}", () => {
+    translations = count.with_noun("translation has", "translations have")
+    ui.text("{translations} never been approved. Approve all for today's source?")
+    if ui.is_pressed(:char('y'), help: "approve") { app.adopt() }
     footer(edit app)
   })
 }
@@ -23,5 +53,13 @@ fn full_details(edit app: App, key: Str) {
 fn footer(edit app: App) {
   if ui.is_pressed(:escape, help: "close") { app.dialog = none }
   ui.separator()
+  if app.notice is some(notice) { show_notice(notice) }
   ui.key_help()
+}
+
+pub fn show_notice(notice: Notice) {
+  ui.text(notice.text, style: Style {
+    color: if notice.is_warning { :red } else { :green },
+    bold: true,
+  })
 }

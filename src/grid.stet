@@ -36,7 +36,7 @@ pub fn show(edit app: App) {
   ui.with_size((width, _) => {
     key_width = min(width / 5, max_key_width)
     room = max((width - key_width) / (min_column_width + 1) - 1, 1)
-    languages = visible_languages(app.catalog.languages.size, room, app.column)
+    languages = visible_languages(app.catalog().languages.size, room, app.column)
     titles = languages.map(language => title(app, language, languages))
     var columns: List<ui.TableColumn> = [ui.TableColumn { title: "key", width: :fixed(key_width) }]
     for text in titles { columns.push(ui.TableColumn { title: text }) }
@@ -45,7 +45,7 @@ pub fn show(edit app: App) {
       key = app.rows.value[row]
       if column == 0 { return ui.label(key) }
       language = languages[column - 1]
-      cell(app.catalog, language, key, is_selected: row == app.row and language == app.column)
+      cell(app.catalog(), language, key, is_selected: row == app.row and language == app.column)
     })
   })
 
@@ -66,14 +66,14 @@ fn visible_languages(count: Size, room: Size, selected: Size) -> List<Size> {
 
 // The arrows at the ends say that more languages are out of sight.
 fn title(app: App, language: Size, visible: [Size]) -> Text {
-  var text = copy app.catalog.name(language)
+  var text = copy app.catalog().name(language)
   if language == source { return "{text} (source)" }
-  if app.catalog.fallbacks.parent(language) is some(parent) {
-    text += "→{app.catalog.name(parent)}"
+  if app.catalog().fallbacks.parent(language) is some(parent) {
+    text += "→{app.catalog().name(parent)}"
   }
 
   if not visible.has(language - 1) { text = "‹ {text}" }
-  if language + 1 < app.catalog.languages.size and not visible.has(language + 1) { text += " ›" }
+  if language + 1 < app.catalog().languages.size and not visible.has(language + 1) { text += " ›" }
   text
 }
 

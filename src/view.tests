@@ -1,11 +1,14 @@
 // A Session runs the view with no terminal.
 import extra/tui { Frame }
 import ./contents { Contents }
-import ./samples { shop_contents }
+import ./samples { fr, fr_ca, shop, shop_contents }
 
 const down = "\x1b[B"
 const right = "\x1b[C"
 const left = "\x1b[D"
+const escape = "\x1b"
+const backspace = "\x7f"
+const clear_line = "\x15"
 const page_down = "\x1b[6~"
 
 type Editor { app: App, session: ui.Session }
@@ -73,4 +76,55 @@ test "v shows a message that's too long for the panel" {
   var editor = Editor.new(loaded)
   expect not editor.press("").contains("finally")
   expect editor.press("v" + page_down.repeat(3)).contains("finally")
+}
+
+test "rewording the source outdates its translations, and typing it back restores them" {
+  var editor = Editor.new()
+  expect editor.press(down + "\r!\r").contains("hello Hello! ! Hallo ! Bonjour ! Allô")
+  expect editor.press("\r" + backspace + "\r").contains("hello Hello ! Hallo ✓ Bonjour ✓ Allô")
+}
+
+test "a missing cell starts empty, and what's typed reaches the children" {
+  var editor = Editor.new()
+  expect editor.press(down + down + right + right + "\r\r").contains("Users would see nothing.")
+  expect editor.press("Quitter\r").contains("quit Quit ✗ Quit ✓ Quitter ↑ Quitter")
+}
+
+test "Esc drops what was typed" {
+  var editor = Editor.new()
+  _ = editor.press("\rqax")
+  expect not editor.press(escape).contains("qax") and editor.app.catalog() == shop()
+}
+
+test "an inherited cell becomes the region's own only if its text is changed" {
+  var editor = Editor.new()
+  expect editor.press(right.repeat(3) + "a").contains("no text of its own")
+  expect editor.press("\r\r").contains("never saved as a language's own")
+  expect editor.app.catalog() == shop()
+  expect editor.press(clear_line + "Au chariot\r").contains("! Au panier ✓ Au chariot")
+  expect editor.press("x").contains("! Au panier ↑! Au panier")
+}
+
+test "editing keeps a message's line breaks, tabs and outer spaces" {
+  text = each(" a\tb \n\nc\n", "a\r\nb", "a\u{a0}\u{200f}b\x07")
+  var loaded = shop_contents()
+  loaded.messages["fr"]["cart"] = text
+  var editor = Editor.new(loaded)
+  _ = editor.press(right + right + "\r!\r")
+  expect editor.app.catalog().own_text(fr, "cart") == text + "!"
+}
+
+test "a approves a cell, and u goes back to it and undoes that" {
+  var editor = Editor.new()
+  expect editor.press(right + right + "a").contains("✓ Au panier ↑ Au panier")
+  expect editor.press(down + left + "u").contains("Undid a change to cart in fr.")
+  expect ui.highlighted_text(editor.frame()).trim() == "! Au panier"
+  expect editor.press("u").contains("nothing to undo")
+}
+
+test "A asks before it approves a language for the first time" {
+  var editor = Editor.new()
+  expect editor.press(right + "A").contains("1 translation has never been approved.")
+  expect editor.press("y").contains("✓ Hallo")
+  expect editor.press("A").contains("nothing that awaits")
 }
