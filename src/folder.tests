@@ -1,11 +1,12 @@
 import system { FakeDisk }
+import ./catalog { Catalog }
 
 with Fs, Disk, FileInfo, FileControl = FakeDisk.new()
 
 fn write(name: Str, text: Str) { Fs.write_file("app/{name}", text) }
 
 fn problem_loading(source: Str? = none) -> Text {
-  _ = load("app", source).to_catalog() catch Problem(problem) { return problem.message }
+  _ = load("app", source).contents.to_catalog() catch Problem(problem) { return problem.message }
   "none"
 }
 
@@ -14,16 +15,16 @@ test "each language's file is loaded in its order, and other files are ignored" 
   write("fr.json", `{"a": "Un"}`)
   write("package.json", "[]")
   write("de.txt", "")
-  loaded = load("app", none)
+  loaded = load("app", none).contents
   expect loaded.messages.keys() == ["en", "fr"] and loaded.messages["en"].keys() == ["b", "a"]
 }
 
 test "the source is English unless the user or the record names another" {
   write("de.json", `{}`)
   expect problem_loading() == "there's no en.json for the source language"
-  expect load("app", "de").record.source == "de"
+  expect load("app", "de").contents.record.source == "de"
   write(record_name, `{"source": "de"}`)
-  expect load("app", none).record.source == "de"
+  expect load("app", none).contents.record.source == "de"
   expect problem_loading("en") == ".stale.json says that the source is de, not en"
 }
 
@@ -40,4 +41,74 @@ test "a damaged or newer record is refused, since saving would erase it" {
   write("en.json", `{}`)
   write(record_name, each("", `{"source": "en", "notes": []}`))
   expect problem_loading().starts_with(".stale.json")
+}
+
+fn text_of(name: Str) -> Text { io.read_text("app/{name}") }
+
+fn change_and_write(change: fn(edit Catalog) fails catalog.Refusal) {
+  reading = load("app", none)
+  var edited = reading.contents.to_catalog()
+  change(edit edited)
+  reading.write("app", reading.contents.updated(edited))
+}
+
+test "a file keeps its order, its indentation and keys that the source lacks" {
+  write("en.json", `{"a": "One", "b": "Two", "c": "Three", "d": "Four"}`)
+  write("fr.json", "\{\n\t" + `"c": "Trois", "gone": "Parti", "b": "Deux"}`)
+  change_and_write((edit edited) => {
+    edited.translate(1, "a", "Un é")
+    edited.remove(1, "c")
+  })
+
+  expect text_of("fr.json").lines()
+    == ["\{", "\t\"gone\": \"Parti\",", "\t\"b\": \"Deux\",", "\t\"a\": \"Un é\"", "}"]
+  expect text_of("en.json") == `{"a": "One", "b": "Two", "c": "Three", "d": "Four"}`
+}
+
+test "any text is loaded as it was saved, and a region's file doesn't get it" (
+  key: Text,
+  text: Text,
+) {
+  write("en.json", "\{{json.quote(key)}: \"One\"}")
+  write("fr.json", `{}`)
+  write("fr-CA.json", `{}`)
+  change_and_write((edit edited) => edited.translate(1, key, text))
+  loaded = load("app", none).contents.to_catalog()
+  expect loaded.status(1, key) == :current and loaded.shown(2, key) == text
+  expect text_of("fr-CA.json") == `{}`
+}
+
+test "a file that changes between the reading and the writing is left alone" {
+  write("en.json", `{"a": "One"}`)
+  expect change_and_write((edit edited) => {
+    edited.reword("a", "Mine")
+    write("en.json", `{"a": "Theirs"}`)
+  }) fails io.Error { reason: :changed, .. }
+
+  expect text_of("en.json") == `{"a": "Theirs"}`
+}
+
+test "a power cut during a save never leaves a wrong translation current" {
+  write("en.json", `{"a": "One", "b": "Kept"}`)
+  write("fr.json", `{"b": "Gardé"}`)
+  change_and_write((edit edited) => edited.translate(1, "a", "Un"))
+  io.sync_tree("app")
+
+  Disk.power_loss_after = each(0..24)
+  var is_saved = true
+  change_and_write((edit edited) => {
+    edited.reword("a", "Two")
+    edited.translate(1, "a", "Deux")
+  }) catch _ {
+    is_saved = false
+  }
+
+  Disk.restart(each(0..4))
+
+  loaded = load("app", none).contents.to_catalog()
+  pair = "{loaded.wording("a")} {loaded.shown(1, "a")}"
+  is_current = loaded.status(1, "a") is :current
+  expect not is_current or pair is "One Un" | "Two Deux"
+  expect not is_saved or (is_current and pair == "Two Deux")
+  expect loaded.shown(1, "b") == "Gardé"
 }

@@ -41,7 +41,7 @@ fn run_on_screen(edit app: App) -> ui.Ending {
 
 fn main() -> u8 {
   options = cli.read<Options>("stale") catch e { return cli.report(e) }
-  var app = App.new(folder.load(options.folder.path(), options.source)) catch e {
+  var app = App.new(folder.load(options.folder.path(), options.source).contents) catch e {
     return match e {
       Problem(problem) => io.report(1, "stale: {system.unquoted_line(problem.message)}")
       io.Error(error) => io.report(1, "stale: {error}")
