@@ -1,0 +1,62 @@
+import ./catalog { Catalog }
+import ./fallbacks
+import ./samples { de, fr, fr_ca, shop, shop_contents }
+
+fn after(change: fn(edit Catalog) fails catalog.Refusal | fallbacks.Circular) -> Contents {
+  var sample = shop()
+  change(edit sample)
+  shop_contents().updated(sample)
+}
+
+test "a translation that I made from a source that they've since reworded is kept, and outdated" {
+  mine = after((edit sample) => sample.translate(fr, "quit", "Quitter"))
+  theirs = after((edit sample) => sample.reword("quit", "Leave"))
+  merged = merge(shop_contents(), mine, theirs, each(Side.all))
+  sample = merged.contents.to_catalog()
+  expect merged.conflicts.is_empty() and sample.wording("quit") == "Leave"
+  expect sample.shown(fr, "quit") == "Quitter" and sample.status(fr, "quit") == :outdated
+}
+
+test "my approval doesn't vouch for the text that they wrote meanwhile" {
+  mine = after((edit sample) => sample.approve(fr, "cart"))
+  var theirs = shop_contents()
+  theirs.messages["fr"]["cart"] = "Acheter"
+  sample = merge(shop_contents(), mine, theirs, :mine).contents.to_catalog()
+  expect sample.shown(fr, "cart") == "Acheter" and sample.status(fr, "cart") == :outdated
+}
+
+test "a parent that we both chose is a conflict" {
+  mine = after((edit sample) => sample.set_parent(fr_ca, none))
+  theirs = after((edit sample) => sample.set_parent(fr_ca, de))
+  expect merge(shop_contents(), mine, theirs, :mine)
+    == Merged { contents: mine, conflicts: ["the parent of fr-CA"] }
+}
+
+test "a file that they deleted stays deleted, unless I've added to it" {
+  var theirs = shop_contents()
+  _ = theirs.messages.swap_remove("de")
+  expect merge(shop_contents(), shop_contents(), theirs, :mine).contents == theirs
+  mine = after((edit sample) => sample.translate(de, "quit", "Beenden"))
+  expect merge(shop_contents(), mine, theirs, :mine).contents.messages["de"].keys() == ["quit"]
+}
+
+fn with_french_hello(text: Str?) -> Contents {
+  var contents = shop_contents()
+  _ = contents.messages["fr"].swap_remove("hello")
+  if text is some(given) { contents.messages["fr"]["hello"] = given }
+  contents
+}
+
+test "whichever way we each change a message, nobody's is lost without a conflict" {
+  texts: List<Str?> = [none, "a", "b", "c"]
+  (base, mine, theirs, winner) = (each(texts), each(texts), each(texts), each(Side.all))
+  merged =
+    merge(with_french_hello(base), with_french_hello(mine), with_french_hello(theirs), winner)
+  if base != mine and mine != theirs and theirs != base {
+    expect merged.conflicts == ["hello in fr"]
+    expect merged.contents == with_french_hello(if winner is :mine { mine } else { theirs })
+  } else {
+    expect merged.conflicts.is_empty()
+    expect merged.contents == with_french_hello(if mine != base { mine } else { theirs })
+  }
+}
