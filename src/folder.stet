@@ -3,8 +3,9 @@ import file_changes { Snapshot }
 import io
 import json { Json }
 import scan
-import ./catalog { Messages }
+import ./catalog { Catalog, Messages }
 import ./contents { Contents, Problem, Record }
+import ./worklist
 
 // It's hidden so that a product that loads *.json doesn't take it for a language.
 const record_name = ".stale.json"
@@ -70,4 +71,13 @@ fn indent_of(file: [u8]) -> Text {
   line = file.split('\n').get(1) else []
   indent = line[..line.skip(0, blanks)]
   if indent.is_empty() { default_indent } else { indent.utf8_lossy() }
+}
+
+pub fn write_worklists(folder: Path, saved: Catalog) fails io.Error {
+  io.make_folders("{folder}/worklists")
+  for language in 1..saved.languages.size {
+    path: Path = "{folder}/worklists/{saved.name(language)}.txt"
+    text = worklist.text(saved, language)
+    if file_changes.snapshot(path).bytes != text.bytes { io.save(path, text) }
+  }
 }

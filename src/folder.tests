@@ -1,5 +1,6 @@
 import system { FakeDisk }
 import ./catalog { Catalog }
+import ./samples
 
 with Fs, Disk, FileInfo, FileControl = FakeDisk.new()
 
@@ -111,4 +112,10 @@ test "a power cut during a save never leaves a wrong translation current" {
   expect not is_current or pair is "One Un" | "Two Deux"
   expect not is_saved or (is_current and pair == "Two Deux")
   expect loaded.shown(1, "b") == "Gardé"
+}
+
+test "each language but the source gets a worklist" {
+  write_worklists("app", samples.shop())
+  expect io.list_names("app/worklists") == ["de.txt", "fr-CA.txt", "fr.txt"]
+  expect io.read_text("app/worklists/de.txt").contains("To translate (2)")
 }
