@@ -4,13 +4,24 @@ import ./contents { Contents }
 import ./fallbacks
 import ./history { Change, History }
 
-pub type Dialog = details(key: Text) | write(key: Text) | adopt(count: Size)
+pub type Goal = save | save_and_quit | reload
+
+pub type Dialog =
+  | details(key: Text)
+  | write(key: Text)
+  | adopt(count: Size)
+  | conflicts(List<Text>, Goal)
+  | quit
 
 pub data Notice { text: Text, is_warning: Bool }
 
 // The state is copied for each key that's pressed, so its large parts are Frozen.
 pub type App {
+  // What the files held when they were last read or saved.
+  pub readonly base: Frozen<Contents>,
   history: History,
+  // The history's changes as of the last save. It's none if no undo can get back to the files.
+  saved_changes: List<Change>?,
   // The key of each row of the grid.
   pub readonly rows: Frozen<List<Text>>,
   pub row: Size = 0,
@@ -24,7 +35,35 @@ pub type App {
 
 pub fn App.new(loaded: Contents) -> App {
   catalog = loaded.to_catalog()
-  App { rows: Frozen.of(catalog.keys()), history: History.new(catalog) }
+  App {
+    base: Frozen.of(loaded),
+    rows: Frozen.of(catalog.keys()),
+    history: History.new(catalog),
+    saved_changes: List<Change>(),
+  }
+}
+
+// Carries on from files that someone else has changed. `merged` is those with the user's changes.
+pub fn App.start_again(edit self, on_disk: Contents, merged: Contents) {
+  catalog = merged.to_catalog()
+  key = @key()
+  @column = catalog.find(@catalog().name(@column)) else source
+  @base = Frozen.of(on_disk)
+  @history = History.new(catalog)
+  @saved_changes = if merged == on_disk { List<Change>() } else { none }
+  @rows = Frozen.of(catalog.keys())
+  @row = 0
+  if key is some(selected) { @select(@column, selected) }
+}
+
+pub fn App.is_saved(self) -> Bool { @saved_changes == @history.changes }
+
+// A save that fails may have written some of the files.
+pub fn App.mark_unsaved(edit self) { @saved_changes = none }
+
+pub fn App.mark_saved(edit self, saved: Contents) {
+  @base = Frozen.of(saved)
+  @saved_changes = @history.changes
 }
 
 pub fn App.catalog(self) -> read Catalog { @history.now }

@@ -1,19 +1,23 @@
 // The boxes that open over the grid.
 import extra/term_ui as ui
 import extra/tui { Style }
-import ./app { App, Notice }
+import ./app { App, Goal, Notice }
 import ./catalog { source }
 import ./details
+import ./merge { Side }
+import ./sync
 
 const wide = ui.Length.percent(90)
 const max_input_rows = 6
 
-pub fn show(edit app: App) {
+pub fn show(edit app: App, folder: Path) {
   dialog = app.dialog else return
   match dialog {
     :details(key) => full_details(edit app, key)
     :write(key) => write(edit app, key)
     :adopt(count) => adopt(edit app, count)
+    :conflicts(names, goal) => conflicts(edit app, folder, names, goal)
+    :quit => quit(edit app, folder)
   }
 }
 
@@ -46,6 +50,33 @@ fn adopt(edit app: App, count: Size) {
     translations = count.with_noun("translation has", "translations have")
     ui.text("{translations} never been approved. Approve all for today's source?")
     if ui.is_pressed(:char('y'), help: "approve") { app.adopt() }
+    footer(edit app)
+  })
+}
+
+fn conflicts(edit app: App, folder: Path, names: [Text], goal: Goal) {
+  ui.dialog("conflicts", "Changed both here and in the files", width: :fixed(60), () => {
+    ui.text(names.join(", "))
+    ui.text("\nAll other changes are kept, whichever you choose.")
+    if ui.is_pressed(:char('m'), help: "keep mine") { resolve(edit app, folder, goal, :mine) }
+    if ui.is_pressed(:char('t'), help: "take theirs") { resolve(edit app, folder, goal, :theirs) }
+    footer(edit app)
+  })
+}
+
+fn resolve(edit app: App, folder: Path, goal: Goal, winner: Side) {
+  if sync.run(edit app, folder, goal, winner) and goal is :save_and_quit { ui.quit() }
+}
+
+fn quit(edit app: App, folder: Path) {
+  ui.dialog("quit", "Quit", width: :fixed(60), () => {
+    ui.text("You have changes that aren't saved.")
+    if ui.is_pressed(:char('s'), help: "save and quit")
+        and sync.run(edit app, folder, :save_and_quit) {
+      ui.quit()
+    }
+
+    if ui.is_pressed(:char('d'), help: "discard them") { ui.quit() }
     footer(edit app)
   })
 }

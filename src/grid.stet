@@ -97,12 +97,12 @@ pub fn one_line(text: Str) -> Text {
   if text.is_empty() { "(empty)" } else { text.replace("\n", "↵") }
 }
 
+// The last mark is left out, since it's two of the others side by side.
 pub fn legend() {
-  ui.styled_text(
-    runs: Mark.all.flat_map(mark => [
-      Run { text: mark.symbol, style: mark.style },
-      Run { text: " {mark.title}  ", style: Style { dim: true } },
-    ]),
-    wraps: false,
-  )
+  runs = Mark.all.filter(mark => mark != :inherited_outdated).flat_map(mark => [
+    Run { text: mark.symbol, style: mark.style },
+    Run { text: " {mark.title}  ", style: Style { dim: true } },
+  ])
+
+  ui.styled_text(runs, wraps: false, width: :fill)
 }

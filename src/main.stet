@@ -9,8 +9,9 @@ import terminal
 import extra/term_ui as ui
 import ./app { App }
 import ./contents { Problem }
-import ./folder
+import ./folder as files
 import ./grid
+import ./sync
 import ./view
 
 // Shows which translations are current, outdated, missing or inherited, and edits them.
@@ -25,12 +26,12 @@ Options is cli.Cli { folder as "FOLDER", source as "--source LANGUAGE" }
 const time_to_stop = 5s
 
 // Takes over the terminal, runs the view until it ends, and then puts the terminal back.
-fn run_on_screen(edit app: App) -> ui.Ending {
+fn run_on_screen(edit app: App, folder: Path) -> ui.Ending {
   (ending, received) = terminal.full_screen(time_to_stop, screen => with ScreenIo = screen.io() {
     ui.run(
       edit app,
       ui.Options { theme: grid.theme },
-      (edit draft, edit provider) => with ui.View = edit provider { view.show(edit draft) },
+      (edit draft, edit provider) => with ui.View = edit provider { view.show(edit draft, folder) },
     )
   })
 
@@ -41,19 +42,27 @@ fn run_on_screen(edit app: App) -> ui.Ending {
 
 fn main() -> u8 {
   options = cli.read<Options>("stale") catch e { return cli.report(e) }
-  var app = App.new(folder.load(options.folder.path(), options.source).contents) catch e {
+  folder = options.folder.path()
+  var app = App.new(files.load(folder, options.source).contents) catch e {
     return match e {
       Problem(problem) => io.report(1, "stale: {system.unquoted_line(problem.message)}")
       io.Error(error) => io.report(1, "stale: {error}")
     }
   }
 
-  ending = run_on_screen(edit app) catch e {
+  ending = run_on_screen(edit app, folder) catch e {
+    rescue(edit app, folder)
     return io.report(1, "stale: can't use the terminal: {e}")
   }
 
-  match ending {
-    :quit => 0
-    :interrupted => 130  // as a shell reports Ctrl-C
-  }
+  if ending is :quit { return 0 }
+  rescue(edit app, folder)
+  130  // as a shell reports Ctrl-C
+}
+
+// Saves the work of a user who can no longer be asked, as when the terminal has closed.
+fn rescue(edit app: App, folder: Path) {
+  if app.is_saved() { return }
+  _ = sync.run(edit app, folder, :save, :theirs)
+  if app.notice is some(notice) { io.print_error("stale: {notice.text}") }
 }

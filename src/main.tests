@@ -1,9 +1,14 @@
 // These tests run the real main on a simulated machine.
+import json
 import extra/tui
-import server/scenarios { HostProcess, becomes_true, run_command, start_command }
+import server/scenarios {
+  HostProcess, becomes_true, read_file, run_command, start_command, write_file,
+}
 
 const english = `{"cart": "Add to basket", "hello": "Hello"}`
 const french = `{"cart": "Au panier", "hello": "Bonjour"}`
+const down = "\x1b[B"
+const right = "\x1b[C"
 
 fn with_app(scene: fn()) {
   files = [("app/en.json", english), ("app/fr.json", french), ("app/fr-CA.json", `{}`)]
@@ -47,5 +52,67 @@ test "it says why it can't start" with scenarios {
   with_app(() => {
     outcome = run_command(arguments)
     expect outcome.exit_code == 1 and outcome.stderr.contains(reason)
+  })
+}
+
+fn saved(name: Str) -> List<Text> {
+  text = read_file("app/{name}.json") else panic("there's no such file")
+  json.decode<Map<Text, Text>>(text).values()
+}
+
+test "an approval is remembered from one run to the next, as the source changes" with scenarios {
+  with_app(() => {
+    first = start()
+    press(first, right + "Ay", "✓ Au panier")
+    first.type_text("qs")
+    expect first.wait_for_exit(5s) == 0
+    expect read_file("app/fr.json") == french and read_file("app/fr-CA.json") == `{}`
+
+    write_file("app/en.json", english.replace("basket", "cart"))
+    second = start()
+    press(second, right, `Add to [-basket-]{+cart+}`)
+    press(second, "s", "Saved")
+    expect read_file("app/worklists/fr.txt") is some(text) and text.contains("To review (1)")
+
+    write_file("app/en.json", english)
+    press(second, "r", "✓ Au panier")
+  })
+}
+
+test "changes are saved if the terminal closes, and not if they're discarded" with scenarios {
+  is_discarded = each(false, true)
+  with_app(() => {
+    editor = start()
+    press(editor, right + "\r!\r", "unsaved")
+    if is_discarded { editor.type_text("qd") } else { editor.signal(each(:hup, :term)) }
+    expect editor.wait_for_exit(10s) is not none
+    expect saved("fr")[0] == if is_discarded { "Au panier" } else { "Au panier!" }
+  })
+}
+
+test "two editors that save at once keep each other's changes" with scenarios {
+  with_app(() => {
+    (first, second) = (start(), start())
+    press(first, right + "\r1\r", "✓ Au panier1")
+    press(second, right + down + "\r2\r", "✓ Bonjour2")
+    first.type_text("qs")
+    second.type_text("qs")
+    expect first.wait_for_exit(10s) == 0 and second.wait_for_exit(10s) == 0
+
+    third = screen(start())
+    expect third.contains("✓ Au panier1") and third.contains("✓ Bonjour2")
+  })
+}
+
+test "the user decides about a message that was also changed in the file" with scenarios {
+  (key, expected) = each(("m", "Au panier!"), ("t", "Acheter"))
+  with_app(() => {
+    editor = start()
+    press(editor, right + "\r!\r", "unsaved")
+    write_file("app/fr.json", `{"cart": "Acheter", "hello": "Salut"}`)
+    press(editor, "s", "cart in fr")
+    expect saved("fr") == ["Acheter", "Salut"]
+    press(editor, key, "Saved")
+    expect saved("fr") == [expected, "Salut"]
   })
 }

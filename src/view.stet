@@ -1,21 +1,22 @@
 // What the screen shows, and what each key does.
 import extra/term_ui as ui
+import extra/tui { Event, Style }
 import ./app { App }
 import ./details
 import ./dialogs
 import ./grid
+import ./sync
 
 const details_height = 8
 
 // This runs again after every key, so the state changes only inside a handler.
-pub fn show(edit app: App) {
-  // A notice stays until the next key.
-  ui.intercept_keys(_ => {
-    app.notice = none
-    false
+pub fn show(edit app: App, folder: Path) {
+  ui.intercept_keys(event => intercept(edit app, event))
+  ui.row(() => {
+    grid.legend()
+    if not app.is_saved() { ui.label("● unsaved", style: Style { bold: true }) }
   })
 
-  grid.legend()
   grid.show(edit app)
   if app.key() is some(key) {
     selected_cell(edit app, key)
@@ -25,14 +26,33 @@ pub fn show(edit app: App) {
 
   if ui.is_pressed(:char('A')) { app.ask_to_adopt() }
   if ui.is_pressed(:char('u'), help: "undo") { app.undo() }
-  if ui.is_pressed(:char('q'), help: "quit") { ui.quit() }
+  if ui.is_pressed(:char('r')) { _ = sync.run(edit app, folder, :reload) }
+  if ui.is_pressed(:char('s'), help: "save") { _ = sync.run(edit app, folder, :save) }
+  if ui.is_pressed(:char('q'), help: "quit") {
+    if app.is_saved() { ui.quit() } else { app.dialog = :quit }
+  }
+
   if app.dialog is none and app.notice is some(notice) {
     dialogs.show_notice(notice)
   } else {
     ui.key_help()
   }
 
-  dialogs.show(edit app)
+  dialogs.show(edit app, folder)
+}
+
+// Sees each key first, even in a dialog, and returns whether it took it.
+fn intercept(edit app: App, event: Event) -> Bool {
+  // A notice stays until the next key.
+  app.notice = none
+
+  // Ctrl-C ends the program only when there's nothing to lose.
+  if event is not :key(:char('c'), :ctrl) or (app.dialog is none and app.is_saved()) {
+    return false
+  }
+
+  app.dialog = if app.dialog is none { :quit } else { none }
+  true
 }
 
 fn selected_cell(edit app: App, key: Str) {

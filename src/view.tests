@@ -1,7 +1,10 @@
 // A Session runs the view with no terminal.
+import system { FakeDisk }
 import extra/tui { Frame }
 import ./contents { Contents }
 import ./samples { fr, fr_ca, shop, shop_contents }
+
+with Fs, Disk, FileInfo, FileControl = FakeDisk.new()
 
 const down = "\x1b[B"
 const right = "\x1b[C"
@@ -18,7 +21,7 @@ fn Editor.new(loaded: Contents = shop_contents(), size: (Int, Int) = (100, 24)) 
 }
 
 fn Editor.frame(edit self) -> Frame {
-  @session.render((edit provider) => with ui.View = edit provider { show(edit @app) })
+  @session.render((edit provider) => with ui.View = edit provider { show(edit @app, "app") })
 }
 
 // Types the keys, and returns the screen with each run of spaces made into one.
@@ -127,4 +130,20 @@ test "A asks before it approves a language for the first time" {
   expect editor.press(right + "A").contains("1 translation has never been approved.")
   expect editor.press("y").contains("✓ Hallo")
   expect editor.press("A").contains("nothing that awaits")
+}
+
+test "q asks first only while there's something unsaved" {
+  var editor = Editor.new()
+  expect editor.press(right + right + "a").contains("● unsaved")
+  expect editor.press(each("q", "\x03")).contains("aren't saved") and not editor.session.has_quit()
+  _ = editor.press(escape)
+  expect not editor.press("uq").contains("unsaved") and editor.session.has_quit()
+}
+
+test "a save that fails says why, and doesn't quit" {
+  Fs.write_file("app/en.json", "oops")
+  var editor = Editor.new()
+  screen = editor.press(right + right + "aqs")
+  expect screen.contains("Can't save: en.json, line 1") and screen.contains("● unsaved")
+  expect not editor.session.has_quit()
 }

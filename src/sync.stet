@@ -1,0 +1,51 @@
+// Saving and reloading. Both start by reading the files again, since the source is often reworded
+// in another window while the editor is open.
+import io
+import ./app { App, Goal }
+import ./contents { Problem }
+import ./folder as files
+import ./merge { Side }
+
+const lock_wait = 5s
+
+// Returns whether it reached its goal, and otherwise leaves a warning or a dialog in `app`.
+// `winner` decides any conflicts. With none, the user is asked.
+pub fn run(edit app: App, folder: Path, goal: Goal, winner: Side? = none) -> Bool {
+  app.dialog = none
+  attempt(edit app, folder, goal, winner) catch e {
+    reason = match e {
+      Problem(problem) => problem.message
+      io.Error(error) => error.unquoted()
+    }
+
+    app.warn(if goal is :reload { "Can't reload: {reason}" } else { "Can't save: {reason}" })
+    false
+  }
+}
+
+fn attempt(edit app: App, folder: Path, goal: Goal, winner: Side?) -> Bool {
+  // Two editors take turns, so that each merges all of what the other saved.
+  _lock = io.lock("{folder}/", lock_wait)
+  reading = files.load(folder, app.base.record.source)
+  mine = app.base.value.updated(app.catalog())
+  merged = merge.merge(app.base.value, mine, reading.contents, winner else :theirs)
+  if winner is none and not merged.conflicts.is_empty() {
+    app.dialog = :conflicts(merged.conflicts, goal)
+    return false
+  }
+
+  has_news = reading.contents != app.base.value
+  if has_news { app.start_again(reading.contents, merged.contents) }
+  if goal is :reload {
+    app.tell(if has_news { "Reloaded." } else { "The files haven't changed." })
+    return true
+  }
+
+  app.mark_unsaved()
+  reading.write(folder, merged.contents)
+  files.write_worklists(folder, app.catalog())
+  app.mark_saved(merged.contents)
+  news = if has_news { ", along with changes that were made elsewhere" } else { "" }
+  app.tell("Saved the files and the worklists{news}.")
+  true
+}
