@@ -10,6 +10,8 @@ pub type Dialog =
   | details(key: Text)
   | write(key: Text)
   | adopt(count: Size)
+  // `choice` is a row of the list, whose first is for no parent, and the rest for the languages.
+  | parent(choice: Size)
   | conflicts(List<Text>, Goal)
   | quit
 
@@ -93,7 +95,8 @@ fn App.apply(edit self, change: Change) {
   @history.apply(change) catch e {
     return match e {
       catalog.Refusal(refusal) => @warn(refusal.message)
-      fallbacks.Circular(circle) => @warn("No: {contents.describe_circle(@catalog(), circle)}")
+      fallbacks.Circular(circle) =>
+        @warn("Refused, as {contents.describe_circle(@catalog(), circle)}.")
     }
   }
 
@@ -137,6 +140,21 @@ pub fn App.ask_to_adopt(edit self) {
 }
 
 pub fn App.adopt(edit self) { @apply(:adopt(@column)) }
+
+pub fn App.ask_for_parent(edit self) {
+  if @column == source { return @warn("The source language has no parent.") }
+  @dialog =
+    :parent(if @catalog().fallbacks.parent(@column) is some(parent) { parent + 1 } else { 0 })
+}
+
+pub fn App.set_parent(edit self, choice: Size) {
+  parent = Size.of(choice - 1)
+  if parent == @catalog().fallbacks.parent(@column) {
+    @dialog = none
+  } else {
+    @apply(:set_parent(@column, parent))
+  }
+}
 
 // Selects what was undone, so that the user sees it.
 pub fn App.undo(edit self) {

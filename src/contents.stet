@@ -72,7 +72,7 @@ fn Contents.language(self, name: Str) -> Language {
 }
 
 pub fn describe_circle(loaded: Catalog, circle: fallbacks.Circular) -> Text {
-  "a circular fallback is refused: {loaded.names(circle.chain).join(" → ")}"
+  "the fallbacks go in a circle: {loaded.names(circle.chain).join(" → ")}"
 }
 
 // Returns what the files should hold for a catalog that was loaded from these contents. What's

@@ -29,9 +29,7 @@ test "a recorded parent comes before an implied one" {
 
 test "a circular chain in the record is refused" {
   expect with_languages(["en", "de", "fr", "fr-CA"], `{"fr": "de", "de": "fr-CA"}`)
-    .to_catalog() fails Problem {
-      message: "a circular fallback is refused: fr-CA → fr → de → fr-CA",
-    }
+    .to_catalog() fails Problem { message: "the fallbacks go in a circle: fr-CA → fr → de → fr-CA" }
 }
 
 test "a parent that has no file is refused" {

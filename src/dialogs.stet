@@ -8,7 +8,9 @@ import ./merge { Side }
 import ./sync
 
 const wide = ui.Length.percent(90)
+const narrow = ui.Length.fixed(70)
 const max_input_rows = 6
+const max_list_rows = 12
 
 pub fn show(edit app: App, folder: Path) {
   dialog = app.dialog else return
@@ -16,6 +18,7 @@ pub fn show(edit app: App, folder: Path) {
     :details(key) => full_details(edit app, key)
     :write(key) => write(edit app, key)
     :adopt(count) => adopt(edit app, count)
+    :parent(choice) => parent(edit app, choice)
     :conflicts(names, goal) => conflicts(edit app, folder, names, goal)
     :quit => quit(edit app, folder)
   }
@@ -46,7 +49,7 @@ fn write(edit app: App, key: Str) {
 }
 
 fn adopt(edit app: App, count: Size) {
-  ui.dialog("adopt", "Approve {app.catalog().name(app.column)}", () => {
+  ui.dialog("adopt", "Approve {app.catalog().name(app.column)}", width: narrow, () => {
     translations = count.with_noun("translation has", "translations have")
     ui.text("{translations} never been approved. Approve all for today's source?")
     if ui.is_pressed(:char('y'), help: "approve") { app.adopt() }
@@ -54,8 +57,27 @@ fn adopt(edit app: App, count: Size) {
   })
 }
 
+fn parent(edit app: App, choice: Size) {
+  ui.dialog("parent", "{app.catalog().name(app.column)} falls back to", width: narrow, () => {
+    count = app.catalog().languages.size + 1
+    chosen = ui.list("parents", count, choice, height: :fixed(min(count, max_list_rows)), row => {
+      text = if row == 0 {
+        "no parent"
+      } else {
+        app.catalog().names(app.catalog().fallbacks.chains[row - 1]).join(" → ")
+      }
+
+      ui.label(text, style: Style { reverse: row == choice })
+    })
+
+    if chosen != choice { app.dialog = :parent(chosen) }
+    if ui.is_pressed(:enter, help: "choose") { app.set_parent(chosen) }
+    footer(edit app)
+  })
+}
+
 fn conflicts(edit app: App, folder: Path, names: [Text], goal: Goal) {
-  ui.dialog("conflicts", "Changed both here and in the files", width: :fixed(60), () => {
+  ui.dialog("conflicts", "Changed both here and in the files", width: narrow, () => {
     ui.text(names.join(", "))
     ui.text("\nAll other changes are kept, whichever you choose.")
     if ui.is_pressed(:char('m'), help: "keep mine") { resolve(edit app, folder, goal, :mine) }
@@ -69,7 +91,7 @@ fn resolve(edit app: App, folder: Path, goal: Goal, winner: Side) {
 }
 
 fn quit(edit app: App, folder: Path) {
-  ui.dialog("quit", "Quit", width: :fixed(60), () => {
+  ui.dialog("quit", "Quit", width: narrow, () => {
     ui.text("You have changes that aren't saved.")
     if ui.is_pressed(:char('s'), help: "save and quit")
         and sync.run(edit app, folder, :save_and_quit) {

@@ -6,6 +6,7 @@ import ./samples { fr, fr_ca, shop, shop_contents }
 
 with Fs, Disk, FileInfo, FileControl = FakeDisk.new()
 
+const up = "\x1b[A"
 const down = "\x1b[B"
 const right = "\x1b[C"
 const left = "\x1b[D"
@@ -146,4 +147,18 @@ test "a save that fails says why, and doesn't quit" {
   screen = editor.press(right + right + "aqs")
   expect screen.contains("Can't save: en.json, line 1") and screen.contains("● unsaved")
   expect not editor.session.has_quit()
+}
+
+test "p changes where a language's users get their text" {
+  var editor = Editor.new()
+  screen = editor.press(right.repeat(3) + "p" + up + up + "\r")
+  expect screen.contains("fr-CA→en") and screen.contains("! Au panier ↑ Add to cart")
+  expect editor.press("p" + up + "\r").contains("! Au panier ✗ Add to cart")
+  expect editor.press("uu").contains("fr-CA→fr") and editor.app.is_saved()
+}
+
+test "a circular chain is refused, and spelled out" {
+  var editor = Editor.new()
+  screen = editor.press(right + right + "p" + down.repeat(4) + "\r")
+  expect screen.contains("circle: fr → fr-CA → fr") and editor.app.catalog() == shop()
 }
