@@ -1,8 +1,10 @@
 // The state of the editor, and what the user can do to it. There are no ports here.
+import unicode
 import ./catalog { Catalog, source }
 import ./contents { Contents }
 import ./fallbacks
 import ./history { Change, History }
+import ./worklist { Task }
 
 pub type Goal = save | save_and_quit | reload
 
@@ -13,6 +15,8 @@ pub type Dialog =
   // `choice` is a row of the list, whose first is for no parent, and the rest for the languages.
   | parent(choice: Size)
   | conflicts(List<Text>, Goal)
+  | search
+  | help
   | quit
 
 pub data Notice { text: Text, is_warning: Bool }
@@ -24,7 +28,10 @@ pub type App {
   history: History,
   // The history's changes as of the last save. It's none if no undo can get back to the files.
   saved_changes: List<Change>?,
-  // The key of each row of the grid.
+  // The size of each language's worklist.
+  pub readonly task_counts: List<Size> = [],
+  pub readonly search: Text = "",
+  // The key of each row of the grid. A row stays after an edit, even if it no longer matches.
   pub readonly rows: Frozen<List<Text>>,
   pub row: Size = 0,
   // A column's position is also its language's.
@@ -39,6 +46,7 @@ pub fn App.new(loaded: Contents) -> App {
   catalog = loaded.to_catalog()
   App {
     base: Frozen.of(loaded),
+    task_counts: count_tasks(catalog),
     rows: Frozen.of(catalog.keys()),
     history: History.new(catalog),
     saved_changes: List<Change>(),
@@ -48,14 +56,24 @@ pub fn App.new(loaded: Contents) -> App {
 // Carries on from files that someone else has changed. `merged` is those with the user's changes.
 pub fn App.start_again(edit self, on_disk: Contents, merged: Contents) {
   catalog = merged.to_catalog()
-  key = @key()
   @column = catalog.find(@catalog().name(@column)) else source
   @base = Frozen.of(on_disk)
+  @task_counts = count_tasks(catalog)
   @history = History.new(catalog)
   @saved_changes = if merged == on_disk { List<Change>() } else { none }
-  @rows = Frozen.of(catalog.keys())
-  @row = 0
-  if key is some(selected) { @select(@column, selected) }
+  @set_search(@search)
+}
+
+fn count_tasks(catalog: Catalog) -> List<Size> {
+  keys = catalog.keys()
+  List.filled_by(
+    catalog.languages.size,
+    language => keys.count(key => has_task(catalog, language, key)),
+  )
+}
+
+fn has_task(catalog: Catalog, language: Size, key: Str) -> Bool {
+  Task.of(catalog, language, key) is not none
 }
 
 pub fn App.is_saved(self) -> Bool { @saved_changes == @history.changes }
@@ -85,9 +103,55 @@ pub fn App.move_right(edit self) {
   if @column + 1 < @catalog().languages.size { @column += 1 }
 }
 
+// Goes to the next row that has work in this language, or from the source's column, in any.
+pub fn App.move_to_next_task(edit self) {
+  count = @rows.value.size
+  (first, end) = if @column == source {
+    (1, @catalog().languages.size)
+  } else {
+    (@column, @column + 1)
+  }
+
+  for step in 1..=count {
+    row = (@row + step) % count
+    for language in first..end {
+      if has_task(@catalog(), language, @rows.value[row]) {
+        @row = row
+        return
+      }
+    }
+  }
+
+  @tell("Nothing here is outdated or missing.")
+}
+
+pub fn App.start_searching(edit self) {
+  @draft = @search
+  @dialog = :search
+}
+
+// Keeps the rows whose key or text in any language has these words, in either case.
+pub fn App.set_search(edit self, take search: Text) {
+  selected = @key()
+  wanted = unicode.fold_simple(search)
+  @rows = Frozen.of(@catalog().keys().filter(key => mentions(@catalog(), key, wanted)))
+  @search = search
+  @row = @rows.value.find_where(key => key == selected) else 0
+}
+
+fn mentions(catalog: Catalog, key: Str, folded: Str) -> Bool {
+  unicode.fold_simple(key).contains(folded)
+    or catalog.languages.any(
+      language => language.messages.get(key) is some(text)
+        and unicode.fold_simple(text).contains(folded)
+    )
+}
+
+// If the search hides the message, it's cleared.
 fn App.select(edit self, language: Size, key: Str) {
+  if not @rows.value.any(each => each == key) { @set_search("") }
+  @row = @rows.value.find_where(each => each == key) else panic("every message has a row")
   @column = language
-  if @rows.value.find_where(each => each == key) is some(row) { @row = row }
 }
 
 // Makes the change and closes the dialog, or else says why it was refused.
@@ -100,6 +164,7 @@ fn App.apply(edit self, change: Change) {
     }
   }
 
+  @task_counts = count_tasks(@catalog())
   @dialog = none
 }
 
@@ -159,6 +224,7 @@ pub fn App.set_parent(edit self, choice: Size) {
 // Selects what was undone, so that the user sees it.
 pub fn App.undo(edit self) {
   change = @history.undo() else return @tell("There's nothing to undo.")
+  @task_counts = count_tasks(@catalog())
   match change {
     :write(language, key, _) | :approve(language, key) | :remove(language, key) => {
       @select(language, key)

@@ -12,6 +12,22 @@ const narrow = ui.Length.fixed(70)
 const max_input_rows = 6
 const max_list_rows = 12
 
+const key_guide = [
+  ("arrows", "move, as do Page Up, Page Down, Home and End"),
+  ("n", "go to the next message that needs work"),
+  ("/", "show only the messages that contain some text"),
+  ("v", "view all of a long message"),
+  ("Enter", "edit a translation and approve it, or reword the source"),
+  ("a", "approve a translation as it is"),
+  ("A", "approve all in this language that were never approved"),
+  ("x", "remove a translation, so that the cell falls back"),
+  ("p", "choose this language's parent"),
+  ("u", "undo"),
+  ("r", "reload the files, keeping your changes"),
+  ("s", "save the files and the worklists"),
+  ("q", "quit"),
+]
+
 pub fn show(edit app: App, folder: Path) {
   dialog = app.dialog else return
   match dialog {
@@ -20,6 +36,8 @@ pub fn show(edit app: App, folder: Path) {
     :adopt(count) => adopt(edit app, count)
     :parent(choice) => parent(edit app, choice)
     :conflicts(names, goal) => conflicts(edit app, folder, names, goal)
+    :search => search(edit app)
+    :help => help(edit app)
     :quit => quit(edit app, folder)
   }
 }
@@ -88,6 +106,25 @@ fn conflicts(edit app: App, folder: Path, names: [Text], goal: Goal) {
 
 fn resolve(edit app: App, folder: Path, goal: Goal, winner: Side) {
   if sync.run(edit app, folder, goal, winner) and goal is :save_and_quit { ui.quit() }
+}
+
+fn search(edit app: App) {
+  ui.dialog("search", "Search", width: narrow, () => {
+    if ui.text_input("search", edit app.draft, placeholder: "part of a key or a message") {
+      app.set_search(app.draft)
+      app.dialog = none
+    }
+
+    footer(edit app)
+  })
+}
+
+fn help(edit app: App) {
+  ui.dialog("help", "Keys", width: narrow, () => {
+    for (key, meaning) in key_guide { ui.label(key.pad_end(8) + meaning) }
+    ui.text("\nThe number beside a language is the size of its worklist.")
+    footer(edit app)
+  })
 }
 
 fn quit(edit app: App, folder: Path) {

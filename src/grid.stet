@@ -72,6 +72,7 @@ fn title(app: App, language: Size, visible: [Size]) -> Text {
     text += "→{app.catalog().name(parent)}"
   }
 
+  if app.task_counts[language] > 0 { text += " ({app.task_counts[language]})" }
   if not visible.has(language - 1) { text = "‹ {text}" }
   if language + 1 < app.catalog().languages.size and not visible.has(language + 1) { text += " ›" }
   text

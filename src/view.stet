@@ -17,18 +17,22 @@ pub fn show(edit app: App, folder: Path) {
     if not app.is_saved() { ui.label("● unsaved", style: Style { bold: true }) }
   })
 
+  if not app.search.is_empty() { search_line(edit app) }
   grid.show(edit app)
   if app.key() is some(key) {
     selected_cell(edit app, key)
   } else {
-    ui.label("There are no messages.")
+    ui.label(if app.search.is_empty() { "The source has no messages." } else { "Nothing matches." })
   }
 
+  if ui.is_pressed(:char('n'), help: "next") { app.move_to_next_task() }
+  if ui.is_pressed(:char('/')) { app.start_searching() }
   if ui.is_pressed(:char('A')) { app.ask_to_adopt() }
   if ui.is_pressed(:char('p')) { app.ask_for_parent() }
   if ui.is_pressed(:char('u'), help: "undo") { app.undo() }
   if ui.is_pressed(:char('r')) { _ = sync.run(edit app, folder, :reload) }
   if ui.is_pressed(:char('s'), help: "save") { _ = sync.run(edit app, folder, :save) }
+  if ui.is_pressed(:char('?'), help: "keys") { app.dialog = :help }
   if ui.is_pressed(:char('q'), help: "quit") {
     if app.is_saved() { ui.quit() } else { app.dialog = :quit }
   }
@@ -54,6 +58,12 @@ fn intercept(edit app: App, event: Event) -> Bool {
 
   app.dialog = if app.dialog is none { :quit } else { none }
   true
+}
+
+fn search_line(edit app: App) {
+  found = app.rows.value.size.with_noun("message", "messages")
+  ui.label("{found} with \"{app.search}\". Esc shows all.", style: Style { color: :cyan })
+  if ui.is_pressed(:escape) { app.set_search("") }
 }
 
 fn selected_cell(edit app: App, key: Str) {

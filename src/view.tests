@@ -38,7 +38,7 @@ fn screen_after(keys: Str) -> Text {
 
 test "each cell shows its mark and what users see" {
   expect screen_after("").lines()[1..5] == [
-    "key en (source) de fr fr-CA→fr",
+    "key en (source) de (3) fr (2) fr-CA→fr (2)",
     "cart Add to cart ✗ Add to cart ! Au panier ↑! Au panier",
     "hello Hello ! Hallo ✓ Bonjour ✓ Allô",
     "quit Quit ✗ Quit ✗ Quit ✗ Quit",
@@ -53,8 +53,8 @@ test "the arrows move the selected cell, and stop at the edges" {
 
 test "a narrow screen keeps the source beside the selected language" {
   var editor = Editor.new(size: (60, 24))
-  expect editor.press("").contains("key en (source) de ›\n")
-  expect editor.press(right + right).contains("key en (source) ‹ fr ›\n")
+  expect editor.press("").contains("key en (source) de (3) ›\n")
+  expect editor.press(right + right).contains("key en (source) ‹ fr (2) ›\n")
 }
 
 test "selecting an outdated cell shows the words that changed in the source" {
@@ -161,4 +161,29 @@ test "a circular chain is refused, and spelled out" {
   var editor = Editor.new()
   screen = editor.press(right + right + "p" + down.repeat(4) + "\r")
   expect screen.contains("circle: fr → fr-CA → fr") and editor.app.catalog() == shop()
+}
+
+test "n skips what's current, wraps around, and says when the language is done" {
+  var editor = Editor.new()
+  expect editor.press(right + right + "n").contains("quit · fr · missing")
+  expect editor.press("\rQuitter\rn").contains("cart · fr · outdated")
+  screen = editor.press("an")
+  expect screen.contains("Nothing here is outdated") and screen.contains("de (3) fr fr-CA→fr\n")
+}
+
+test "a search looks in every language, and Esc keeps the selected message" {
+  var editor = Editor.new()
+  screen = editor.press("/ALLÔ\r")
+  expect screen.contains("1 message with") and not screen.contains("cart")
+  restored = editor.press(escape)
+  expect restored.contains("Add to cart") and restored.contains("hello · en · source")
+}
+
+test "undo brings back a row that the search hides" {
+  expect screen_after("\r!\r/nothing\r").contains("Nothing matches.")
+  expect screen_after("\r!\r/nothing\ru").contains("cart · en · source")
+}
+
+test "? lists the keys" {
+  expect screen_after("?").contains("p choose this language's parent")
 }
