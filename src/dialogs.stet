@@ -56,12 +56,8 @@ fn write(edit app: App, key: Str) {
     ui.separator()
     if ui.text_input("text", edit app.draft, max_rows: max_input_rows) { app.finish_writing(key) }
 
-    // The input takes these keys. They're only here to be listed.
-    _ = ui.is_pressed(
-      :enter,
-      help: if app.column == source { "reword" } else { "approve this text" },
-    )
-    _ = ui.is_pressed(:char('j'), mods: :ctrl, help: "new line")
+    action = if app.column == source { "rewords the source" } else { "approves this text" }
+    ui.label("Enter {action}. Ctrl-J starts a new line.", style: Style { dim: true })
     footer(edit app)
   })
 }

@@ -7,7 +7,7 @@ import ./dialogs
 import ./grid
 import ./sync
 
-const details_height = 8
+const details_height = ui.Length.percent(35)
 
 // This runs again after every key, so the state changes only inside a handler.
 pub fn show(edit app: App, folder: Path) {
@@ -68,7 +68,7 @@ fn search_line(edit app: App) {
 
 fn selected_cell(edit app: App, key: Str) {
   title = details.title(app.catalog(), app.column, key)
-  ui.panel(title, height: :fixed(details_height), padding: (1, 0), () => {
+  ui.panel(title, height: details_height, padding: (1, 0), () => {
     details.show(app.catalog(), app.column, key)
   })
 

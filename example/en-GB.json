@@ -1,0 +1,3 @@
+{
+  "product.color": "Colour"
+}
