@@ -86,7 +86,7 @@ pub fn App.mark_saved(edit self, saved: Contents) {
   @saved_changes = @history.changes
 }
 
-pub fn App.catalog(self) -> read Catalog { @history.now }
+pub fn App.catalog(self) -> read Catalog { @history.now() }
 
 // The key of the selected row, or none if there are no rows.
 pub fn App.key(self) -> Text? { @rows.value.get(@row) }

@@ -15,11 +15,7 @@ pub data Approval is Json { source: Text, text: Text }
 // `messages` has only the language's own text, and is what its file holds.
 pub data Language { name: Text, messages: Messages, approvals: Map<Text, Approval> = Map() }
 
-// The languages are Frozen so that changing a copy of a Catalog copies just one of them.
-pub type Catalog {
-  pub readonly languages: List<Frozen<Language>>,
-  pub readonly fallbacks: Fallbacks,
-}
+pub type Catalog { pub readonly languages: List<Language>, pub readonly fallbacks: Fallbacks }
   claim @languages.size > 0 and @fallbacks.chains.size == @languages.size
   claim @fallbacks.parent(source) is none
 
@@ -34,7 +30,7 @@ pub table Refusal   | message: Str {
 }
 
 // The first language is the source. None of them has a parent yet.
-pub fn Catalog.new(take languages: List<Frozen<Language>>) -> Catalog {
+pub fn Catalog.new(take languages: List<Language>) -> Catalog {
   require languages.size > 0
 
   claim identical(result.languages, old languages)
@@ -157,7 +153,7 @@ pub fn Catalog.reword(edit self, key: Str, text: Str) {
   claim only_cell_differs(old self, self, source, key)
   claim identical(@languages[source].approvals, (old @languages)[source].approvals)
 
-  @languages[source].edit_value(own => own.messages[key] = text)
+  @languages[source].messages[key] = text
 }
 
 // Gives a language its own text, made from today's source.
@@ -182,10 +178,8 @@ pub fn Catalog.translate(edit self, language: Size, key: Str, text: Str) {
   if @would_copy(language, key, text) { fail Refusal.same_as_inherited }
 
   approval = Approval { source: @wording(key), text }
-  @languages[language].edit_value(own => {
-    own.messages[key] = text
-    own.approvals[key] = approval
-  })
+  @languages[language].messages[key] = text
+  @languages[language].approvals[key] = approval
 }
 
 // Text that the language already has isn't a copy, even if its parent says the same.
@@ -224,10 +218,8 @@ pub fn Catalog.remove(edit self, language: Size, key: Str) {
   if @own_text(language, key) is none { fail Refusal.no_own_text }
 
   // Unlike `swap_remove`, this keeps the order of the file.
-  @languages[language].edit_value(own => {
-    own.messages.retain((other, _) => other != key)
-    own.approvals.retain((other, _) => other != key)
-  })
+  @languages[language].messages.retain((other, _) => other != key)
+  @languages[language].approvals.retain((other, _) => other != key)
 }
 
 // In particular, the languages that inherit the cell get no text of their own.
@@ -238,7 +230,7 @@ spec fn only_cell_differs(before: Catalog, after: Catalog, language: Size, key: 
     and every other in 0..after.languages.size {
       other == language or identical(after.languages[other], before.languages[other])
     }
-    and only_key_differs(before.languages[language].value, after.languages[language].value, key)
+    and only_key_differs(before.languages[language], after.languages[language], key)
 }
 
 spec fn only_key_differs(before: Language, after: Language, key: Str) -> Bool {

@@ -47,7 +47,7 @@ pub fn Contents.to_catalog(self) -> Catalog fails Problem {
   }
 
   names = [@record.source] + @messages.keys().filter(name => name != @record.source).sorted()
-  var loaded = Catalog.new(names.map(name => Frozen.of(@language(name))))
+  var loaded = Catalog.new(names.map(name => @language(name)))
   for language in 1..names.size {
     name = names[language]
     parent_name = @parent(name) else continue

@@ -10,27 +10,35 @@ pub type Change =
   | remove(language: Size, key: Text)
   | set_parent(language: Size, parent: Size?)
 
+// The catalogs are Frozen so that copying a History is cheap. Each `edit_value` copies a whole one,
+// so a loop belongs inside that call, and not around it.
 pub type History {
-  start: Catalog,
+  start: Frozen<Catalog>,
   pub readonly changes: List<Change> = [],
-  pub readonly now: Catalog,
+  latest: Frozen<Catalog>,
 }
 
-pub fn History.new(start: Catalog) -> History { History { start, now: start } }
+pub fn History.new(take catalog: Catalog) -> History {
+  start = Frozen.of(catalog)
+  History { start, latest: start }
+}
+
+pub fn History.now(self) -> read Catalog { @latest.value }
 
 pub fn History.apply(edit self, take change: Change) {
-  make(edit @now, change)
+  @latest.edit_value(catalog => make(edit catalog, change))
   @changes.push(change)
 }
 
 // Returns the change that was undone.
 pub fn History.undo(edit self) -> Change? {
   last = try @changes.pop()
-  @now = @start
+  var catalog = copy @start.value
   for change in @changes {
-    make(edit @now, change) catch _ { panic("a change that was accepted is accepted again") }
+    make(edit catalog, change) catch _ { panic("a change that was accepted is accepted again") }
   }
 
+  @latest = Frozen.of(catalog)
   last
 }
 

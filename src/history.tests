@@ -6,8 +6,9 @@ test "adopting approves only what has never been approved, and isn't empty" {
   var history = History.new(loaded.to_catalog())
   history.apply(:adopt(de))
   history.apply(:adopt(fr))
-  expect history.now.status(de, "hello") == :current
-  expect history.now.status(de, "quit") == :outdated and history.now.status(fr, "cart") == :outdated
+  expect history.now().status(de, "hello") == :current
+  expect history.now().status(de, "quit") == :outdated
+    and history.now().status(fr, "cart") == :outdated
 }
 
 // With so few choices, generated steps often meet the same cell and the same text.
@@ -37,15 +38,15 @@ fn Step.change(self) -> Change? {
 test "undo agrees with a list of whole versions" (steps: List<Step>) {
   var history = History.new(shop()), earlier = List<Catalog>()
   for step in steps {
-    before = copy history.now
+    before = copy history.now()
     change = step.change() else {
       expect (history.undo() is none) == earlier.is_empty()
-      expect history.now == (earlier.pop() else before)
+      expect history.now() == (earlier.pop() else before)
       continue
     }
 
     history.apply(change) catch _ {
-      expect history.now == before
+      expect history.now() == before
       continue
     }
 

@@ -13,8 +13,8 @@ pub fn shop() -> Catalog {
   english =
     Map<Text, Text>.of_pairs([("cart", "Add to cart"), ("hello", "Hello"), ("quit", "Quit")])
   var shop = Catalog.new([
-    Frozen.of(Language { name: "en", messages: english }),
-    Frozen.of(Language { name: "de", messages: Map.of_pairs([("hello", "Hallo")]) }),
+    Language { name: "en", messages: english },
+    Language { name: "de", messages: Map.of_pairs([("hello", "Hallo")]) },
     translated("fr", [("cart", "Add to basket", "Au panier"), ("hello", "Hello", "Bonjour")]),
     translated("fr-CA", [("hello", "Hello", "Allô")]),
   ])
@@ -33,12 +33,12 @@ pub fn shop_contents() -> Contents {
 }
 
 // Each row has a key, the source that was approved, and the translation.
-fn translated(name: Str, rows: [(Str, Str, Str)]) -> Frozen<Language> {
+fn translated(name: Str, rows: [(Str, Str, Str)]) -> Language {
   var language = Language { name, messages: Map() }
   for (key, source, text) in rows {
     language.messages[key] = text
     language.approvals[key] = Approval { source, text }
   }
 
-  Frozen.of(language)
+  language
 }

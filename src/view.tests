@@ -1,4 +1,5 @@
 // A Session runs the view with no terminal.
+import json
 import system { FakeDisk }
 import extra/tui { Frame }
 import ./contents { Contents }
@@ -186,4 +187,26 @@ test "undo brings back a row that the search hides" {
 
 test "? lists the keys" {
   expect screen_after("?").contains("p choose this language's parent")
+}
+
+test "no keys crash the editor, at any size" (choices: List<u8>, columns: u8, rows: u8) {
+  for name, messages in shop_contents().messages {
+    Fs.write_file("app/{name}.json", json.encode(messages))
+  }
+
+  var editor = Editor.new(size: (columns, Int(rows) % 40))
+  _ = editor.frame()
+  for choice in choices.first_items(40) {
+    events = editor.session.active_events() + [:key(:char('z'), :plain), :key(:enter, :plain)]
+    editor.session.send_event(events[choice % events.size])
+    _ = editor.frame()
+    expect editor.app.key() is not none or editor.app.rows.value.is_empty()
+  }
+}
+
+test "a source with no messages and no translations can be opened" {
+  var loaded = shop_contents()
+  loaded.messages = Map.of_pairs([("en", Map<Text, Text>())])
+  var editor = Editor.new(loaded)
+  expect editor.press(right + "n\raxvApu").contains("The source has no messages.")
 }

@@ -1,40 +1,72 @@
-// Types into the built program, PROGRAM, on a terminal of its own, and checks what it draws.
+// Types into the built program, PROGRAM, on a terminal of its own, with 20,000 messages in each of
+// 21 languages. Each step has to answer within `patience`.
 import exec
 import io
+import json
 import net
 import settings
 import tasks
 import extra/tui
 
-// Plays the program's output on `screen`, which is a terminal emulator, until that shows `text`.
-fn wait_for(terminal: net.Conn, edit screen: tui.Pane, text: Str) {
+const message_count = 20_000
+const patience = 30s
+const languages: List<Text> = ["de", "es", "fr", "it", "ja", "ko", "nl", "pt", "sv", "zh"]
+
+fn write_language(name: Str, every_nth: Size) {
+  require every_nth > 0
+
+  var messages = Map<Text, Text>()
+  for number in 0..message_count by every_nth {
+    messages["message.{number}"] = "{name} {number}, and enough words for a real message"
+  }
+
+  io.save("app/{name}.json", json.encode(messages))
+}
+
+// Types the keys, and plays the output on `screen`, which is an emulator, until that shows `text`.
+fn press(terminal: net.Conn, edit screen: tui.Pane, keys: Str, text: Str) {
+  started = Clock.monotonic()
+  terminal.add(keys.bytes)
   while not screen.frame(0).text().contains(text) {
-    output = tasks.limit_waits(10s, () => terminal.next()) catch _ { none }
+    output = tasks.limit_waits(patience, () => terminal.next()) catch _ { none }
     _ = screen.push(output else panic("it didn't show {text}, but {screen.frame(0).text()}"))
   }
+
+  Console.print("{(Clock.monotonic() - started).ms()} ms until {text}")
 }
 
 fn main() {
   program = settings.program("PROGRAM") else panic("PROGRAM isn't set")
+  io.make_folders("app")
+  write_language("en", 1)
+  for name in languages {
+    write_language(name, 1)
+    write_language("{name}-XX", 10)
+  }
+
   options = exec.Start {
     input: :terminal,
     output: :terminal,
     rows: 24,
-    columns: 80,
+    columns: 100,
     input_permit: exec.any_input(),
   }
 
-  io.make_folders("app")
-  io.save("app/en.json", `{"cart": "Add to cart"}`)
-  io.save("app/fr.json", `{"cart": "Au panier"}`)
-
   :started(child) = exec.start("{program} app", options) else panic("it didn't start")
   terminal = Exec.stream(child, :input) else panic("it has no terminal")
-  var screen = tui.Pane.new(80, 24, 0)
-  wait_for(terminal, edit screen, "! Au panier")
+  var screen = tui.Pane.new(100, 24, 0)
+  press(terminal, edit screen, "", "de (20000)")
+  press(terminal, edit screen, "\x1b[CAy", "✓ de 0")
+  press(terminal, edit screen, "\x1b[D\x1b[F", "message.19999 · en")
+  press(terminal, edit screen, "\r!\r\x1b[C", `message{+!+}`)
+  press(terminal, edit screen, "a", "de · current")
+  press(terminal, edit screen, "u", "de · outdated")
+  press(terminal, edit screen, "/zh 19999\r", "1 message with")
+  press(terminal, edit screen, "s", "Saved")
   terminal.add("q".bytes)
 
   // Read to the end, since it can't end while the terminal's buffer is full.
-  while tasks.limit_waits(10s, () => terminal.next()) is not none {}
+  while tasks.limit_waits(patience, () => terminal.next()) is not none {}
   if not exec.wait_for_end(child) is :exited(0) { panic("it didn't end cleanly") }
+  if not io.read_text("app/worklists/de.txt").contains("To review (1)") { panic("wrong worklist") }
 }

@@ -1,0 +1,158 @@
+// Runs generated sessions, in which someone else edits the files too, beside a model of the spec.
+import json
+import system { FakeDisk }
+
+with Fs, Disk, FileInfo, FileControl = FakeDisk.new()
+
+const names: List<Text> = ["en", "de", "fr", "fr-CA"]
+
+type Position = Int where 0 <= it <= 3
+type Name = cart | quit
+type Word = one | two
+
+type Step =
+  | write(Position, Name, Word)
+  | approve(Position, Name)
+  | remove(Position, Name)
+  | set_parent(Position, Position?)
+  | restart
+  | save_then_write_elsewhere(Position, Name, Word)
+
+// `approved` has the source and the text of each approval.
+type Model {
+  texts: Map<(Int, Name), Text> = Map.of(Name.all, key => ((0, key), "one")),
+  approved: Map<(Int, Name), (Text, Text)> = Map(),
+  parents: List<Int?> = [none, none, none, 2],
+}
+
+fn Model.owner(self, language: Int?, key: Name) -> Int? {
+  here = try language
+  if @texts.has((here, key)) { here } else { @owner(@parents[here], key) }
+}
+
+fn Model.leads_to(self, language: Int?, target: Int) -> Bool {
+  language is some(here) and (here == target or @leads_to(@parents[here], target))
+}
+
+fn Model.approve(edit self, language: Int, key: Name) {
+  if @texts.get((language, key)) is some(text) {
+    @approved[(language, key)] = (@texts[(0, key)], text)
+  }
+}
+
+fn Model.write(edit self, language: Int, key: Name, text: Str) {
+  is_inherited = @owner(@parents[language], key) is some(from) and @texts[(from, key)] == text
+  if is_inherited and @texts.get((language, key)) != text { return }
+  @texts[(language, key)] = text
+  @approve(language, key)
+}
+
+fn Model.file(self, language: Int) -> Map<Text, Text> {
+  var messages = Map<Text, Text>()
+  for (owner, key), text in @texts {
+    if owner == language { messages[key.name] = text }
+  }
+
+  messages
+}
+
+fn Model.expect_same_cells(self, app: App) {
+  for language in 1..names.size {
+    for key in Name.all {
+      owner = @owner(language, key)
+      text = @texts[(owner else 0, key)]
+      expect app.catalog().shown(language, key.name) == text
+      expect app.catalog().status(language, key.name) == match owner {
+        none => :missing
+        some(from) if from != language => :inherited(from)
+        some(_) if @approved.get((language, key)) == (@texts[(0, key)], text) => :current
+        some(_) => :outdated
+      }
+    }
+  }
+}
+
+fn Model.write_file(self, language: Int) {
+  Fs.write_file("app/{names[language]}.json", json.encode(@file(language)))
+}
+
+fn start() -> App { App.new(files.load("app", none).contents) }
+
+fn App.go_to(edit self, language: Size) {
+  while @column < language { @move_right() }
+  while @column > language { @move_left() }
+}
+
+fn save_and_check(edit app: App, model: Model) {
+  expect run(edit app, "app", :save) and app.is_saved()
+  for language, name in names {
+    expect json.decode<Map<Text, Text>>(io.read("app/{name}.json")) == model.file(language)
+  }
+}
+
+test "the cells and the saved files agree with a model" (steps: List<Step>) {
+  var model = Model {}
+  for language in 0..names.size { model.write_file(language) }
+  var app = start()
+  for step in steps {
+    match step {
+      :write(language, key, word) => {
+        app.go_to(language)
+        app.draft = word.name
+        app.finish_writing(key.name)
+        model.write(language, key, word.name)
+      }
+      :approve(language, key) => {
+        app.go_to(language)
+        app.approve(key.name)
+        model.approve(language, key)
+      }
+      :remove(language, key) => {
+        app.go_to(language)
+        app.remove(key.name)
+        if language > 0 and model.texts.swap_remove((language, key)) is not none {
+          _ = model.approved.swap_remove((language, key))
+        }
+      }
+      :set_parent(language, parent) => {
+        app.go_to(language)
+        app.set_parent(if parent is some(other) { other + 1 } else { 0 })
+        if language > 0 and not model.leads_to(parent, language) {
+          model.parents[language] = parent
+        }
+      }
+      :restart => {
+        save_and_check(edit app, model)
+        app = start()
+      }
+      :save_then_write_elsewhere(language, key, word) => {
+        save_and_check(edit app, model)
+        model.texts[(language, key)] = word.name
+        model.write_file(language)
+        expect run(edit app, "app", :reload) and app.is_saved()
+      }
+    }
+
+    model.expect_same_cells(app)
+  }
+
+  save_and_check(edit app, model)
+}
+
+test "whichever write fails, the changes stay unsaved until a later save works" {
+  var model = Model {}
+  for language in 0..names.size { model.write_file(language) }
+  var app = start()
+  for language in 1..=2 {
+    app.go_to(language)
+    app.draft = "two"
+    app.finish_writing("cart")
+    model.write(language, :cart, "two")
+  }
+
+  Fs.failing_changes = [each(0..40)]
+  expect run(edit app, "app", :save) == app.is_saved()
+  Fs.failing_changes = []
+  save_and_check(edit app, model)
+  model.expect_same_cells(start())
+}
