@@ -16,3 +16,27 @@
 5. A cell shows what users will see: the text of the nearest language in its chain that has one.
 6. Saving never loses a message that I didn't change, even if someone else has just edited the files.
 7. A translator's worklist has every message that's outdated or missing in their language.
+
+## Other rules
+- A file is a language's only if its name is shaped like a tag: two or three letters, and then any
+  parts after `-` or `_`. Other files are ignored.
+- The program doesn't start if a file is damaged or nested, if the recorded parents are circular or
+  name a language that has no file, or if `--source` differs from the recorded source.
+- Only the latest approval is remembered, so going back to a wording before that isn't current.
+- The source language has no parent, but may be one. Then nothing is missing in its child, which
+  suits en-GB.
+- The source's file decides which rows there are, and their order. Keys are added and removed there,
+  outside the editor. Other keys in a translation's file aren't shown, and are kept.
+- Approvals are kept for a key or a file that has gone, in case it comes back.
+- Typing exactly the text that a cell would inherit is refused. Text that a region already has stays
+  its own, even if it equals its parent's.
+- An empty text can't be typed. One that's in a file counts as the language's own, and `A` skips it.
+- A message that's missing in a language with a parent is listed in its worklist as waiting, and is
+  to be translated by the last language in the chain.
+- A save rewrites only the files that changed. They keep their order and indentation, and new keys
+  go at the end.
+- Each file is saved whole or not at all. A save that's cut short between files can leave cells
+  outdated, but never wrongly current.
+- Undo goes back past a save, but not past a save or a reload that took in someone else's changes.
+- `q` and Ctrl-C ask before dropping unsaved changes. If the terminal closes or a signal stops the
+  program, they're saved, except for any that conflict with the files.
