@@ -90,7 +90,7 @@ pub fn Catalog.status(self, language: Size, key: Str) -> Status {
   claim (result is :current | :outdated) == own.messages.has(key)
   claim (result is :missing) == every each in chain { not @languages[each].messages.has(key) }
   claim if result is :inherited(from) {
-    from != language and chain.has(from) and @languages[from].messages.has(key)
+    from != language and chain.first_where(each => @languages[each].messages.has(key)) == from
   }
 
   if language == source { return :current }

@@ -116,3 +116,14 @@ test "the user decides about a message that was also changed in the file" with s
     expect saved("fr") == [expected, "Salut"]
   })
 }
+
+test "a conflict on the way out is settled, even if the file was deleted" with scenarios {
+  with_app(() => {
+    editor = start()
+    press(editor, right + "\r!\r", "unsaved")
+    scenarios.main_host().edit_disk(disk => _ = disk.files.swap_remove("app/fr.json"))
+    press(editor, "qs", "cart in fr")
+    editor.type_text("m")
+    expect editor.wait_for_exit(5s) == 0 and saved("fr") == ["Au panier!"]
+  })
+}

@@ -210,3 +210,14 @@ test "a source with no messages and no translations can be opened" {
   var editor = Editor.new(loaded)
   expect editor.press(right + "n\raxvApu").contains("The source has no messages.")
 }
+
+test "a reload that fails says why, and keeps the table" {
+  Fs.write_file("app/en.json", "oops")
+  screen = screen_after("r")
+  expect screen.contains("Can't reload: en.json, line 1") and screen.contains("Au panier")
+}
+
+test "Ctrl-C in a dialog only closes it" {
+  var editor = Editor.new()
+  expect not editor.press("\rdraft\x03").contains("draft") and not editor.session.has_quit()
+}
