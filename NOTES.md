@@ -20,8 +20,9 @@
 ## Other rules
 - A file is a language's only if its name is shaped like a tag: two or three letters, and then any
   parts after `-` or `_`. Other files are ignored.
-- The program doesn't start if a file is damaged or nested, if the recorded parents are circular or
-  name a language that has no file, or if `--source` differs from the recorded source.
+- The program doesn't start if a file is damaged or nested, or if `--source` differs from the
+  recorded source. Nor does it if the recorded parents are circular, give the source a parent, or
+  have a language in the folder fall back to one that has no file.
 - Only the latest approval is remembered, so going back to a wording before that isn't current.
 - The source language has no parent, but may be one. Then nothing is missing in its child, which
   suits en-GB.

@@ -160,7 +160,7 @@ fn App.apply(edit self, change: Change) {
     return match e {
       catalog.Refusal(refusal) => @warn(refusal.message)
       fallbacks.Circular(circle) =>
-        @warn("Refused, as {contents.describe_circle(@catalog(), circle)}.")
+        @warn("Refused, as {contents.describe_circle(@catalog().names(circle.chain))}.")
     }
   }
 

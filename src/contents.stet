@@ -36,8 +36,20 @@ fn Contents.implied_parent(self, name: Str) -> Text? {
     .max_by(other => other.size)
 }
 
+// The source's name implies nothing, so en-US doesn't fall back to en if it's the source.
 fn Contents.parent(self, name: Str) -> Text? {
-  if @record.parents.has(name) { @record.parents[name] } else { @implied_parent(name) }
+  if @record.parents.has(name) { return @record.parents[name] }
+  if name == @record.source { none } else { @implied_parent(name) }
+}
+
+// Follows the parents from this language, and returns the circle that they lead into, if any.
+fn Contents.circle_from(self, name: Str) -> List<Text>? {
+  var chain: List<Text> = [name]
+  loop {
+    parent = try @parent(chain[chain.size - 1])
+    if chain.find(parent) is some(start) { return chain[start..] + [parent] }
+    chain.push(parent)
+  }
 }
 
 // The source comes first, and the rest are sorted, which puts a region after its language.
@@ -56,10 +68,21 @@ pub fn Contents.to_catalog(self) -> Catalog fails Problem {
 
     loaded.set_parent(language, parent) catch e {
       match e {
-        fallbacks.Circular(circle) => fail Problem { message: describe_circle(loaded, circle) }
+        fallbacks.Circular(circle) => fail Problem {
+          message: describe_circle(loaded.names(circle.chain)),
+        }
         catalog.Refusal(_) => panic("only the source is refused any parent")
       }
     }
+  }
+
+  // The record can also name a parent for the source, or for a language whose file is away.
+  for name, _ in @record.parents {
+    if @circle_from(name) is some(circle) { fail Problem { message: describe_circle(circle) } }
+  }
+
+  if @parent(@record.source) is some(parent) {
+    fail Problem { message: "{@record.source} is the source, so it can't fall back to {parent}" }
   }
 
   loaded
@@ -71,8 +94,8 @@ fn Contents.language(self, name: Str) -> Language {
   Language { name, messages: @messages[name], approvals: @record.approvals.get(name) else Map() }
 }
 
-pub fn describe_circle(loaded: Catalog, circle: fallbacks.Circular) -> Text {
-  "the fallbacks go in a circle: {loaded.names(circle.chain).join(" → ")}"
+pub fn describe_circle(names: [Text]) -> Text {
+  "the fallbacks go in a circle: {names.join(" → ")}"
 }
 
 // Returns what the files should hold for a catalog that was loaded from these contents. What's

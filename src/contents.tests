@@ -11,6 +11,15 @@ fn chains(contents: Contents) -> List<Text> {
   loaded.fallbacks.chains.map(chain => loaded.names(chain).join(" "))
 }
 
+fn problem_in(contents: Contents) -> Text? {
+  _ = contents.to_catalog() catch problem { return problem.message }
+  none
+}
+
+fn problem_with(parents: Str) -> Text? {
+  problem_in(with_languages(["en", "en-GB", "fr"], parents))
+}
+
 expect is_language_name(each("fr", "fil", "pt_BR", "zh-Hant-TW", "es-419"))
 expect not is_language_name(each("", "f", "package", "fr-", "-fr", "fr.old", "12", "fr CA"))
 
@@ -30,6 +39,37 @@ test "a recorded parent comes before an implied one" {
 test "a circular chain in the record is refused" {
   expect with_languages(["en", "de", "fr", "fr-CA"], `{"fr": "de", "de": "fr-CA"}`)
     .to_catalog() fails Problem { message: "the fallbacks go in a circle: fr-CA → fr → de → fr-CA" }
+}
+
+test "a circle is refused even if it goes through the source, or languages that have no file" {
+  (parents, circle) = each(
+    (`{"en": "fr", "fr": "en"}`, "en → fr → en"),
+    (`{"en": "en"}`, "en → en"),
+    (`{"en": "en-GB"}`, "en → en-GB → en"),
+    (`{"ca": "es", "es": "pt", "pt": "es"}`, "es → pt → es"),
+  )
+  expect problem_with(parents) == "the fallbacks go in a circle: {circle}"
+}
+
+test "a parent for the source is refused, and not ignored" {
+  expect problem_with(`{"en": "fr"}`) == "en is the source, so it can't fall back to fr"
+  expect problem_with(`{"en": "es"}`) == "en is the source, so it can't fall back to es"
+  expect problem_with(`{"en": null}`) is none
+}
+
+test "of all small records, exactly those with sound parents are loaded" {
+  names: List<Text> = ["en", "de", "fr", "es"]
+  parents = names.map(_ => each(none, some(0), some(1), some(2), some(3)))
+  var contents = with_languages(["en", "de", "fr"])
+  for at, parent in parents {
+    contents.record.parents[names[at]] = parent.map(to => copy names[to])
+  }
+
+  // With four languages, only a circle can be followed for four steps. There's no file for es.
+  var reached = copy parents
+  for _ in 1..4 { reached = reached.map(at => parents[try at]) }
+  is_sound = parents[0] is none and not parents[..3].has(3) and reached.all(at => at is none)
+  expect (problem_in(contents) is none) == is_sound
 }
 
 test "a parent that has no file is refused" {
