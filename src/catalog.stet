@@ -18,6 +18,14 @@ pub data Language { name: Text, messages: Messages, approvals: Map<Text, Approva
 pub type Catalog { pub readonly languages: List<Language>, pub readonly fallbacks: Fallbacks }
   claim @languages.size > 0 and @fallbacks.chains.size == @languages.size
   claim @fallbacks.parent(source) is none
+  claim have_distinct_names(@languages)
+
+// Two languages with one name would be saved to one file.
+pub spec fn have_distinct_names(languages: [Language]) -> Bool {
+  every i in 0..languages.size {
+    every j in 0..i { languages[i].name != languages[j].name }
+  }
+}
 
 // A cell is `inherited` from the language at that position. It's `missing` if no language in its
 // chain has the message, and users then see the source wording.
@@ -32,8 +40,10 @@ pub table Refusal   | message: Str {
 // The first language is the source. None of them has a parent yet.
 pub fn Catalog.new(take languages: List<Language>) -> Catalog {
   require languages.size > 0
+  proved require have_distinct_names(languages)
 
   claim identical(result.languages, old languages)
+  claim every language in 0..result.languages.size { result.fallbacks.parent(language) is none }
 
   Catalog { fallbacks: Fallbacks.new(languages.size), languages }
 }
@@ -50,6 +60,12 @@ pub fn Catalog.has(self, key: Str) -> Bool { @languages[source].messages.has(key
 pub fn Catalog.keys(self) -> List<Text> { @languages[source].messages.keys() }
 
 pub fn Catalog.name(self, language: Size) -> Str { @languages[language].name }
+
+pub fn Catalog.parent_name(self, language: Size) -> Text? {
+  require language < @languages.size
+
+  @fallbacks.parent(language).map(parent => copy @languages[parent].name)
+}
 
 pub fn Catalog.wording(self, key: Str) -> Str {
   require @has(key)
@@ -136,6 +152,10 @@ pub fn Catalog.set_parent(edit self, language: Size, parent: Size?) {
   claim identical(@languages, old @languages)
   claim if fails { identical(self, old self) }
   claim if succeeds { @fallbacks.parent(language) == parent }
+  claim every other in 0..@languages.size {
+    other == language or @fallbacks.parent(other) == (old @fallbacks).parent(other)
+  }
+
   claim fails
     == (language == source
       or (parent is some(other) and (old @fallbacks).chains[other].has(language)))

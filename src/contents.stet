@@ -31,9 +31,16 @@ fn is_letter_or_digit(byte: u8) -> Bool { byte.is_letter() or byte.is_digit() }
 
 // Returns the longest name that's a shorter form of this one, as fr is of fr-CA.
 fn Contents.implied_parent(self, name: Str) -> Text? {
-  @messages.keys()
-    .filter(other => name.starts_with("{other}-") or name.starts_with("{other}_"))
-    .max_by(other => other.size)
+  claim if result is some(parent) { @messages.has(parent) and is_region_of(name, parent) }
+  claim every other, _ in @messages {
+    if is_region_of(name, other) { result is some(parent) and parent.size >= other.size }
+  }
+
+  @messages.keys().filter(other => is_region_of(name, other)).max_by(other => other.size)
+}
+
+fn is_region_of(name: Str, language: Str) -> Bool {
+  name.starts_with(language) and name.get(language.size) is some('-' | '_')
 }
 
 // The source's name implies nothing, so en-US doesn't fall back to en if it's the source.
@@ -52,15 +59,64 @@ fn Contents.circle_from(self, name: Str) -> List<Text>? {
   }
 }
 
+// Whether the catalog and the files say the same. They have the same source and languages, and each
+// language has its own file's messages, its own approvals and its own parent.
+pub spec fn Contents.agrees_with(self, grid: Catalog) -> Bool {
+  grid.languages[catalog.source].name == @record.source
+    and every name, _ in @messages {
+      any language in grid.languages { language.name == name }
+    }
+    and every at, language in grid.languages {
+      @has_cells_of(language) and grid.parent_name(at) == @parent(language.name)
+    }
+}
+
+spec fn Contents.has_cells_of(self, language: Language) -> Bool {
+  @messages.get(language.name) is some(messages)
+    and identical(messages, language.messages)
+    and if @record.approvals.get(language.name) is some(approvals) {
+      identical(approvals, language.approvals)
+    } else {
+      language.approvals.is_empty()
+    }
+}
+
 // The source comes first, and the rest are sorted, which puts a region after its language.
+fn Contents.names(self) -> List<Text> {
+  require @messages.has(@record.source)
+
+  claim result.size > 0 and result[0] == @record.source
+  claim every name in result { @messages.has(name) }
+  claim every name, _ in @messages { result.has(name) }
+  claim every i in 0..result.size {
+    every j in 0..i { result[i] != result[j] }
+  }
+
+  others = @messages.keys().filter(name => name != @record.source)
+  [@record.source] + others.sorted()
+}
+
 pub fn Contents.to_catalog(self) -> Catalog fails Problem {
+  claim if succeeds { @agrees_with(result) }
+
   if not @messages.has(@record.source) {
     fail Problem { message: "there's no {@record.source}.json for the source language" }
   }
 
-  names = [@record.source] + @messages.keys().filter(name => name != @record.source).sorted()
+  names = @names()
   var loaded = Catalog.new(names.map(name => @language(name)))
+  spec languages = loaded.languages
+  prove languages.size == names.size
+  prove every at, language in languages { language.name == names[at] and @has_cells_of(language) }
+  prove every name, _ in @messages {
+    any language in languages { language.name == name }
+  }
+
   for language in 1..names.size {
+    invariant identical(loaded.languages, languages)
+    invariant every done in 1..language { loaded.parent_name(done) == @parent(names[done]) }
+    invariant every left in language..names.size { loaded.fallbacks.parent(left) is none }
+
     name = names[language]
     parent_name = @parent(name) else continue
     parent = loaded.find(parent_name)
@@ -91,6 +147,8 @@ pub fn Contents.to_catalog(self) -> Catalog fails Problem {
 fn Contents.language(self, name: Str) -> Language {
   require @messages.has(name)
 
+  claim result.name == name and @has_cells_of(result)
+
   Language { name, messages: @messages[name], approvals: @record.approvals.get(name) else Map() }
 }
 
@@ -116,7 +174,7 @@ pub fn Contents.updated(self, edited: Catalog) -> Contents {
       record.approvals[language.name] = language.approvals
     }
 
-    parent = edited.fallbacks.parent(at).map(other => copy edited.languages[other].name)
+    parent = edited.parent_name(at)
     if at == catalog.source or parent == @parent(language.name) { continue }
     record.parents.retain((name, _) => name != language.name)
     if parent != @implied_parent(language.name) { record.parents[language.name] = parent }
