@@ -159,26 +159,56 @@ pub fn describe_circle(names: [Text]) -> Text {
 // Returns what the files should hold for a catalog that was loaded from these contents. What's
 // remembered about a language whose file is away, as on another branch, is kept.
 pub fn Contents.updated(self, edited: Catalog) -> Contents {
-  // A language's file gets its own messages, and nothing that it inherits.
-  claim every name, messages in result.messages {
-    any language in edited.languages {
-      language.name == name and identical(messages, language.messages)
-    }
+  require edited.name(catalog.source) == @record.source
+
+  // In particular, a language's file gets its own messages, and nothing that it inherits.
+  claim result.agrees_with(edited)
+  claim every name: Text {
+    result.messages.has(name) or result.record.agrees_about(@record, name)
   }
 
-  claim every language in edited.languages { result.messages.has(language.name) }
+  var saved = Contents {
+    messages: Map.of(edited.languages, each => (each.name, each.messages)),
+    record: @record,
+  }
 
-  var record = copy @record
+  spec messages = saved.messages
   for at, language in edited.languages {
-    if not language.approvals.is_empty() or record.approvals.has(language.name) {
-      record.approvals[language.name] = language.approvals
+    invariant identical(saved.messages, messages) and saved.record.source == @record.source
+    invariant every done in 0..at { saved.has_cells_of(edited.languages[done]) }
+    invariant every done in 0..at {
+      edited.parent_name(done) == saved.parent(edited.languages[done].name)
     }
 
-    parent = edited.parent_name(at)
-    if at == catalog.source or parent == @parent(language.name) { continue }
-    record.parents.retain((name, _) => name != language.name)
-    if parent != @implied_parent(language.name) { record.parents[language.name] = parent }
+    invariant every name: Text {
+      messages.has(name) or saved.record.agrees_about(@record, name)
+    }
+
+    if not language.approvals.is_empty() or saved.record.approvals.has(language.name) {
+      saved.record.approvals[language.name] = language.approvals
+    }
+
+    saved.set_parent(language.name, edited.parent_name(at))
   }
 
-  Contents { messages: Map.of(edited.languages, each => (each.name, each.messages)), record }
+  saved
+}
+
+// A parent is recorded only if the language's name doesn't imply it.
+fn Contents.set_parent(edit self, name: Str, parent: Text?) {
+  claim @parent(name) == parent
+  claim every other: Text {
+    other == name
+      or (@record.parents.get(other) == (old @record).parents.get(other)
+        and @parent(other) == (old self).parent(other))
+  }
+
+  if parent == @parent(name) { return }
+  @record.parents.retain((other, _) => other != name)
+  if parent != @parent(name) { @record.parents[name] = parent }
+}
+
+spec fn Record.agrees_about(self, other: Record, name: Str) -> Bool {
+  @parents.get(name) == other.parents.get(name)
+    and identical(@approvals.get(name), other.approvals.get(name))
 }

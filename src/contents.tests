@@ -84,6 +84,12 @@ test "what's remembered about a language is kept while its file is away" {
   expect contents.updated(contents.to_catalog()) == contents
 }
 
+test "a parent is chosen among the languages that will be saved, even one whose file had gone" {
+  var edited = with_languages(["en", "fr", "fr-CA"]).to_catalog()
+  edited.set_parent(2, none)
+  expect chains(with_languages(["en", "fr-CA"]).updated(edited)) == ["en", "fr", "fr-CA"]
+}
+
 type Position = Int where 0 <= it <= 4
 
 test "whichever parents are chosen, they load again" (choices: List<(Position, Position?)>) {
