@@ -23,6 +23,16 @@ pub table Mark       | symbol: Str | title: Str               | style: Style {
 }
 
 pub fn Mark.of(catalog: Catalog, language: Size, key: Str) -> Mark {
+  require language < catalog.languages.size, catalog.has(key)
+
+  spec status = catalog.status(language, key)
+
+  claim (result is :current) == (status is :current)
+  claim (result is :outdated) == (status is :outdated)
+  claim (result is :missing) == (status is :missing)
+  claim (result is :inherited)
+    == (status is :inherited(from) and catalog.status(from, key) is :current)
+
   match catalog.status(language, key) {
     :current => :current
     :outdated => :outdated
@@ -79,18 +89,33 @@ fn title(app: App, language: Size, visible: [Size]) -> Text {
 }
 
 fn cell(catalog: Catalog, language: Size, key: Str, is_selected: Bool) {
-  text = one_line(catalog.shown(language, key))
-  if language == source { return ui.label(text, style: Style { reverse: is_selected }) }
+  if language == source {
+    return ui.label(one_line(catalog.wording(key)), style: Style { reverse: is_selected })
+  }
+
+  ui.styled_text(cell_runs(catalog, language, key, is_selected), wraps: false)
+}
+
+// A translation's cell has its mark, and then what its users see.
+fn cell_runs(catalog: Catalog, language: Size, key: Str, is_selected: Bool) -> List<Run> {
+  require source < language < catalog.languages.size, catalog.has(key)
+
+  claim result.size == 2 and result[1].text == one_line(catalog.shown(language, key))
+  claim match catalog.status(language, key) {
+    :current => result[0].text == "✓ "
+    :outdated => result[0].text == "! "
+    :missing => result[0].text == "✗ "
+    :inherited(from) if catalog.status(from, key) is :current => result[0].text == "↑ "
+    :inherited(_) => result[0].text == "↑! "
+  }
 
   mark = Mark.of(catalog, language, key)
+  text = one_line(catalog.shown(language, key))
   is_borrowed = catalog.own_text(language, key) is none
-  ui.styled_text(
-    runs: [
-      Run { text: "{mark.symbol} ", style: Style { ..mark.style, reverse: is_selected } },
-      Run { text, style: Style { dim: is_borrowed, italic: is_borrowed, reverse: is_selected } },
-    ],
-    wraps: false,
-  )
+  [
+    Run { text: "{mark.symbol} ", style: Style { ..mark.style, reverse: is_selected } },
+    Run { text, style: Style { dim: is_borrowed, italic: is_borrowed, reverse: is_selected } },
+  ]
 }
 
 // An empty message would otherwise look like no message at all.

@@ -46,6 +46,14 @@ test "each cell shows its mark and what users see" {
   ]
 }
 
+test "an empty text and a line break can be seen" {
+  var loaded = shop_contents()
+  loaded.messages["en"]["quit"] = "Quit\nnow"
+  loaded.messages["de"]["quit"] = ""
+  var editor = Editor.new(loaded)
+  expect editor.press("").contains("quit Quit↵now ! (empty) ✗ Quit↵now")
+}
+
 test "the arrows move the selected cell, and stop at the edges" {
   var editor = Editor.new()
   _ = editor.press(left + down + right.repeat(9) + left)
