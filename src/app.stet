@@ -204,7 +204,11 @@ pub fn App.ask_to_adopt(edit self) {
   @dialog = :adopt(count)
 }
 
-pub fn App.adopt(edit self) { @apply(:adopt(@column)) }
+pub fn App.adopt(edit self) {
+  claim history.is_adopted((old self).catalog(), @catalog(), @column)
+
+  @apply(:adopt(@column))
+}
 
 pub fn App.ask_for_parent(edit self) {
   if @column == source { return @warn("The source language has no parent.") }

@@ -79,6 +79,12 @@ pub fn Catalog.own_text(self, language: Size, key: Str) -> Str? {
   @languages[language].messages.get(key)
 }
 
+pub fn Catalog.approval(self, language: Size, key: Str) -> read Approval? {
+  require language < @languages.size
+
+  @languages[language].approvals.get(key)
+}
+
 // Returns the nearest of the language's ancestors that has its own text for this key.
 pub fn Catalog.donor(self, language: Size, key: Str) -> Size? {
   require language < @languages.size
@@ -114,7 +120,7 @@ pub fn Catalog.status(self, language: Size, key: Str) -> Status {
     return if @donor(language, key) is some(from) { :inherited(from) } else { :missing }
   }
 
-  approval = @languages[language].approvals.get(key) else return :outdated
+  approval = @approval(language, key) else return :outdated
   if approval.source == @wording(key) and approval.text == text { :current } else { :outdated }
 }
 
@@ -244,17 +250,22 @@ pub fn Catalog.remove(edit self, language: Size, key: Str) {
 
 // In particular, the languages that inherit the cell get no text of their own.
 spec fn only_cell_differs(before: Catalog, after: Catalog, language: Size, key: Str) -> Bool {
+  only_language_differs(before, after, language)
+    and only_key_differs(before.languages[language], after.languages[language], key)
+}
+
+pub spec fn only_language_differs(before: Catalog, after: Catalog, language: Size) -> Bool {
   identical(after.fallbacks, before.fallbacks)
     and after.languages.size == before.languages.size
     and language < after.languages.size
     and every other in 0..after.languages.size {
       other == language or identical(after.languages[other], before.languages[other])
     }
-    and only_key_differs(before.languages[language], after.languages[language], key)
+    and after.languages[language].name == before.languages[language].name
 }
 
 spec fn only_key_differs(before: Language, after: Language, key: Str) -> Bool {
-  after.name == before.name and every other: Text {
+  every other: Text {
     other == key
       or (after.messages.get(other) == before.messages.get(other)
         and after.approvals.get(other) == before.approvals.get(other))

@@ -1,6 +1,6 @@
 // The changes that the user has made. Undo replays all but the last of them, so no change needs an
 // inverse, and no old version takes up memory.
-import ./catalog { Catalog, source }
+import ./catalog { Catalog, only_language_differs, source }
 
 pub type Change =
   | write(language: Size, key: Text, text: Text)
@@ -26,6 +26,10 @@ pub fn History.new(take catalog: Catalog) -> History {
 pub fn History.now(self) -> read Catalog { @latest.value }
 
 pub fn History.apply(edit self, take change: Change) {
+  claim if old change is :adopt(language) {
+    succeeds and is_adopted((old self).now(), @now(), language)
+  }
+
   @latest.edit_value(catalog => make(edit catalog, change))
   @changes.push(change)
 }
@@ -43,13 +47,53 @@ pub fn History.undo(edit self) -> Change? {
 }
 
 fn make(edit catalog: Catalog, change: Change) {
+  claim if change is :adopt(language) { succeeds and is_adopted(old catalog, catalog, language) }
+
   match change {
     :write(language, key, text) if language == source => catalog.reword(key, text)
     :write(language, key, text) => catalog.translate(language, key, text)
     :approve(language, key) => catalog.approve(language, key)
-    :adopt(language) => for key in adoptable(catalog, language) { catalog.approve(language, key) }
+    :adopt(language) => adopt(edit catalog, language)
     :remove(language, key) => catalog.remove(language, key)
     :set_parent(language, parent) => catalog.set_parent(language, parent)
+  }
+}
+
+fn adopt(edit catalog: Catalog, language: Size) {
+  require language < catalog.languages.size
+
+  claim succeeds and is_adopted(old catalog, catalog, language)
+
+  keys = adoptable(catalog, language)
+  for at, key in keys {
+    invariant only_language_differs(old catalog, catalog, language)
+    invariant catalog.languages[language].messages == (old catalog).languages[language].messages
+    invariant every each: Text {
+      if keys[..at].has(each) {
+        catalog.has(each) and catalog.status(language, each) is :current
+      } else {
+        catalog.approval(language, each) == (old catalog).approval(language, each)
+      }
+    }
+
+    catalog.approve(language, key)
+  }
+}
+
+// An approval that exists is never renewed, as that would hide a change to the source. The messages
+// that have a text and no approval become current, and nothing else changes.
+pub spec fn is_adopted(before: Catalog, after: Catalog, language: Size) -> Bool {
+  only_language_differs(before, after, language) and every key: Text {
+    after.own_text(language, key) == before.own_text(language, key)
+      and if language != source
+          and before.has(key)
+          and before.approval(language, key) is none
+          and before.own_text(language, key) is some(text)
+          and text != "" {
+            after.status(language, key) is :current
+          } else {
+            after.approval(language, key) == before.approval(language, key)
+          }
   }
 }
 
@@ -59,6 +103,6 @@ pub fn adoptable(catalog: Catalog, language: Size) -> List<Text> {
   catalog.keys().filter(
     key => catalog.own_text(language, key) is some(text)
       and not text.is_empty()
-      and not catalog.languages[language].approvals.has(key)
+      and catalog.approval(language, key) is none
   )
 }

@@ -13,7 +13,7 @@ pub data Review {
 pub fn Review.of(catalog: Catalog, language: Size, key: Str) -> Review {
   require catalog.status(language, key) is :outdated
 
-  approval = catalog.languages[language].approvals.get(key)
+  approval = catalog.approval(language, key)
     else return Review { reason: "It has never been approved." }
 
   is_same_text = catalog.own_text(language, key) == approval.text
