@@ -4,6 +4,7 @@ import ./catalog { Catalog, source }
 import ./contents { Contents }
 import ./fallbacks
 import ./history { Change, History }
+import ./merge { Conflict }
 import ./worklist { Task }
 
 pub type Goal = save | save_and_quit | reload
@@ -14,7 +15,7 @@ pub type Dialog =
   | adopt(count: Size)
   // `choice` is a row of the list, whose first is for no parent, and the rest for the languages.
   | parent(choice: Size)
-  | conflicts(List<Text>, Goal)
+  | conflicts(Set<Conflict>, Goal)
   | search
   | help
   | quit

@@ -144,12 +144,28 @@ pub fn Contents.to_catalog(self) -> Catalog fails Problem {
   loaded
 }
 
-fn Contents.language(self, name: Str) -> Language {
-  require @messages.has(name)
+// A language that has no file has no messages.
+pub fn Contents.language(self, name: Str) -> Language {
+  claim result.name == name
+  claim if @messages.has(name) { @has_cells_of(result) }
 
-  claim result.name == name and @has_cells_of(result)
+  Language {
+    name,
+    messages: @messages.get(name) else Map(),
+    approvals: @record.approvals.get(name) else Map(),
+  }
+}
 
-  Language { name, messages: @messages[name], approvals: @record.approvals.get(name) else Map() }
+pub fn Contents.has_same_cells(self, other: Contents, name: Str) -> Bool {
+  @messages.get(name) == other.messages.get(name)
+    and @record.approvals.get(name) == other.record.approvals.get(name)
+}
+
+// A language whose file has gone comes back only if there's something to keep in it.
+pub fn Contents.set_cells(edit self, take language: Language) {
+  Language { name, messages, approvals } = take language
+  if @messages.has(name) or not messages.is_empty() { @messages[name] = messages }
+  if @record.approvals.has(name) or not approvals.is_empty() { @record.approvals[name] = approvals }
 }
 
 pub fn describe_circle(names: [Text]) -> Text {

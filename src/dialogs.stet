@@ -4,7 +4,7 @@ import extra/tui { Style }
 import ./app { App, Goal, Notice }
 import ./catalog { source }
 import ./details
-import ./merge { Side }
+import ./merge { Conflict, Side }
 import ./sync
 
 const wide = ui.Length.percent(90)
@@ -35,7 +35,7 @@ pub fn show(edit app: App, folder: Path) {
     :write(key) => write(edit app, key)
     :adopt(count) => adopt(edit app, count)
     :parent(choice) => parent(edit app, choice)
-    :conflicts(names, goal) => conflicts(edit app, folder, names, goal)
+    :conflicts(listed, goal) => conflicts(edit app, folder, listed, goal)
     :search => search(edit app)
     :help => help(edit app)
     :quit => quit(edit app, folder)
@@ -90,9 +90,9 @@ fn parent(edit app: App, choice: Size) {
   })
 }
 
-fn conflicts(edit app: App, folder: Path, names: [Text], goal: Goal) {
+fn conflicts(edit app: App, folder: Path, listed: Set<Conflict>, goal: Goal) {
   ui.dialog("conflicts", "Changed both here and in the files", width: narrow, () => {
-    ui.text(names.join(", "))
+    ui.text(listed.map(conflict => conflict.name()).join(", "))
     ui.text("\nAll other changes are kept, whichever you choose.")
     if ui.is_pressed(:char('m'), help: "keep mine") { resolve(edit app, folder, goal, :mine) }
     if ui.is_pressed(:char('t'), help: "take theirs") { resolve(edit app, folder, goal, :theirs) }
