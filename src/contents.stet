@@ -144,9 +144,28 @@ pub fn Contents.to_catalog(self) -> Catalog fails Problem {
   loaded
 }
 
+// A message's own text and approval in one language, for claims.
+pub spec data Cell { text: Text?, approval: Approval? }
+
+pub spec fn Contents.cell(self, language: Str, key: Str) -> Cell {
+  Cell {
+    text: if @messages.has(language) { @messages[language].get(key) } else { none },
+    approval: if @record.approvals.has(language) {
+      @record.approvals[language].get(key)
+    } else {
+      none
+    },
+  }
+}
+
+pub spec fn cell_in(language: Language, key: Str) -> Cell {
+  Cell { text: language.messages.get(key), approval: language.approvals.get(key) }
+}
+
 // A language that has no file has no messages.
 pub fn Contents.language(self, name: Str) -> Language {
   claim result.name == name
+  claim every key: Text { cell_in(result, key) == @cell(name, key) }
   claim if @messages.has(name) { @has_cells_of(result) }
 
   Language {
@@ -157,12 +176,23 @@ pub fn Contents.language(self, name: Str) -> Language {
 }
 
 pub fn Contents.has_same_cells(self, other: Contents, name: Str) -> Bool {
+  claim if result {
+    every key: Text { @cell(name, key) == other.cell(name, key) }
+  }
+
   @messages.get(name) == other.messages.get(name)
     and @record.approvals.get(name) == other.record.approvals.get(name)
 }
 
 // A language whose file has gone comes back only if there's something to keep in it.
 pub fn Contents.set_cells(edit self, take language: Language) {
+  spec given = old language
+
+  claim every key: Text { @cell(given.name, key) == cell_in(given, key) }
+  claim every other: Text, key: Text {
+    other == given.name or @cell(other, key) == (old self).cell(other, key)
+  }
+
   Language { name, messages, approvals } = take language
   if @messages.has(name) or not messages.is_empty() { @messages[name] = messages }
   if @record.approvals.has(name) or not approvals.is_empty() { @record.approvals[name] = approvals }

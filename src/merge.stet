@@ -1,7 +1,7 @@
 // Combines the user's unsaved changes with those that someone else has made to the files. `base` is
 // what the files held when they were last read, and `theirs` is what they hold now.
 import ./catalog { Language }
-import ./contents { Contents }
+import ./contents { Cell, Contents, cell_in }
 
 pub type Side = mine | theirs
 
@@ -19,8 +19,64 @@ pub data Merged { contents: Contents, conflicts: Set<Conflict> = Set() }
 
 // `winner` decides the conflicts.
 pub fn merge(base: Contents, mine: Contents, theirs: Contents, winner: Side) -> Merged {
+  // Every message of every language. I can't have changed a language that I don't have.
+  claim every language: Text, key: Text {
+    if mine.messages.has(language) {
+      is_merged(base, mine, theirs, winner, result, language, key)
+    } else {
+      is_left_alone(theirs, result, language, key)
+    }
+  }
+
+  // A message that I didn't change is never lost, whatever I choose.
+  claim every language: Text, key: Text {
+    if mine.cell(language, key).text == base.cell(language, key).text {
+      result.contents.cell(language, key).text == theirs.cell(language, key).text
+    }
+  }
+
+  // No change to a text is lost without being listed, whether it's theirs or mine.
+  claim every language: Text, key: Text {
+    spec before = base.cell(language, key).text
+    spec after = result.contents.cell(language, key).text
+    result.conflicts.has(:message(language, key))
+      or ((theirs.cell(language, key).text == before or theirs.cell(language, key).text == after)
+        and (not mine.messages.has(language)
+          or mine.cell(language, key).text == before
+          or mine.cell(language, key).text == after))
+  }
+
+  claim every name: Text {
+    spec before = base.record.parents.get(name)
+    spec my = mine.record.parents.get(name)
+    spec their = theirs.record.parents.get(name)
+    spec is_listed = result.conflicts.has(:parent(name))
+    is_listed == (my != before and their != before and my != their)
+      and result.contents.record.parents.get(name)
+        == if their == before or (is_listed and winner is :mine) { my } else { their }
+  }
+
+  claim result.contents.record.source == theirs.record.source
+  claim every name: Text {
+    if theirs.messages.has(name) { result.contents.messages.has(name) }
+  }
+
   var merged = Merged { contents: theirs }
   for name, _ in mine.messages {
+    invariant every language: Text, key: Text {
+      if mine.messages.has(language) and not _rest.has(language) {
+        is_merged(base, mine, theirs, winner, merged, language, key)
+      } else {
+        is_left_alone(theirs, merged, language, key)
+      }
+    }
+
+    invariant every language: Text { not merged.conflicts.has(:parent(language)) }
+    invariant merged.contents.record.source == theirs.record.source
+    invariant every language: Text {
+      if theirs.messages.has(language) { merged.contents.messages.has(language) }
+    }
+
     if mine.has_same_cells(base, name) { continue }
     merged.add_language(base.language(name), mine.language(name), theirs.language(name), winner)
   }
@@ -29,11 +85,86 @@ pub fn merge(base: Contents, mine: Contents, theirs: Contents, winner: Side) -> 
   merged
 }
 
+spec fn is_merged(
+  base: Contents,
+  mine: Contents,
+  theirs: Contents,
+  winner: Side,
+  merged: Merged,
+  language: Text,
+  key: Text,
+) -> Bool {
+  (before, my, their) =
+    (base.cell(language, key), mine.cell(language, key), theirs.cell(language, key))
+  merged.conflicts.has(:message(language, key)) == is_conflict(before, my, their)
+    and merged.contents.cell(language, key) == merged_cell(before, my, their, winner)
+}
+
+spec fn is_left_alone(theirs: Contents, merged: Merged, language: Text, key: Text) -> Bool {
+  not merged.conflicts.has(:message(language, key))
+    and merged.contents.cell(language, key) == theirs.cell(language, key)
+}
+
+spec fn is_conflict(base: Cell, mine: Cell, theirs: Cell) -> Bool {
+  if theirs.text != base.text and theirs.text != mine.text { return mine.text != base.text }
+  mine.approval != base.approval
+    and theirs.approval != base.approval
+    and mine.approval != theirs.approval
+}
+
+spec fn merged_cell(base: Cell, mine: Cell, theirs: Cell, winner: Side) -> Cell {
+  if is_conflict(base, mine, theirs) {
+    return if winner is :mine { mine } else { theirs }
+  }
+
+  Cell {
+    text: if mine.text != base.text { mine.text } else { theirs.text },
+    approval: if theirs.approval != base.approval { theirs.approval } else { mine.approval },
+  }
+}
+
 // A conflict is decided for a text and its approval together. Otherwise they can be merged apart,
 // because an approval counts only beside the text and the source that it names.
 fn Merged.add_language(edit self, base: Language, mine: Language, theirs: Language, winner: Side) {
+  claim every key: Text {
+    @contents.cell(mine.name, key)
+      == merged_cell(cell_in(base, key), cell_in(mine, key), cell_in(theirs, key), winner)
+  }
+
+  claim every other: Text, key: Text {
+    other == mine.name or @contents.cell(other, key) == (old @contents).cell(other, key)
+  }
+
+  claim every language: Text, key: Text {
+    @conflicts.has(:message(language, key))
+      == ((old @conflicts).has(:message(language, key))
+        or (language == mine.name
+          and is_conflict(cell_in(base, key), cell_in(mine, key), cell_in(theirs, key))))
+  }
+
+  claim every name: Text {
+    @conflicts.has(:parent(name)) == (old @conflicts).has(:parent(name))
+  }
+
+  claim every name: Text {
+    if (old @contents).messages.has(name) { @contents.messages.has(name) }
+  }
+
   keys = conflicting_cells(base, mine, theirs)
-  for key in keys { @conflicts.add(:message(mine.name, key)) }
+  for key in keys {
+    invariant every language: Text, each: Text {
+      @conflicts.has(:message(language, each))
+        == ((old @conflicts).has(:message(language, each))
+          or (language == mine.name and keys.has(each) and not _rest.has(each)))
+    }
+
+    invariant every name: Text {
+      @conflicts.has(:parent(name)) == (old @conflicts).has(:parent(name))
+    }
+
+    @conflicts.add(:message(mine.name, key))
+  }
+
   @contents.set_cells(Language {
     name: mine.name,
     messages: merge_keys(base.messages, mine.messages, theirs.messages, keys, winner),
@@ -48,12 +179,38 @@ fn Merged.add_parents(
   theirs: Map<Text, Text?>,
   winner: Side,
 ) {
+  claim every language: Text, key: Text {
+    @conflicts.has(:message(language, key)) == (old @conflicts).has(:message(language, key))
+      and @contents.cell(language, key) == (old @contents).cell(language, key)
+  }
+
+  claim every name: Text {
+    @conflicts.has(:parent(name))
+      == ((old @conflicts).has(:parent(name)) or conflicting_keys(base, mine, theirs).has(name))
+  }
+
   names = conflicting_keys(base, mine, theirs)
-  for name in names { @conflicts.add(:parent(name)) }
+  for name in names {
+    invariant every language: Text, key: Text {
+      @conflicts.has(:message(language, key)) == (old @conflicts).has(:message(language, key))
+    }
+
+    invariant every each: Text {
+      @conflicts.has(:parent(each))
+        == ((old @conflicts).has(:parent(each)) or (names.has(each) and not _rest.has(each)))
+    }
+
+    @conflicts.add(:parent(name))
+  }
+
   @contents.record.parents = merge_keys(base, mine, theirs, names, winner)
 }
 
 fn conflicting_cells(base: Language, mine: Language, theirs: Language) -> Set<Text> {
+  claim every key: Text {
+    result.has(key) == is_conflict(cell_in(base, key), cell_in(mine, key), cell_in(theirs, key))
+  }
+
   // If I only approved a text that they've replaced, there's no text of mine to keep.
   approvals = conflicting_keys(base.approvals, mine.approvals, theirs.approvals).filter(
     key => mine.messages.get(key) != base.messages.get(key)
@@ -68,6 +225,13 @@ fn conflicting_keys<V: Equal + Copy + Owned>(
   mine: Map<Text, V>,
   theirs: Map<Text, V>,
 ) -> Set<Text> {
+  claim every key: Text {
+    result.has(key)
+      == (mine.get(key) != base.get(key)
+        and theirs.get(key) != base.get(key)
+        and mine.get(key) != theirs.get(key))
+  }
+
   keys = base.keys() + mine.keys()
   Set.of(
     keys.filter(
