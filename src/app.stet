@@ -80,7 +80,10 @@ fn has_task(catalog: Catalog, language: Size, key: Str) -> Bool {
 pub fn App.is_saved(self) -> Bool { @saved_changes == @history.changes }
 
 // A save that fails may have written some of the files.
-pub fn App.mark_unsaved(edit self) { @saved_changes = none }
+pub fn App.mark_partly_saved(edit self, take on_disk: Contents) {
+  @base = Frozen.of(on_disk)
+  @saved_changes = none
+}
 
 pub fn App.mark_saved(edit self, saved: Contents) {
   @base = Frozen.of(saved)

@@ -2,7 +2,7 @@
 // in another window while the editor is open.
 import io
 import ./app { App, Goal }
-import ./contents { Problem }
+import ./contents { Contents, Problem }
 import ./folder as files
 import ./merge { Side }
 
@@ -41,11 +41,28 @@ fn attempt(edit app: App, folder: Path, goal: Goal, winner: Side?) -> Bool {
     return true
   }
 
-  app.mark_unsaved()
-  reading.write(folder, merged.contents)
-  files.write_worklists(folder, app.catalog())
+  {
+    reading.write(folder, merged.contents)
+    files.write_worklists(folder, app.catalog())
+  } catch e {
+    app.mark_partly_saved(written_part(folder, reading.contents, merged.contents))
+    fail e
+  }
+
   app.mark_saved(merged.contents)
   news = if has_news { ", along with changes that were made elsewhere" } else { "" }
   app.tell("Saved the files and the worklists{news}.")
   true
+}
+
+// Returns `before` with the files that a failed save did write, so that the next save doesn't take
+// them for someone else's changes. It has to look, since a write can fail after replacing its file.
+fn written_part(folder: Path, take before: Contents, wanted: Contents) -> Contents {
+  now = files.load(folder, wanted.record.source).contents catch _ { return before }
+  for name, messages in wanted.messages {
+    if now.messages.get(name) == messages { before.messages[name] = messages }
+  }
+
+  if now.record == wanted.record { before.record = wanted.record }
+  before
 }

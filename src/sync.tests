@@ -156,3 +156,26 @@ test "whichever write fails, the changes stay unsaved until a later save works" 
   save_and_check(edit app, model)
   model.expect_same_cells(start())
 }
+
+test "whichever write fails, what I do next isn't taken for a conflict or overruled" {
+  var model = Model {}
+  for language in 0..names.size { model.write_file(language) }
+  var app = start()
+  app.go_to(2)
+  app.draft = "two"
+  app.finish_writing("cart")
+  Fs.failing_changes = [each(0..40)]
+  _ = run(edit app, "app", :save)
+  Fs.failing_changes = []
+
+  if each(false, true) {
+    app.undo()
+  } else {
+    app.draft = "three"
+    app.finish_writing("cart")
+    model.write(2, :cart, "three")
+  }
+
+  save_and_check(edit app, model)
+  model.expect_same_cells(start())
+}
