@@ -13,32 +13,84 @@ const default_source = "en"
 const default_indent = "  "
 const blanks = ascii_set(" \t")
 
-// What the folder held at one moment. `snapshots` has each file that was read, by its name.
-pub type Reading { pub readonly contents: Contents, snapshots: Map<Text, Snapshot> }
+// What the folder held at one moment. `snapshots` has each file that was read, by its name, and
+// `unreadable` says what's wrong with each of the others.
+pub type Reading {
+  pub readonly contents: Contents,
+  snapshots: Map<Text, Snapshot> = Map(),
+  unreadable: Map<Text, Text> = Map(),
+}
 
 // `source` names the source language, if the user did.
 pub fn load(folder: Path, source: Str?) -> Reading fails Problem | io.Error {
-  var messages = Map<Text, Messages>(), snapshots = Map<Text, Snapshot>()
-  for file_name in io.list_names(folder) {
-    name = file_name.strip_suffix(".json") else continue
-    if not contents.is_language_name(name) { continue }
-    bytes = io.read("{folder}/{file_name}")
-    messages[name] = json.decode<Messages>(bytes) catch e { fail invalid(file_name, bytes, e) }
-    snapshots[file_name] = Snapshot { bytes }
+  var reading = Reading.new(Record { source: source else default_source })
+  for name in language_names(folder) { reading.read_language(folder, name) }
+  reading.read_record(folder, source)
+  reading
+}
+
+// Like `load`, but a file that can't be read is taken to be as it was in `last`, and isn't written.
+pub fn load_what_it_can(folder: Path, last: Contents) -> Reading fails io.Error {
+  var reading = Reading.new(Record { source: last.record.source })
+  for name in language_names(folder) {
+    if failure_of(() => reading.read_language(folder, name)) is some(reason) {
+      reading.unreadable["{name}.json"] = reason
+      reading.contents.messages[name] = last.messages.get(name) else Map()
+    }
   }
 
-  snapshots[record_name] = file_changes.snapshot("{folder}/{record_name}")
-  record = if snapshots[record_name].bytes is some(bytes) {
-    json.decode_saved<Record>(bytes) catch e { fail invalid(record_name, bytes, e) }
-  } else {
-    Record { source: source else default_source }
+  if failure_of(() => reading.read_record(folder, last.record.source)) is some(reason) {
+    reading.unreadable[record_name] = reason
+    reading.contents.record = last.record
   }
 
-  if source is some(name) and name != record.source {
-    fail Problem { message: "{record_name} says that the source is {record.source}, not {name}" }
+  reading
+}
+
+fn Reading.new(take record: Record) -> Reading {
+  Reading { contents: Contents { messages: Map(), record } }
+}
+
+fn language_names(folder: Path) -> List<Text> fails io.Error {
+  io.list_names(folder)
+    .filter_map(file_name => copy try file_name.strip_suffix(".json"))
+    .filter(name => contents.is_language_name(name))
+}
+
+fn Reading.read_language(edit self, folder: Path, name: Str) fails Problem | io.Error {
+  file_name = "{name}.json"
+  bytes = io.read("{folder}/{file_name}")
+  @contents.messages[name] = json.decode<Messages>(bytes) catch e {
+    fail invalid(file_name, bytes, e)
   }
 
-  Reading { contents: Contents { messages, record }, snapshots }
+  @snapshots[file_name] = Snapshot { bytes }
+}
+
+fn Reading.read_record(edit self, folder: Path, source: Str?) fails Problem | io.Error {
+  snapshot = file_changes.snapshot("{folder}/{record_name}")
+  if snapshot.bytes is some(bytes) {
+    record = json.decode_saved<Record>(bytes) catch e { fail invalid(record_name, bytes, e) }
+    if source is some(name) and name != record.source {
+      fail Problem { message: "{record_name} says that the source is {record.source}, not {name}" }
+    }
+
+    @contents.record = record
+  }
+
+  @snapshots[record_name] = snapshot
+}
+
+// Does the work, and returns the reason if it fails.
+pub fn failure_of(work: fn() fails Problem | io.Error) -> Text? {
+  work() catch e {
+    return match e {
+      Problem(problem) => problem.message
+      io.Error(error) => error.unquoted()
+    }
+  }
+
+  none
 }
 
 fn invalid(file_name: Str, bytes: [u8], error: json.Error) -> Problem {
@@ -49,18 +101,24 @@ fn invalid(file_name: Str, bytes: [u8], error: json.Error) -> Problem {
 // Writes the files that differ from `wanted`, each whole or not at all. If it's cut short between
 // two of them, a text and its approval disagree, so the cell is outdated and not wrongly current.
 // The record comes last, so that the wording of the earlier approval is then still there.
-pub fn Reading.write(self, folder: Path, wanted: Contents) fails io.Error {
-  for name, messages in wanted.messages {
-    if @contents.messages.get(name) != messages { @replace(folder, "{name}.json", messages) }
-  }
-
-  // The record is written the first time even if it's bare, so that it remembers the source.
-  if @contents.record != wanted.record or @snapshots[record_name].bytes is none {
-    @replace(folder, record_name, wanted.record)
-  }
+pub fn Reading.write(self, folder: Path, wanted: Contents) fails Problem | io.Error {
+  for name, messages in wanted.messages { @write_language(folder, name, messages) }
+  @write_record(folder, wanted.record)
 }
 
-fn Reading.replace<T: Json>(self, folder: Path, file_name: Str, value: T) fails io.Error {
+pub fn Reading.write_language(self, folder: Path, name: Str, messages: Messages)
+    fails Problem | io.Error {
+  if @contents.messages.get(name) != messages { @replace(folder, "{name}.json", messages) }
+}
+
+// The record is written the first time even if it's bare, so that it remembers the source.
+pub fn Reading.write_record(self, folder: Path, record: Record) fails Problem | io.Error {
+  is_first = @snapshots.get(record_name) is some(snapshot) and snapshot.bytes is none
+  if is_first or @contents.record != record { @replace(folder, record_name, record) }
+}
+
+fn Reading.replace<T: Json>(self, folder: Path, file_name: Str, value: T) fails Problem | io.Error {
+  if @unreadable.get(file_name) is some(message) { fail Problem { message } }
   before = @snapshots.get(file_name) else Snapshot { bytes: none }
   text = json.pretty(json.encode(value), indent_of(before.bytes else []))
   before.replace_if_unchanged("{folder}/{file_name}", text + "\n")

@@ -119,3 +119,20 @@ test "each language but the source gets a worklist" {
   expect io.list_names("app/worklists") == ["de.txt", "fr-CA.txt", "fr.txt"]
   expect io.read_text("app/worklists/de.txt").contains("To translate (2)")
 }
+
+test "a damaged file can be passed over, and is then never written" {
+  write("en.json", `{"a": "One"}`)
+  write("fr.json", `{"a": "Un"}`)
+  last = load("app", none).contents
+  write("en.json", `{"a": "Two"}`)
+  write("fr.json", "<<<<<<<")
+  write(record_name, "")
+
+  reading = load_what_it_can("app", last)
+  expect reading.contents.messages["en"]["a"] == "Two"
+  expect reading.contents.messages["fr"]["a"] == "Un" and reading.contents.record == last.record
+  expect reading.write("app", reading.contents) succeeds
+  expect reading.write_language("app", "fr", Map()) fails Problem { .. }
+  expect reading.write_record("app", Record { source: "fr" }) fails Problem { .. }
+  expect text_of("fr.json") == "<<<<<<<" and text_of(record_name) == ""
+}

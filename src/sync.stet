@@ -12,15 +12,12 @@ const lock_wait = 5s
 // `winner` decides any conflicts. With none, the user is asked.
 pub fn run(edit app: App, folder: Path, goal: Goal, winner: Side? = none) -> Bool {
   app.dialog = none
-  attempt(edit app, folder, goal, winner) catch e {
-    reason = match e {
-      Problem(problem) => problem.message
-      io.Error(error) => error.unquoted()
-    }
-
+  var is_done = false
+  if files.failure_of(() => is_done = attempt(edit app, folder, goal, winner)) is some(reason) {
     app.warn(if goal is :reload { "Can't reload: {reason}" } else { "Can't save: {reason}" })
-    false
   }
+
+  is_done
 }
 
 fn attempt(edit app: App, folder: Path, goal: Goal, winner: Side?) -> Bool {
