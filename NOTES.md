@@ -42,4 +42,6 @@
   outdated, but never wrongly current.
 - Undo goes back past a save, but not past a save or a reload that took in someone else's changes.
 - `q` and Ctrl-C ask before dropping unsaved changes. If the terminal closes or a signal stops the
-  program, they're saved, except for any that conflict with the files.
+  program, they're saved, except for any that conflict with the files. That includes a parent that
+  would now be circular or has no file, and what belongs in a file that's damaged or can't be
+  written. Such a file is left as it is, and standard error lists what wasn't saved.

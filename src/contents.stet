@@ -254,6 +254,30 @@ fn Contents.set_parent(edit self, name: Str, parent: Text?) {
   if parent != @parent(name) { @record.parents[name] = parent }
 }
 
+// Puts back the parent in `on_disk` wherever this one would make a circle or has no file, and
+// returns those languages. One change can make way for another, so they're tried until none is left
+// that fits.
+pub fn Contents.drop_unsound_parents(edit self, on_disk: Map<Text, Text?>) -> List<Text> {
+  wanted = Map.of(on_disk.keys() + @record.parents.keys(), name => (name, @parent(name)))
+  @record.parents = on_disk
+  var left = wanted.filter((name, parent) => parent != @parent(name))
+
+  loop {
+    count = left.size
+    left.retain((name, parent) => not @try_parent(name, parent))
+    if left.size == count { return left.keys() }
+  }
+}
+
+fn Contents.try_parent(edit self, name: Str, parent: Text?) -> Bool {
+  if parent is some(other) and not @messages.has(other) { return false }
+  before = copy @record.parents
+  @set_parent(name, parent)
+  is_circular = @circle_from(name) is some(circle) and circle[0] == name
+  if is_circular { @record.parents = before }
+  not is_circular
+}
+
 spec fn Record.agrees_about(self, other: Record, name: Str) -> Bool {
   @parents.get(name) == other.parents.get(name)
     and identical(@approvals.get(name), other.approvals.get(name))

@@ -11,7 +11,7 @@ import ./app { App }
 import ./contents { Problem }
 import ./folder as files
 import ./grid
-import ./sync
+import ./rescue
 import ./view
 
 // Shows which translations are current, outdated, missing or inherited, and edits them.
@@ -51,18 +51,20 @@ fn main() -> u8 {
   }
 
   ending = run_on_screen(edit app, folder) catch e {
-    rescue(edit app, folder)
+    save_unasked(app, folder)
     return io.report(1, "stale: can't use the terminal: {e}")
   }
 
   if ending is :quit { return 0 }
-  rescue(edit app, folder)
+  save_unasked(app, folder)
   130  // as a shell reports Ctrl-C
 }
 
-// Saves the work of a user who can no longer be asked, as when the terminal has closed.
-fn rescue(edit app: App, folder: Path) {
+fn save_unasked(app: App, folder: Path) {
   if app.is_saved() { return }
-  _ = sync.run(edit app, folder, :save, :theirs)
-  if app.notice is some(notice) { io.print_error("stale: {notice.text}") }
+  losses = rescue.run(app, folder) catch e { return io.print_error("stale: Can't save: {e}") }
+  for loss in losses { io.print_error("stale: Can't save {loss}") }
+  io.print_error(
+    if losses.is_empty() { "stale: Saved your changes." } else { "stale: Saved any other changes." }
+  )
 }

@@ -90,6 +90,24 @@ test "changes are saved if the terminal closes, and not if they're discarded" wi
   })
 }
 
+test "a hangup saves a text even while another file is damaged, or my parent is circular"
+    with scenarios {
+  (file, text) = each(
+    ("app/fr-CA.json", "<<<<<<<"),
+    ("app/.stale.json", `{"source": "en", "parents": {"de": "fr"}}`),
+  )
+  with_app(() => {
+    write_file("app/de.json", `{}`)
+    editor = start()
+    press(editor, right + right + "\r!\r", "unsaved")
+    press(editor, "p" + down + down + "\r", "fr→de")
+    write_file(file, text)
+    editor.signal(:hup)
+    expect editor.wait_for_exit(10s) is not none
+    expect saved("fr")[0] == "Au panier!"
+  })
+}
+
 test "two editors that save at once keep each other's changes" with scenarios {
   with_app(() => {
     (first, second) = (start(), start())

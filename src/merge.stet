@@ -206,6 +206,24 @@ fn Merged.add_parents(
   @contents.record.parents = merge_keys(base, mine, theirs, names, winner)
 }
 
+// Returns a merged language as it has to be if its file can't be written. Each text that differs
+// from theirs is given up along with its approval, and my other approvals are kept.
+pub fn without_my_texts(merged: Language, theirs: Language) -> Language {
+  claim every key: Text {
+    cell_in(result, key)
+      == if merged.messages.get(key) == theirs.messages.get(key) {
+        cell_in(merged, key)
+      } else {
+        cell_in(theirs, key)
+      }
+  }
+
+  keys = theirs.messages.keys() + merged.messages.keys()
+  lost = Set.of(keys.filter(key => merged.messages.get(key) != theirs.messages.get(key)))
+  approvals = merge_keys(theirs.approvals, merged.approvals, theirs.approvals, lost, :theirs)
+  Language { name: theirs.name, messages: theirs.messages, approvals }
+}
+
 fn conflicting_cells(base: Language, mine: Language, theirs: Language) -> Set<Text> {
   claim every key: Text {
     result.has(key) == is_conflict(cell_in(base, key), cell_in(mine, key), cell_in(theirs, key))

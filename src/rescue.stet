@@ -1,0 +1,50 @@
+// Saves the work of a user who can no longer be asked, as when the terminal has closed. An ordinary
+// save stops at the first problem. Nobody will try this one again, so it saves all that it can.
+import io
+import ./app { App }
+import ./contents { Contents }
+import ./folder as files { Reading }
+import ./merge
+
+const lock_wait = 5s
+
+// Returns a line about each thing that wasn't saved.
+pub fn run(app: App, folder: Path) -> List<Text> fails io.Error {
+  // It goes on without the lock, since a file that changes after it's read isn't replaced.
+  _lock: io.Lock? = io.lock("{folder}/", lock_wait) catch _ { none }
+  reading = files.load_what_it_can(folder, app.base.value)
+  mine = app.base.value.updated(app.catalog())
+  merged = merge.merge(app.base.value, mine, reading.contents, :theirs)
+  var losses = merged.conflicts.map(each => "{each.name()}, which was changed in the files too")
+  var saved = copy merged.contents
+
+  losses += write_languages(reading, folder, edit saved)
+  for name in saved.drop_unsound_parents(reading.contents.record.parents) {
+    losses.push("the parent of {name}, which would be circular or has no file")
+  }
+
+  if files.failure_of(() => reading.write_record(folder, saved.record)) is some(reason) {
+    losses.push("the approvals and parents: {reason}")
+  }
+
+  if files.failure_of(() => files.write_worklists(folder, saved.to_catalog())) is some(reason) {
+    losses.push("the worklists: {reason}")
+  }
+
+  losses
+}
+
+// Takes the texts that can't be written out of `saved`, and returns a line for each such file.
+fn write_languages(reading: Reading, folder: Path, edit saved: Contents) -> List<Text> {
+  var losses = List<Text>()
+  for name in saved.messages.keys() {
+    reason = files.failure_of(() => reading.write_language(folder, name, saved.messages[name]))
+      else continue
+
+    losses.push("the texts in {name}: {reason}")
+    saved.set_cells(merge.without_my_texts(saved.language(name), reading.contents.language(name)))
+    if not reading.contents.messages.has(name) { _ = saved.messages.swap_remove(name) }
+  }
+
+  losses
+}

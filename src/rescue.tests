@@ -1,0 +1,137 @@
+import system { FakeDisk }
+import ./catalog { Catalog }
+import ./samples { de, fr, fr_ca, shop_contents }
+
+with Fs, Disk, FileInfo, FileControl = FakeDisk.new()
+
+fn on_disk() -> Catalog { files.load("app", none).contents.to_catalog() }
+
+fn App.go_to(edit self, language: Size) {
+  while @column < language { @move_right() }
+  while @column > language { @move_left() }
+}
+
+fn App.type_in(edit self, language: Size, key: Str, text: Str) {
+  @go_to(language)
+  @draft = text
+  @finish_writing(key)
+}
+
+fn App.choose_parent(edit self, language: Size, parent: Size?) {
+  @go_to(language)
+  @set_parent(if parent is some(other) { other + 1 } else { 0 })
+}
+
+// Saves the sample shop, opens it, and types a German text that isn't saved.
+fn start() -> App {
+  Fs.write_file("app/en.json", `{}`)
+  files.load("app", none).write("app", shop_contents())
+  var app = App.new(files.load("app", none).contents)
+  app.type_in(de, "quit", "Beenden")
+  app
+}
+
+fn change_record(change: fn(edit contents.Record)) {
+  reading = files.load("app", none)
+  var record = copy reading.contents.record
+  change(edit record)
+  reading.write_record("app", record)
+}
+
+test "with nothing in the way, everything is saved" {
+  app = start()
+  expect run(app, "app").is_empty() and on_disk() == app.catalog()
+  expect not io.read_text("app/worklists/de.txt").contains("quit")
+}
+
+test "a conflict loses only that message" {
+  var app = start()
+  app.type_in(fr, "cart", "Dans le chariot")
+  Fs.write_file("app/fr.json", `{"cart": "Acheter"}`)
+  expect run(app, "app") == ["cart in fr, which was changed in the files too"]
+  expect on_disk().status(de, "quit") == :current and on_disk().shown(fr, "cart") == "Acheter"
+  expect on_disk().approval(fr, "cart")?.source == "Add to basket"
+}
+
+test "a damaged file is left as it is, and the text in another is saved" {
+  app = start()
+  path: Path = each("app/fr.json", "app/en.json", "app/.stale.json", "app/ja.json")
+  sound = io.read_text(path) catch io.Error { reason: :missing, .. } { `{}` }
+  io.save(path, "<<<<<<<")
+  _ = run(app, "app")
+  expect io.read_text(path) == "<<<<<<<"
+
+  io.save(path, sound)
+  expect on_disk().own_text(de, "quit") == "Beenden"
+  expect (on_disk().status(de, "quit") == :current) == (path.display() != "app/.stale.json")
+}
+
+test "of my changes to a language whose file is damaged, only the texts are lost" {
+  var app = start()
+  app.type_in(fr, "hello", "Salut")
+  app.approve("cart")
+  sound = io.read_text("app/fr.json")
+  io.save("app/fr.json", "<<<<<<<")
+  losses = run(app, "app")
+  expect losses.size == 1 and losses[0].starts_with("the texts in fr: fr.json, line 1")
+
+  io.save("app/fr.json", sound)
+  expect on_disk().status(fr, "cart") == :current and on_disk().status(fr, "hello") == :current
+}
+
+test "a parent that makes a circle with theirs is dropped, and the rest is saved" {
+  var app = start()
+  app.choose_parent(de, fr)
+  app.choose_parent(fr_ca, none)
+  change_record((edit record) => record.parents["fr"] = "de")
+  expect run(app, "app") == ["the parent of de, which would be circular or has no file"]
+  expect on_disk().fallbacks.chains == [[0], [de], [fr, de], [fr_ca]]
+  expect on_disk().status(de, "quit") == :current
+}
+
+test "a parent whose file has gone is dropped, and the rest is saved" {
+  var app = start()
+  app.choose_parent(de, fr)
+  io.remove("app/fr.json")
+  expect run(app, "app").size == 1
+  expect on_disk().fallbacks.parent(de) is none and on_disk().status(de, "quit") == :current
+}
+
+test "parents that are only sound together are all saved" {
+  var app = start()
+  app.choose_parent(fr_ca, none)
+  app.choose_parent(fr, fr_ca)
+  expect run(app, "app").is_empty() and on_disk() == app.catalog()
+}
+
+test "the text is saved even if they've left the folder so that it can't be loaded" {
+  app = start()
+  match each(0..4) {
+    0 => io.remove("app/en.json")
+    1 => change_record((edit record) => record.source = "fr")
+    2 => change_record((edit record) => record.parents["fr"] = "fr-CA")
+    else => change_record((edit record) => record.parents["de"] = "es")
+  }
+
+  expect run(app, "app").size == 1 and io.read_text("app/de.json").contains("Beenden")
+}
+
+test "everything is saved even if another program won't let go of the folder" {
+  app = start()
+  _lock = io.lock("app/")
+  expect run(app, "app").is_empty() and on_disk() == app.catalog()
+}
+
+test "whichever write fails, the other files are saved" {
+  var app = start()
+  app.type_in(fr, "quit", "Quitter")
+  Fs.failing_changes = [each(0..40)]
+  losses = run(app, "app")
+  Fs.failing_changes = []
+
+  expect losses.size <= 1
+  for (language, text) in [(de, "Beenden"), (fr, "Quitter")] {
+    expect on_disk().own_text(language, "quit") == text
+      or losses.any(loss => loss.starts_with("the texts in {on_disk().name(language)}:"))
+  }
+}
