@@ -34,6 +34,8 @@
 - An empty text can't be typed. One that's in a file counts as the language's own, and `A` skips it.
 - A message that's missing in a language with a parent is listed in its worklist as waiting, and is
   to be translated by the last language in the chain.
+- "Keep mine" and "take theirs" decide only the conflicts that are listed. If another has arisen
+  meanwhile, nothing is saved, and the list is shown again.
 - A conflict is decided for a text and its approval together. If I only approved a text, and someone
   else replaced it and approved theirs, that's no conflict, and theirs is kept.
 - A save rewrites only the files that changed. They keep their order and indentation, and new keys

@@ -4,8 +4,8 @@ import extra/tui { Style }
 import ./app { App, Goal, Notice }
 import ./catalog { source }
 import ./details
-import ./merge { Conflict, Side }
-import ./sync
+import ./merge { Conflict }
+import ./sync { Decision }
 
 const wide = ui.Length.percent(90)
 const narrow = ui.Length.fixed(70)
@@ -94,14 +94,20 @@ fn conflicts(edit app: App, folder: Path, listed: Set<Conflict>, goal: Goal) {
   ui.dialog("conflicts", "Changed both here and in the files", width: narrow, () => {
     ui.text(listed.map(conflict => conflict.name()).join(", "))
     ui.text("\nAll other changes are kept, whichever you choose.")
-    if ui.is_pressed(:char('m'), help: "keep mine") { resolve(edit app, folder, goal, :mine) }
-    if ui.is_pressed(:char('t'), help: "take theirs") { resolve(edit app, folder, goal, :theirs) }
+    if ui.is_pressed(:char('m'), help: "keep mine") {
+      resolve(edit app, folder, goal, Decision { winner: :mine, listed })
+    }
+
+    if ui.is_pressed(:char('t'), help: "take theirs") {
+      resolve(edit app, folder, goal, Decision { winner: :theirs, listed })
+    }
+
     footer(edit app)
   })
 }
 
-fn resolve(edit app: App, folder: Path, goal: Goal, winner: Side) {
-  if sync.run(edit app, folder, goal, winner) and goal is :save_and_quit { ui.quit() }
+fn resolve(edit app: App, folder: Path, goal: Goal, decision: Decision) {
+  if sync.run(edit app, folder, goal, decision) and goal is :save_and_quit { ui.quit() }
 }
 
 fn search(edit app: App) {

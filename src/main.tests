@@ -135,6 +135,21 @@ test "the user decides about a message that was also changed in the file" with s
   })
 }
 
+test "a conflict that arises while the box is open is listed before it's decided" with scenarios {
+  (key, cart, hello) = each(("m", "Au panier!", "Bonjour!"), ("t", "Acheter", "Salut"))
+  with_app(() => {
+    editor = start()
+    press(editor, right + "\r!\r" + down + "\r!\r", "Bonjour!")
+    write_file("app/fr.json", `{"cart": "Acheter", "hello": "Bonjour"}`)
+    press(editor, "s", "cart in fr")
+    write_file("app/fr.json", `{"cart": "Acheter", "hello": "Salut"}`)
+    press(editor, key, "cart in fr, hello in fr")
+    expect screen(editor).contains("choose again") and saved("fr") == ["Acheter", "Salut"]
+    press(editor, key, "Saved")
+    expect saved("fr") == [cart, hello]
+  })
+}
+
 test "a conflict on the way out is settled, even if the file was deleted" with scenarios {
   with_app(() => {
     editor = start()

@@ -4,29 +4,57 @@ import io
 import ./app { App, Goal }
 import ./contents { Contents, Problem }
 import ./folder as files
-import ./merge { Side }
+import ./merge { Conflict, Side }
 
 const lock_wait = 5s
 
+// The user's answer, and the conflicts that were listed when they gave it. By default there are
+// none, so it decides nothing.
+pub data Decision { winner: Side = :theirs, listed: Set<Conflict> = Set() }
+
 // Returns whether it reached its goal, and otherwise leaves a warning or a dialog in `app`.
-// `winner` decides any conflicts. With none, the user is asked.
-pub fn run(edit app: App, folder: Path, goal: Goal, winner: Side? = none) -> Bool {
+pub fn run(edit app: App, folder: Path, goal: Goal, decision: Decision = Decision {}) -> Bool {
   app.dialog = none
   var is_done = false
-  if files.failure_of(() => is_done = attempt(edit app, folder, goal, winner)) is some(reason) {
+  if files.failure_of(() => is_done = attempt(edit app, folder, goal, decision)) is some(reason) {
     app.warn(if goal is :reload { "Can't reload: {reason}" } else { "Can't save: {reason}" })
   }
 
   is_done
 }
 
-fn attempt(edit app: App, folder: Path, goal: Goal, winner: Side?) -> Bool {
+fn attempt(edit app: App, folder: Path, goal: Goal, decision: Decision) -> Bool {
+  // What's written is the merge of the files as they were just read with the table as it was, and
+  // the user has seen each conflict in it.
+  claim before files.Reading.write(written_over, _, written) {
+    last files.load returned reading
+      and identical(reading, written_over)
+      and last merge.merge(base, mine, theirs, winner) returned merged
+      and identical(base, (old app).base.value)
+      and mine.agrees_with((old app).catalog())
+      and identical(theirs, reading.contents)
+      and winner == decision.winner
+      and identical(written, merged.contents)
+      and decision.listed.has_all(merged.conflicts)
+  }
+
+  // Nor does the table give up a change of mine for a conflict that wasn't listed.
+  claim before App.start_again(_, _, shown) {
+    last merge.merge returned merged
+      and identical(shown, merged.contents)
+      and decision.listed.has_all(merged.conflicts)
+  }
+
+  claim if goal is :reload { files.Reading.write never called }
+  claim if succeeds and result and goal is not :reload { files.Reading.write returned _ }
+
   // Two editors take turns, so that each merges all of what the other saved.
   _lock = io.lock("{folder}/", lock_wait)
   reading = files.load(folder, app.base.record.source)
   mine = app.base.value.updated(app.catalog())
-  merged = merge.merge(app.base.value, mine, reading.contents, winner else :theirs)
-  if winner is none and not merged.conflicts.is_empty() {
+  merged = merge.merge(app.base.value, mine, reading.contents, decision.winner)
+  if not decision.listed.has_all(merged.conflicts) {
+    if not decision.listed.is_empty() { app.warn("The files have changed again, so choose again.") }
     app.dialog = :conflicts(merged.conflicts, goal)
     return false
   }
