@@ -1,6 +1,8 @@
 // Runs generated sessions, in which someone else edits the files too, beside a model of the spec.
 import json
 import system { FakeDisk }
+import ./catalog { Catalog }
+import ./rescue
 
 with Fs, Disk, FileInfo, FileControl = FakeDisk.new()
 
@@ -13,6 +15,7 @@ type Word = one | two
 type Step =
   | write(Position, Name, Word)
   | approve(Position, Name)
+  | adopt(Position)
   | remove(Position, Name)
   | set_parent(Position, Position?)
   | restart
@@ -56,8 +59,19 @@ fn Model.file(self, language: Int) -> Map<Text, Text> {
   messages
 }
 
+fn Model.is_current(self, language: Int, key: Name) -> Bool {
+  language == 0 or @approved.get((language, key)) == (@texts[(0, key)], @texts[(language, key)])
+}
+
+fn Model.worklist(self, language: Int) -> List<Text> {
+  Name.all
+    .filter(key => not (@owner(language, key) is some(from) and @is_current(from, key)))
+    .map(key => json.quote(key.name))
+}
+
 fn Model.expect_same_cells(self, app: App) {
   for language in 1..names.size {
+    expect app.task_counts[language] == @worklist(language).size
     for key in Name.all {
       owner = @owner(language, key)
       text = @texts[(owner else 0, key)]
@@ -87,6 +101,10 @@ fn save_and_check(edit app: App, model: Model) {
   expect run(edit app, "app", :save) and app.is_saved()
   for language, name in names {
     expect json.decode<Map<Text, Text>>(io.read("app/{name}.json")) == model.file(language)
+    if language == 0 { continue }
+    worklist = io.read_text("app/worklists/{name}.txt")
+    listed = worklist.lines().filter(line => line.starts_with("\"")).map(line => copy line)
+    expect listed.sorted() == model.worklist(language)
   }
 }
 
@@ -106,6 +124,13 @@ test "the cells and the saved files agree with a model" (steps: List<Step>) {
         app.go_to(language)
         app.approve(key.name)
         model.approve(language, key)
+      }
+      :adopt(language) => {
+        app.go_to(language)
+        app.adopt()
+        for key in Name.all {
+          if not model.approved.has((language, key)) { model.approve(language, key) }
+        }
       }
       :remove(language, key) => {
         app.go_to(language)
@@ -178,4 +203,123 @@ test "whichever write fails, what I do next isn't taken for a conflict or overru
 
   save_and_check(edit app, model)
   model.expect_same_cells(start())
+}
+
+// The rest has two editors open on one folder, each with changes that the other hasn't seen.
+type Action =
+  | write(Position, Name, Word)
+  | approve(Position, Name)
+  | remove(Position, Name)
+  | set_parent(Position, Position?)
+  | write_elsewhere(Position, Name, Word)
+  | undo
+  | sync(Goal, Side)
+  | hang_up
+
+fn on_disk() -> Catalog { files.load("app", none).contents.to_catalog() }
+
+// Saves or reloads, and returns the conflicts that it was asked about, or none if it was refused.
+fn sync_and_answer(edit app: App, goal: Goal, winner: Side) -> Set<Conflict>? {
+  if run(edit app, "app", goal) { return Set() }
+  :conflicts(listed, _) = copy (try app.dialog) else panic("it opened another dialog")
+  if run(edit app, "app", goal, Decision { winner, listed }) { listed } else { none }
+}
+
+// Each text is from the side that changed it, and a conflict goes wholly to its winner.
+fn expect_merged(before: App, theirs: Catalog, after: Catalog, winner_of: fn(Conflict) -> Side?) {
+  (base, mine) = (before.base.value.to_catalog(), before.catalog())
+  for language, name in names {
+    for key in base.keys() {
+      text = after.own_text(language, key)
+      if winner_of(:message(name, key)) is some(winner) {
+        expected = if winner is :mine { mine } else { theirs }
+        expect text == expected.own_text(language, key)
+        expect after.approval(language, key) == expected.approval(language, key)
+        continue
+      }
+
+      for side in [mine, theirs] {
+        expect side.own_text(language, key) == base.own_text(language, key)
+          or side.own_text(language, key) == text
+      }
+
+      expect text == mine.own_text(language, key) or text == theirs.own_text(language, key)
+    }
+  }
+}
+
+fn act(edit app: App, action: Action) {
+  (before, theirs) = (copy app, on_disk())
+  match action {
+    :write(language, key, word) => {
+      app.go_to(language)
+      app.draft = word.name
+      app.finish_writing(key.name)
+    }
+    :approve(language, key) => {
+      app.go_to(language)
+      app.approve(key.name)
+    }
+    :remove(language, key) => {
+      app.go_to(language)
+      app.remove(key.name)
+    }
+    :set_parent(language, parent) => {
+      app.go_to(language)
+      app.set_parent(if parent is some(other) { other + 1 } else { 0 })
+    }
+    :write_elsewhere(language, key, word) => {
+      var messages = copy theirs.languages[language].messages
+      messages[key.name] = word.name
+      Fs.write_file("app/{names[language]}.json", json.encode(messages))
+    }
+    :undo => app.undo()
+    :sync(goal, winner) => {
+      listed = sync_and_answer(edit app, goal, winner) else {
+        expect app.notice is some(notice) and notice.text.contains("circle")
+        expect on_disk() == theirs and app.catalog() == before.catalog()
+        return
+      }
+
+      expect on_disk() == if goal is :reload { theirs } else { app.catalog() }
+      expect_merged(before, theirs, app.catalog(), each => if listed.has(each) {
+        winner
+      } else {
+        none
+      })
+    }
+    :hang_up => {
+      losses = rescue.run(app, "app")
+      app = start()
+      expect_merged(before, theirs, app.catalog(), each => {
+        if losses.any(loss => loss.starts_with("{each.name()},")) { :theirs } else { none }
+      })
+    }
+  }
+}
+
+test "two editors and a translator lose no text unasked, and the folder always loads" (
+  actions: List<(Bool, Action)>,
+) {
+  model = Model {}
+  for language in 0..names.size { model.write_file(language) }
+  var editors = [start(), start()]
+  for (is_second, action) in actions + [(false, :sync(:save, :mine)), (true, :hang_up)] {
+    edit app = editors[if is_second { 1 } else { 0 }]
+    act(edit app, action)
+
+    // Otherwise q would drop a change without asking.
+    expect not app.is_saved() or app.catalog() == app.base.value.to_catalog()
+  }
+}
+
+test "a save is refused if my parent and theirs make a circle" {
+  model = Model {}
+  for language in 0..names.size { model.write_file(language) }
+  var first = start(), second = start()
+  act(edit first, :set_parent(1, 2))
+  act(edit second, :set_parent(2, 1))
+  expect run(edit first, "app", :save) and not run(edit second, "app", :save)
+  expect second.notice?.text == "Can't save: the fallbacks go in a circle: fr → de → fr"
+  expect on_disk() == first.catalog() and not second.is_saved()
 }
