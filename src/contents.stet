@@ -175,6 +175,9 @@ pub fn Contents.language(self, name: Str) -> Language {
   }
 }
 
+// The source's keys in their order, which `==` ignores.
+pub fn Contents.rows(self) -> List<Text> { @messages.get(@record.source)?.keys() else [] }
+
 pub fn Contents.has_same_cells(self, other: Contents, name: Str) -> Bool {
   claim if result {
     every key: Text { @cell(name, key) == other.cell(name, key) }

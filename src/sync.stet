@@ -59,7 +59,7 @@ fn attempt(edit app: App, folder: Path, goal: Goal, decision: Decision) -> Bool 
     return false
   }
 
-  has_news = reading.contents != app.base.value
+  has_news = reading.contents != app.base.value or reading.contents.rows() != app.catalog().keys()
   if has_news { app.start_again(reading.contents, merged.contents) }
   if goal is :reload {
     app.tell(if has_news { "Reloaded." } else { "The files haven't changed." })

@@ -323,3 +323,10 @@ test "a save is refused if my parent and theirs make a circle" {
   expect second.notice?.text == "Can't save: the fallbacks go in a circle: fr → de → fr"
   expect on_disk() == first.catalog() and not second.is_saved()
 }
+
+test "a reload notices that the source's keys were only put in another order" {
+  Fs.write_file("app/en.json", `{"a": "One", "b": "Two"}`)
+  var app = start()
+  Fs.write_file("app/en.json", `{"b": "Two", "a": "One"}`)
+  expect run(edit app, "app", :reload) and app.rows.value == ["b", "a"] and app.is_saved()
+}
