@@ -42,6 +42,8 @@ pub type App {
   pub draft: Text = "",
   pub notice: Notice? = none,
 }
+  // The number beside a language is never out of date.
+  claim @task_counts == count_tasks(@history.now())
 
 pub fn App.new(loaded: Contents) -> App {
   catalog = loaded.to_catalog()
@@ -168,7 +170,7 @@ fn App.apply(edit self, change: Change) {
     }
   }
 
-  @task_counts = count_tasks(@catalog())
+  @task_counts = count_tasks(@history.now())
   @dialog = none
 }
 
@@ -232,7 +234,7 @@ pub fn App.set_parent(edit self, choice: Size) {
 // Selects what was undone, so that the user sees it.
 pub fn App.undo(edit self) {
   change = @history.undo() else return @tell("There's nothing to undo.")
-  @task_counts = count_tasks(@catalog())
+  @task_counts = count_tasks(@history.now())
   match change {
     :write(language, key, _) | :approve(language, key) | :remove(language, key) => {
       @select(language, key)

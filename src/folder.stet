@@ -102,6 +102,19 @@ fn invalid(file_name: Str, bytes: [u8], error: json.Error) -> Problem {
 // two of them, a text and its approval disagree, so the cell is outdated and not wrongly current.
 // The record comes last, so that the wording of the earlier approval is then still there.
 pub fn Reading.write(self, folder: Path, wanted: Contents) fails Problem | io.Error {
+  claim before Reading.write_language(_, _, name, messages) {
+    wanted.messages.has(name)
+      and identical(messages, wanted.messages[name])
+      and Reading.write_record never called
+  }
+
+  claim before Reading.write_record(_, _, record) {
+    identical(record, wanted.record)
+      and every name, _ in wanted.messages { Reading.write_language(name: name) returned _ }
+  }
+
+  claim if succeeds { Reading.write_record returned _ }
+
   for name, messages in wanted.messages { @write_language(folder, name, messages) }
   @write_record(folder, wanted.record)
 }

@@ -36,6 +36,8 @@ pub fn History.apply(edit self, take change: Change) {
 
 // Returns the change that was undone.
 pub fn History.undo(edit self) -> Change? {
+  claim if result is none { identical(@now(), (old self).now()) }
+
   last = try @changes.pop()
   var catalog = copy @start.value
   for change in @changes {

@@ -2,6 +2,7 @@
 //
 // Edits the translations in FOLDER on the terminal.
 import cli
+import file_changes
 import io
 import screen_io { ScreenIo }
 import system
@@ -9,10 +10,19 @@ import terminal
 import extra/term_ui as ui
 import ./app { App }
 import ./contents { Problem }
-import ./folder as files
+import ./folder as storage
 import ./grid
 import ./rescue
 import ./view
+
+// Apart from the worklists, no file is removed, or replaced without a check that it's as it was
+// read.
+claim never uses files except [
+  files.read,
+  io.lock,
+  file_changes.Snapshot.replace_if_unchanged,
+  storage.write_worklists,
+]
 
 // Shows which translations are current, outdated, missing or inherited, and edits them.
 data Options {
@@ -43,7 +53,7 @@ fn run_on_screen(edit app: App, folder: Path) -> ui.Ending {
 fn main() -> u8 {
   options = cli.read<Options>("stale") catch e { return cli.report(e) }
   folder = options.folder.path()
-  var app = App.new(files.load(folder, options.source).contents) catch e {
+  var app = App.new(storage.load(folder, options.source).contents) catch e {
     return match e {
       Problem(problem) => io.report(1, "stale: {system.unquoted_line(problem.message)}")
       io.Error(error) => io.report(1, "stale: {error}")
