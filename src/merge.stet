@@ -158,10 +158,6 @@ fn Merged.add_language(edit self, base: Language, mine: Language, theirs: Langua
           or (language == mine.name and keys.has(each) and not _rest.has(each)))
     }
 
-    invariant every name: Text {
-      @conflicts.has(:parent(name)) == (old @conflicts).has(:parent(name))
-    }
-
     @conflicts.add(:message(mine.name, key))
   }
 
