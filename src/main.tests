@@ -122,6 +122,28 @@ test "two editors that save at once keep each other's changes" with scenarios {
   })
 }
 
+test "two editors whose terminals close at once keep each other's changes" with scenarios {
+  with_app(() => {
+    (first, second) = (start(), start())
+    press(first, right + "\r1\r", "✓ Au panier1")
+    press(second, right + down + "\r2\r", "✓ Bonjour2")
+    first.signal(:hup)
+    second.signal(:hup)
+    expect first.wait_for_exit(10s) is not none and second.wait_for_exit(10s) is not none
+
+    third = screen(start())
+    expect third.contains("✓ Au panier1") and third.contains("✓ Bonjour2")
+  })
+}
+
+test "a hangup writes nothing if nothing is unsaved" with scenarios {
+  with_app(() => {
+    editor = start()
+    editor.signal(:hup)
+    expect editor.wait_for_exit(10s) is not none and read_file("app/.stale.json") is none
+  })
+}
+
 test "the user decides about a message that was also changed in the file" with scenarios {
   (key, expected) = each(("m", "Au panier!"), ("t", "Acheter"))
   with_app(() => {

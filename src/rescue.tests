@@ -97,6 +97,14 @@ test "a parent whose file has gone is dropped, and the rest is saved" {
   expect on_disk().fallbacks.parent(de) is none and on_disk().status(de, "quit") == :current
 }
 
+test "a parent is kept if the circle that it leads into is all theirs" {
+  var app = start()
+  app.choose_parent(de, fr)
+  change_record((edit record) => record.parents["fr"] = "fr-CA")
+  _ = run(app, "app")
+  expect files.load("app", none).contents.record.parents.get("de") == some("fr")
+}
+
 test "parents that are only sound together are all saved" {
   var app = start()
   app.choose_parent(fr_ca, none)
@@ -134,4 +142,14 @@ test "whichever write fails, the other files are saved" {
     expect on_disk().own_text(language, "quit") == text
       or losses.any(loss => loss.starts_with("the texts in {on_disk().name(language)}:"))
   }
+}
+
+test "whichever write fails, a parent isn't saved without its file" {
+  var app = start()
+  app.choose_parent(fr, de)
+  io.remove("app/de.json")
+  Fs.failing_changes = [each(0..40)]
+  _ = run(app, "app")
+  Fs.failing_changes = []
+  expect on_disk() succeeds
 }

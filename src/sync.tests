@@ -195,6 +195,7 @@ test "whichever write fails, what I do next isn't taken for a conflict or overru
 
   if each(false, true) {
     app.undo()
+    expect not app.is_saved() or on_disk() == app.catalog()
   } else {
     app.draft = "three"
     app.finish_writing("cart")
@@ -329,4 +330,23 @@ test "a reload notices that the source's keys were only put in another order" {
   var app = start()
   Fs.write_file("app/en.json", `{"b": "Two", "a": "One"}`)
   expect run(edit app, "app", :reload) and app.rows.value == ["b", "a"] and app.is_saved()
+}
+
+test "the selection stays on its language when a file is added, and leaves one that's removed" {
+  for name in ["en", "fr"] { Fs.write_file("app/{name}.json", `{}`) }
+  var app = start()
+  app.go_to(1)
+  Fs.write_file("app/de.json", `{}`)
+  expect run(edit app, "app", :reload) and app.catalog().name(app.column) == "fr"
+  io.remove("app/fr.json")
+  expect run(edit app, "app", :reload) and app.catalog().name(app.column) == "en"
+}
+
+test "the first save records the source, and a save is refused if that has since changed" {
+  for name in ["de", "en"] { Fs.write_file("app/{name}.json", `{}`) }
+  var app = App.new(files.load("app", "de").contents)
+  expect run(edit app, "app", :save) and on_disk().name(0) == "de"
+  Fs.write_file("app/.stale.json", `{"source": "en"}`)
+  expect not run(edit app, "app", :save)
+  expect app.notice?.text == "Can't save: .stale.json says that the source is en, not de"
 }
