@@ -6,6 +6,9 @@
   outdated until it's approved, or until the approved text is put back.
 - **What is a translation that has no remembered source,** as they all are on the first run? It's
   outdated, since it may only be current when a remembered source matches.
+- **What if the terminal closes while I have unsaved text for a file that's damaged?** Saving it
+  would erase what someone may be repairing, so it counts as a conflict and is dropped. The changes
+  to other files are saved.
 - **Which file format?** The spec names none. Each language is one flat JSON object of strings.
 
 ## Rules that must always hold

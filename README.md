@@ -41,23 +41,49 @@ The files may be edited while the editor is open. Saving and reloading merge tho
 yours, and ask if both changed the same message.
 
 ## What's proved
-These hold for the messages as they are in memory.
+The table:
 - A translation is current exactly when that text was approved for today's source wording. Any
   rewording outdates it, and putting the wording back makes it current again.
 - Inherited text can't be approved or confirmed as a language's own. Editing, approving or removing
-  a cell changes no other cell's own text or approval, and choosing a parent changes none. The
-  messages that are gathered for a language's file are only its own.
+  a cell changes no other cell's own text or approval, and choosing a parent changes none.
+- `A` approves each of the language's texts that isn't empty and was never approved. It renews no
+  approval, and changes nothing else.
 - No chain of fallbacks is circular. Any language but the source may have any parent that doesn't
   make a circle.
 - The text that users are said to see is that of the nearest language in the chain that has one, or
   else the source's.
+- The mark that's made for a cell is the one for its status, and the text beside it is made from the
+  one that users see. Drawing them in the right row and column is only tested.
 - The messages picked for a worklist are exactly those that are outdated, missing or inherited from
-  an outdated one.
-- Merging one language's messages keeps every change that only one side made.
+  an outdated one. Writing them out is only tested.
+
+Loading and saving, between the table and the files' decoded contents:
+- A table that loads has a column for each language's file, with that language's own messages,
+  approvals and parent. Which folders are refused, and how a parent follows from the record and the
+  languages' names, are only tested.
+- What's gathered for a save has the same: each language's own messages, approvals and parent, and
+  nothing that it inherits. What's remembered about a language whose file is away is kept.
+- A save writes the merge of that with the files as it has just read them, and the record last.
+- Apart from the worklists, no file is removed, or replaced without a check that it hasn't changed.
+
+Merging, for every message of every language:
+- A text that I didn't change stays as it is in the files, whatever I choose. No change to a text,
+  mine or theirs, is lost unless it's listed as a conflict.
+- The conflicts are exactly the texts, approvals and recorded parents that we both changed in
+  different ways, apart from my approval of a text that they've replaced. A conflict's text and
+  approval both go to the side that's chosen. Any other change that only one side made is kept.
+- A save or a reload goes ahead only if each conflict is on the list that came with the user's
+  answer. That the box shows that list is only tested.
 
 ## What's only tested
-Reading and writing the files, the rest of merging and finding its conflicts, the word differences,
-the worklists' text, undo, the screen and the keys. The tests compare generated sessions with a
-plain model, cut the power and fail the disk during a save, save from two editors at once, and run
-the built program on 20,000 messages in 21 languages. Indexes and lookups that aren't proved are
-checked at run time, and if one fails, that key press is undone.
+Besides what's named above: reading and writing JSON, which files count as languages, what's saved
+when the terminal closes, carrying on after a failed save, knowing when there's something unsaved,
+undo, the word differences, the rest of the screen, and the keys.
+
+The tests compare generated sessions with a plain model, run two editors and a translator on one
+folder, cut the power and fail the disk during a save, save from two editors at once, and run the
+built program on 20,000 messages in 21 languages.
+
+Indexes and lookups that aren't proved are checked at run time, and if one fails, that key press is
+undone. A program that ignores the editor's lock can still lose a write that it makes in the instant
+between the check of a file and its replacement.
