@@ -35,15 +35,8 @@ fn press(terminal: net.Conn, edit screen: tui.Pane, keys: Str, text: Str) {
   Console.print("{(Clock.monotonic() - started).ms()} ms until {text}")
 }
 
-fn main() {
+fn start() -> exec.Child {
   program = settings.program("PROGRAM") else panic("PROGRAM isn't set")
-  io.make_folders("app")
-  write_language("en", 1)
-  for name in languages {
-    write_language(name, 1)
-    write_language("{name}-XX", 10)
-  }
-
   options = exec.Start {
     input: :terminal,
     output: :terminal,
@@ -53,6 +46,17 @@ fn main() {
   }
 
   :started(child) = exec.start("{program} app", options) else panic("it didn't start")
+  child
+}
+
+// Reads to the end, since the program can't end while the terminal's buffer is full.
+fn wait_for_end(child: exec.Child, terminal: net.Conn) -> exec.StopResult {
+  while tasks.limit_waits(patience, () => terminal.next()) is not none {}
+  exec.wait_for_end(child)
+}
+
+fn edit_and_save() {
+  child = start()
   terminal = Exec.stream(child, :input) else panic("it has no terminal")
   var screen = tui.Pane.new(100, 24, 0)
   press(terminal, edit screen, "", "de (20000)")
@@ -64,9 +68,32 @@ fn main() {
   press(terminal, edit screen, "/zh 19999\r", "1 message with")
   press(terminal, edit screen, "s", "Saved")
   terminal.add("q".bytes)
-
-  // Read to the end, since it can't end while the terminal's buffer is full.
-  while tasks.limit_waits(patience, () => terminal.next()) is not none {}
-  if not exec.wait_for_end(child) is :exited(0) { panic("it didn't end cleanly") }
+  if not wait_for_end(child, terminal) is :exited(0) { panic("it didn't end cleanly") }
   if not io.read_text("app/worklists/de.txt").contains("To review (1)") { panic("wrong worklist") }
+}
+
+// The last save has to wait for the lock, which takes longer than a signal's grace period. The
+// simulated machine in src/main.tests doesn't enforce that period.
+fn stop_while_the_folder_is_locked() {
+  child = start()
+  terminal = Exec.stream(child, :input) else panic("it has no terminal")
+  var screen = tui.Pane.new(100, 24, 0)
+  press(terminal, edit screen, "", "en (source)")
+  press(terminal, edit screen, "\x1b[C\r, rescued\r", "unsaved")
+  _lock = io.lock("app/")
+  if Exec.signal(child, :term, false) is not :done { panic("it can't be signaled") }
+  if not wait_for_end(child, terminal) is :killed(15) { panic("it didn't end by the signal") }
+  if not io.read_text("app/de.json").contains("rescued") { panic("the change was lost") }
+}
+
+fn main() {
+  io.make_folders("app")
+  write_language("en", 1)
+  for name in languages {
+    write_language(name, 1)
+    write_language("{name}-XX", 10)
+  }
+
+  edit_and_save()
+  stop_while_the_folder_is_locked()
 }
