@@ -51,6 +51,9 @@ fn run_on_screen(edit app: App, folder: Path) -> ui.Ending {
 }
 
 fn main() -> u8 {
+  // Asking to exit by a signal leaves the program only a few seconds, so no save may come after it.
+  claim before rescue.run(_, _) { Signals.exit_with_signal never called }
+
   options = cli.read<Options>("stale") catch e { return cli.report(e) }
   folder = options.folder.path()
   var app = App.new(storage.load(folder, options.source).contents) catch e {

@@ -1,5 +1,6 @@
 // These tests run the real main on a simulated machine.
 import json
+import unix { SignalKind }
 import extra/tui
 import server/scenarios {
   HostProcess, becomes_true, read_file, run_command, start_command, write_file,
@@ -105,6 +106,23 @@ test "a hangup saves a text even while another file is damaged, or my parent is 
     editor.signal(:hup)
     expect editor.wait_for_exit(10s) is not none
     expect saved("fr")[0] == "Au panier!"
+  })
+}
+
+test "no further signal cuts the last save short, however slow it is" with scenarios {
+  first = each<SignalKind>(:hup, :term, :int)
+  second = each<SignalKind>(:hup, :term, :int, :quit)
+  with_app(() => {
+    editor = start()
+    press(editor, right + "\r!\r", "unsaved")
+    _lock = io.lock("app/")
+    scenarios.set_disk_fault(:slow(1s))
+    editor.signal(first)
+    expect editor.wait_for_exit(each(1s, 6s, 8s)) is none
+    editor.signal(second)
+    expect editor.wait_for_exit(1m) is not none
+    expect screen(start()).contains("✓ Au panier!")
+      and read_file("app/worklists/fr.txt") is not none
   })
 }
 
