@@ -5,8 +5,10 @@ import cli
 import file_changes
 import io
 import screen_io { ScreenIo }
+import sockets
 import system
 import terminal
+import unix { SignalKind }
 import extra/term_ui as ui
 import ./app { App }
 import ./contents { Problem }
@@ -32,22 +34,19 @@ data Options {
 
 Options is cli.Cli { folder as "FOLDER", source as "--source LANGUAGE" }
 
-// How long the program has to finish after a signal such as SIGTERM.
+// How long the view has to end after a signal such as SIGTERM.
 const time_to_stop = 5s
 
-// Takes over the terminal, runs the view until it ends, and then puts the terminal back.
-fn run_on_screen(edit app: App, folder: Path) -> ui.Ending {
-  (ending, received) = terminal.full_screen(time_to_stop, screen => with ScreenIo = screen.io() {
+// Takes over the terminal, runs the view until it ends, and then puts the terminal back. It also
+// returns the signal that stopped the view, if one did.
+fn run_on_screen(edit app: App, folder: Path) -> (ui.Ending, SignalKind?) {
+  terminal.full_screen(time_to_stop, screen => with ScreenIo = screen.io() {
     ui.run(
       edit app,
       ui.Options { theme: grid.theme },
       (edit draft, edit provider) => with ui.View = edit provider { view.show(edit draft, folder) },
     )
   })
-
-  // If a signal stopped the program, it exits by that signal once main has returned.
-  if received is some(signal) { Signals.exit_with_signal(signal) }
-  ending
 }
 
 fn main() -> u8 {
@@ -63,19 +62,29 @@ fn main() -> u8 {
     }
   }
 
-  ending = run_on_screen(edit app, folder) catch e {
+  (ending, received) = run_on_screen(edit app, folder) catch e {
     save_unasked(app, folder)
     return io.report(1, "stale: can't use the terminal: {e}")
   }
 
-  if ending is :quit { return 0 }
-  save_unasked(app, folder)
-  130  // as a shell reports Ctrl-C
+  if ending is not :quit { save_unasked(app, folder) }
+
+  // If a signal stopped the program, it exits by that signal once main has returned.
+  if received is some(signal) { Signals.exit_with_signal(signal) }
+  if ending is :quit { 0 } else { 130 }  // 130 is how a shell reports Ctrl-C.
 }
 
 fn save_unasked(app: App, folder: Path) {
   if app.is_saved() { return }
-  losses = rescue.run(app, folder) catch e { return io.print_error("stale: Can't save: {e}") }
+
+  // One signal is often followed by another, as when a session is ended and its terminal closes.
+  losses = sockets.ignore_signals(
+    [:term, :int, :hup, :quit],
+    () => rescue.run(app, folder),
+  ) catch e {
+    return io.print_error("stale: Can't save: {e}")
+  }
+
   for loss in losses { io.print_error("stale: Can't save {loss}") }
   io.print_error(
     if losses.is_empty() { "stale: Saved your changes." } else { "stale: Saved any other changes." }
