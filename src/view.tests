@@ -73,6 +73,15 @@ test "selecting an outdated cell shows the words that changed in the source" {
   expect screen.contains(`Changes Add to [-basket-]{+cart+}`)
 }
 
+test "the words that changed are shown even at the end of a long message" {
+  terms = "You agree to each of these terms. ".repeat(8)
+  var loaded = shop_contents()
+  loaded.record.approvals["fr"]["cart"].source = "{terms}Return it within 14 days."
+  loaded.messages["en"]["cart"] = "{terms}Return it within 30 days."
+  var editor = Editor.new(loaded, size: (80, 24))
+  expect editor.press(right + right).contains(`[-14-]{+30+}`)
+}
+
 test "an inherited cell says where it comes from, and what changed there" {
   screen = screen_after(right.repeat(3))
   expect screen.contains("It comes from fr.") and screen.contains("Fallbacks fr-CA → fr")
