@@ -2,6 +2,7 @@
 import json
 import system { FakeDisk }
 import extra/tui { Frame }
+import ./catalog { Approval }
 import ./contents { Contents }
 import ./samples { fr, fr_ca, shop, shop_contents }
 
@@ -80,6 +81,30 @@ test "the words that changed are shown even at the end of a long message" {
   loaded.messages["en"]["cart"] = "{terms}Return it within 30 days."
   var editor = Editor.new(loaded, size: (80, 24))
   expect editor.press(right + right).contains(`[-14-]{+30+}`)
+}
+
+type WordCount = Int where 0 <= it <= 80
+
+fn filler(count: WordCount) -> Text { List.filled_by(count, n => "word{n} ").join("") }
+
+test "a few changed words are all shown, wherever they are and whatever else the panel has" (
+  gaps: [WordCount; 4],
+  translation: WordCount,
+  is_edited: Bool,
+  is_inherited: Bool,
+) {
+  var loaded = shop_contents(), approved = filler(gaps[0]), today = filler(gaps[0])
+  for n in 1..gaps.size {
+    approved += "old{n} and so {filler(gaps[n])}"
+    today += "new{n} and so {filler(gaps[n])}"
+  }
+
+  loaded.messages["en"]["cart"] = today
+  loaded.messages["fr"]["cart"] = filler(translation) + if is_edited { "!" } else { "" }
+  loaded.record.approvals["fr"]["cart"] = Approval { source: approved, text: filler(translation) }
+  var editor = Editor.new(loaded, size: (80, 24))
+  screen = editor.press(right.repeat(if is_inherited { fr_ca } else { fr }))
+  for n in 1..gaps.size { expect screen.contains("[-old{n}-]\{+new{n}+}") }
 }
 
 test "an inherited cell says where it comes from, and what changed there" {
