@@ -9,7 +9,8 @@ through fallbacks.
     tmp/main tmp/shop
 
 Press Right twice to select an outdated cell, and the panel shows the words that changed:
-`Add to [-basket-]{+cart+}`. Press `a` to approve it, and `s` to save.
+`Add to [-basket-]{+cart+}`. Press `a` to approve it, and `s` to save. In a long message, the panel
+skips the unchanged words that are far from a change, and `v` shows them all.
 
 | Mark | The cell is | Users see |
 |-|-|-|

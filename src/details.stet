@@ -11,7 +11,10 @@ pub fn title(catalog: Catalog, language: Size, key: Str) -> Text {
   "{key} · {catalog.name(language)} · {state}"
 }
 
-pub fn show(catalog: Catalog, language: Size, key: Str) {
+// A brief account is for a panel that can't scroll. It gives its room to the changed words first.
+pub type Extent = whole | brief
+
+pub fn show(catalog: Catalog, language: Size, key: Str, extent: Extent = :whole) {
   if language == source {
     field("Source", plain(catalog.wording(key)))
     return field("Status", plain(translations_summary(catalog, key)))
@@ -20,9 +23,9 @@ pub fn show(catalog: Catalog, language: Size, key: Str) {
   match catalog.status(language, key) {
     :current => describe(catalog, language, key, "It was approved for today's source.")
     :missing => describe(catalog, language, key, "It has no translation, so users see the source.")
-    :outdated => describe_outdated(catalog, language, key, "")
+    :outdated => describe_outdated(catalog, language, key, "", extent)
     :inherited(from) if catalog.inherits_outdated(language, key) =>
-      describe_outdated(catalog, from, key, "It comes from {catalog.name(from)}. ")
+      describe_outdated(catalog, from, key, "It comes from {catalog.name(from)}. ", extent)
     :inherited(from) => describe(catalog, language, key, "It comes from {catalog.name(from)}.")
   }
 
@@ -36,11 +39,21 @@ fn describe(catalog: Catalog, language: Size, key: Str, status: Str) {
   field("Status", plain(status))
 }
 
-fn describe_outdated(catalog: Catalog, owner: Size, key: Str, origin: Str) {
-  review = Review.of(catalog, owner, key)
-  if not review.source_changes.is_empty() { field("Changes", review.source_changes.map(colored)) }
-  describe(catalog, owner, key, origin + review.reason)
-  if review.approved_text is some(text) { field("Approved", plain(text)) }
+fn describe_outdated(catalog: Catalog, owner: Size, key: Str, origin: Str, extent: Extent) {
+  outdated = Review.of(catalog, owner, key)
+  changes = if extent is :brief {
+    review.abridged(outdated.source_changes)
+  } else {
+    outdated.source_changes
+  }
+
+  if not changes.is_empty() { field("Changes", changes.map(colored)) }
+
+  // What fills takes only the room that the changes leave.
+  ui.column(height: if extent is :brief { :fill } else { :auto }, () => {
+    describe(catalog, owner, key, origin + outdated.reason)
+    if outdated.approved_text is some(text) { field("Approved", plain(text)) }
+  })
 }
 
 // Says which languages are in each state, as in "current: de fr  missing: ja".

@@ -2,6 +2,9 @@
 import diff { Segment }
 import ./catalog { Catalog }
 
+// How many bytes of unchanged text an abridged message keeps on each side of a change.
+const context_size = 24
+
 pub data Review {
   reason: Str,
   // The words of the source, as they changed since the approval. It's empty if they didn't.
@@ -36,4 +39,39 @@ pub fn marked(segment: Segment) -> Text {
     :added => "\{+{segment.text}+}"
     :same | :collapsed => copy segment.text
   }
+}
+
+// Puts an ellipsis in place of the middle of each long run of unchanged words. A run at an end of
+// the message keeps only the side that's next to a change.
+pub fn abridged(segments: [Segment]) -> List<Segment> {
+  var kept = List<Segment>()
+  for at, segment in segments {
+    if segment.kind is not :same or segment.text.size <= 3 * context_size {
+      kept.push(segment)
+      continue
+    }
+
+    if at > 0 {
+      kept.push(Segment { kind: :same, text: first_words(segment.text) })
+    }
+
+    kept.push(Segment { kind: :collapsed, text: " … " })
+    if at + 1 < segments.size {
+      kept.push(Segment { kind: :same, text: last_words(segment.text) })
+    }
+  }
+
+  kept
+}
+
+// A text that has no spaces is cut between two characters.
+fn first_words(text: Str) -> Str {
+  start = text.first_bytes(context_size)
+  (words, _) = start.cut_last(' ')
+  if words.is_empty() { start } else { words }
+}
+
+fn last_words(text: Str) -> Str {
+  end = text.last_bytes(context_size)
+  if end.cut(' ') is (_, some(words)) and not words.is_empty() { words } else { end }
 }

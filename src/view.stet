@@ -69,7 +69,7 @@ fn search_line(edit app: App) {
 fn selected_cell(edit app: App, key: Str) {
   title = details.title(app.catalog(), app.column, key)
   ui.panel(title, height: details_height, padding: (1, 0), () => {
-    details.show(app.catalog(), app.column, key)
+    details.show(app.catalog(), app.column, key, :brief)
   })
 
   if ui.is_pressed(:enter, help: "edit") { app.start_writing(key) }
