@@ -152,6 +152,13 @@ test "an inherited cell becomes the region's own only if its text is changed" {
   expect editor.press("x").contains("! Au panier ↑! Au panier")
 }
 
+test "a refusal can be seen even when the message is too long for the box" {
+  var loaded = shop_contents()
+  loaded.messages["en"]["cart"] = "You agree to each of these terms. ".repeat(20)
+  var editor = Editor.new(loaded, size: (80, 24))
+  expect editor.press(right.repeat(3) + "\r\r").contains("never saved as a language's own")
+}
+
 test "editing keeps a message's line breaks, tabs and outer spaces" {
   text = each(" a\tb \n\nc\n", "a\r\nb", "a\u{a0}\u{200f}b\x07")
   var loaded = shop_contents()
