@@ -2,8 +2,10 @@
 import json
 import system { FakeDisk }
 import extra/tui { Frame }
+import ./app { Dialog }
 import ./catalog { Approval }
 import ./contents { Contents }
+import ./merge { Conflict }
 import ./samples { fr, fr_ca, shop, shop_contents }
 
 with Fs, Disk, FileInfo, FileControl = FakeDisk.new()
@@ -236,6 +238,37 @@ test "undo brings back a row that the search hides" {
 
 test "? lists the keys" {
   expect screen_after("?").contains("p choose this language's parent")
+}
+
+type Rows = Int where 16 <= it <= 50
+
+test "whatever a box holds, its warning and its keys can be seen" (words: WordCount, rows: Rows) {
+  var loaded = shop_contents()
+  loaded.messages["en"]["cart"] = filler(words).repeat(5)
+  for n in 0..words { loaded.messages["de-{n}"] = Map() }
+  listed = Set.of(List.filled_by(words * 5, n => Conflict.message("fr", "key{n}")))
+  var editor = Editor.new(loaded, size: (80, rows))
+  editor.app.move_right()
+  editor.app.draft = "first line\nlast line"
+  editor.app.dialog = each<Dialog>(
+    :details("cart"),
+    :write("cart"),
+    :adopt(1),
+    :parent(0),
+    :conflicts(listed, :save),
+    :search,
+    :help,
+    :quit,
+  )
+  _ = editor.frame()
+  editor.app.warn("Something went wrong.")
+
+  // The keys are also listed in the screen's last row, which the box may cover.
+  lines = editor.frame().text().lines().filter(line => line.contains("│")).join("\n")
+  expect lines.contains("Something went wrong.") and lines.contains("escape close")
+  if editor.app.dialog is some(:write(_)) {
+    expect lines.contains("first line") and lines.contains("last line")
+  }
 }
 
 test "no keys crash the editor, at any size" (choices: List<u8>, columns: u8, rows: u8) {
