@@ -45,14 +45,14 @@ pub fn show(edit app: App, folder: Path) {
 // A long message doesn't fit in the panel below the grid, but a dialog scrolls.
 fn full_details(edit app: App, key: Str) {
   ui.dialog("details", details.title(app.catalog(), app.column, key), width: wide, () => {
-    details.show(app.catalog(), app.column, key)
+    scrolling(() => details.show(app.catalog(), app.column, key))
     footer(edit app)
   })
 }
 
 fn write(edit app: App, key: Str) {
   ui.dialog("write", details.title(app.catalog(), app.column, key), width: wide, () => {
-    details.show(app.catalog(), app.column, key)
+    scrolling(() => details.show(app.catalog(), app.column, key))
     ui.separator()
     if ui.text_input("text", edit app.draft, max_rows: max_input_rows) { app.finish_writing(key) }
 
@@ -92,7 +92,7 @@ fn parent(edit app: App, choice: Size) {
 
 fn conflicts(edit app: App, folder: Path, listed: Set<Conflict>, goal: Goal) {
   ui.dialog("conflicts", "Changed both here and in the files", width: narrow, () => {
-    ui.text(listed.map(conflict => conflict.name()).join(", "))
+    scrolling(() => ui.text(listed.map(conflict => conflict.name()).join(", ")))
     ui.text("\nAll other changes are kept, whichever you choose.")
     if ui.is_pressed(:char('m'), help: "keep mine") {
       resolve(edit app, folder, goal, Decision { winner: :mine, listed })
@@ -123,8 +123,11 @@ fn search(edit app: App) {
 
 fn help(edit app: App) {
   ui.dialog("help", "Keys", width: narrow, () => {
-    for (key, meaning) in key_guide { ui.label(key.pad_end(8) + meaning) }
-    ui.text("\nThe number beside a language is the size of its worklist.")
+    scrolling(() => {
+      for (key, meaning) in key_guide { ui.label(key.pad_end(8) + meaning) }
+      ui.text("\nThe number beside a language is the size of its worklist.")
+    })
+
     footer(edit app)
   })
 }
@@ -141,6 +144,10 @@ fn quit(edit app: App, folder: Path) {
     footer(edit app)
   })
 }
+
+// For the part of a box that can outgrow the screen. It takes only the room that the rest leaves,
+// so the input, the warning and the keys stay in sight.
+fn scrolling(children: fn()) { ui.scroll("contents", takes_focus: false, children) }
 
 fn footer(edit app: App) {
   if ui.is_pressed(:escape, help: "close") { app.dialog = none }

@@ -161,6 +161,15 @@ test "a refusal can be seen even when the message is too long for the box" {
   expect editor.press(right.repeat(3) + "\r\r").contains("never saved as a language's own")
 }
 
+test "a long source can be paged through while its translation is typed" {
+  var loaded = shop_contents()
+  loaded.messages["en"]["quit"] = "word ".repeat(600) + "finally"
+  var editor = Editor.new(loaded)
+  expect not editor.press(down + down + right + "\rBe").contains("finally")
+  screen = editor.press(page_down.repeat(2) + "enden")
+  expect screen.contains("finally") and screen.contains("Beenden")
+}
+
 test "editing keeps a message's line breaks, tabs and outer spaces" {
   text = each(" a\tb \n\nc\n", "a\r\nb", "a\u{a0}\u{200f}b\x07")
   var loaded = shop_contents()
