@@ -79,6 +79,14 @@ test "of my changes to a language whose file is damaged, only the texts are lost
   expect on_disk().status(fr, "cart") == :current and on_disk().status(fr, "hello") == :current
 }
 
+test "an approval that can't be saved doesn't take its message off the worklist" {
+  var app = start()
+  app.go_to(fr)
+  app.approve("cart")
+  io.save("app/.stale.json", "<<<<<<<")
+  expect run(app, "app").size == 1 and io.read_text("app/worklists/fr.txt").contains(`"cart"`)
+}
+
 test "a parent that makes a circle with theirs is dropped, and the rest is saved" {
   var app = start()
   app.choose_parent(de, fr)
