@@ -10,6 +10,11 @@ const lock_wait = 5s
 
 // Returns a line about each thing that wasn't saved.
 pub fn run(app: App, folder: Path) -> List<Text> fails io.Error {
+  // Any write may fail, so the worklists are made from the files as they're found afterward.
+  claim before files.write_worklists(_, listed) {
+    last files.load_what_it_can returned found and found.contents.agrees_with(listed)
+  }
+
   // It goes on without the lock, since a file that changes after it's read isn't replaced.
   _lock: io.Lock? = io.lock("{folder}/", lock_wait) catch _ { none }
   reading = files.load_what_it_can(folder, app.base.value)

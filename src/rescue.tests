@@ -1,6 +1,7 @@
 import system { FakeDisk }
 import ./catalog { Catalog }
 import ./samples { de, fr, fr_ca, shop_contents }
+import ./worklist
 
 with Fs, Disk, FileInfo, FileControl = FakeDisk.new()
 
@@ -149,6 +150,22 @@ test "whichever write fails, the other files are saved" {
   for (language, text) in [(de, "Beenden"), (fr, "Quitter")] {
     expect on_disk().own_text(language, "quit") == text
       or losses.any(loss => loss.starts_with("the texts in {on_disk().name(language)}:"))
+  }
+}
+
+test "whichever write fails, the worklists are those of the files, or are reported as lost" {
+  var app = start()
+  app.type_in(fr, "quit", "Quitter")
+  app.approve("cart")
+  app.choose_parent(de, fr)
+  Fs.failing_changes = [each(0..60)]
+  losses = run(app, "app")
+  Fs.failing_changes = []
+
+  if losses.any(loss => loss.starts_with("the worklists:")) { return }
+  for language in [de, fr, fr_ca] {
+    expect io.read_text("app/worklists/{on_disk().name(language)}.txt")
+      == worklist.text(on_disk(), language)
   }
 }
 
