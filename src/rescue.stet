@@ -32,7 +32,7 @@ pub fn run(app: App, folder: Path) -> List<Text> fails io.Error {
     losses.push("the approvals and parents: {reason}")
   }
 
-  if files.failure_of(() => files.write_worklists(folder, saved.to_catalog())) is some(reason) {
+  if files.failure_of(() => write_worklists(folder, reading.contents)) is some(reason) {
     losses.push("the worklists: {reason}")
   }
 
@@ -52,4 +52,9 @@ fn write_languages(reading: Reading, folder: Path, edit saved: Contents) -> List
   }
 
   losses
+}
+
+// A file that can't be read is taken to be as it was in `before`.
+fn write_worklists(folder: Path, before: Contents) {
+  files.write_worklists(folder, files.load_what_it_can(folder, before).contents.to_catalog())
 }
