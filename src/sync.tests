@@ -206,6 +206,23 @@ test "whichever write fails, what I do next isn't taken for a conflict or overru
   model.expect_same_cells(start())
 }
 
+test "an undo isn't overruled if the folder couldn't be read after a failed save" {
+  model = Model {}
+  for language in 0..names.size { model.write_file(language) }
+  var app = start()
+  act(edit app, :write(2, :cart, :two))
+
+  // The disk goes away once the files and the record are saved.
+  Fs.failing_calls = [100] + List.filled(1000, 0)
+  expect not run(edit app, "app", :save)
+    and app.notice is some(notice)
+    and notice.text.contains("worklists")
+  Fs.failing_calls = []
+
+  app.undo()
+  save_and_check(edit app, model)
+}
+
 // The rest has two editors open on one folder, each with changes that the other hasn't seen.
 type Action =
   | write(Position, Name, Word)
