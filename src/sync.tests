@@ -223,6 +223,27 @@ test "an undo isn't overruled if the folder couldn't be read after a failed save
   save_and_check(edit app, model)
 }
 
+test "whenever the disk goes away, the files that were saved before that are known to be mine" {
+  model = Model {}
+  for language in 0..names.size { model.write_file(language) }
+  var app = start()
+  for language in 1..=2 { act(edit app, :write(language, :cart, :two)) }
+  Fs.failing_calls = [each(0..160)] + List.filled(1000, 0)
+  _ = run(edit app, "app", :save)
+  Fs.failing_calls = []
+
+  // The editor can't tell whether the write that failed took effect, so that file is left out.
+  warning = app.notice?.text else panic("a save always says how it went")
+  for language in 1..=2 {
+    file_name = "{names[language]}.json"
+    expect warning.contains(file_name)
+      or app.base.messages[names[language]] == on_disk().languages[language].messages
+  }
+
+  expect warning.contains(".stale.json")
+    or app.base.record == files.load("app", none).contents.record
+}
+
 // The rest has two editors open on one folder, each with changes that the other hasn't seen.
 type Action =
   | write(Position, Name, Word)
