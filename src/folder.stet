@@ -13,8 +13,8 @@ const default_source = "en"
 const default_indent = "  "
 const blanks = ascii_set(" \t")
 
-// What the folder held at one moment. `snapshots` has each file that was read, by its name, and
-// `unreadable` says what's wrong with each of the others.
+// What each file held when it was last read or written. `snapshots` has the bytes of each, by its
+// name, and `unreadable` says what's wrong with each file that couldn't be read.
 pub type Reading {
   pub readonly contents: Contents,
   snapshots: Map<Text, Snapshot> = Map(),
@@ -101,7 +101,7 @@ fn invalid(file_name: Str, bytes: [u8], error: json.Error) -> Problem {
 // Writes the files that differ from `wanted`, each whole or not at all. If it's cut short between
 // two of them, a text and its approval disagree, so the cell is outdated and not wrongly current.
 // The record comes last, so that the wording of the earlier approval is then still there.
-pub fn Reading.write(self, folder: Path, wanted: Contents) fails Problem | io.Error {
+pub fn Reading.write(edit self, folder: Path, wanted: Contents) fails Problem | io.Error {
   claim before Reading.write_language(_, _, name, messages) {
     wanted.messages.has(name)
       and identical(messages, wanted.messages[name])
@@ -119,22 +119,28 @@ pub fn Reading.write(self, folder: Path, wanted: Contents) fails Problem | io.Er
   @write_record(folder, wanted.record)
 }
 
-pub fn Reading.write_language(self, folder: Path, name: Str, messages: Messages)
+pub fn Reading.write_language(edit self, folder: Path, name: Str, messages: Messages)
     fails Problem | io.Error {
-  if @contents.messages.get(name) != messages { @replace(folder, "{name}.json", messages) }
+  if @contents.messages.get(name) == messages { return }
+  @replace(folder, "{name}.json", messages)
+  @contents.messages[name] = messages
 }
 
 // The record is written the first time even if it's bare, so that it remembers the source.
-pub fn Reading.write_record(self, folder: Path, record: Record) fails Problem | io.Error {
+pub fn Reading.write_record(edit self, folder: Path, record: Record) fails Problem | io.Error {
   is_first = @snapshots.get(record_name) is some(snapshot) and snapshot.bytes is none
-  if is_first or @contents.record != record { @replace(folder, record_name, record) }
+  if not is_first and @contents.record == record { return }
+  @replace(folder, record_name, record)
+  @contents.record = record
 }
 
-fn Reading.replace<T: Json>(self, folder: Path, file_name: Str, value: T) fails Problem | io.Error {
+fn Reading.replace<T: Json>(edit self, folder: Path, file_name: Str, value: T)
+    fails Problem | io.Error {
   if @unreadable.get(file_name) is some(message) { fail Problem { message } }
   before = @snapshots.get(file_name) else Snapshot { bytes: none }
-  text = json.pretty(json.encode(value), indent_of(before.bytes else []))
-  before.replace_if_unchanged("{folder}/{file_name}", text + "\n")
+  text = json.pretty(json.encode(value), indent_of(before.bytes else [])) + "\n"
+  before.replace_if_unchanged("{folder}/{file_name}", text)
+  @snapshots[file_name] = Snapshot { bytes: text.into_bytes() }
 }
 
 // A file keeps its indentation, so that version control shows only the lines that changed.

@@ -47,7 +47,7 @@ test "a damaged or newer record is refused, since saving would erase it" {
 fn text_of(name: Str) -> Text { io.read_text("app/{name}") }
 
 fn change_and_write(change: fn(edit Catalog) fails catalog.Refusal) {
-  reading = load("app", none)
+  var reading = load("app", none)
   var edited = reading.contents.to_catalog()
   change(edit edited)
   reading.write("app", reading.contents.updated(edited))
@@ -128,7 +128,7 @@ test "a damaged file can be passed over, and is then never written" {
   write("fr.json", "<<<<<<<")
   write(record_name, "")
 
-  reading = load_what_it_can("app", last)
+  var reading = load_what_it_can("app", last)
   expect reading.contents.messages["en"]["a"] == "Two"
   expect reading.contents.messages["fr"]["a"] == "Un" and reading.contents.record == last.record
   expect reading.write("app", reading.contents) succeeds

@@ -17,13 +17,13 @@ pub fn run(app: App, folder: Path) -> List<Text> fails io.Error {
 
   // It goes on without the lock, since a file that changes after it's read isn't replaced.
   _lock: io.Lock? = io.lock("{folder}/", lock_wait) catch _ { none }
-  reading = files.load_what_it_can(folder, app.base.value)
+  var reading = files.load_what_it_can(folder, app.base.value)
   mine = app.base.value.updated(app.catalog())
   merged = merge.merge(app.base.value, mine, reading.contents, :theirs)
   var losses = merged.conflicts.map(each => "{each.name()}, which was changed in the files too")
   var saved = copy merged.contents
 
-  losses += write_languages(reading, folder, edit saved)
+  losses += write_languages(edit reading, folder, edit saved)
   for name in saved.drop_unsound_parents(reading.contents.record.parents) {
     losses.push("the parent of {name}, which would be circular or has no file")
   }
@@ -40,7 +40,7 @@ pub fn run(app: App, folder: Path) -> List<Text> fails io.Error {
 }
 
 // Takes the texts that can't be written out of `saved`, and returns a line for each such file.
-fn write_languages(reading: Reading, folder: Path, edit saved: Contents) -> List<Text> {
+fn write_languages(edit reading: Reading, folder: Path, edit saved: Contents) -> List<Text> {
   var losses = List<Text>()
   for name in saved.messages.keys() {
     reason = files.failure_of(() => reading.write_language(folder, name, saved.messages[name]))

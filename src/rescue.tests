@@ -33,7 +33,7 @@ fn start() -> App {
 }
 
 fn change_record(change: fn(edit contents.Record)) {
-  reading = files.load("app", none)
+  var reading = files.load("app", none)
   var record = copy reading.contents.record
   change(edit record)
   reading.write_record("app", record)

@@ -50,7 +50,7 @@ fn attempt(edit app: App, folder: Path, goal: Goal, decision: Decision) -> Bool 
 
   // Two editors take turns, so that each merges all of what the other saved.
   _lock = io.lock("{folder}/", lock_wait)
-  reading = files.load(folder, app.base.record.source)
+  var reading = files.load(folder, app.base.record.source)
   mine = app.base.value.updated(app.catalog())
   merged = merge.merge(app.base.value, mine, reading.contents, decision.winner)
   if not decision.listed.has_all(merged.conflicts) {
@@ -80,14 +80,14 @@ fn attempt(edit app: App, folder: Path, goal: Goal, decision: Decision) -> Bool 
   true
 }
 
-// Returns `before` with the files that a failed save did write, so that the next save doesn't take
-// them for someone else's changes. It has to look, since a write can fail after replacing its file.
-fn written_part(folder: Path, take before: Contents, wanted: Contents) -> Contents {
-  now = files.load(folder, wanted.record.source).contents catch _ { return before }
+// The next save mustn't take what a failed one wrote for someone else's changes. `known` has the
+// writes that succeeded. This looks for another, since a write can fail after replacing its file.
+fn written_part(folder: Path, take known: Contents, wanted: Contents) -> Contents {
+  now = files.load(folder, wanted.record.source).contents catch _ { return known }
   for name, messages in wanted.messages {
-    if now.messages.get(name) == messages { before.messages[name] = messages }
+    if now.messages.get(name) == messages { known.messages[name] = messages }
   }
 
-  if now.record == wanted.record { before.record = wanted.record }
-  before
+  if now.record == wanted.record { known.record = wanted.record }
+  known
 }
