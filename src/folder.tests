@@ -38,6 +38,12 @@ test "a file that isn't an object of strings is refused, with its line" {
   expect problem_loading().starts_with("fr.json, line 2: ")
 }
 
+test "half of a surrogate pair is refused, since saving would replace it" {
+  write("en.json", `{}`)
+  write("fr.json", "\{\n" + each(`"a": "Un \ud83d"}`, `"\ude00": "Un"}`))
+  expect problem_loading().starts_with("fr.json, line 2: ")
+}
+
 test "a damaged or newer record is refused, since saving would erase it" {
   write("en.json", `{}`)
   write(record_name, each("", `{"source": "en", "notes": []}`))
