@@ -60,7 +60,7 @@ fn language_names(folder: Path) -> List<Text> fails io.Error {
 fn Reading.read_language(edit self, folder: Path, name: Str) fails Problem | io.Error {
   file_name = "{name}.json"
   bytes = io.read("{folder}/{file_name}")
-  @contents.messages[name] = json.decode<Messages>(bytes) catch e {
+  @contents.messages[name] = json.decode_strict<Messages>(bytes) catch e {
     fail invalid(file_name, bytes, e)
   }
 
