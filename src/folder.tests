@@ -72,6 +72,12 @@ test "a file keeps its order, its indentation and keys that the source lacks" {
   expect text_of("en.json") == `{"a": "One", "b": "Two", "c": "Three", "d": "Four"}`
 }
 
+test "a file keeps its indentation even if a blank line comes first" {
+  write("en.json", "\{\n\n    " + `"a": "One"` + "\n}\n")
+  change_and_write((edit edited) => edited.reword("a", "Two"))
+  expect text_of("en.json").lines().has(`    "a": "Two"`)
+}
+
 test "any text is loaded as it was saved, and a region's file doesn't get it" (
   key: Text,
   text: Text,
