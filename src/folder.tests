@@ -78,6 +78,15 @@ test "a file keeps its indentation even if a blank line comes first" {
   expect text_of("en.json").lines().has(`    "a": "Two"`)
 }
 
+test "however a file is laid out, a message that I didn't change keeps its line" {
+  opening = each("\{", "\n\{", "\{\n", "\{\n \n", "\u{feff}\{", "\{ \r")
+  indent = each("", " ", "    ", "\t")
+  line = indent + `"a": "One",`
+  write("en.json", "{opening}\n{line}\n{indent}\"b\": \"Two\"\n}\n")
+  change_and_write((edit edited) => edited.reword("b", "Three"))
+  expect text_of("en.json").lines().has(line)
+}
+
 test "any text is loaded as it was saved, and a region's file doesn't get it" (
   key: Text,
   text: Text,
