@@ -143,11 +143,15 @@ fn Reading.replace<T: Json>(edit self, folder: Path, file_name: Str, value: T)
   @snapshots[file_name] = Snapshot { bytes: text.into_bytes() }
 }
 
-// A file keeps its indentation, so that version control shows only the lines that changed.
+// A file keeps its indentation, so that version control shows only the lines that changed. It's
+// that of the first key that starts a line.
 fn indent_of(file: [u8]) -> Text {
-  line = file.split('\n').get(1) else []
-  indent = line[..line.skip(0, blanks)]
-  if indent.is_empty() { default_indent } else { indent.utf8_lossy() }
+  for line in file.split('\n') {
+    start = line.skip(0, blanks)
+    if line.get(start) is some('"') { return line[..start].utf8_lossy() }
+  }
+
+  default_indent
 }
 
 pub fn write_worklists(folder: Path, saved: Catalog) fails io.Error {
