@@ -29,6 +29,11 @@ test "the source is English unless the user or the record names another" {
   expect problem_loading("en") == ".stale.json says that the source is de, not en"
 }
 
+test "a source whose name isn't a tag is refused for that, and not said to have no file" {
+  write("english.json", `{}`)
+  expect problem_loading("english") == "english isn't a language tag, such as en or pt-BR"
+}
+
 test "a file that isn't an object of strings is refused, with its line" {
   write("en.json", `{}`)
   write(
