@@ -34,6 +34,17 @@ test "a source whose name isn't a tag is refused for that, and not said to have 
   expect problem_loading("english") == "english isn't a language tag, such as en or pt-BR"
 }
 
+test "a file that's there is never said to be missing, wherever it's named" {
+  name = each("de", "base", "messages_en", "sr@latin", "en.default")
+  for file in ["en", "fr", name] { write("{file}.json", `{}`) }
+  write(
+    record_name,
+    each(`{"source": "NAME"}`, `{"source": "en", "parents": {"fr": "NAME"}}`).replace("NAME", name),
+  )
+  expect problem_loading()
+    == if name == "de" { "none" } else { "{name} isn't a language tag, such as en or pt-BR" }
+}
+
 test "a file that isn't an object of strings is refused, with its line" {
   write("en.json", `{}`)
   write(
