@@ -100,7 +100,7 @@ pub fn Contents.to_catalog(self) -> Catalog fails Problem {
   claim if succeeds { @agrees_with(result) }
 
   if not @messages.has(@record.source) {
-    fail Problem { message: "there's no {@record.source}.json for the source language" }
+    fail no_file(@record.source, "there's no {@record.source}.json for the source language")
   }
 
   names = @names()
@@ -120,7 +120,7 @@ pub fn Contents.to_catalog(self) -> Catalog fails Problem {
     name = names[language]
     parent_name = @parent(name) else continue
     parent = loaded.find(parent_name)
-      else fail Problem { message: "{name} falls back to {parent_name}, which has no file" }
+      else fail no_file(parent_name, "{name} falls back to {parent_name}, which has no file")
 
     loaded.set_parent(language, parent) catch e {
       match e {
@@ -142,6 +142,12 @@ pub fn Contents.to_catalog(self) -> Catalog fails Problem {
   }
 
   loaded
+}
+
+// A file whose name isn't a tag is ignored, so it may well be there.
+fn no_file(name: Str, message: Str) -> Problem {
+  if is_language_name(name) { return Problem { message } }
+  Problem { message: "{name} isn't a language tag, such as en or pt-BR" }
 }
 
 // A message's own text and approval in one language, for claims.
