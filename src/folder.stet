@@ -121,6 +121,10 @@ pub fn Reading.write(edit self, folder: Path, wanted: Contents) fails Problem | 
 
 pub fn Reading.write_language(edit self, folder: Path, name: Str, messages: Messages)
     fails Problem | io.Error {
+  claim if succeeds {
+    (old @contents).messages.get(name) == messages or Reading.replace returned _
+  }
+
   if @contents.messages.get(name) == messages { return }
   @replace(folder, "{name}.json", messages)
   @contents.messages[name] = messages
@@ -128,6 +132,10 @@ pub fn Reading.write_language(edit self, folder: Path, name: Str, messages: Mess
 
 // The record is written the first time even if it's bare, so that it remembers the source.
 pub fn Reading.write_record(edit self, folder: Path, record: Record) fails Problem | io.Error {
+  claim if succeeds {
+    (old @contents).record == record or Reading.replace returned _
+  }
+
   is_first = @snapshots.get(record_name) is some(snapshot) and snapshot.bytes is none
   if not is_first and @contents.record == record { return }
   @replace(folder, record_name, record)
@@ -136,6 +144,18 @@ pub fn Reading.write_record(edit self, folder: Path, record: Record) fails Probl
 
 fn Reading.replace<T: Json>(edit self, folder: Path, file_name: Str, value: T)
     fails Problem | io.Error {
+  // The check is against the bytes that were merged, and not those of a later look at the file.
+  claim before Snapshot.replace_if_unchanged(checked, _, _, _) {
+    not (old @unreadable).has(file_name)
+      and if (old @snapshots).get(file_name) is some(known) {
+        checked.bytes == known.bytes
+      } else {
+        checked.bytes is none
+      }
+  }
+
+  claim if succeeds { Snapshot.replace_if_unchanged returned _ }
+
   if @unreadable.get(file_name) is some(message) { fail Problem { message } }
   before = @snapshots.get(file_name) else Snapshot { bytes: none }
   text = json.pretty(json.encode(value), indent_of(before.bytes else [])) + "\n"
