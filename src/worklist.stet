@@ -19,12 +19,24 @@ pub fn Task.of(catalog: Catalog, language: Size, key: Str) -> Task? {
     == (status is :outdated | :missing
       or (status is :inherited(from) and catalog.status(from, key) is :outdated))
   claim (result == Task.review) == (status is :outdated)
+  claim (result == Task.translate)
+    == (status is :missing and catalog.fallbacks.parent(language) is none)
 
   match catalog.status(language, key) {
     :current => none
     :outdated => :review
     :missing => if catalog.fallbacks.parent(language) is none { :translate } else { :wait }
     :inherited(_) => if catalog.inherits_outdated(language, key) { :wait } else { none }
+  }
+}
+
+// Nobody waits for a translation that no translator has been asked for.
+pub proof fn someone_is_asked(catalog: Catalog, language: Size, key: Str) {
+  require language < catalog.languages.size, catalog.has(key)
+  require Task.of(catalog, language, key) == Task.wait
+
+  claim any ancestor in catalog.fallbacks.chains[language] {
+    Task.of(catalog, ancestor, key) is some(:translate | :review)
   }
 }
 
