@@ -6,9 +6,29 @@
   outdated until it's approved, or until the approved text is put back.
 - **What is a translation that has no remembered source,** as they all are on the first run? It's
   outdated, since it may only be current when a remembered source matches.
-- **What if the terminal closes while I have unsaved text for a file that's damaged?** Saving it
-  would erase what someone may be repairing, so it counts as a conflict and is dropped. The changes
-  to other files are saved.
+- **Where should work go that can't be saved when the terminal closes?** A change that conflicts
+  with the files, or belongs in a damaged one, is dropped. It's named on standard error, which has
+  usually closed with the terminal. Text that's still in the edit box is dropped without a word,
+  since Enter would also approve it. The alternative is a recovery file in the folder.
+- **Should a deleted file be asked about?** It counts as someone's change, like any other. If
+  fr.json has gone and I've added one French text, a save makes a new fr.json with just that text.
+  If .stale.json has gone, its approvals are forgotten. The alternative is to offer to put them
+  back.
+- **Should going back to any approved wording make a translation current?** Only the latest approval
+  is remembered, so a wording from before that isn't current. The alternative is to keep them all.
+- **What does an empty text mean?** One can't be typed, so a message whose source is empty stays on
+  the worklists. One that's in a file counts as the language's own, hides its parent's and is listed
+  for review, and `A` skips it. The alternative is to count it as missing, as many tools do.
+- **Should a language's file be allowed to be a link?** One that leads out of the folder stops the
+  program from starting. With no.json linked to nb.json, a change to no blocks each save with
+  "access is denied", and a saved change to nb reaches no's worklist only at the next save. The
+  alternative is to treat the two as one language.
+- **Should a save keep a file byte for byte, apart from what changed?** It keeps the order and the
+  indentation, but writes LF line ends, no byte-order mark and no blank lines, and spells out
+  escapes such as `\u00e9`. So the first save of such a file can change every line.
+- **Should a name alone make a file a language, or give it a parent?** ui.json is taken for a
+  language, and zh-TW falls back to zh, which is usually in another script, until that's changed
+  with `p`. The alternative is a list of the languages in .stale.json.
 - **Which file format?** The spec names none. Each language is one flat JSON object of strings.
 
 ## Rules that must always hold
@@ -25,16 +45,16 @@
   parts after `-` or `_`. Other files are ignored.
 - The program doesn't start if a file is damaged or nested, or if `--source` differs from the
   recorded source. Nor does it if the recorded parents are circular, give the source a parent, or
-  have a language in the folder fall back to one that has no file.
-- Only the latest approval is remembered, so going back to a wording before that isn't current.
+  have a language in the folder fall back to one that has no file. A repeated key, invalid UTF-8 or
+  half of a surrogate pair counts as damage.
 - The source language has no parent, but may be one. Then nothing is missing in its child, which
   suits en-GB.
 - The source's file decides which rows there are, and their order. Keys are added and removed there,
   outside the editor. Other keys in a translation's file aren't shown, and are kept.
-- Approvals are kept for a key or a file that has gone, in case it comes back.
+- Approvals are kept for a key or a file that has gone, in case it comes back. That file's worklist
+  stays as it last was.
 - Typing exactly the text that a cell would inherit is refused. Text that a region already has stays
   its own, even if it equals its parent's.
-- An empty text can't be typed. One that's in a file counts as the language's own, and `A` skips it.
 - A message that's missing in a language with a parent is listed in its worklist as waiting, and is
   to be translated by the last language in the chain.
 - "Keep mine" and "take theirs" decide only the conflicts that are listed. If another has arisen
@@ -44,9 +64,12 @@
 - A save rewrites only the files that changed. They keep their order and indentation, and new keys
   go at the end.
 - Each file is saved whole or not at all. A save that's cut short between files can leave cells
-  outdated, but never wrongly current.
+  outdated, but never wrongly current. If a write fails and the folder then can't be read, whatever
+  did reach that one file is later taken for someone else's change.
 - Undo goes back past a save, but not past a save or a reload that took in someone else's changes.
 - `q` and Ctrl-C ask before dropping unsaved changes. If the terminal closes or a signal stops the
   program, they're saved, except for any that conflict with the files. That includes a parent that
   would now be circular or has no file, and what belongs in a file that's damaged or can't be
-  written. Such a file is left as it is, and standard error lists what wasn't saved.
+  written. Such a file is left as it is, and standard error lists what wasn't saved. The worklists
+  then follow the files, and not what was dropped. A further hangup, SIGINT, SIGTERM or SIGQUIT
+  doesn't cut that last save short.

@@ -56,7 +56,8 @@ The table:
 - The mark that's made for a cell is the one for its status, and the text beside it is made from the
   one that users see. Drawing them in the right row and column is only tested.
 - The messages picked for a worklist are exactly those that are outdated, missing or inherited from
-  an outdated one. Writing them out is only tested.
+  an outdated one. If a language is told to wait for one, a language that it falls back to is asked
+  to translate or review it. Writing them out is only tested.
 
 Loading and saving, between the table and the files' decoded contents:
 - A table that loads has a column for each language's file, with that language's own messages,
@@ -64,8 +65,12 @@ Loading and saving, between the table and the files' decoded contents:
   languages' names, are only tested.
 - What's gathered for a save has the same: each language's own messages, approvals and parent, and
   nothing that it inherits. What's remembered about a language whose file is away is kept.
-- A save writes the merge of that with the files as it has just read them, and the record last.
-- Apart from the worklists, no file is removed, or replaced without a check that it hasn't changed.
+- A save writes the merge of that with the files as it has just read them, and the record last. If
+  it succeeds, it has skipped no file that differed.
+- Apart from the code that writes the worklists, nothing removes a file, or replaces one without
+  checking it first. A save checks it against the bytes that it remembers for that file.
+- That each language's text goes to its own file's name, that the worklists stay in their folder,
+  and that an ordinary save makes them from what it saved, are only tested.
 
 Merging, for every message of every language:
 - A text that I didn't change stays as it is in the files, whatever I choose. No change to a text,
@@ -82,8 +87,8 @@ when the terminal closes, carrying on after a failed save, knowing when there's 
 undo, the word differences, the rest of the screen, and the keys.
 
 The tests compare generated sessions with a plain model, run two editors and a translator on one
-folder, cut the power and fail the disk during a save, save from two editors at once, and run the
-built program on 20,000 messages in 21 languages.
+folder, cut the power and fail the disk during a save, save from two editors at once, send signals
+during the last save, and run the built program on 20,000 messages in 21 languages.
 
 Indexes and lookups that aren't proved are checked at run time, and if one fails, that key press is
 undone. A program that ignores the editor's lock can still lose a write that it makes in the instant
