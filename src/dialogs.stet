@@ -10,7 +10,6 @@ import ./sync { Decision }
 const wide = ui.Length.percent(90)
 const narrow = ui.Length.fixed(70)
 const max_input_rows = 6
-const max_list_rows = 12
 
 const key_guide = [
   ("arrows", "move, as do Page Up, Page Down, Home and End"),
@@ -74,7 +73,7 @@ fn adopt(edit app: App, count: Size) {
 fn parent(edit app: App, choice: Size) {
   ui.dialog("parent", "{app.catalog().name(app.column)} falls back to", width: narrow, () => {
     count = app.catalog().languages.size + 1
-    chosen = ui.list("parents", count, choice, height: :fixed(min(count, max_list_rows)), row => {
+    chosen = ui.list("parents", count, choice, row => {
       text = if row == 0 {
         "no parent"
       } else {

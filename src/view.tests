@@ -224,6 +224,15 @@ test "a circular chain is refused, and spelled out" {
   expect screen.contains("circle: fr → fr-CA → fr") and editor.app.catalog() == shop()
 }
 
+test "a long list of parents leaves room for the refusal and the keys" {
+  var loaded = shop_contents()
+  for n in 0..7 { loaded.messages["de-{n}"] = Map() }
+  var editor = Editor.new(loaded, size: (80, 16))
+  screen = editor.press(right + "p" + down.repeat(3) + "\r")
+  expect screen.contains("circle: de → de-0 → de")
+    and screen.contains("│ enter choose escape close")
+}
+
 test "n skips what's current, wraps around, and says when the language is done" {
   var editor = Editor.new()
   expect editor.press(right + right + "n").contains("quit · fr · missing")
