@@ -1,11 +1,6 @@
 # Notes
 
 ## Open questions about the spec
-- **Is a translation still current after someone changes it outside the editor?** The spec only
-  speaks of changes to the source. Nobody knows which wording the new text was made from, so it's
-  outdated until it's approved, or until the approved text is put back.
-- **What is a translation that has no remembered source,** as they all are on the first run? It's
-  outdated, since it may only be current when a remembered source matches.
 - **Where should work go that can't be saved when the terminal closes?** A change that conflicts
   with the files, or belongs in a damaged one, is dropped. It's named on standard error, which has
   usually closed with the terminal. Text that's still in the edit box is dropped without a word,
@@ -14,11 +9,6 @@
   fr.json has gone and I've added one French text, a save makes a new fr.json with just that text.
   If .stale.json has gone, its approvals are forgotten. The alternative is to offer to put them
   back.
-- **Should going back to any approved wording make a translation current?** Only the latest approval
-  is remembered, so a wording from before that isn't current. The alternative is to keep them all.
-- **What does an empty text mean?** One can't be typed, so a message whose source is empty stays on
-  the worklists. One that's in a file counts as the language's own, hides its parent's and is listed
-  for review, and `A` skips it. The alternative is to count it as missing, as many tools do.
 - **Should a language's file be allowed to be a link?** One that leads out of the folder stops the
   program from starting. With no.json linked to nb.json, a change to no blocks each save with
   "access is denied", and a saved change to nb reaches no's worklist only at the next save. The
@@ -26,10 +16,6 @@
 - **Should a save keep a file byte for byte, apart from what changed?** It keeps the order and the
   indentation, but writes LF line ends, no byte-order mark and no blank lines, and spells out
   escapes such as `\u00e9`. So the first save of such a file can change every line.
-- **Should a name alone make a file a language, or give it a parent?** ui.json is taken for a
-  language, and zh-TW falls back to zh, which is usually in another script, until that's changed
-  with `p`. The alternative is a list of the languages in .stale.json.
-- **Which file format?** The spec names none. Each language is one flat JSON object of strings.
 
 ## Rules that must always hold
 1. A translation is only marked current if it was approved for exactly today's source wording.
@@ -41,8 +27,16 @@
 7. A translator's worklist has every message that's outdated or missing in their language.
 
 ## Other rules
-- A file is a language's only if its name is shaped like a tag: two or three letters, and then any
-  parts after `-` or `_`. Other files are ignored.
+- Each language is one flat JSON object of strings.
+- A file is a language's exactly if its name is shaped like a tag: two or three letters, and then
+  any parts after `-` or `_`. So ui.json is a language. Other files are ignored.
+- A name alone gives a language its parent, so zh-TW falls back to zh until that's changed with `p`.
+- A translation that was never approved is outdated. So is one that was changed outside the editor,
+  until it's approved or the approved text is put back.
+- Only the latest approval is remembered, so going back to a wording from before it isn't current.
+- An empty text can't be typed, so a message whose source is empty stays on the worklists. One
+  that's in a file counts as the language's own, hides its parent's and is listed for review, and
+  `A` skips it.
 - The program doesn't start if a file is damaged or nested, or if `--source` differs from the
   recorded source. Nor does it if the recorded parents are circular, give the source a parent, or
   have a language in the folder fall back to one that has no file. A repeated key, invalid UTF-8 or
