@@ -200,3 +200,78 @@ test "a conflict on the way out is settled, even if the file was deleted" with s
     expect editor.wait_for_exit(5s) == 0 and saved("fr") == ["Au panier!"]
   })
 }
+
+// The rest start from three messages, of which two have a current French text.
+fn with_letters(scene: fn()) {
+  approvals = `"a": {"source": "A", "text": "fa"}, "b": {"source": "B", "text": "fb"}`
+  record = `{"source": "en", "approvals": {"fr": {` + approvals + "}}}"
+  files = [
+    ("app/en.json", `{"a": "A", "b": "B", "c": "C"}`),
+    ("app/fr.json", `{"a": "fa", "b": "fb"}`),
+    ("app/.stale.json", record[..]),
+  ]
+
+  scenarios.run(main, autostart: false, files: files.map(x => (x.0, x.1.bytes)), scene)
+}
+
+fn delete(name: Str) {
+  scenarios.main_host().edit_disk(disk => _ = disk.files.swap_remove("app/{name}"))
+}
+
+fn shows_all(editor: HostProcess, texts: [Str]) -> Bool {
+  texts.all(text => screen(editor).contains(text))
+}
+
+test "a deleted language is put back whole, or its deletion is accepted" with scenarios {
+  keeps_mine = each(true, false)
+  with_letters(() => {
+    editor = start()
+    press(editor, right + down + down + "\rfc\r", "✓ fc")
+    delete("fr.json")
+    record = read_file("app/.stale.json")
+    press(editor, "s", "fr.json (deleted)")
+    expect read_file("app/fr.json") is none and read_file("app/.stale.json") == record
+
+    press(editor, if keeps_mine { "m" } else { "t" }, "Saved")
+    if keeps_mine {
+      expect saved("fr") == ["fa", "fb", "fc"] and shows_all(start(), ["✓ fa", "✓ fb", "✓ fc"])
+    } else {
+      expect read_file("app/fr.json") is none and not screen(editor).lines()[1].contains("fr")
+    }
+  })
+}
+
+test "the source's deletion can't be accepted, and its file is put back whole" with scenarios {
+  with_letters(() => {
+    editor = start()
+    press(editor, "\r2\r", "unsaved")
+    delete("en.json")
+    press(editor, "s", "en.json (deleted)")
+    press(editor, "t", "its deletion can't be accepted")
+    expect shows_all(editor, ["A2", "● unsaved"])
+    expect read_file("app/en.json") is none and read_file("app/worklists/fr.txt") is none
+
+    press(editor, "s", "en.json (deleted)")
+    press(editor, "m", "Saved")
+    expect saved("en") == ["A2", "B", "C"]
+  })
+}
+
+test "a deleted record is put back whole, or keeps only what I changed" with scenarios {
+  keeps_mine = each(true, false)
+  with_letters(() => {
+    write_file("app/de.json", `{}`)
+    editor = start()
+    press(editor, right + "p" + down.repeat(3) + "\r", "de→fr")
+    press(editor, "s", "Saved")
+    press(editor, right + down + down + "\rfc\r", "✓ fc")
+    delete(".stale.json")
+    press(editor, "s", ".stale.json (deleted)")
+    press(editor, if keeps_mine { "m" } else { "t" }, "Saved")
+
+    expected = if keeps_mine { ["✓ fa", "✓ fb", "✓ fc"] } else { ["! fa", "! fb", "✓ fc"] }
+    for each in [editor, start()] {
+      expect shows_all(each, expected) and screen(each).contains("de→fr") == keeps_mine
+    }
+  })
+}
