@@ -1,7 +1,7 @@
 // Runs generated sessions, in which someone else edits the files too, beside a model of the spec.
 import json
 import system { FakeDisk }
-import ./catalog { Catalog }
+import ./catalog { Approval, Catalog }
 import ./rescue
 
 with Fs, Disk, FileInfo, FileControl = FakeDisk.new()
@@ -387,4 +387,92 @@ test "the first save records the source, and a save is refused if that has since
   Fs.write_file("app/.stale.json", `{"source": "en"}`)
   expect not run(edit app, "app", :save)
   expect app.notice?.text == "Can't save: .stale.json says that the source is en, not de"
+}
+
+type Edit = write(Position, Name, Word) | approve(Position, Name) | remove(Position, Name)
+
+fn Edit.action(self) -> Action {
+  match self {
+    :write(language, key, word) => :write(language, key, word)
+    :approve(language, key) => :approve(language, key)
+    :remove(language, key) => :remove(language, key)
+  }
+}
+
+// Each language has both messages, and each translation of "cart" is current. The record also has a
+// parent, and an approval for a language whose file is away.
+fn start_with_full_files() -> App {
+  for name in names {
+    Fs.write_file("app/{name}.json", `{"cart": "NAME", "quit": "NAME"}`.replace("NAME", name))
+  }
+
+  var record = contents.Record { source: "en", parents: Map.of_pairs([("de", some("en"))]) }
+  for name in names[1..] + ["es"] {
+    record.approvals[name] = Map.of_pairs([("cart", Approval { source: "en", text: name })])
+  }
+
+  Fs.write_file("app/.stale.json", json.encode(record))
+  start()
+}
+
+test "whichever files are deleted, each is asked about once, and is whole or gone afterward" (
+  edits: List<Edit>,
+  is_deleted: [Bool; 4],
+  is_record_deleted: Bool,
+  winner: Side,
+  reloads_first: Bool,
+) {
+  var app = start_with_full_files()
+  before = files.load("app", none).contents
+  for each in edits { act(edit app, each.action()) }
+  mine = before.updated(app.catalog())
+
+  var expected = copy mine, questions = List<Text>()
+  for language, name in names {
+    is_changed = mine.messages[name] != before.messages[name]
+    if not is_deleted[language] or (language == 0 and not is_changed) { continue }
+    io.remove("app/{name}.json")
+    if is_changed { questions.push("{name}.json (deleted)") }
+    if not is_changed or winner is :theirs { _ = expected.messages.swap_remove(name) }
+  }
+
+  if is_record_deleted {
+    io.remove("app/.stale.json")
+    questions.push(".stale.json (deleted)")
+  }
+
+  (untouched, shown) = (copy Fs.files, copy app.catalog())
+  listed = sync_and_answer(edit app, if reloads_first { :reload } else { :save }, winner)
+  if not expected.messages.has("en") {
+    expect listed is none and Fs.files == untouched and app.catalog() == shown
+    return
+  }
+
+  expect listed?.map(conflict => conflict.name()) == questions
+  if reloads_first {
+    expect Fs.files == untouched
+    expect winner is :theirs or questions.is_empty() or not app.is_saved()
+    expect run(edit app, "app", :save)
+  }
+
+  after = files.load("app", none).contents
+  expect after.messages == expected.messages and on_disk() == app.catalog() and app.is_saved()
+  is_forgotten = is_record_deleted and winner is :theirs
+  expect after.record.parents.has("de") == not is_forgotten
+  expect after.record.approvals.has("es") == not is_forgotten
+  for name in names {
+    for key in shown.keys() {
+      (was, my) = (before.language(name), mine.language(name))
+      is_dropped = not after.messages.has(name) and my.messages.get(key) != was.messages.get(key)
+      is_mine = not is_dropped and my.approvals.get(key) != was.approvals.get(key)
+      expect after.language(name).approvals.get(key)
+        == if is_mine {
+          my.approvals.get(key)
+        } else if is_forgotten {
+          none
+        } else {
+          was.approvals.get(key)
+        }
+    }
+  }
 }
