@@ -5,10 +5,9 @@
   with the files, or belongs in a damaged one, is dropped. It's named on standard error, which has
   usually closed with the terminal. Text that's still in the edit box is dropped without a word,
   since Enter would also approve it. The alternative is a recovery file in the folder.
-- **Should a deleted file be asked about?** It counts as someone's change, like any other. If
-  fr.json has gone and I've added one French text, a save makes a new fr.json with just that text.
-  If .stale.json has gone, its approvals are forgotten. The alternative is to offer to put them
-  back.
+- **Should a deleted source be asked about if I haven't changed it?** Only a language in which I've
+  changed a text is, so the save or the reload is refused until the file is back. The alternative
+  is to offer to put it back.
 - **Should a language's file be allowed to be a link?** One that leads out of the folder stops the
   program from starting. With no.json linked to nb.json, a change to no blocks each save with
   "access is denied", and a saved change to nb reaches no's worklist only at the next save. The
@@ -25,6 +24,7 @@
 5. A cell shows what users will see: the text of the nearest language in its chain that has one.
 6. Saving never loses a message that I didn't change, even if someone else has just edited the files.
 7. A translator's worklist has every message that's outdated or missing in their language.
+8. A save never cuts a file down to just the messages that I changed.
 
 ## Other rules
 - Each language is one flat JSON object of strings.
@@ -55,6 +55,12 @@
   meanwhile, nothing is saved, and the list is shown again.
 - A conflict is decided for a text and its approval together. If I only approved a text, and someone
   else replaced it and approved theirs, that's no conflict, and theirs is kept.
+- A file that has gone since it was last read or written is one conflict, if it's .stale.json or a
+  language in which I've changed a text. "Keep mine" keeps the whole file as the editor last knew
+  it, with my changes. After a reload, that's unsaved until the next save, which doesn't ask again.
+- "Take theirs" drops my texts for a deleted language, and their approvals. It's refused for the
+  source, and for a language that another was given as its parent with `p`. For .stale.json, it
+  keeps only the approvals and parents that I haven't saved yet.
 - A save rewrites only the files that changed. They keep their order and indentation, and new keys
   go at the end.
 - Each file is saved whole or not at all. A save that's cut short between files can leave cells

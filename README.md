@@ -39,7 +39,8 @@ skips the unchanged words that are far from a change, and `v` shows them all.
 - `worklists/fr.txt` and so on say what each translator has to do. Each save rewrites them.
 
 The files may be edited while the editor is open. Saving and reloading merge those changes with
-yours, and ask if both changed the same message.
+yours, and ask if both changed the same message. They also ask if .stale.json was deleted, or the
+file of a language in which you've changed a text, and can put it back whole.
 
 ## What's proved
 The table:

@@ -3,6 +3,7 @@ import unicode
 import ./catalog { Catalog, source }
 import ./contents { Contents }
 import ./fallbacks
+import ./folder { Reading }
 import ./history { Change, History }
 import ./merge { Conflict }
 import ./worklist { Task }
@@ -25,7 +26,7 @@ pub data Notice { text: Text, is_warning: Bool }
 // The state is copied for each key that's pressed, so its large parts are Frozen.
 pub type App {
   // What the files held when they were last read or saved.
-  pub readonly base: Frozen<Contents>,
+  pub readonly base: Frozen<Reading>,
   history: History,
   // The history's changes as of the last save. It's none if no undo can get back to the files.
   saved_changes: List<Change>?,
@@ -45,8 +46,8 @@ pub type App {
   // The number beside a language is never out of date.
   claim @task_counts == count_tasks(@history.now())
 
-pub fn App.new(loaded: Contents) -> App {
-  catalog = loaded.to_catalog()
+pub fn App.new(take loaded: Reading) -> App {
+  catalog = loaded.contents.to_catalog()
   App {
     base: Frozen.of(loaded),
     task_counts: count_tasks(catalog),
@@ -57,13 +58,13 @@ pub fn App.new(loaded: Contents) -> App {
 }
 
 // Carries on from files that someone else has changed. `merged` is those with the user's changes.
-pub fn App.start_again(edit self, on_disk: Contents, merged: Contents) {
+pub fn App.start_again(edit self, on_disk: Reading, merged: Contents) {
   catalog = merged.to_catalog()
   @column = catalog.find(@catalog().name(@column)) else source
   @base = Frozen.of(on_disk)
   @task_counts = count_tasks(catalog)
   @history = History.new(catalog)
-  @saved_changes = if merged == on_disk { List<Change>() } else { none }
+  @saved_changes = if merged == on_disk.contents { List<Change>() } else { none }
   @set_search(@search)
 }
 
@@ -81,13 +82,19 @@ fn has_task(catalog: Catalog, language: Size, key: Str) -> Bool {
 
 pub fn App.is_saved(self) -> Bool { @saved_changes == @history.changes }
 
+// A deleted file that the user chose to keep is unsaved until it's put back.
+pub fn App.mark_reloaded(edit self, take on_disk: Reading) {
+  if not on_disk.kept.is_empty() { @saved_changes = none }
+  @base = Frozen.of(on_disk)
+}
+
 // A save that fails may have written some of the files.
-pub fn App.mark_partly_saved(edit self, take on_disk: Contents) {
+pub fn App.mark_partly_saved(edit self, take on_disk: Reading) {
   @base = Frozen.of(on_disk)
   @saved_changes = none
 }
 
-pub fn App.mark_saved(edit self, saved: Contents) {
+pub fn App.mark_saved(edit self, take saved: Reading) {
   @base = Frozen.of(saved)
   @saved_changes = @history.changes
 }

@@ -19,6 +19,18 @@ pub data Contents { messages: Map<Text, Messages>, record: Record }
 
 pub data Problem { message: Text }
 
+pub type File = language(Text) | record
+
+// It's hidden so that a product that loads *.json doesn't take it for a language.
+pub const record_name = ".stale.json"
+
+pub fn File.name(self) -> Text {
+  match self {
+    :language(name) => "{name}.json"
+    :record => record_name
+  }
+}
+
 // Accepts tags such as fr, pt_BR and zh-Hant-TW, and not the names of other files, such as package.
 pub fn is_language_name(name: Str) -> Bool {
   parts = name.replace("_", "-").split('-').map(part => copy part)

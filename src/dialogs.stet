@@ -91,7 +91,13 @@ fn parent(edit app: App, choice: Size) {
 
 fn conflicts(edit app: App, folder: Path, listed: Set<Conflict>, goal: Goal) {
   ui.dialog("conflicts", "Changed both here and in the files", width: narrow, () => {
-    scrolling(() => ui.text(listed.map(conflict => conflict.name()).join(", ")))
+    scrolling(() => {
+      ui.text(listed.map(conflict => conflict.name()).join(", "))
+      if listed.any(conflict => conflict is :deleted(_)) {
+        ui.text("\nKeeping yours puts a deleted file back whole, with your changes.")
+      }
+    })
+
     ui.text("\nAll other changes are kept, whichever you choose.")
     if ui.is_pressed(:char('m'), help: "keep mine") {
       resolve(edit app, folder, goal, Decision { winner: :mine, listed })

@@ -4,11 +4,9 @@ import io
 import json { Json }
 import scan
 import ./catalog { Catalog, Messages }
-import ./contents { Contents, Problem, Record }
+import ./contents { Contents, File, Problem, Record, record_name }
 import ./worklist
 
-// It's hidden so that a product that loads *.json doesn't take it for a language.
-const record_name = ".stale.json"
 const default_source = "en"
 const default_indent = "  "
 const blanks = ascii_set(" \t")
@@ -19,11 +17,15 @@ pub type Reading {
   pub readonly contents: Contents,
   snapshots: Map<Text, Snapshot> = Map(),
   unreadable: Map<Text, Text> = Map(),
+  pub readonly has_record: Bool = false,
+  // The last bytes of each deleted file that the user chose to keep. It's in `contents` as it was
+  // last known, and the next write puts it back.
+  pub readonly kept: Map<File, List<u8>> = Map(),
 }
 
 // `source` names the source language, if the user did.
 pub fn load(folder: Path, source: Str?) -> Reading fails Problem | io.Error {
-  var reading = Reading.new(Record { source: source else default_source })
+  var reading = Reading.empty(source else default_source)
   for name in language_names(folder) { reading.read_language(folder, name) }
   reading.read_record(folder, source)
   reading
@@ -31,7 +33,7 @@ pub fn load(folder: Path, source: Str?) -> Reading fails Problem | io.Error {
 
 // Like `load`, but a file that can't be read is taken to be as it was in `last`, and isn't written.
 pub fn load_what_it_can(folder: Path, last: Contents) -> Reading fails io.Error {
-  var reading = Reading.new(Record { source: last.record.source })
+  var reading = Reading.empty(last.record.source)
   for name in language_names(folder) {
     if failure_of(() => reading.read_language(folder, name)) is some(reason) {
       reading.unreadable["{name}.json"] = reason
@@ -42,13 +44,98 @@ pub fn load_what_it_can(folder: Path, last: Contents) -> Reading fails io.Error 
   if failure_of(() => reading.read_record(folder, last.record.source)) is some(reason) {
     reading.unreadable[record_name] = reason
     reading.contents.record = last.record
+    reading.has_record = true
   }
 
   reading
 }
 
-fn Reading.new(take record: Record) -> Reading {
-  Reading { contents: Contents { messages: Map(), record } }
+pub fn Reading.new(take contents: Contents) -> Reading { Reading { contents } }
+
+fn Reading.empty(source: Str) -> Reading {
+  Reading.new(Contents { messages: Map(), record: Record { source } })
+}
+
+// Whether the file was there, or is to be put back.
+pub fn Reading.has(self, file: File) -> Bool {
+  match file {
+    :language(name) => @contents.messages.has(name)
+    :record => @has_record
+  }
+}
+
+// Takes those of the files that are missing here to be as they were in `last`.
+pub fn Reading.put_back(edit self, last: Reading, files: Set<File>) {
+  claim @adds_to(old self, last)
+  claim every file: File {
+    @has(file) == ((old self).has(file) or (files.has(file) and last.has(file)))
+  }
+
+  for file in files {
+    invariant @adds_to(old self, last)
+    invariant every each: File {
+      @has(each)
+        == ((old self).has(each) or (files.has(each) and not _rest.has(each) and last.has(each)))
+    }
+
+    if @has(file) or not last.has(file) { continue }
+    @copy_contents(last, file)
+    @kept[file] = last.last_bytes(file)
+  }
+}
+
+// Whether this is `found`, apart from missing files that are put back as they were in `last`.
+pub spec fn Reading.adds_to(self, found: Reading, last: Reading) -> Bool {
+  identical(@snapshots, found.snapshots)
+    and identical(@unreadable, found.unreadable)
+    and every file: File {
+      @kept.has(file) == (found.kept.has(file) or (@has(file) and not found.has(file)))
+    }
+    and every name: Text {
+      spec origin = if @has(:language(name)) and not found.has(:language(name)) {
+        last
+      } else {
+        found
+      }
+
+      identical(@contents.messages.get(name), origin.contents.messages.get(name))
+    }
+    and (@has_record or not found.has_record)
+    and identical(
+      @contents.record,
+      if @has_record and not found.has_record {
+        last.contents.record
+      } else {
+        found.contents.record
+      },
+    )
+}
+
+// Takes the file to be as `later` found it.
+pub fn Reading.catch_up(edit self, later: Reading, file: File) {
+  if not later.has(file) { return }
+  @copy_contents(later, file)
+  @remember(file, later.last_bytes(file))
+}
+
+fn Reading.copy_contents(edit self, other: Reading, file: File) {
+  require other.has(file)
+
+  match file {
+    :language(name) => @contents.messages[name] = other.contents.messages[name]
+    :record => (@contents.record, @has_record) = (other.contents.record, true)
+  }
+}
+
+// It's empty for a file that was never read or written.
+fn Reading.last_bytes(self, file: File) -> [u8] {
+  if @kept.get(file) is some(bytes) { return bytes }
+  @snapshots.get(file.name())?.bytes else []
+}
+
+fn Reading.remember(edit self, file: File, take bytes: List<u8>) {
+  @snapshots[file.name()] = Snapshot { bytes }
+  _ = @kept.swap_remove(file)
 }
 
 fn language_names(folder: Path) -> List<Text> fails io.Error {
@@ -75,7 +162,7 @@ fn Reading.read_record(edit self, folder: Path, source: Str?) fails Problem | io
       fail Problem { message: "{record_name} says that the source is {record.source}, not {name}" }
     }
 
-    @contents.record = record
+    (@contents.record, @has_record) = (record, true)
   }
 
   @snapshots[record_name] = snapshot
@@ -122,32 +209,33 @@ pub fn Reading.write(edit self, folder: Path, wanted: Contents) fails Problem | 
 pub fn Reading.write_language(edit self, folder: Path, name: Str, messages: Messages)
     fails Problem | io.Error {
   claim if succeeds {
-    (old @contents).messages.get(name) == messages or Reading.replace returned _
+    ((old @contents).messages.get(name) == messages and not (old @kept).has(:language(name)))
+      or Reading.replace returned _
   }
 
-  if @contents.messages.get(name) == messages { return }
-  @replace(folder, "{name}.json", messages)
+  if @contents.messages.get(name) == messages and not @kept.has(:language(name)) { return }
+  @replace(folder, :language(name), messages)
   @contents.messages[name] = messages
 }
 
 // The record is written the first time even if it's bare, so that it remembers the source.
 pub fn Reading.write_record(edit self, folder: Path, record: Record) fails Problem | io.Error {
   claim if succeeds {
-    (old @contents).record == record or Reading.replace returned _
+    ((old @contents).record == record and not (old @kept).has(:record))
+      or Reading.replace returned _
   }
 
-  is_first = @snapshots.get(record_name) is some(snapshot) and snapshot.bytes is none
-  if not is_first and @contents.record == record { return }
-  @replace(folder, record_name, record)
-  @contents.record = record
+  if @has_record and @contents.record == record and not @kept.has(:record) { return }
+  @replace(folder, :record, record)
+  (@contents.record, @has_record) = (record, true)
 }
 
-fn Reading.replace<T: Json>(edit self, folder: Path, file_name: Str, value: T)
+fn Reading.replace<T: Json>(edit self, folder: Path, file: File, value: T)
     fails Problem | io.Error {
   // The check is against the bytes that were merged, and not those of a later look at the file.
   claim before Snapshot.replace_if_unchanged(checked, _, _, _) {
-    not (old @unreadable).has(file_name)
-      and if (old @snapshots).get(file_name) is some(known) {
+    not (old @unreadable).has(file.name())
+      and if (old @snapshots).get(file.name()) is some(known) {
         checked.bytes == known.bytes
       } else {
         checked.bytes is none
@@ -156,11 +244,12 @@ fn Reading.replace<T: Json>(edit self, folder: Path, file_name: Str, value: T)
 
   claim if succeeds { Snapshot.replace_if_unchanged returned _ }
 
+  file_name = file.name()
   if @unreadable.get(file_name) is some(message) { fail Problem { message } }
   before = @snapshots.get(file_name) else Snapshot { bytes: none }
-  text = json.pretty(json.encode(value), indent_of(before.bytes else [])) + "\n"
+  text = json.pretty(json.encode(value), indent_of(@last_bytes(file))) + "\n"
   before.replace_if_unchanged("{folder}/{file_name}", text)
-  @snapshots[file_name] = Snapshot { bytes: text.into_bytes() }
+  @remember(file, text.into_bytes())
 }
 
 // A file keeps its indentation, so that version control shows only the lines that changed. It's

@@ -55,7 +55,7 @@ fn main() -> u8 {
 
   options = cli.read<Options>("stale") catch e { return cli.report(e) }
   folder = options.folder.path()
-  var app = App.new(storage.load(folder, options.source).contents) catch e {
+  var app = App.new(storage.load(folder, options.source)) catch e {
     return match e {
       Problem(problem) => io.report(1, "stale: {system.unquoted_line(problem.message)}")
       io.Error(error) => io.report(1, "stale: {error}")

@@ -194,10 +194,10 @@ test "a conflict on the way out is settled, even if the file was deleted" with s
   with_app(() => {
     editor = start()
     press(editor, right + "\r!\r", "unsaved")
-    scenarios.main_host().edit_disk(disk => _ = disk.files.swap_remove("app/fr.json"))
-    press(editor, "qs", "cart in fr")
+    delete("fr.json")
+    press(editor, "qs", "fr.json (deleted)")
     editor.type_text("m")
-    expect editor.wait_for_exit(5s) == 0 and saved("fr") == ["Au panier!"]
+    expect editor.wait_for_exit(5s) == 0 and saved("fr") == ["Au panier!", "Bonjour"]
   })
 }
 

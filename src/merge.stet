@@ -1,23 +1,25 @@
 // Combines the user's unsaved changes with those that someone else has made to the files. `base` is
 // what the files held when they were last read, and `theirs` is what they hold now.
 import ./catalog { Language }
-import ./contents { Cell, Contents, cell_in }
+import ./contents { Cell, Contents, File, cell_in }
 
 pub type Side = mine | theirs
 
 // Something that both sides changed, in different ways.
-pub type Conflict = message(language: Text, key: Text) | parent(language: Text)
+pub type Conflict = message(language: Text, key: Text) | parent(language: Text) | deleted(File)
 
 pub fn Conflict.name(self) -> Text {
   match self {
     :message(language, key) => "{key} in {language}"
     :parent(language) => "the parent of {language}"
+    :deleted(file) => "{file.name()} (deleted)"
   }
 }
 
 pub data Merged { contents: Contents, conflicts: Set<Conflict> = Set() }
 
-// `winner` decides the conflicts.
+// `winner` decides the conflicts. This goes message by message, so a save calls it through
+// src/deletions.stet, which deals with whole files.
 pub fn merge(base: Contents, mine: Contents, theirs: Contents, winner: Side) -> Merged {
   // Every message of every language. I can't have changed a language that I don't have.
   claim every language: Text, key: Text {
@@ -56,6 +58,7 @@ pub fn merge(base: Contents, mine: Contents, theirs: Contents, winner: Side) -> 
         == if their == before or (is_listed and winner is :mine) { my } else { their }
   }
 
+  claim every file: File { not result.conflicts.has(:deleted(file)) }
   claim result.contents.record.source == theirs.record.source
   claim every name: Text {
     if theirs.messages.has(name) { result.contents.messages.has(name) }

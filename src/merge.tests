@@ -36,12 +36,10 @@ test "a parent that we both chose is a conflict" {
   expect merged.contents == mine and conflict_names(merged) == ["the parent of fr-CA"]
 }
 
-test "a file that they deleted stays deleted, unless I've added to it" {
+test "a file that they deleted stays deleted, if I haven't changed it" {
   var theirs = shop_contents()
   _ = theirs.messages.swap_remove("de")
   expect merge(shop_contents(), shop_contents(), theirs, :mine).contents == theirs
-  mine = after((edit sample) => sample.translate(de, "quit", "Beenden"))
-  expect merge(shop_contents(), mine, theirs, :mine).contents.messages["de"].keys() == ["quit"]
 }
 
 fn with_french_hello(text: Str?) -> Contents {

@@ -3,8 +3,9 @@
 import io
 import ./app { App }
 import ./contents { Contents }
+import ./deletions
 import ./folder as files { Reading }
-import ./merge
+import ./merge { Conflict }
 
 const lock_wait = 5s
 
@@ -17,10 +18,10 @@ pub fn run(app: App, folder: Path) -> List<Text> fails io.Error {
 
   // It goes on without the lock, since a file that changes after it's read isn't replaced.
   _lock: io.Lock? = io.lock("{folder}/", lock_wait) catch _ { none }
-  var reading = files.load_what_it_can(folder, app.base.value)
-  mine = app.base.value.updated(app.catalog())
-  merged = merge.merge(app.base.value, mine, reading.contents, :theirs)
-  var losses = merged.conflicts.map(each => "{each.name()}, which was changed in the files too")
+  var reading = files.load_what_it_can(folder, app.base.contents)
+  mine = app.base.contents.updated(app.catalog())
+  merged = deletions.merge_files(app.base.value, mine, edit reading, :theirs)
+  var losses = merged.conflicts.filter_map(conflict_loss)
   var saved = copy merged.contents
 
   losses += write_languages(edit reading, folder, edit saved)
@@ -39,6 +40,15 @@ pub fn run(app: App, folder: Path) -> List<Text> fails io.Error {
   losses
 }
 
+// My approvals and parents are saved even if the record was deleted.
+fn conflict_loss(conflict: Conflict) -> Text? {
+  match conflict {
+    :message(_, _) | :parent(_) => "{conflict.name()}, which was changed in the files too"
+    :deleted(:language(name)) => "the texts in {name}: {name}.json was deleted"
+    :deleted(:record) => none
+  }
+}
+
 // Takes the texts that can't be written out of `saved`, and returns a line for each such file.
 fn write_languages(edit reading: Reading, folder: Path, edit saved: Contents) -> List<Text> {
   var losses = List<Text>()
@@ -48,7 +58,7 @@ fn write_languages(edit reading: Reading, folder: Path, edit saved: Contents) ->
 
     losses.push("the texts in {name}: {reason}")
     saved.set_cells(merge.without_my_texts(saved.language(name), reading.contents.language(name)))
-    if not reading.contents.messages.has(name) { _ = saved.messages.swap_remove(name) }
+    if reading.kept.has(:language(name)) { _ = saved.messages.swap_remove(name) }
   }
 
   losses

@@ -27,7 +27,7 @@ fn App.choose_parent(edit self, language: Size, parent: Size?) {
 fn start() -> App {
   Fs.write_file("app/en.json", `{}`)
   files.load("app", none).write("app", shop_contents())
-  var app = App.new(files.load("app", none).contents)
+  var app = App.new(files.load("app", none))
   app.type_in(de, "quit", "Beenden")
   app
 }

@@ -3,7 +3,8 @@
 import io
 import ./app { App, Goal }
 import ./contents { Contents, Problem }
-import ./folder as files
+import ./deletions
+import ./folder as files { Reading }
 import ./merge { Conflict, Side }
 
 const lock_wait = 5s
@@ -28,11 +29,11 @@ fn attempt(edit app: App, folder: Path, goal: Goal, decision: Decision) -> Bool 
   // the user has seen each conflict in it.
   claim before files.Reading.write(written_over, _, written) {
     last files.load returned reading
-      and identical(reading, written_over)
-      and last merge.merge(base, mine, theirs, winner) returned merged
+      and written_over.adds_to(reading, (old app).base.value)
+      and last deletions.merge_files(base, mine, theirs, winner) returned merged
       and identical(base, (old app).base.value)
       and mine.agrees_with((old app).catalog())
-      and identical(theirs, reading.contents)
+      and identical(theirs, written_over)
       and winner == decision.winner
       and identical(written, merged.contents)
       and decision.listed.has_all(merged.conflicts)
@@ -40,7 +41,7 @@ fn attempt(edit app: App, folder: Path, goal: Goal, decision: Decision) -> Bool 
 
   // Nor does the table give up a change of mine for a conflict that wasn't listed.
   claim before App.start_again(_, _, shown) {
-    last merge.merge returned merged
+    last deletions.merge_files returned merged
       and identical(shown, merged.contents)
       and decision.listed.has_all(merged.conflicts)
   }
@@ -50,19 +51,27 @@ fn attempt(edit app: App, folder: Path, goal: Goal, decision: Decision) -> Bool 
 
   // Two editors take turns, so that each merges all of what the other saved.
   _lock = io.lock("{folder}/", lock_wait)
-  var reading = files.load(folder, app.base.record.source)
-  mine = app.base.value.updated(app.catalog())
-  merged = merge.merge(app.base.value, mine, reading.contents, decision.winner)
+  source = copy app.base.contents.record.source
+  var reading = files.load(folder, source)
+  mine = app.base.contents.updated(app.catalog())
+  merged = deletions.merge_files(app.base.value, mine, edit reading, decision.winner)
   if not decision.listed.has_all(merged.conflicts) {
     if not decision.listed.is_empty() { app.warn("The files have changed again, so choose again.") }
     app.dialog = :conflicts(merged.conflicts, goal)
     return false
   }
 
-  has_news = reading.contents != app.base.value or reading.contents.rows() != app.catalog().keys()
-  if has_news { app.start_again(reading.contents, merged.contents) }
+  if decision.winner is :theirs and merged.conflicts.has(:deleted(:language(source))) {
+    fail Problem { message: "{source}.json is the source, so its deletion can't be accepted" }
+  }
+
+  has_news =
+    reading.contents != app.base.contents or reading.contents.rows() != app.catalog().keys()
+  if has_news { app.start_again(reading, merged.contents) }
   if goal is :reload {
-    app.tell(if has_news { "Reloaded." } else { "The files haven't changed." })
+    is_unchanged = not has_news and merged.conflicts.is_empty()
+    app.tell(if is_unchanged { "The files haven't changed." } else { "Reloaded." })
+    app.mark_reloaded(reading)
     return true
   }
 
@@ -70,11 +79,11 @@ fn attempt(edit app: App, folder: Path, goal: Goal, decision: Decision) -> Bool 
     reading.write(folder, merged.contents)
     files.write_worklists(folder, app.catalog())
   } catch e {
-    app.mark_partly_saved(written_part(folder, reading.contents, merged.contents))
+    app.mark_partly_saved(written_part(folder, reading, merged.contents))
     fail e
   }
 
-  app.mark_saved(merged.contents)
+  app.mark_saved(reading)
   news = if has_news { ", along with changes that were made elsewhere" } else { "" }
   app.tell("Saved the files and the worklists{news}.")
   true
@@ -82,12 +91,12 @@ fn attempt(edit app: App, folder: Path, goal: Goal, decision: Decision) -> Bool 
 
 // The next save mustn't take what a failed one wrote for someone else's changes. `known` has the
 // writes that succeeded. This looks for another, since a write can fail after replacing its file.
-fn written_part(folder: Path, take known: Contents, wanted: Contents) -> Contents {
-  now = files.load(folder, wanted.record.source).contents catch _ { return known }
+fn written_part(folder: Path, take known: Reading, wanted: Contents) -> Reading {
+  now = files.load(folder, wanted.record.source) catch _ { return known }
   for name, messages in wanted.messages {
-    if now.messages.get(name) == messages { known.messages[name] = messages }
+    if now.contents.messages.get(name) == messages { known.catch_up(now, :language(name)) }
   }
 
-  if now.record == wanted.record { known.record = wanted.record }
+  if now.contents.record == wanted.record { known.catch_up(now, :record) }
   known
 }

@@ -90,7 +90,7 @@ fn Model.write_file(self, language: Int) {
   Fs.write_file("app/{names[language]}.json", json.encode(@file(language)))
 }
 
-fn start() -> App { App.new(files.load("app", none).contents) }
+fn start() -> App { App.new(files.load("app", none)) }
 
 fn App.go_to(edit self, language: Size) {
   while @column < language { @move_right() }
@@ -237,11 +237,11 @@ test "whenever the disk goes away, the files that were saved before that are kno
   for language in 1..=2 {
     file_name = "{names[language]}.json"
     expect warning.contains(file_name)
-      or app.base.messages[names[language]] == on_disk().languages[language].messages
+      or app.base.contents.messages[names[language]] == on_disk().languages[language].messages
   }
 
   expect warning.contains(".stale.json")
-    or app.base.record == files.load("app", none).contents.record
+    or app.base.contents.record == files.load("app", none).contents.record
 }
 
 // The rest has two editors open on one folder, each with changes that the other hasn't seen.
@@ -266,7 +266,7 @@ fn sync_and_answer(edit app: App, goal: Goal, winner: Side) -> Set<Conflict>? {
 
 // Each text is from the side that changed it, and a conflict goes wholly to its winner.
 fn expect_merged(before: App, theirs: Catalog, after: Catalog, winner_of: fn(Conflict) -> Side?) {
-  (base, mine) = (before.base.value.to_catalog(), before.catalog())
+  (base, mine) = (before.base.contents.to_catalog(), before.catalog())
   for language, name in names {
     for key in base.keys() {
       text = after.own_text(language, key)
@@ -348,7 +348,7 @@ test "two editors and a translator lose no text unasked, and the folder always l
     act(edit app, action)
 
     // Otherwise q would drop a change without asking.
-    expect not app.is_saved() or app.catalog() == app.base.value.to_catalog()
+    expect not app.is_saved() or app.catalog() == app.base.contents.to_catalog()
   }
 }
 
@@ -382,7 +382,7 @@ test "the selection stays on its language when a file is added, and leaves one t
 
 test "the first save records the source, and a save is refused if that has since changed" {
   for name in ["de", "en"] { Fs.write_file("app/{name}.json", `{}`) }
-  var app = App.new(files.load("app", "de").contents)
+  var app = App.new(files.load("app", "de"))
   expect run(edit app, "app", :save) and on_disk().name(0) == "de"
   Fs.write_file("app/.stale.json", `{"source": "en"}`)
   expect not run(edit app, "app", :save)
@@ -448,7 +448,8 @@ test "whichever files are deleted, each is asked about once, and is whole or gon
     return
   }
 
-  expect listed?.map(conflict => conflict.name()) == questions
+  asked = listed else panic("it was refused")
+  expect asked.map(conflict => conflict.name()).sorted() == questions.sorted()
   if reloads_first {
     expect Fs.files == untouched
     expect winner is :theirs or questions.is_empty() or not app.is_saved()
@@ -475,4 +476,48 @@ test "whichever files are deleted, each is asked about once, and is whole or gon
         }
     }
   }
+}
+
+test "a deleted file is one conflict, even if its approvals went with it" {
+  var app = start_with_full_files()
+  act(edit app, :write(2, :cart, :two))
+  io.remove("app/fr.json")
+  Fs.write_file("app/.stale.json", `{"source": "en"}`)
+  expect sync_and_answer(edit app, :save, each(Side.all))
+    == Set.of([Conflict.deleted(:language("fr"))])
+}
+
+test "a file counts as deleted if the editor only ever wrote it, or only met it at a reload" {
+  Fs.write_file("app/en.json", `{}`)
+  var app = start()
+  goal = each<Goal>(:save, :reload)
+  if goal is :reload { Fs.write_file("app/.stale.json", `{"source": "en"}`) }
+  expect run(edit app, "app", goal)
+  io.remove("app/.stale.json")
+  expect sync_and_answer(edit app, :reload, :theirs) == Set.of([Conflict.deleted(:record)])
+  expect run(edit app, "app", :save)
+}
+
+test "a deleted source that I haven't changed is refused, and nothing is written" {
+  var app = start_with_full_files()
+  act(edit app, :write(2, :cart, :two))
+  io.remove("app/en.json")
+  before = copy Fs.files
+  expect not run(edit app, "app", :save) and Fs.files == before and not app.is_saved()
+  expect app.notice?.text == "Can't save: there's no en.json for the source language"
+}
+
+test "whichever write fails, the next save puts the files that I kept back whole" {
+  var app = start_with_full_files()
+  act(edit app, :write(2, :cart, :two))
+  mine = app.base.contents.updated(app.catalog())
+  for name in ["fr.json", ".stale.json"] { io.remove("app/{name}") }
+  expect not run(edit app, "app", :save)
+  some(:conflicts(listed, _)) = copy app.dialog else panic("it didn't ask")
+
+  Fs.failing_changes = [each(0..40)]
+  _ = run(edit app, "app", :save, Decision { winner: :mine, listed })
+  Fs.failing_changes = []
+  expect sync_and_answer(edit app, :save, :mine) is not none
+  expect files.load("app", none).contents == mine
 }

@@ -5,6 +5,7 @@ import extra/tui { Frame }
 import ./app { Dialog }
 import ./catalog { Approval }
 import ./contents { Contents }
+import ./folder { Reading }
 import ./merge { Conflict }
 import ./samples { fr, fr_ca, shop, shop_contents }
 
@@ -22,7 +23,7 @@ const page_down = "\x1b[6~"
 type Editor { app: App, session: ui.Session }
 
 fn Editor.new(loaded: Contents = shop_contents(), size: (Int, Int) = (100, 24)) -> Editor {
-  Editor { app: App.new(loaded), session: ui.Session.new(size, grid.theme) }
+  Editor { app: App.new(Reading.new(loaded)), session: ui.Session.new(size, grid.theme) }
 }
 
 fn Editor.frame(edit self) -> Frame {
