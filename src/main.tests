@@ -275,3 +275,68 @@ test "a deleted record is put back whole, or keeps only what I changed" with sce
     }
   })
 }
+
+const clear_line = "\x15"
+
+fn hang_up(editor: HostProcess) {
+  editor.signal(:hup)
+  expect editor.wait_for_exit(10s) is not none
+}
+
+test "a hangup adds what it can't save to unsaved.txt, and the next start says so" with scenarios {
+  with_letters(() => {
+    first = start()
+    expect not screen(first).contains("unsaved.txt")
+    press(first, right + "\r" + clear_line + "mine\r" + down + down + "\rfc\r", "✓ fc")
+    press(first, "\x1b[A\r" + clear_line + "half typed", "half typed")
+    write_file("app/fr.json", `{"a": "theirs", "b": "fb"}`)
+    hang_up(first)
+    lines = """
+      The text for "a" in fr: "mine" (it was changed in the files too)
+      The text for "b" in fr: "half typed" (it was still in the edit box)
+
+      """
+    expect saved("fr") == ["theirs", "fb", "fc"] and read_file("app/unsaved.txt") == lines
+
+    second = start()
+    expect shows_all(second, ["✓ fb", "unsaved.txt"])
+    press(second, right + down + "\r" + clear_line + "again\r", "✓ again")
+    delete("fr.json")
+    hang_up(second)
+    expect read_file("app/fr.json") is none
+    expect read_file("app/unsaved.txt")
+      == lines + `The text for "b" in fr: "again" (fr.json was deleted)` + "\n"
+  })
+}
+
+test "a hangup makes no unsaved.txt if nothing is dropped" with scenarios {
+  (keys, shown) = each(
+    (down + down + "\rfc\r", "✓ fc"),
+    ("\r", "Enter approves"),
+    (down + down + "\r", "Enter approves"),
+    ("\r!\x7f", "Enter approves"),
+    ("/some words", "some words"),
+  )
+  with_letters(() => {
+    editor = start()
+    press(editor, right + keys, shown)
+    hang_up(editor)
+    expect read_file("app/unsaved.txt") is none
+  })
+}
+
+test "two editors whose terminals close at once both keep what was in the edit box" with scenarios {
+  with_app(() => {
+    (first, second) = (start(), start())
+    press(first, "\r, first", "basket, first")
+    press(second, "\r, second", "basket, second")
+    first.signal(:hup)
+    second.signal(:term)
+    expect first.wait_for_exit(10s) is not none and second.wait_for_exit(10s) is not none
+
+    expect read_file("app/unsaved.txt") is some(text)
+      and text.contains(`"Add to basket, first"`)
+      and text.contains(`"Add to basket, second"`)
+    expect read_file("app/en.json") == english and read_file("app/.stale.json") is none
+  })
+}
