@@ -1,3 +1,4 @@
+import json
 import system { FakeDisk }
 import ./catalog { Catalog }
 import ./samples { de, fr, fr_ca, shop_contents }
@@ -177,4 +178,81 @@ test "whichever write fails, a parent isn't saved without its file" {
   _ = run(app, "app")
   Fs.failing_changes = []
   expect on_disk() succeeds
+}
+
+fn unsaved_lines() -> List<Text> {
+  text = io.read_text("app/unsaved.txt") catch io.Error { reason: :missing, .. } { "" }
+  text.lines().map(line => copy line)
+}
+
+type Position = Int where 0 <= it <= 3
+type Name = cart | hello | quit
+
+type Mishap =
+  | change(Position, Name)
+  | delete(Position)
+  | damage(Position)
+  | deny(Position)
+  | delete_record
+  | damage_record
+  | fail_to_list
+
+fn Mishap.happen(self, names: [Text]) {
+  match self {
+    :change(language, key) =>
+      Fs.write_file("app/{names[language]}.json", json.object().put(key.name, "theirs").finish())
+    :delete(language) => _ = Fs.files.swap_remove("app/{names[language]}.json")
+    :damage(language) => Fs.write_file("app/{names[language]}.json", "<<<<<<<")
+    :deny(language) => Fs.denied.push("app/{names[language]}.json")
+    :delete_record => _ = Fs.files.swap_remove("app/.stale.json")
+    :damage_record => Fs.write_file("app/.stale.json", "<<<<<<<")
+    :fail_to_list => Fs.list.answer_next(:failed(:denied))
+  }
+}
+
+fn text_in_file(name: Str, key: Str) -> Text? {
+  bytes = try Fs.files.get("app/{name}.json")
+  messages = try json.try_decode<Map<Text, Text>>(bytes.utf8_lossy())
+  messages.get(key)
+}
+
+test "whatever has happened to the files, each unsaved text is in its file or else in unsaved.txt" (
+  edits: List<(Position, Name, Text)>,
+  in_box: (Position, Name, Text)?,
+  mishaps: List<Mishap>,
+) {
+  var app = start(), typed = Map<(Int, Name), Text>()
+  typed[(de, :quit)] = "Beenden"
+  for at, (language, key, text) in edits {
+    typed[(language, key)] = "edit {at}: {text}"
+    app.type_in(language, key.name, typed[(language, key)])
+  }
+
+  names = app.catalog().names([0, de, fr, fr_ca])
+  var expected = List<Text>()
+  if in_box is some((language, key, text)) {
+    app.go_to(language)
+    app.start_writing(key.name)
+    app.draft = "in the box: {text}"
+    expected.push("\"{key.name}\" in {names[language]}: {json.quote(app.draft)}")
+  }
+
+  for mishap in mishaps { mishap.happen(names) }
+  _ = run(app, "app")
+
+  for (language, key), text in typed {
+    if text_in_file(names[language], key.name) != text {
+      expected.push("\"{key.name}\" in {names[language]}: {json.quote(text)}")
+    }
+  }
+
+  lines = unsaved_lines().filter(line => line.starts_with("The text for "))
+  expect lines.size == expected.size
+  for entry in expected {
+    expect lines.any(line => line.starts_with("The text for {entry} ("))
+  }
+
+  expect Fs.files.all(
+    (path, bytes) => path.ends_with("unsaved.txt") or not bytes.contains("in the box: ")
+  )
 }
