@@ -464,7 +464,8 @@ test "whichever files are deleted, each is asked about once, and is whole or gon
   for name in names {
     for key in shown.keys() {
       (was, my) = (before.language(name), mine.language(name))
-      is_dropped = not after.messages.has(name) and my.messages.get(key) != was.messages.get(key)
+      is_dropped = not after.messages.has(name)
+        and (reloads_first or my.messages.get(key) != was.messages.get(key))
       is_mine = not is_dropped and my.approvals.get(key) != was.approvals.get(key)
       expect after.language(name).approvals.get(key)
         == if is_mine {
