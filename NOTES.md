@@ -1,10 +1,6 @@
 # Notes
 
 ## Open questions about the spec
-- **Where should work go that can't be saved when the terminal closes?** A change that conflicts
-  with the files, or belongs in a damaged one, is dropped. It's named on standard error, which has
-  usually closed with the terminal. Text that's still in the edit box is dropped without a word,
-  since Enter would also approve it. The alternative is a recovery file in the folder.
 - **Should a deleted source be asked about if I haven't changed it?** Only a language in which I've
   changed a text is, so the save or the reload is refused until the file is back. The alternative
   is to offer to put it back.
@@ -25,6 +21,8 @@
 6. Saving never loses a message that I didn't change, even if someone else has just edited the files.
 7. A translator's worklist has every message that's outdated or missing in their language.
 8. A save never cuts a file down to just the messages that I changed.
+9. When the terminal closes, each unsaved text reaches its language's file or unsaved.txt, if the
+   folder can be written.
 
 ## Other rules
 - Each language is one flat JSON object of strings.
@@ -46,7 +44,8 @@
 - The source's file decides which rows there are, and their order. Keys are added and removed there,
   outside the editor. Other keys in a translation's file aren't shown, and are kept.
 - Approvals are kept for a key or a file that has gone, in case it comes back. That file's worklist
-  stays as it last was.
+  stays as it last was. A reload that takes away a language's column takes the approvals and the
+  parent that I haven't saved for it too.
 - Typing exactly the text that a cell would inherit is refused. Text that a region already has stays
   its own, even if it equals its parent's.
 - A message that's missing in a language with a parent is listed in its worklist as waiting, and is
@@ -68,8 +67,12 @@
   did reach that one file is later taken for someone else's change.
 - Undo goes back past a save, but not past a save or a reload that took in someone else's changes.
 - `q` and Ctrl-C ask before dropping unsaved changes. If the terminal closes or a signal stops the
-  program, they're saved, except for any that conflict with the files. That includes a parent that
-  would now be circular or has no file, and what belongs in a file that's damaged or can't be
-  written. Such a file is left as it is, and standard error lists what wasn't saved. The worklists
-  then follow the files, and not what was dropped. A further hangup, SIGINT, SIGTERM or SIGQUIT
-  doesn't cut that last save short.
+  program, they're saved, except for any that conflict with the files, deletions included. The same
+  goes for a parent that would now be circular or has no file, and for what belongs in a file that's
+  damaged or can't be written. Such a file is left as it is, and standard error lists what wasn't
+  saved. The worklists then follow the files, and not what was dropped. A further hangup, SIGINT,
+  SIGTERM or SIGQUIT doesn't cut that last save short.
+- That save adds a line to unsaved.txt for each text, removal, approval or parent that it drops, with
+  the reason. A dropped text's approval gets no line of its own. A text that I've changed in an open
+  edit box goes there too, and is neither saved nor approved. If unsaved.txt can't be written, its
+  lines go to standard error.

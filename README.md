@@ -37,6 +37,9 @@ skips the unchanged words that are far from a change, and `v` shows them all.
   holds `{}`. A region falls back to its language, as fr-CA does to fr, until you choose otherwise.
 - `.stale.json` has the approvals and the chosen parents. Commit it with the messages.
 - `worklists/fr.txt` and so on say what each translator has to do. Each save rewrites them.
+- `unsaved.txt` has whatever couldn't be saved when the terminal closed, including a text that was
+  still in the edit box. Texts are quoted as in JSON. The editor only adds to this file, and mentions
+  it on starting until you delete it.
 
 The files may be edited while the editor is open. Saving and reloading merge those changes with
 yours, and ask if both changed the same message. They also ask if .stale.json was deleted, or the

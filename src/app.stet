@@ -181,11 +181,19 @@ fn App.apply(edit self, change: Change) {
   @dialog = none
 }
 
-// An inherited cell starts from its parent's text, since a region's usually differs only a little.
 pub fn App.start_writing(edit self, key: Str) {
-  is_missing = @catalog().status(@column, key) is :missing
-  @draft = if is_missing { "" } else { @catalog().shown(@column, key) }
+  @draft = @first_draft(key)
   @dialog = :write(key)
+}
+
+// An inherited cell starts from its parent's text, since a region's usually differs only a little.
+fn App.first_draft(self, key: Str) -> Str {
+  if @catalog().status(@column, key) is :missing { "" } else { @catalog().shown(@column, key) }
+}
+
+// The key of the message in the edit box, if that's open and the user has changed its text.
+pub fn App.key_being_changed(self) -> Text? {
+  if @dialog is some(:write(key)) and @draft != @first_draft(key) { key } else { none }
 }
 
 pub fn App.finish_writing(edit self, key: Str) {

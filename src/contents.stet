@@ -56,7 +56,7 @@ fn is_region_of(name: Str, language: Str) -> Bool {
 }
 
 // The source's name implies nothing, so en-US doesn't fall back to en if it's the source.
-fn Contents.parent(self, name: Str) -> Text? {
+pub fn Contents.parent(self, name: Str) -> Text? {
   if @record.parents.has(name) { return @record.parents[name] }
   if name == @record.source { none } else { @implied_parent(name) }
 }
@@ -217,6 +217,13 @@ pub fn Contents.set_cells(edit self, take language: Language) {
   Language { name, messages, approvals } = take language
   if @messages.has(name) or not messages.is_empty() { @messages[name] = messages }
   if @record.approvals.has(name) or not approvals.is_empty() { @record.approvals[name] = approvals }
+}
+
+// Returns what the folder holds if these files aren't there.
+pub fn Contents.without(take self, files: [File]) -> Contents {
+  @messages.retain((name, _) => not files.has(:language(name)))
+  if files.has(:record) { @record = Record { source: @record.source } }
+  self
 }
 
 pub fn describe_circle(names: [Text]) -> Text {

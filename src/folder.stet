@@ -7,6 +7,7 @@ import ./catalog { Catalog, Messages }
 import ./contents { Contents, File, Problem, Record, record_name }
 import ./worklist
 
+pub const unsaved_name = "unsaved.txt"
 const default_source = "en"
 const default_indent = "  "
 const blanks = ascii_set(" \t")
@@ -32,9 +33,11 @@ pub fn load(folder: Path, source: Str?) -> Reading fails Problem | io.Error {
 }
 
 // Like `load`, but a file that can't be read is taken to be as it was in `last`, and isn't written.
-pub fn load_what_it_can(folder: Path, last: Contents) -> Reading fails io.Error {
+// If the folder can't be listed, it's taken to have the same languages.
+pub fn load_what_it_can(folder: Path, last: Contents) -> Reading {
   var reading = Reading.empty(last.record.source)
-  for name in language_names(folder) {
+  names = language_names(folder) catch _ { last.messages.keys() }
+  for name in names {
     if failure_of(() => reading.read_language(folder, name)) is some(reason) {
       reading.unreadable["{name}.json"] = reason
       reading.contents.messages[name] = last.messages.get(name) else Map()
@@ -271,3 +274,10 @@ pub fn write_worklists(folder: Path, saved: Catalog) fails io.Error {
     if file_changes.snapshot(path).bytes != text.bytes { io.save(path, text) }
   }
 }
+
+// Only the user ever takes anything out of this file.
+pub fn add_unsaved(folder: Path, lines: [Text]) fails io.Error {
+  io.append_lines("{folder}/{unsaved_name}", lines.join("\n") + "\n")
+}
+
+pub fn has_unsaved(folder: Path) -> Bool fails io.Error { io.exists("{folder}/{unsaved_name}") }

@@ -12,16 +12,17 @@ import unix { SignalKind }
 import extra/term_ui as ui
 import ./app { App }
 import ./contents { Problem }
-import ./folder as storage
+import ./folder as storage { unsaved_name }
 import ./grid
 import ./rescue
 import ./view
 
 // Apart from the worklists, no file is removed, or replaced without a check that it's as it was
-// read.
+// read. unsaved.txt is only added to.
 claim never uses files except [
   files.read,
   io.lock,
+  io.append_lines,
   file_changes.Snapshot.replace_if_unchanged,
   storage.write_worklists,
 ]
@@ -49,13 +50,22 @@ fn run_on_screen(edit app: App, folder: Path) -> (ui.Ending, SignalKind?) {
   })
 }
 
+fn open(folder: Path, source: Str?) -> App {
+  var app = App.new(storage.load(folder, source))
+  if storage.has_unsaved(folder) {
+    app.warn("{unsaved_name} has work that couldn't be saved. Delete it once you've used it.")
+  }
+
+  app
+}
+
 fn main() -> u8 {
   // Asking to exit by a signal leaves the program only a few seconds, so no save may come after it.
   claim before rescue.run(_, _) { Signals.exit_with_signal never called }
 
   options = cli.read<Options>("stale") catch e { return cli.report(e) }
   folder = options.folder.path()
-  var app = App.new(storage.load(folder, options.source)) catch e {
+  var app = open(folder, options.source) catch e {
     return match e {
       Problem(problem) => io.report(1, "stale: {system.unquoted_line(problem.message)}")
       io.Error(error) => io.report(1, "stale: {error}")
@@ -75,16 +85,10 @@ fn main() -> u8 {
 }
 
 fn save_unasked(app: App, folder: Path) {
-  if app.is_saved() { return }
+  if app.is_saved() and app.key_being_changed() is none { return }
 
   // One signal is often followed by another, as when a session is ended and its terminal closes.
-  losses = sockets.ignore_signals(
-    [:term, :int, :hup, :quit],
-    () => rescue.run(app, folder),
-  ) catch e {
-    return io.print_error("stale: Can't save: {e}")
-  }
-
+  losses = sockets.ignore_signals([:term, :int, :hup, :quit], () => rescue.run(app, folder))
   for loss in losses { io.print_error("stale: Can't save {loss}") }
   io.print_error(
     if losses.is_empty() { "stale: Saved your changes." } else { "stale: Saved any other changes." }

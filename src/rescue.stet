@@ -1,67 +1,135 @@
 // Saves the work of a user who can no longer be asked, as when the terminal has closed. An ordinary
-// save stops at the first problem. Nobody will try this one again, so it saves all that it can.
+// save stops at the first problem. Nobody will try this one again, so it saves all that it can, and
+// adds the rest to unsaved.txt.
 import io
 import ./app { App }
-import ./contents { Contents }
+import ./contents { Contents, File }
 import ./deletions
-import ./folder as files { Reading }
+import ./folder as files { Reading, unsaved_name }
+import ./losses { Loss }
 import ./merge { Conflict }
 
 const lock_wait = 5s
 
-// Returns a line about each thing that wasn't saved.
-pub fn run(app: App, folder: Path) -> List<Text> fails io.Error {
+// What stood in the way of the save. `failures` has the reason for each write that failed.
+type Obstacles {
+  conflicts: Set<Conflict>,
+  failures: Map<File, Text> = Map(),
+  unsound_parents: List<Text> = [],
+}
+
+// Returns a short report, with a line about each thing that wasn't saved.
+pub fn run(app: App, folder: Path) -> List<Text> {
   // Any write may fail, so the worklists are made from the files as they're found afterward.
   claim before files.write_worklists(_, listed) {
     last files.load_what_it_can returned found and found.contents.agrees_with(listed)
   }
+
+  if app.is_saved() { return keep_unsaved(app, folder, []) }
 
   // It goes on without the lock, since a file that changes after it's read isn't replaced.
   _lock: io.Lock? = io.lock("{folder}/", lock_wait) catch _ { none }
   var reading = files.load_what_it_can(folder, app.base.contents)
   mine = app.base.contents.updated(app.catalog())
   merged = deletions.merge_files(app.base.value, mine, edit reading, :theirs)
-  var losses = merged.conflicts.filter_map(conflict_loss)
-  var saved = copy merged.contents
+  var obstacles = Obstacles { conflicts: merged.conflicts }
+  write_what_it_can(edit reading, folder, merged.contents, edit obstacles)
 
-  losses += write_languages(edit reading, folder, edit saved)
-  for name in saved.drop_unsound_parents(reading.contents.record.parents) {
-    losses.push("the parent of {name}, which would be circular or has no file")
-  }
-
-  if files.failure_of(() => reading.write_record(folder, saved.record)) is some(reason) {
-    losses.push("the approvals and parents: {reason}")
-  }
+  // If a file that I chose to keep couldn't be put back, all of it is lost.
+  missing = reading.kept.keys()
+  lost = losses.find(app.base.contents.without(missing), mine, reading.contents.without(missing))
+  lines = lost.filter_map(loss => loss.line(try obstacles.reason_for(loss)))
+  var report = obstacles.report() + keep_unsaved(app, folder, lines)
 
   if files.failure_of(() => write_worklists(folder, reading.contents)) is some(reason) {
-    losses.push("the worklists: {reason}")
+    report.push("the worklists: {reason}")
   }
 
-  losses
+  report
 }
 
-// My approvals and parents are saved even if the record was deleted.
-fn conflict_loss(conflict: Conflict) -> Text? {
-  match conflict {
-    :message(_, _) | :parent(_) => "{conflict.name()}, which was changed in the files too"
-    :deleted(:language(name)) => "the texts in {name}: {name}.json was deleted"
-    :deleted(:record) => none
-  }
-}
-
-// Takes the texts that can't be written out of `saved`, and returns a line for each such file.
-fn write_languages(edit reading: Reading, folder: Path, edit saved: Contents) -> List<Text> {
-  var losses = List<Text>()
+fn write_what_it_can(
+  edit reading: Reading,
+  folder: Path,
+  take saved: Contents,
+  edit obstacles: Obstacles,
+) {
   for name in saved.messages.keys() {
     reason = files.failure_of(() => reading.write_language(folder, name, saved.messages[name]))
       else continue
 
-    losses.push("the texts in {name}: {reason}")
+    obstacles.failures[:language(name)] = reason
     saved.set_cells(merge.without_my_texts(saved.language(name), reading.contents.language(name)))
     if reading.kept.has(:language(name)) { _ = saved.messages.swap_remove(name) }
   }
 
-  losses
+  obstacles.unsound_parents = saved.drop_unsound_parents(reading.contents.record.parents)
+  if files.failure_of(() => reading.write_record(folder, saved.record)) is some(reason) {
+    obstacles.failures[:record] = reason
+  }
+}
+
+// Adds the lines to unsaved.txt, with any text from the edit box, and returns what's to be
+// reported.
+fn keep_unsaved(app: App, folder: Path, take lines: List<Text>) -> List<Text> {
+  var report = List<Text>()
+  if app.key_being_changed() is some(key) {
+    language = app.catalog().name(app.column)
+    lines.push(Loss.text(language, key, app.draft).line("it was still in the edit box"))
+    report.push("{key} in {language}, which was still in the edit box")
+  }
+
+  if lines.is_empty() { return report }
+  files.add_unsaved(folder, lines) catch e {
+    report.push("{unsaved_name}: {e.unquoted()}. It was to have:\n{lines.join("\n")}")
+  }
+
+  report
+}
+
+// It's none for my bare approval of a text that they've replaced and approved, which is no loss.
+fn Obstacles.reason_for(self, loss: Loss) -> Text? {
+  changed = "it was changed in the files too"
+  match loss {
+    :text(language, key, _) | :removal(language, key) => if @conflicts.has(
+      :deleted(:language(language))
+    ) {
+      "{language}.json was deleted"
+    } else if @conflicts.has(:message(language, key)) {
+      changed
+    } else {
+      @failures.get(:language(language)) else changed
+    }
+    :approval(language, key) => if @conflicts.has(:message(language, key))
+        or @conflicts.has(:deleted(:language(language))) {
+      changed
+    } else {
+      @failures.get(:record)
+    }
+    :parent(language, _) => if @conflicts.has(:parent(language)) {
+      changed
+    } else {
+      @failures.get(:record) else "it would be circular or has no file"
+    }
+  }
+}
+
+fn Obstacles.report(self) -> List<Text> {
+  conflicts = @conflicts.filter_map(conflict => match conflict {
+    :message(_, _) | :parent(_) => some("{conflict.name()}, which was changed in the files too")
+    :deleted(:language(name)) => some("the texts in {name}: {name}.json was deleted")
+    // My approvals and parents are saved even so.
+    :deleted(:record) => none
+  })
+
+  failures = @failures.map((file, reason) => match file {
+    :language(name) => "the texts in {name}: {reason}"
+    :record => "the approvals and parents: {reason}"
+  })
+
+  conflicts
+    + failures
+    + @unsound_parents.map(name => "the parent of {name}, which would be circular or has no file")
 }
 
 // A file that can't be read is taken to be as it was in `before`.

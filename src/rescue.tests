@@ -2,6 +2,7 @@ import json
 import system { FakeDisk }
 import ./catalog { Catalog }
 import ./samples { de, fr, fr_ca, shop_contents }
+import ./sync { Decision }
 import ./worklist
 
 with Fs, Disk, FileInfo, FileControl = FakeDisk.new()
@@ -255,4 +256,95 @@ test "whatever has happened to the files, each unsaved text is in its file or el
   expect Fs.files.all(
     (path, bytes) => path.ends_with("unsaved.txt") or not bytes.contains("in the box: ")
   )
+}
+
+test "a dropped removal, approval and parent each get a line" {
+  var app = start()
+  app.go_to(fr)
+  app.remove("hello")
+  app.approve("cart")
+  app.choose_parent(de, fr)
+  Fs.write_file("app/fr.json", `{"cart": "Au panier", "hello": "Salut"}`)
+  change_record((edit record) => {
+    record.approvals["fr"]["cart"].source = "Buy"
+    record.parents["de"] = "en"
+  })
+
+  _ = run(app, "app")
+  expect unsaved_lines() == [
+    "The parent of de: fr (it was changed in the files too)",
+    `The approval of "cart" in fr (it was changed in the files too)`,
+    `The removal of "hello" in fr (it was changed in the files too)`,
+  ]
+}
+
+test "if the record is damaged, the approval of a text that was saved gets a line" {
+  var app = start()
+  app.choose_parent(fr_ca, none)
+  io.save("app/.stale.json", "")
+  _ = run(app, "app")
+  expect unsaved_lines().map(line => copy line.cut_text(" (.stale.json").0)
+    == [`The approval of "quit" in de`, "The parent of fr-CA: none"]
+}
+
+test "a parent that would be circular, and a removal from a deleted file, each get a line" {
+  var app = start()
+  app.choose_parent(de, fr)
+  app.go_to(fr_ca)
+  app.remove("hello")
+  change_record((edit record) => record.parents["fr"] = "de")
+  io.remove("app/fr-CA.json")
+  _ = run(app, "app")
+  expect unsaved_lines() == [
+    "The parent of de: fr (it would be circular or has no file)",
+    `The removal of "hello" in fr-CA (fr-CA.json was deleted)`,
+  ]
+}
+
+test "a deleted record stays forgotten, and costs me none of my own changes" {
+  var app = start()
+  app.type_in(fr, "cart", "Dans le chariot")
+  io.remove("app/.stale.json")
+  expect run(app, "app").is_empty() and not io.exists("app/unsaved.txt")
+  expect on_disk().status(fr, "cart") == :current and on_disk().status(fr, "hello") == :outdated
+}
+
+test "what unsaved.txt had is kept, even if its last line has no end" {
+  app = start()
+  io.save("app/unsaved.txt", "My note")
+  io.remove("app/de.json")
+  _ = run(app, "app")
+  expect unsaved_lines()
+    == ["My note", `The text for "quit" in de: "Beenden" (de.json was deleted)`]
+}
+
+test "if unsaved.txt can't be written either, the report has the text" {
+  app = start()
+  Fs.free_bytes = 0
+  expect run(app, "app").any(line => line.contains(`"quit" in de: "Beenden"`))
+}
+
+test "whichever write fails, a file that I kept at a reload is put back, or is in unsaved.txt" {
+  var app = start()
+  app.choose_parent(fr, de)
+  io.remove("app/de.json")
+  listed = Set.of([Conflict.deleted(:language("de"))])
+  expect sync.run(edit app, "app", :reload, Decision { winner: :mine, listed })
+  Fs.failing_changes = [each(0..40)]
+  _ = run(app, "app")
+  Fs.failing_changes = []
+
+  expect on_disk() succeeds
+  for (key, text) in [("hello", "Hallo"), ("quit", "Beenden")] {
+    expect text_in_file("de", key) == text or unsaved_lines().any(line => line.contains(text))
+  }
+}
+
+test "whichever call fails, my text is in its file or in unsaved.txt" {
+  app = start()
+  Fs.failing_calls = [each(0..120)]
+  _ = run(app, "app")
+  Fs.failing_calls = []
+  expect text_in_file("de", "quit") == "Beenden"
+    or unsaved_lines().any(line => line.contains("Beenden"))
 }
