@@ -3,7 +3,7 @@ import json
 import unix { SignalKind }
 import extra/tui
 import server/scenarios {
-  HostProcess, becomes_true, read_file, run_command, start_command, write_file,
+  HostProcess, becomes_true, read_file, read_file_bytes, run_command, start_command, write_file,
 }
 
 const english = `{"cart": "Add to basket", "hello": "Hello"}`
@@ -338,5 +338,25 @@ test "two editors whose terminals close at once both keep what was in the edit b
       and text.contains(`"Add to basket, first"`)
       and text.contains(`"Add to basket, second"`)
     expect read_file("app/en.json") == english and read_file("app/.stale.json") is none
+  })
+}
+
+test "a save changes only the bytes of the messages that changed" with scenarios {
+  start_of_file = "\u{feff}\{\r\n" + `  "a": "caf\u00e9",` + "\r\n\r\n"
+  with_letters(() => {
+    write_file("app/fr.json", start_of_file + `  "b" : "fb"` + "\r\n}")
+    editor = start()
+    press(editor, right + down + "\r" + clear_line + "thé\rs", "Saved")
+    reworded = start_of_file + `  "b" : "thé"` + "\r\n}"
+    expect read_file_bytes("app/fr.json") == reworded.bytes
+
+    press(editor, down + "\rfc\r", "unsaved")
+    press(editor, "s", "Saved")
+    extended = start_of_file + `  "b" : "thé",` + "\r\n" + `  "c": "fc"` + "\r\n}"
+    expect read_file_bytes("app/fr.json") == extended.bytes
+
+    press(editor, "x", "unsaved")
+    press(editor, "s", "Saved")
+    expect read_file_bytes("app/fr.json") == reworded.bytes
   })
 }

@@ -522,3 +522,18 @@ test "whichever write fails, the next save puts the files that I kept back whole
   expect sync_and_answer(edit app, :save, :mine) is not none
   expect files.load("app", none).contents == mine
 }
+
+test "a file keeps the layout that it was last seen with, even if it's deleted and put back" {
+  var app = start_with_full_files()
+  act(edit app, :write(2, :cart, :two))
+  theirs = "\{\r\n\t" + `"quit" : "\u0066r",` + "\r\n\r\n\t" + `"cart" : "fr"` + "\r\n}"
+  Fs.write_file("app/fr.json", theirs)
+  if each(false, true) {
+    expect run(edit app, "app", :reload)
+    io.remove("app/fr.json")
+    if each(false, true) { _ = sync_and_answer(edit app, :reload, :mine) }
+  }
+
+  _ = sync_and_answer(edit app, :save, :mine)
+  expect io.read("app/fr.json") == theirs.replace(`"fr"`, `"two"`).bytes
+}
