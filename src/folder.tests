@@ -173,3 +173,89 @@ test "a damaged file can be passed over, and is then never written" {
   expect reading.write_record("app", Record { source: "fr" }) fails Problem { .. }
   expect text_of("fr.json") == "<<<<<<<" and text_of(record_name) == ""
 }
+
+table LineEnd | text: Str {
+  lf          | "\n"
+  crlf        | "\r\n"
+  cr          | "\r"
+}
+
+table Spacing | text: Str {
+  nothing     | ""
+  space       | " "
+  spaces      | "    "
+  tab         | "\t"
+}
+
+table Spelling | text: Str {
+  plain        | `"café"`
+  escaped      | `"caf\u00E9 \/ \ud83d\ude00"`
+  punctuation  | `"\", \"k0\": } \\"`
+  empty        | `""`
+}
+
+type Fate = stays | changes | goes
+
+// One message's line, and what the save is to do to it.
+data Row {
+  follows_blank_line: Bool,
+  is_key_escaped: Bool,
+  spacing: [Spacing; 4],
+  value: Spelling,
+  fate: Fate,
+}
+
+data Page {
+  has_mark: Bool,
+  line_end: LineEnd,
+  indent: Spacing,
+  first: Row,
+  others: List<Row>,
+  ends_with_blank_line: Bool,
+  has_final_newline: Bool,
+}
+
+// The file, line by line. After the save, each row has met its fate, and `added` follows them.
+fn Page.text(self, is_saved: Bool, added: [Text]) -> Text {
+  rows = [@first] + @others
+  var lines: List<Text> = [if @has_mark { "\u{feff}\{" } else { "\{" }]
+  for at, row in rows {
+    if row.follows_blank_line { lines.push(row.spacing[3].text) }
+    if is_saved and row.fate is :goes { continue }
+    key = if row.is_key_escaped { "\\u006b{at}" } else { "k{at}" }
+    value = if is_saved and row.fate is :changes { `"thé"` } else { row.value.text }
+    is_last = added.is_empty() and rows[at + 1..].all(later => is_saved and later.fate is :goes)
+    comma = if is_last { "" } else { "," }
+    gaps = row.spacing.map(each => each.text)
+    lines.push("{@indent.text}\"{key}\"{gaps[0]}:{gaps[1]}{value}{comma}{gaps[2]}")
+  }
+
+  for at, key in added {
+    lines.push("{@indent.text}\"{key}\": \"né\"" + if at + 1 < added.size { "," } else { "" })
+  }
+
+  if @ends_with_blank_line { lines.push("") }
+  lines.push("}")
+  if @has_final_newline { lines.push("") }
+  lines.join(@line_end.text)
+}
+
+type FewKeys = Int where 0 <= it <= 2
+
+test "in any layout, a save changes only the lines that it must, and as little of them" (
+  page: Page,
+  new_count: FewKeys,
+) {
+  write("fr.json", page.text(is_saved: false, []))
+  var reading = load("app", none)
+  var messages = copy reading.contents.messages["fr"]
+  for at, row in [page.first] + page.others {
+    if row.fate is :changes { messages["k{at}"] = "thé" }
+    if row.fate is :goes { _ = messages.swap_remove("k{at}") }
+  }
+
+  added = List.filled_by(new_count, at => "new{at}")
+  for key in added { messages[key] = "né" }
+  reading.write_language("app", "fr", messages)
+  expect io.read("app/fr.json").utf8() == page.text(is_saved: true, added)
+}
