@@ -253,9 +253,11 @@ test "whatever has happened to the files, each unsaved text is in its file or el
     expect lines.any(line => line.starts_with("The text for {entry} ("))
   }
 
-  expect Fs.files.all(
-    (path, bytes) => path.ends_with("unsaved.txt") or not bytes.contains("in the box: ")
-  )
+  if in_box is some((language, key, _)) {
+    record = Fs.files.get("app/.stale.json") else []
+    expect text_in_file(names[language], key.name) != app.draft
+    expect not record.contains(": {json.quote(app.draft)}")
+  }
 }
 
 test "a dropped removal, approval and parent each get a line" {
