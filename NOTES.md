@@ -8,9 +8,6 @@
   program from starting. With no.json linked to nb.json, a change to no blocks each save with
   "access is denied", and a saved change to nb reaches no's worklist only at the next save. The
   alternative is to treat the two as one language.
-- **Should a save keep a file byte for byte, apart from what changed?** It keeps the order and the
-  indentation, but writes LF line ends, no byte-order mark and no blank lines, and spells out
-  escapes such as `\u00e9`. So the first save of such a file can change every line.
 
 ## Rules that must always hold
 1. A translation is only marked current if it was approved for exactly today's source wording.
@@ -23,6 +20,7 @@
 8. A save never cuts a file down to just the messages that I changed.
 9. When the terminal closes, each unsaved text reaches its language's file or unsaved.txt, if the
    folder can be written.
+10. A save changes no byte of a message that nobody changed.
 
 ## Other rules
 - Each language is one flat JSON object of strings.
@@ -60,8 +58,12 @@
 - "Take theirs" drops my texts for a deleted language, and their approvals. It's refused for the
   source, and for a language that another was given as its parent with `p`. For .stale.json, it
   keeps only the approvals and parents that I haven't saved yet.
-- A save rewrites only the files that changed. They keep their order and indentation, and new keys
-  go at the end.
+- A save rewrites only the files that changed. A language's file keeps every byte apart from the
+  messages that changed, as it was last read, so someone else's reformatting stays. A changed text
+  is written in place, in plain UTF-8, and commas change only as they must.
+- A new key goes last, on a line with the file's indentation and line end. If the messages are all
+  on one line, it joins them. A removed key takes its line, unless it shares that with another.
+- .stale.json keeps only its order and its indentation.
 - Each file is saved whole or not at all. A save that's cut short between files can leave cells
   outdated, but never wrongly current. If a write fails and the folder then can't be read, whatever
   did reach that one file is later taken for someone else's change.

@@ -35,6 +35,7 @@ skips the unchanged words that are far from a change, and `v` shows them all.
 - `en.json`, `fr.json`, `fr-CA.json` and so on are each a flat JSON object of strings. The source is
   `en`, unless the first run has an option such as `--source de`. To add a language, add a file that
   holds `{}`. A region falls back to its language, as fr-CA does to fr, until you choose otherwise.
+  A save keeps each of these files byte for byte, apart from the messages that changed.
 - `.stale.json` has the approvals and the chosen parents. Commit it with the messages.
 - `worklists/fr.txt` and so on say what each translator has to do. Each save rewrites them.
 - `unsaved.txt` has whatever couldn't be saved when the terminal closed, including a text that was

@@ -1,16 +1,15 @@
 // Reads and writes the folder that has a JSON file for each language.
 import file_changes { Snapshot }
 import io
-import json { Json }
+import json
 import scan
 import ./catalog { Catalog, Messages }
 import ./contents { Contents, File, Problem, Record, record_name }
+import ./layout
 import ./worklist
 
 pub const unsaved_name = "unsaved.txt"
 const default_source = "en"
-const default_indent = "  "
-const blanks = ascii_set(" \t")
 
 // What each file held when it was last read or written. `snapshots` has the bytes of each, by its
 // name, and `unreadable` says what's wrong with each file that couldn't be read.
@@ -136,6 +135,11 @@ fn Reading.last_bytes(self, file: File) -> [u8] {
   @snapshots.get(file.name())?.bytes else []
 }
 
+fn Reading.last_text(self, file: File) -> Text {
+  bytes = @last_bytes(file)
+  if bytes.is_empty() { "\{}\n" } else { bytes.utf8() else panic("it was valid when it was read") }
+}
+
 fn Reading.remember(edit self, file: File, take bytes: List<u8>) {
   @snapshots[file.name()] = Snapshot { bytes }
   _ = @kept.swap_remove(file)
@@ -217,7 +221,7 @@ pub fn Reading.write_language(edit self, folder: Path, name: Str, messages: Mess
   }
 
   if @contents.messages.get(name) == messages and not @kept.has(:language(name)) { return }
-  @replace(folder, :language(name), messages)
+  @replace(folder, :language(name), layout.with_messages(@last_text(:language(name)), messages))
   @contents.messages[name] = messages
 }
 
@@ -229,12 +233,12 @@ pub fn Reading.write_record(edit self, folder: Path, record: Record) fails Probl
   }
 
   if @has_record and @contents.record == record and not @kept.has(:record) { return }
-  @replace(folder, :record, record)
+  indent = layout.indent_of(@last_text(:record))
+  @replace(folder, :record, json.pretty(json.encode(record), indent) + "\n")
   (@contents.record, @has_record) = (record, true)
 }
 
-fn Reading.replace<T: Json>(edit self, folder: Path, file: File, value: T)
-    fails Problem | io.Error {
+fn Reading.replace(edit self, folder: Path, file: File, take text: Text) fails Problem | io.Error {
   // The check is against the bytes that were merged, and not those of a later look at the file.
   claim before Snapshot.replace_if_unchanged(checked, _, _, _) {
     not (old @unreadable).has(file.name())
@@ -250,20 +254,8 @@ fn Reading.replace<T: Json>(edit self, folder: Path, file: File, value: T)
   file_name = file.name()
   if @unreadable.get(file_name) is some(message) { fail Problem { message } }
   before = @snapshots.get(file_name) else Snapshot { bytes: none }
-  text = json.pretty(json.encode(value), indent_of(@last_bytes(file))) + "\n"
   before.replace_if_unchanged("{folder}/{file_name}", text)
   @remember(file, text.into_bytes())
-}
-
-// A file keeps its indentation, so that version control shows only the lines that changed. It's
-// that of the first key that starts a line.
-fn indent_of(file: [u8]) -> Text {
-  for line in file.split('\n') {
-    start = line.skip(0, blanks)
-    if line.get(start) is some('"') { return line[..start].utf8_lossy() }
-  }
-
-  default_indent
 }
 
 pub fn write_worklists(folder: Path, saved: Catalog) fails io.Error {

@@ -84,7 +84,7 @@ test "a file keeps its order, its indentation and keys that the source lacks" {
   })
 
   expect text_of("fr.json").lines()
-    == ["\{", "\t\"gone\": \"Parti\",", "\t\"b\": \"Deux\",", "\t\"a\": \"Un é\"", "}"]
+    == ["\{", "\t\"gone\": \"Parti\", \"b\": \"Deux\",", "\t\"a\": \"Un é\"}"]
   expect text_of("en.json") == `{"a": "One", "b": "Two", "c": "Three", "d": "Four"}`
 }
 
