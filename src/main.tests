@@ -360,3 +360,16 @@ test "a save changes only the bytes of the messages that changed" with scenarios
     expect read_file_bytes("app/fr.json") == reworded.bytes
   })
 }
+
+test "the reason for refusing a file names one line, the key and what's wrong" with scenarios {
+  (line, reason) = each(
+    (`"nav": {"home": "Home"}`, `"nav" must be a string, and nested messages aren't supported`),
+    (`"count": 3`, `"count" must be a string`),
+    (`"a": "B"`, `"a" appears twice`),
+  )
+  with_letters(() => {
+    write_file("app/en.json", "\{\n\"a\": \"A\",\n{line}\n}\n")
+    outcome = run_command("app")
+    expect outcome.exit_code == 1 and outcome.stderr == "stale: en.json, line 3: {reason}\n"
+  })
+}
