@@ -259,3 +259,42 @@ test "in any layout, a save changes only the lines that it must, and as little o
   reading.write_language("app", "fr", messages)
   expect io.read("app/fr.json").utf8() == page.text(is_saved: true, added)
 }
+
+table Flaw     | written: Str           | reason: Str {
+  object       | `KEY: {"x": "\ud83d"}` | "must be a string, and nested messages aren't supported"
+  list         | `KEY: ["x"]`           | "must be a string"
+  number       | `KEY : -1.5`           | "must be a string"
+  flag         | `KEY:true`             | "must be a string"
+  null         | `KEY: null`            | "must be a string"
+  half_of_pair | `KEY: "Un \ud83d"`     | "has half of a surrogate pair"
+  repeated     | `KEY: "x", KEY: "y"`   | "appears twice"
+}
+
+test "whatever its key and wherever it is, the first flawed message is named with its line" (
+  key: Text,
+  flaw: Flaw,
+  sound: List<Text>,
+  later: Flaw?,
+  has_mark: Bool,
+) {
+  var lines: List<Text> = [if has_mark { "\u{feff}\{" } else { "\{" }]
+  for at, text in sound { lines.push("{json.quote("{key}{at}")}: {json.quote(text)},") }
+  lines.push(flaw.written.replace("KEY", json.quote(key)))
+  if later is some(other) {
+    lines.push(", " + other.written.replace("KEY", json.quote("{key}!")))
+  }
+
+  write("en.json", lines.join(each("\n", "\r\n")) + "\n}")
+  expect problem_loading() == "en.json, line {sound.size + 2}: {json.quote(key)} {flaw.reason}"
+}
+
+test "a key that has half of a surrogate pair is named as it's written" {
+  write("en.json", "\{\n" + `"a\ude00": "One"}`)
+  expect problem_loading() == `en.json, line 2: "a\ude00" has half of a surrogate pair`
+}
+
+test "a flaw in the record is named with its path and one line" {
+  write("en.json", `{}`)
+  write(record_name, `{"source": "en",` + "\n" + `"parents": {"fr": "en", "fr": "de"` + "\n}}")
+  expect problem_loading() == `.stale.json, line 2: "parents.fr": appears twice`
+}
