@@ -36,7 +36,8 @@
 - The program doesn't start if a file is damaged or nested, or if `--source` differs from the
   recorded source. Nor does it if the recorded parents are circular, give the source a parent, or
   have a language in the folder fall back to one that has no file. A repeated key, invalid UTF-8 or
-  half of a surrogate pair counts as damage.
+  half of a surrogate pair counts as damage. The reason names the file and one line, and the key
+  too if a message is at fault.
 - The source language has no parent, but may be one. Then nothing is missing in its child, which
   suits en-GB.
 - The source's file decides which rows there are, and their order. Keys are added and removed there,

@@ -155,7 +155,8 @@ fn Reading.read_language(edit self, folder: Path, name: Str) fails Problem | io.
   file_name = "{name}.json"
   bytes = io.read("{folder}/{file_name}")
   @contents.messages[name] = json.decode_strict<Messages>(bytes) catch e {
-    fail invalid(file_name, bytes, e)
+    flaw = layout.first_flaw(bytes.utf8_lossy()) else fail invalid(file_name, bytes, e)
+    fail problem_at(file_name, bytes, flaw.offset, flaw.description)
   }
 
   @snapshots[file_name] = Snapshot { bytes }
@@ -187,9 +188,17 @@ pub fn failure_of(work: fn() fails Problem | io.Error) -> Text? {
   none
 }
 
+// An error's own text is for a log, and hides the key.
 fn invalid(file_name: Str, bytes: [u8], error: json.Error) -> Problem {
-  offset = error.offset else return Problem { message: "{file_name}: {error}" }
-  Problem { message: "{file_name}, line {scan.position(bytes.utf8_lossy(), offset).line}: {error}" }
+  reason = error.public_message()
+  offset = error.offset else return Problem { message: "{file_name}: {reason}" }
+  problem_at(file_name, bytes, offset, reason)
+}
+
+fn problem_at(file_name: Str, bytes: [u8], offset: Size, reason: Str) -> Problem {
+  Problem {
+    message: "{file_name}, line {scan.position(bytes.utf8_lossy(), offset).line}: {reason}",
+  }
 }
 
 // Writes the files that differ from `wanted`, each whole or not at all. If it's cut short between

@@ -1,9 +1,11 @@
-// Changes the messages in a language's file, and keeps every other byte as it was written.
+// A language's file as it's written. This changes its messages and keeps every other byte, and
+// finds the message that a file is refused for.
 import json
 import scan { Scanner }
 import ./catalog { Messages }
 
 const default_indent = "  "
+const half_pair = "has half of a surrogate pair"
 const blanks = ascii_set(" \t")
 const line_ends = ascii_set("\r\n")
 const between_messages = ascii_set(" \t\r\n,")
@@ -66,6 +68,44 @@ fn Layout.of(file: Str) -> Layout {
       value,
     })
   }
+}
+
+// `offset` is where the message's key starts.
+pub data Flaw { offset: Size, description: Text }
+
+// Returns the first message that isn't allowed, or none if the JSON itself is broken before that.
+pub fn first_flaw(file: Str) -> Flaw? {
+  var scanner = scan.new(file), keys = Set<Text>()
+  _ = scanner.eat("\u{feff}")
+  while scanner.eat_token(if keys.is_empty() { "\{" } else { "," }) {
+    _ = scanner.skip_to_token()
+    offset = scanner.offset()
+    written = try eat_string(edit scanner)
+    if json.has_lone_surrogate(written) {
+      return Flaw { offset, description: "{written} {half_pair}" }
+    }
+
+    key = try json.unquote(written)
+    if not scanner.eat_token(":") { return none }
+
+    first = try scanner.skip_to_token()
+    reason = if keys.has(key) {
+      "appears twice"
+    } else if first == '{' {
+      "must be a string, and nested messages aren't supported"
+    } else if first != '"' {
+      "must be a string"
+    } else if json.has_lone_surrogate(try eat_string(edit scanner)) {
+      half_pair
+    } else {
+      keys.add(key)
+      continue
+    }
+
+    return Flaw { offset, description: "{json.quote(key)} {reason}" }
+  }
+
+  none
 }
 
 // Returns the string that comes next as it's written, with its quotes.
