@@ -1,4 +1,5 @@
 // These tests run the real main on a simulated machine.
+import file_details
 import json
 import unix { SignalKind }
 import extra/tui
@@ -371,5 +372,22 @@ test "the reason for refusing a file names one line, the key and what's wrong" w
     write_file("app/en.json", "\{\n\"a\": \"A\",\n{line}\n}\n")
     outcome = run_command("app")
     expect outcome.exit_code == 1 and outcome.stderr == "stale: en.json, line 3: {reason}\n"
+  })
+}
+
+test "a linked file's texts can be approved but not changed, so it blocks no save" with scenarios {
+  key = each("\r", "x")
+  with_letters(() => {
+    write_file("app/nb.json", `{"a": "na"}`)
+    file_details.make_symlink("nb.json", "app/no.json")
+    editor = start()
+    press(editor, right.repeat(3) + key, "no.json is a link")
+    expect shows_all(editor, ["a · no · outdated"]) and not screen(editor).contains("unsaved")
+    press(editor, "a", "a · no · current")
+
+    press(editor, "\x1b[D\x1b[D" + down + down + "\rfc\r", "✓ fc")
+    press(editor, "s", "Saved")
+    expect saved("fr") == ["fa", "fb", "fc"] and saved("nb") == ["na"]
+    expect file_details.link_target("app/no.json") == "nb.json".bytes
   })
 }
