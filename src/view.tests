@@ -1,11 +1,13 @@
 // A Session runs the view with no terminal.
+import file_details
+import io
 import json
 import system { FakeDisk }
 import extra/tui { Frame }
 import ./app { Dialog }
 import ./catalog { Approval }
 import ./contents { Contents }
-import ./folder { Reading }
+import ./folder as files { Reading }
 import ./merge { Conflict }
 import ./samples { fr, fr_ca, shop, shop_contents }
 
@@ -321,4 +323,43 @@ test "a reload that fails says why, and keeps the table" {
 test "Ctrl-C in a dialog only closes it" {
   var editor = Editor.new()
   expect not editor.press("\rdraft\x03").contains("draft") and not editor.session.has_quit()
+}
+
+type Column = Int where 0 <= it <= 3
+type Row = Int where 0 <= it <= 2
+
+table Command | keys: Str {
+  write       | "\r9\r"
+  remove      | "x"
+  approve     | "a"
+  adopt       | "Ay"
+  undo        | "u"
+}
+
+fn open_saved_shop() -> Editor {
+  Fs.write_file("app/en.json", `{}`)
+  files.load("app", none).write("app", shop_contents())
+  Editor { app: App.new(files.load("app", none)), session: ui.Session.new((100, 24), grid.theme) }
+}
+
+fn turn_into_link(name: Str) {
+  io.rename("app/{name}.json", "app/shared.txt")
+  file_details.make_symlink("shared.txt", "app/{name}.json")
+}
+
+test "whichever file is a link, whatever the editor lets me do can be saved" (
+  linked: Column,
+  steps: List<(Column, Row, Command)>,
+) {
+  var editor = open_saved_shop()
+  turn_into_link(shop().name(linked))
+  before = io.read("app/shared.txt")
+  for (column, row, command) in steps.first_items(10) {
+    _ = editor.press(left.repeat(3) + up.repeat(2) + right.repeat(column) + down.repeat(row))
+    _ = editor.press(command.keys)
+    if editor.app.dialog is not none { _ = editor.press(escape) }
+  }
+
+  expect editor.press("s").contains("Saved") and io.read("app/shared.txt") == before
+  expect files.load("app", none).contents.to_catalog() == editor.app.catalog()
 }
