@@ -4,10 +4,6 @@
 - **Should a deleted source be asked about if I haven't changed it?** Only a language in which I've
   changed a text is, so the save or the reload is refused until the file is back. The alternative
   is to offer to put it back.
-- **Should a language's file be allowed to be a link?** One that leads out of the folder stops the
-  program from starting. With no.json linked to nb.json, a change to no blocks each save with
-  "access is denied", and a saved change to nb reaches no's worklist only at the next save. The
-  alternative is to treat the two as one language.
 
 ## Rules that must always hold
 1. A translation is only marked current if it was approved for exactly today's source wording.
@@ -45,6 +41,8 @@
 - Approvals are kept for a key or a file that has gone, in case it comes back. That file's worklist
   stays as it last was. A reload that takes away a language's column takes the approvals and the
   parent that I haven't saved for it too.
+- Editing or removing a text is refused at once if its file is a link, even the source's. Approving
+  it isn't.
 - Typing exactly the text that a cell would inherit is refused. Text that a region already has stays
   its own, even if it equals its parent's.
 - A message that's missing in a language with a parent is listed in its worklist as waiting, and is

@@ -46,6 +46,19 @@ The files may be edited while the editor is open. Saving and reloading merge tho
 yours, and ask if both changed the same message. They also ask if .stale.json was deleted, or the
 file of a language in which you've changed a text, and can put it back whole.
 
+### Links
+A language's file may be a symbolic link to another file in the folder, as no.json to nb.json. Its
+texts can be approved, but not edited or removed. These limits remain:
+- A link that leads out of the folder, or to a file that has gone, stops the program from starting,
+  saving or reloading.
+- The two are separate languages, each with its own approvals. A saved change to nb reaches no's
+  column at the next save or reload, as a change that was made elsewhere, and no's worklist at the
+  next save.
+- If a file becomes a link after you've changed a text in it, saving is refused until you undo that
+  change or make it an ordinary file again.
+- `.stale.json` can't be saved if it's a link.
+- A hard link isn't noticed. A save gives the language that changed a file of its own.
+
 ## What's proved
 The table:
 - A translation is current exactly when that text was approved for today's source wording. Any

@@ -1,5 +1,6 @@
 // Reads and writes the folder that has a JSON file for each language.
 import file_changes { Snapshot }
+import file_details
 import io
 import json
 import scan
@@ -265,6 +266,11 @@ fn Reading.replace(edit self, folder: Path, file: File, take text: Text) fails P
   before = @snapshots.get(file_name) else Snapshot { bytes: none }
   before.replace_if_unchanged("{folder}/{file_name}", text)
   @remember(file, text.into_bytes())
+}
+
+// Writing a link would change the file that it leads to, which may be another language's.
+pub fn is_link(folder: Path, name: Str) -> Bool fails io.Error {
+  file_details.metadata("{folder}/{name}.json", follow: false)?.kind is some(:link)
 }
 
 pub fn write_worklists(folder: Path, saved: Catalog) fails io.Error {

@@ -65,6 +65,8 @@ fn attempt(edit app: App, folder: Path, goal: Goal, decision: Decision) -> Bool 
     fail Problem { message: "{source}.json is the source, so its deletion can't be accepted" }
   }
 
+  if goal is not :reload { refuse_links(folder, reading.contents, merged.contents) }
+
   has_news =
     reading.contents != app.base.contents or reading.contents.rows() != app.catalog().keys()
   if has_news { app.start_again(reading, merged.contents) }
@@ -87,6 +89,16 @@ fn attempt(edit app: App, folder: Path, goal: Goal, decision: Decision) -> Bool 
   news = if has_news { ", along with changes that were made elsewhere" } else { "" }
   app.tell("Saved the files and the worklists{news}.")
   true
+}
+
+// A file can become a link after I've changed a text in it. This comes before their changes are
+// taken in, so that mine can still be undone.
+fn refuse_links(folder: Path, on_disk: Contents, wanted: Contents) {
+  for name, messages in wanted.messages {
+    if on_disk.messages.get(name) != messages and files.is_link(folder, name) {
+      fail Problem { message: "{name}.json is now a link, so undo your changes to its texts" }
+    }
+  }
 }
 
 // The next save mustn't take what a failed one wrote for someone else's changes. `known` has the

@@ -4,6 +4,7 @@ import extra/tui { Event, Style }
 import ./app { App }
 import ./details
 import ./dialogs
+import ./folder as files
 import ./grid
 import ./sync
 
@@ -20,7 +21,7 @@ pub fn show(edit app: App, folder: Path) {
   if not app.search.is_empty() { search_line(edit app) }
   grid.show(edit app)
   if app.key() is some(key) {
-    selected_cell(edit app, key)
+    selected_cell(edit app, folder, key)
   } else {
     ui.label(if app.search.is_empty() { "The source has no messages." } else { "Nothing matches." })
   }
@@ -66,14 +67,29 @@ fn search_line(edit app: App) {
   if ui.is_pressed(:escape) { app.set_search("") }
 }
 
-fn selected_cell(edit app: App, key: Str) {
+fn selected_cell(edit app: App, folder: Path, key: Str) {
   title = details.title(app.catalog(), app.column, key)
   ui.panel(title, height: details_height, padding: (1, 0), () => {
     details.show(app.catalog(), app.column, key, :brief)
   })
 
-  if ui.is_pressed(:enter, help: "edit") { app.start_writing(key) }
+  if ui.is_pressed(:enter, help: "edit") and may_change_texts(edit app, folder) {
+    app.start_writing(key)
+  }
+
   if ui.is_pressed(:char('a'), help: "approve") { app.approve(key) }
-  if ui.is_pressed(:char('x')) { app.remove(key) }
+  if ui.is_pressed(:char('x')) and may_change_texts(edit app, folder) { app.remove(key) }
   if ui.is_pressed(:char('v')) { app.dialog = :details(key) }
+}
+
+// Says why not, if the selected language's texts couldn't be saved. The user can go on typing while
+// the disk is away, and a save then says what's wrong.
+fn may_change_texts(edit app: App, folder: Path) -> Bool {
+  name = copy app.catalog().name(app.column)
+  is_link = files.is_link(folder, name) catch _ { false }
+  if is_link {
+    app.warn("{name}.json is a link, so its texts can't be changed here.")
+  }
+
+  not is_link
 }

@@ -363,3 +363,12 @@ test "whichever file is a link, whatever the editor lets me do can be saved" (
   expect editor.press("s").contains("Saved") and io.read("app/shared.txt") == before
   expect files.load("app", none).contents.to_catalog() == editor.app.catalog()
 }
+
+test "if a file becomes a link after I've changed it, a save says so, and I can still undo that" {
+  var editor = open_saved_shop()
+  _ = editor.press(right + right + "\r!\r" + left + "\rKaufen\r")
+  turn_into_link("de")
+  Fs.write_file("app/shared.txt", `{"quit": "Ende"}`)
+  expect editor.press("s").contains("de.json is now a link")
+  expect editor.press("us").contains("Saved") and io.read_text("app/fr.json").contains("Au panier!")
+}
