@@ -86,6 +86,31 @@ fn stop_while_the_folder_is_locked() {
   if not io.read_text("app/de.json").contains("rescued") { panic("the change was lost") }
 }
 
+// The file is put back whole, and a hangup then keeps the text that's in the edit box.
+fn restore_a_deleted_file() {
+  child = start()
+  terminal = Exec.stream(child, :input) else panic("it has no terminal")
+  var screen = tui.Pane.new(100, 24, 0)
+  press(terminal, edit screen, "", "en (source)")
+  press(terminal, edit screen, "\x1b[C\r, restored\r", "unsaved")
+  expected = io.read_text("app/de.json").replace("rescued", "rescued, restored")
+  io.remove("app/de.json")
+  press(terminal, edit screen, "s", "de.json (deleted)")
+  press(terminal, edit screen, "m", "Saved")
+  if io.read_text("app/de.json") != expected { panic("the file wasn't put back as it was") }
+
+  press(terminal, edit screen, "\x1b[B\rx\r\x1b[B\r, half typed", "half typed")
+  io.remove("app/de.json")
+  if Exec.signal(child, :hup, false) is not :done { panic("it can't be signaled") }
+  if not wait_for_end(child, terminal) is :killed(1) { panic("it didn't end by the signal") }
+  unsaved = io.read_text("app/unsaved.txt")
+  if unsaved.lines().size != 2
+      or not unsaved.contains("messagex")
+      or not unsaved.contains("half typed") {
+    panic("unsaved.txt has {unsaved}")
+  }
+}
+
 fn main() {
   io.make_folders("app")
   write_language("en", 1)
@@ -96,4 +121,5 @@ fn main() {
 
   edit_and_save()
   stop_while_the_folder_is_locked()
+  restore_a_deleted_file()
 }
