@@ -39,8 +39,8 @@ skips the unchanged words that are far from a change, and `v` shows them all.
 - `.stale.json` has the approvals and the chosen parents. Commit it with the messages.
 - `worklists/fr.txt` and so on say what each translator has to do. Each save rewrites them.
 - `unsaved.txt` has whatever couldn't be saved when the terminal closed, including a text that was
-  still in the edit box. Texts are quoted as in JSON. The editor only adds to this file, and mentions
-  it on starting until you delete it.
+  still in the edit box. Texts are quoted as in JSON. The editor only adds to this file, and
+  mentions it on starting until you delete it.
 
 The files may be edited while the editor is open. Saving and reloading merge those changes with
 yours, and ask if both changed the same message. They also ask if .stale.json was deleted, or the
@@ -84,29 +84,41 @@ Loading and saving, between the table and the files' decoded contents:
 - What's gathered for a save has the same: each language's own messages, approvals and parent, and
   nothing that it inherits. What's remembered about a language whose file is away is kept.
 - A save writes the merge of that with the files as it has just read them, and the record last. If
-  it succeeds, it has skipped no file that differed.
+  it succeeds, it has skipped no file that differed or was to be put back.
 - Apart from the code that writes the worklists, nothing removes a file, or replaces one without
   checking it first. A save checks it against the bytes that it remembers for that file.
 - That each language's text goes to its own file's name, that the worklists stay in their folder,
   and that an ordinary save makes them from what it saved, are only tested.
 
 Merging, for every message of every language:
-- A text that I didn't change stays as it is in the files, whatever I choose. No change to a text,
-  mine or theirs, is lost unless it's listed as a conflict.
-- The conflicts are exactly the texts, approvals and recorded parents that we both changed in
-  different ways, apart from my approval of a text that they've replaced. A conflict's text and
-  approval both go to the side that's chosen. Any other change that only one side made is kept.
+- In a file that's there, a text that I didn't change stays as it is, whatever I choose. No change
+  to a text, mine or theirs, is lost unless it's listed as a conflict.
+- A language whose file has gone is never cut down. The merge has none of its texts, or else all
+  that were last known, with my changes.
+- A file that has newly gone is listed as deleted exactly if it's the record, or a language in which
+  I've changed a text. It's put back exactly if I keep mine. That the source's deletion is refused,
+  and which approvals and parents are left when a deletion is accepted, are only tested.
+- With no file deleted, the conflicts are exactly the texts, approvals and recorded parents that we
+  both changed in different ways, apart from my approval of a text that they've replaced. A
+  conflict's text and approval both go to the side that's chosen. Any other change that only one
+  side made is kept.
 - A save or a reload goes ahead only if each conflict is on the list that came with the user's
   answer. That the box shows that list is only tested.
 
+When the terminal closes:
+- The list of losses has, in whole, each text that I changed and that the saved contents lack. What
+  that's given to compare, the text in the edit box, and writing `unsaved.txt` are only tested.
+
 ## What's only tested
-Besides what's named above: reading and writing JSON, which files count as languages, what's saved
-when the terminal closes, carrying on after a failed save, knowing when there's something unsaved,
-undo, the word differences, the rest of the screen, and the keys.
+Besides what's named above: reading and writing JSON, keeping a file's other bytes, the reasons for
+refusing a file, links, which files count as languages, what's saved when the terminal closes,
+carrying on after a failed save, knowing when there's something unsaved, undo, the word differences,
+the rest of the screen, and the keys.
 
 The tests compare generated sessions with a plain model, run two editors and a translator on one
-folder, cut the power and fail the disk during a save, save from two editors at once, send signals
-during the last save, and run the built program on 20,000 messages in 21 languages.
+folder, generate layouts, deletions and mishaps before a hangup, cut the power and fail the disk
+during a save, save from two editors at once, send signals during the last save, and run the built
+program on 20,000 messages in 21 languages.
 
 Indexes and lookups that aren't proved are checked at run time, and if one fails, that key press is
 undone. A program that ignores the editor's lock can still lose a write that it makes in the instant

@@ -43,8 +43,8 @@ pub fn merge_files(known: Reading, mine: Contents, edit found: Reading, winner: 
     spec my = mine.cell(name, key).text
     spec their = (old found).contents.cell(name, key).text
     spec after = result.contents.cell(name, key).text
-    if (old found).has(:language(name)) and mine.messages.has(name) {
-      if my == before {
+    if (old found).has(:language(name)) {
+      if my == before or not mine.messages.has(name) {
         after == their
       } else {
         result.conflicts.has(:message(name, key))
@@ -62,12 +62,12 @@ pub fn merge_files(known: Reading, mine: Contents, edit found: Reading, winner: 
       result.conflicts.has(each)
         or (each is :message(name, _) and result.conflicts.has(:deleted(:language(name))))
     }
+    and every each in result.conflicts { each is :deleted(_) or plain.conflicts.has(each) }
     and ((identical(base, known.contents) and identical(my, mine))
       or (winner is :theirs and any file: File { result.conflicts.has(:deleted(file)) }))
 
   deleted = deleted_files(known, mine, found)
   found.put_back(known, Set.of(known.kept.keys()))
-
   if winner is :mine { found.put_back(known, deleted) }
   prove found.adds_to(old found, known)
 
@@ -87,19 +87,27 @@ pub fn merge_files(known: Reading, mine: Contents, edit found: Reading, winner: 
     spec my = mine.cell(name, key).text
     spec their = found.contents.cell(name, key).text
     spec after = merged.contents.cell(name, key).text
-    if mine.messages.has(name) {
-      if my == before or (winner is :theirs and deleted.has(:language(name))) {
-        after == their
-      } else if their == before or their == my {
-        after == my
-          or (merged.conflicts.has(:message(name, key)) and winner is :theirs and after == their)
-      } else {
-        merged.conflicts.has(:message(name, key))
-      }
+    if my == before
+        or not mine.messages.has(name)
+        or (winner is :theirs and deleted.has(:language(name))) {
+      after == their
+    } else if their == before or their == my {
+      after == my
+        or (merged.conflicts.has(:message(name, key)) and winner is :theirs and after == their)
+    } else {
+      merged.conflicts.has(:message(name, key))
+    }
+  }
+
+  prove every name: Text, key: Text {
+    if found.has(:language(name)) and not (old found).has(:language(name)) {
+      found.contents.cell(name, key).text == known.contents.cell(name, key).text
+        and (winner is :mine or not deleted.has(:language(name)))
     }
   }
 
   merged.conflicts = list_conflicts(merged.conflicts, deleted)
+  prove deleted.is_empty() or merged.conflicts.has(:deleted(deleted.keys()[0]))
   merged
 }
 
@@ -110,6 +118,7 @@ fn list_conflicts(others: Set<Conflict>, deleted: Set<File>) -> Set<Conflict> {
   }
 
   claim every each in others { result.has(each) or is_covered(each, deleted) }
+  claim every each in result { each is :deleted(_) or others.has(each) }
 
   var listed = others.filter(each => not is_covered(each, deleted))
   for file in deleted {
@@ -119,6 +128,7 @@ fn list_conflicts(others: Set<Conflict>, deleted: Set<File>) -> Set<Conflict> {
     }
 
     invariant every each in others { listed.has(each) or is_covered(each, deleted) }
+    invariant every each in listed { each is :deleted(_) or others.has(each) }
 
     listed.add(:deleted(file))
   }
@@ -167,7 +177,7 @@ fn is_newly_gone(known: Reading, found: Reading, file: File) -> Bool {
 fn accept(take base: Contents, take mine: Contents, deleted: Set<File>) -> (Contents, Contents) {
   claim identical(result.0.messages, (old base).messages)
   claim every name: Text {
-    if (old mine).messages.has(name) { result.1.messages.has(name) }
+    deleted.has(:language(name)) or result.1.messages.get(name) == (old mine).messages.get(name)
   }
 
   claim every name: Text, key: Text {
@@ -181,7 +191,7 @@ fn accept(take base: Contents, take mine: Contents, deleted: Set<File>) -> (Cont
 
   for file in deleted {
     invariant every name: Text {
-      if (old mine).messages.has(name) { mine.messages.has(name) }
+      deleted.has(:language(name)) or mine.messages.get(name) == (old mine).messages.get(name)
     }
 
     invariant every name: Text, key: Text {
