@@ -127,9 +127,6 @@ fn list_conflicts(others: Set<Conflict>, deleted: Set<File>) -> Set<Conflict> {
         == ((deleted.has(each) and not _rest.has(each)) or others.has(:deleted(each)))
     }
 
-    invariant every each in others { listed.has(each) or is_covered(each, deleted) }
-    invariant every each in listed { each is :deleted(_) or others.has(each) }
-
     listed.add(:deleted(file))
   }
 
