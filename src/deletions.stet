@@ -106,6 +106,14 @@ pub fn merge_files(known: Reading, mine: Contents, edit found: Reading, winner: 
     }
   }
 
+  // This step only makes the proof quicker.
+  prove every name: Text, key: Text {
+    if (old found).has(:language(name)) {
+      found.contents.cell(name, key).text == (old found).contents.cell(name, key).text
+        and not deleted.has(:language(name))
+    }
+  }
+
   merged.conflicts = list_conflicts(merged.conflicts, deleted)
   prove deleted.is_empty() or merged.conflicts.has(:deleted(deleted.keys()[0]))
   merged

@@ -91,28 +91,23 @@ fn keep_unsaved(app: App, folder: Path, take lines: List<Text>) -> List<Text> {
 fn Obstacles.reason_for(self, loss: Loss) -> Text? {
   changed = "it was changed in the files too"
   match loss {
-    :text(language, key, _) | :removal(language, key) => if @conflicts.has(
-      :deleted(:language(language))
-    ) {
-      "{language}.json was deleted"
-    } else if @conflicts.has(:message(language, key)) {
-      changed
-    } else {
+    :text(language, key, _) | :removal(language, key) => {
+      if @was_deleted(language) { return "{language}.json was deleted" }
+      if @conflicts.has(:message(language, key)) { return changed }
       @failures.get(:language(language)) else changed
     }
-    :approval(language, key) => if @conflicts.has(:message(language, key))
-        or @conflicts.has(:deleted(:language(language))) {
-      changed
-    } else {
+    :approval(language, key) => {
+      if @conflicts.has(:message(language, key)) or @was_deleted(language) { return changed }
       @failures.get(:record)
     }
-    :parent(language, _) => if @conflicts.has(:parent(language)) {
-      changed
-    } else {
+    :parent(language, _) => {
+      if @conflicts.has(:parent(language)) { return changed }
       @failures.get(:record) else "it would be circular or has no file"
     }
   }
 }
+
+fn Obstacles.was_deleted(self, name: Str) -> Bool { @conflicts.has(:deleted(:language(name))) }
 
 fn Obstacles.report(self) -> List<Text> {
   conflicts = @conflicts.filter_map(conflict => match conflict {
