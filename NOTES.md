@@ -1,9 +1,7 @@
 # Notes
 
 ## Open questions about the spec
-- **Should a deleted source be asked about if I haven't changed it?** Only a language in which I've
-  changed a text is, so the save or the reload is refused until the file is back. The alternative
-  is to offer to put it back.
+None.
 
 ## Rules that must always hold
 1. A translation is only marked current if it was approved for exactly today's source wording.
@@ -17,6 +15,11 @@
 9. When the terminal closes, each unsaved text reaches its language's file or unsaved.txt, if the
    folder can be written.
 10. A save changes no byte of a message that nobody changed.
+11. An answer is only ever approved for the wording that it was made from. It's another matter if I
+    then approve that text myself.
+12. Taking answers never replaces a current translation, unless it was listed as a clash and I chose
+    theirs.
+13. Taking back a file that the translator hasn't touched changes nothing.
 
 ## Other rules
 - Each language is one flat JSON object of strings.
@@ -54,6 +57,8 @@
 - A file that has gone since it was last read or written is one conflict, if it's .stale.json or a
   language in which I've changed a text. "Keep mine" keeps the whole file as the editor last knew
   it, with my changes. After a reload, that's unsaved until the next save, which doesn't ask again.
+- A deleted source that I haven't changed isn't asked about. A save or a reload is refused until the
+  file is back.
 - "Take theirs" drops my texts for a deleted language, and their approvals. It's refused for the
   source, and for a language that another was given as its parent with `p`. For .stale.json, it
   keeps only the approvals and parents that I haven't saved yet.
@@ -77,3 +82,18 @@
   the reason. A dropped text's approval gets no line of its own. A text that I've changed in an open
   edit box goes there too, and is neither saved nor approved. If unsaved.txt can't be written, its
   lines go to standard error.
+- A hand-out has an entry for each message that the worklist has to review or translate, in the
+  source's order. An outdated one is fuzzy, and gives the approved wording if that isn't today's.
+  Every character survives the round trip. If a file can't be written, `h` stops there, and says
+  which it did write.
+- An answer is an entry whose `msgstr` isn't empty and that isn't fuzzy. It's late if its `msgid`
+  isn't exactly today's source. README.md has the six rules that decide it. An answer whose key
+  isn't in the source isn't called late.
+- The box lists the clashes first, and then the other answers that are late or skipped, in the
+  file's order. It decides the answers as `i` read them, even if the file changes meanwhile.
+- An intake is one step for undo, or none if it takes nothing. It's saved, merged and rescued as
+  typed texts are.
+- A PO file is refused whole if it's malformed, isn't UTF-8, repeats a key or its header, has a
+  plural entry or a message with no key, or if its header names another language. Fuzzy and empty
+  entries count for that, and obsolete ones (`#~`) don't. An empty `Language` names none. The bytes
+  decide whether it's UTF-8, whatever charset the header gives.
