@@ -116,18 +116,19 @@ pub fn App.move_right(edit self) {
   if @column + 1 < @catalog().languages.size { @column += 1 }
 }
 
+// The source's column stands for all of the other languages.
+pub fn App.selected_languages(self) -> List<Size> {
+  if @column != source { return [@column] }
+  List.filled_by(@catalog().languages.size - 1, at => at + 1)
+}
+
 // Goes to the next row that has work in this language, or from the source's column, in any.
 pub fn App.move_to_next_task(edit self) {
   count = @rows.value.size
-  (first, end) = if @column == source {
-    (1, @catalog().languages.size)
-  } else {
-    (@column, @column + 1)
-  }
-
+  languages = @selected_languages()
   for step in 1..=count {
     row = (@row + step) % count
-    for language in first..end {
+    for language in languages {
       if has_task(@catalog(), language, @rows.value[row]) {
         @row = row
         return

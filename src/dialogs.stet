@@ -21,6 +21,7 @@ const key_guide = [
   ("A", "approve all in this language that were never approved"),
   ("x", "remove a translation, so that the cell falls back"),
   ("p", "choose this language's parent"),
+  ("h", "hand out this language's work, as a PO file in outbox"),
   ("u", "undo"),
   ("r", "reload the files, keeping your changes"),
   ("s", "save the files and the worklists"),

@@ -282,6 +282,11 @@ pub fn write_worklists(folder: Path, saved: Catalog) fails io.Error {
   }
 }
 
+pub fn write_outbox(folder: Path, name: Str, text: Str) fails io.Error {
+  io.make_folders("{folder}/outbox")
+  io.save("{folder}/outbox/{name}.po", text)
+}
+
 // Only the user ever takes anything out of this file.
 pub fn add_unsaved(folder: Path, lines: [Text]) fails io.Error {
   io.append_lines("{folder}/{unsaved_name}", lines.join("\n") + "\n")

@@ -17,14 +17,15 @@ import ./grid
 import ./rescue
 import ./view
 
-// Apart from the worklists, no file is removed, or replaced without a check that it's as it was
-// read. unsaved.txt is only added to.
+// Apart from the worklists and the outbox, no file is removed, or replaced without a check that
+// it's as it was read. unsaved.txt is only added to.
 claim never uses files except [
   files.read,
   io.lock,
   io.append_lines,
   file_changes.Snapshot.replace_if_unchanged,
   storage.write_worklists,
+  storage.write_outbox,
 ]
 
 // Shows which translations are current, outdated, missing or inherited, and edits them.

@@ -391,3 +391,62 @@ test "a linked file's texts can be approved but not changed, so it blocks no sav
     expect file_details.link_target("app/no.json") == "nb.json".bytes
   })
 }
+
+const shop_source = `{"cart": "Add to cart", "hi": "Hello", "pay": "Pay now", "track": "Track"}`
+const shop_french = `{"cart": "Ajouter au panier", "hi": "Bonjour", "pay": "Payer"}`
+const shop_record = """
+  \{"source": "en", "approvals": \{"fr": \{
+    "cart": \{"source": "Add to basket", "text": "Ajouter au panier"},
+    "hi": \{"source": "Hello", "text": "Bonjour"}
+  }}}
+  """
+
+const shop_files: [(Str, Str)] = [
+  ("app/en.json", shop_source),
+  ("app/fr.json", shop_french),
+  ("app/fr-CA.json", `{}`),
+  ("app/.stale.json", shop_record),
+]
+
+// For the exchange with translators. In French, cart is outdated, hi is current, pay was never
+// approved and track is missing.
+fn with_shop(scene: fn()) {
+  scenarios.run(main, autostart: false, files: shop_files.map(x => (x.0, x.1.bytes)), scene)
+}
+
+fn is_shop_unchanged() -> Bool { shop_files.all(((path, text)) => read_file(path) == text) }
+
+// What follows the header of a file in the outbox.
+fn handed_out(name: Str) -> Text {
+  file = read_file("app/outbox/{name}.po") else panic("there's no such file")
+  file.cut_text("\n\n").1 else ""
+}
+
+test "h hands out what's to be reviewed or translated, and saves nothing else" with scenarios {
+  with_shop(() => {
+    editor = start()
+    press(editor, right + "h", "Wrote outbox/fr.po (3 messages).")
+    expect handed_out("fr") == """
+      #, fuzzy
+      #| msgid "Add to basket"
+      msgctxt "cart"
+      msgid "Add to cart"
+      msgstr "Ajouter au panier"
+
+      #, fuzzy
+      msgctxt "pay"
+      msgid "Pay now"
+      msgstr "Payer"
+
+      msgctxt "track"
+      msgid "Track"
+      msgstr ""
+
+      """
+    expect is_shop_unchanged() and not screen(editor).contains("unsaved")
+    expect read_file("app/outbox/fr-CA.po") is none and read_file("app/worklists/fr.txt") is none
+
+    press(editor, "\x1b[Dh", "outbox/fr-CA.po (0 messages)")
+    expect handed_out("fr-CA") == "" and read_file("app/outbox/en.po") is none
+  })
+}

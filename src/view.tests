@@ -372,3 +372,29 @@ test "if a file becomes a link after I've changed it, a save says so, and I can 
   expect editor.press("s").contains("de.json is now a link")
   expect editor.press("us").contains("Saved") and io.read_text("app/fr.json").contains("Au panier!")
 }
+
+test "h hands out the table as it stands, and replaces the last file" {
+  var editor = open_saved_shop()
+  expect editor.press(right + right + "h").contains("Wrote outbox/fr.po (2 messages).")
+  screen = editor.press("ah")
+  expect screen.contains("Wrote outbox/fr.po (1 message).") and screen.contains("● unsaved")
+  expect not io.read_text("app/outbox/fr.po").contains("cart")
+  expect files.load("app", none).contents.to_catalog() == shop()
+}
+
+test "h doesn't write through a link, and says how far it got" {
+  var editor = open_saved_shop()
+  before = io.read("app/fr.json")
+  io.make_folders("app/outbox")
+  file_details.make_symlink("../fr.json", "app/outbox/fr.po")
+  screen = editor.press("h").replace("\n", " ")
+  expect screen.contains("Can't hand out: app/outbox/fr.po")
+  expect screen.contains("Wrote outbox/de.po (3 messages).") and io.read("app/fr.json") == before
+}
+
+test "h says so if there's nobody to hand work to" {
+  var loaded = shop_contents()
+  loaded.messages.retain((name, _) => name == "en")
+  var editor = Editor.new(loaded)
+  expect editor.press("h").contains("Wrote nothing, as there are no other languages.")
+}

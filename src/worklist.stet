@@ -1,6 +1,7 @@
 // What each language's translator has to do.
 import json
 import ./catalog { Catalog, source }
+import ./po
 import ./review { Review, marked }
 
 // A region waits for its parent's translator, so that the same message isn't translated twice.
@@ -48,6 +49,28 @@ fn keys_with(task: Task, catalog: Catalog, language: Size) -> List<Text> {
   }
 
   catalog.keys().filter(key => Task.of(catalog, language, key) == task)
+}
+
+// The work that's handed out, in the source's order. What waits for a parent is left out.
+pub fn entries(catalog: Catalog, language: Size) -> List<po.Entry> {
+  require language < catalog.languages.size
+
+  catalog.keys()
+    .filter(key => Task.of(catalog, language, key) is some(:review | :translate))
+    .map(key => po_entry(catalog, language, key))
+}
+
+fn po_entry(catalog: Catalog, language: Size, key: Str) -> po.Entry {
+  require language < catalog.languages.size, catalog.has(key)
+
+  wording = catalog.wording(key)
+  text = catalog.own_text(language, key) else return po.Entry { key, wording }
+  var entry = po.Entry { key, wording, text, is_fuzzy: true }
+  if catalog.approval(language, key) is some(approval) and approval.source != wording {
+    entry.previous_wording = approval.source
+  }
+
+  entry
 }
 
 // Messages are quoted as in JSON, so that their spaces and line breaks can be seen.

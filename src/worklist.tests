@@ -33,3 +33,26 @@ test "a finished language has nothing to do" {
   sample.set_parent(fr, en)
   expect text(sample, each(fr, fr_ca)).ends_with("\n\nThere's nothing to do.\n")
 }
+
+test "a region is handed its own outdated texts, and nothing that waits for its parent" {
+  var sample = shop()
+  expect entries(sample, fr_ca).is_empty()
+  sample.reword("hello", "Hi")
+  expect entries(sample, fr_ca) == [
+    po.Entry {
+      key: "hello",
+      wording: "Hi",
+      text: "Allô",
+      is_fuzzy: true,
+      previous_wording: "Hello",
+    },
+  ]
+}
+
+test "a text that was changed outside is handed out as fuzzy, with no previous wording" {
+  text = each("Salut", "")
+  var loaded = samples.shop_contents()
+  loaded.messages["fr"]["hello"] = text
+  expect entries(loaded.to_catalog(), fr)[1]
+    == po.Entry { key: "hello", wording: "Hello", text, is_fuzzy: true }
+}
