@@ -260,5 +260,9 @@ pub fn App.undo(edit self) {
       @column = language
       @tell("Undid a change to {@catalog().name(language)}.")
     }
+    :take_back(intake, _) => {
+      @column = intake.language
+      @tell("Undid taking the answers for {@catalog().name(@column)}.")
+    }
   }
 }

@@ -200,16 +200,30 @@ pub fn Catalog.translate(edit self, language: Size, key: Str, text: Str) {
     fails
   }
 
-  if language == source { fail Refusal.is_source }
-  if @would_copy(language, key, text) { fail Refusal.same_as_inherited }
+  @set_translation(language, key, Approval { source: @wording(key), text })
+}
 
-  approval = Approval { source: @wording(key), text }
-  @languages[language].messages[key] = text
+// Gives a language its own text, approved for a wording that needn't be today's.
+pub fn Catalog.set_translation(edit self, language: Size, key: Str, approval: Approval) {
+  require language < @languages.size, @has(key)
+
+  claim fails == (language == source or (old self).would_copy(language, key, approval.text))
+  claim if fails { identical(self, old self) }
+  claim if succeeds {
+    @own_text(language, key) == approval.text and @approval(language, key) == approval
+  }
+
+  claim only_cell_differs(old self, self, language, key)
+
+  if language == source { fail Refusal.is_source }
+  if @would_copy(language, key, approval.text) { fail Refusal.same_as_inherited }
+
+  @languages[language].messages[key] = approval.text
   @languages[language].approvals[key] = approval
 }
 
 // Text that the language already has isn't a copy, even if its parent says the same.
-fn Catalog.would_copy(self, language: Size, key: Str, text: Str) -> Bool {
+pub fn Catalog.would_copy(self, language: Size, key: Str, text: Str) -> Bool {
   require language < @languages.size
 
   @own_text(language, key) != text

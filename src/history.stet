@@ -1,6 +1,8 @@
 // The changes that the user has made. Undo replays all but the last of them, so no change needs an
 // inverse, and no old version takes up memory.
 import ./catalog { Catalog, only_language_differs, source }
+import ./intake { Intake }
+import ./merge { Side }
 
 pub type Change =
   | write(language: Size, key: Text, text: Text)
@@ -9,6 +11,7 @@ pub type Change =
   | adopt(language: Size)
   | remove(language: Size, key: Text)
   | set_parent(language: Size, parent: Size?)
+  | take_back(Frozen<Intake>, winner: Side)
 
 // The catalogs are Frozen so that copying a History is cheap. Each `edit_value` copies a whole one,
 // so a loop belongs inside that call, and not around it.
@@ -58,6 +61,7 @@ fn make(edit catalog: Catalog, change: Change) {
     :adopt(language) => adopt(edit catalog, language)
     :remove(language, key) => catalog.remove(language, key)
     :set_parent(language, parent) => catalog.set_parent(language, parent)
+    :take_back(intake, winner) => intake.value.apply(edit catalog, winner)
   }
 }
 

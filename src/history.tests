@@ -1,3 +1,4 @@
+import ./catalog { Approval }
 import ./samples { de, fr, shop, shop_contents }
 
 test "adopting approves only what has never been approved, and isn't empty" {
@@ -13,6 +14,7 @@ test "adopting approves only what has never been approved, and isn't empty" {
 
 // With so few choices, generated steps often meet the same cell and the same text.
 type Position = Int where 0 <= it <= 3
+type Translated = Int where 1 <= it <= 3
 type Name = cart | hello | quit
 type Word = one | two
 
@@ -22,6 +24,7 @@ type Step =
   | adopt(Position)
   | remove(Position, Name)
   | set_parent(Position, Position?)
+  | take_back(Translated, List<(Name, Word, Word)>, Side)
   | undo
 
 fn Step.change(self) -> Change? {
@@ -31,6 +34,16 @@ fn Step.change(self) -> Change? {
     :adopt(language) => :adopt(language)
     :remove(language, key) => :remove(language, key.name)
     :set_parent(language, parent) => :set_parent(language, parent)
+    :take_back(language, rows, winner) => {
+      answers = Map.of(
+        rows,
+        ((key, wording, text)) => (
+          copy key.name,
+          Approval { source: wording.name, text: text.name },
+        ),
+      )
+      :take_back(Frozen.of(Intake { language, answers }), winner)
+    }
     :undo => none
   }
 }
