@@ -5,7 +5,8 @@ import ./contents { Contents }
 import ./fallbacks
 import ./folder { Reading }
 import ./history { Change, History }
-import ./merge { Conflict }
+import ./intake { Intake, Preview }
+import ./merge { Conflict, Side }
 import ./worklist { Task }
 
 pub type Goal = save | save_and_quit | reload
@@ -17,6 +18,7 @@ pub type Dialog =
   // `choice` is a row of the list, whose first is for no parent, and the rest for the languages.
   | parent(choice: Size)
   | conflicts(Set<Conflict>, Goal)
+  | take_back(Frozen<Intake>, Frozen<Preview>)
   | search
   | help
   | quit
@@ -230,6 +232,18 @@ pub fn App.adopt(edit self) {
   claim history.is_adopted((old self).catalog(), @catalog(), @column)
 
   @apply(:adopt(@column))
+}
+
+pub fn App.ask_to_take_back(edit self, take intake: Intake) {
+  preview = intake.preview(@catalog())
+  @dialog = :take_back(Frozen.of(intake), Frozen.of(preview))
+}
+
+// An intake that takes nothing leaves nothing to save or to undo.
+pub fn App.take_back(edit self, intake: Frozen<Intake>, winner: Side) {
+  count = intake.value.chosen(@catalog(), winner).size
+  if count == 0 { @dialog = none } else { @apply(:take_back(intake, winner)) }
+  @tell("Took {count.with_noun("answer", "answers")}.")
 }
 
 pub fn App.ask_for_parent(edit self) {

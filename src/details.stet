@@ -74,6 +74,8 @@ fn field(name: Str, take runs: List<Run>) {
   })
 }
 
+pub fn text_field(name: Str, text: Str) { field(name, plain(text)) }
+
 fn plain(text: Str) -> List<Run> { [Run { text: grid.one_line(text) }] }
 
 fn colored(segment: Segment) -> Run {

@@ -2,8 +2,10 @@
 import extra/term_ui as ui
 import extra/tui { Style }
 import ./app { App, Goal, Notice }
-import ./catalog { source }
+import ./catalog { Catalog, source }
 import ./details
+import ./grid { one_line }
+import ./intake { Intake, Preview }
 import ./merge { Conflict }
 import ./sync { Decision }
 
@@ -22,6 +24,7 @@ const key_guide = [
   ("x", "remove a translation, so that the cell falls back"),
   ("p", "choose this language's parent"),
   ("h", "hand out this language's work, as a PO file in outbox"),
+  ("i", "take back this language's answers, from a PO file in inbox"),
   ("u", "undo"),
   ("r", "reload the files, keeping your changes"),
   ("s", "save the files and the worklists"),
@@ -36,6 +39,7 @@ pub fn show(edit app: App, folder: Path) {
     :adopt(count) => adopt(edit app, count)
     :parent(choice) => parent(edit app, choice)
     :conflicts(listed, goal) => conflicts(edit app, folder, listed, goal)
+    :take_back(intake, preview) => take_back(edit app, intake, preview)
     :search => search(edit app)
     :help => help(edit app)
     :quit => quit(edit app, folder)
@@ -114,6 +118,63 @@ fn conflicts(edit app: App, folder: Path, listed: Set<Conflict>, goal: Goal) {
 
 fn resolve(edit app: App, folder: Path, goal: Goal, decision: Decision) {
   if sync.run(edit app, folder, goal, decision) and goal is :save_and_quit { ui.quit() }
+}
+
+fn take_back(edit app: App, intake: Frozen<Intake>, preview: Frozen<Preview>) {
+  title = "Answers in inbox/{app.catalog().name(intake.language)}.po"
+  ui.dialog("take back", title, width: wide, () => {
+    describe_answers(app.catalog(), intake.value, preview.value)
+    if preview.clashes == 0 {
+      if ui.is_pressed(:char('y'), help: "go ahead") { app.take_back(intake, :mine) }
+    } else {
+      if ui.is_pressed(:char('m'), help: "keep mine") { app.take_back(intake, :mine) }
+      if ui.is_pressed(:char('t'), help: "take theirs") { app.take_back(intake, :theirs) }
+    }
+
+    footer(edit app)
+  })
+}
+
+fn describe_answers(catalog: Catalog, intake: Intake, preview: Preview) {
+  counts = [
+    "{preview.taken} to take",
+    preview.clashes.with_noun("clash", "clashes"),
+    "{preview.unchanged} unchanged",
+    "{preview.skipped} skipped",
+  ]
+
+  ui.text(counts.join(", "))
+  if preview.taken == 0 and preview.clashes == 0 { ui.text("There's nothing to take.") }
+  if preview.listed.is_empty() { return }
+
+  // Unlike `scrolling`, this lays out only what's in sight, as there may be thousands.
+  ui.separator()
+  ui.scroll_list(
+    "answers",
+    preview.listed.size,
+    at => listed_answer(catalog, intake, preview.listed[at]),
+  )
+}
+
+fn listed_answer(catalog: Catalog, intake: Intake, key: Str) {
+  answer = intake.answers[key]
+  outcome = intake.outcome(catalog, key)
+  verdict = match outcome {
+    :taken => "will be taken as outdated"
+    :clash => "clash"
+    :unchanged => "unchanged"
+    :skipped(skip) => "skipped, as {skip.reason}"
+  }
+
+  is_late = intake.is_late(catalog, key)
+  lateness = if is_late { "late, " } else { "" }
+  ui.text("{one_line(key)}: {lateness}{verdict}", style: Style { bold: true })
+  if is_late { details.text_field("Made from", answer.source) }
+  if outcome is :clash {
+    details.text_field("Mine", catalog.shown(intake.language, key))
+  }
+
+  details.text_field("Theirs", answer.text)
 }
 
 fn search(edit app: App) {

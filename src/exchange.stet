@@ -1,6 +1,9 @@
-// Hands work to translators as PO files.
+// Hands work to translators as PO files, and reads the files that they send back.
 import ./app { App }
+import ./catalog { source }
+import ./contents { Problem }
 import ./folder as files
+import ./intake { Intake }
 import ./po
 import ./worklist
 
@@ -24,4 +27,20 @@ pub fn hand_out(edit app: App, folder: Path) {
   } else {
     app.tell(report)
   }
+}
+
+// Opens the box that asks whether to take the answers, or else says why not.
+pub fn open_inbox(edit app: App, folder: Path) {
+  if app.column == source {
+    return app.warn("The source language has no answers to take back.")
+  }
+
+  name = copy app.catalog().name(app.column)
+  failure = files.failure_of(() => {
+    entries = files.read_inbox(folder, name)
+      else fail Problem { message: "there's no inbox/{name}.po" }
+    app.ask_to_take_back(Intake.new(app.column, entries, files.is_link(folder, name)))
+  })
+
+  if failure is some(reason) { app.warn("Can't take back: {reason}") }
 }

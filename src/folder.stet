@@ -7,6 +7,7 @@ import scan
 import ./catalog { Catalog, Messages }
 import ./contents { Contents, File, Problem, Record, record_name }
 import ./layout
+import ./po
 import ./worklist
 
 pub const unsaved_name = "unsaved.txt"
@@ -285,6 +286,17 @@ pub fn write_worklists(folder: Path, saved: Catalog) fails io.Error {
 pub fn write_outbox(folder: Path, name: Str, text: Str) fails io.Error {
   io.make_folders("{folder}/outbox")
   io.save("{folder}/outbox/{name}.po", text)
+}
+
+// Returns none if there's no file for that language.
+pub fn read_inbox(folder: Path, name: Str) -> List<po.Entry>? fails Problem | io.Error {
+  bytes = io.read("{folder}/inbox/{name}.po") catch io.Error { reason: :missing, .. } {
+    return none
+  }
+
+  po.read(bytes, name) catch e {
+    fail problem_at("inbox/{name}.po", bytes, e.offset, e.reason)
+  }
 }
 
 // Only the user ever takes anything out of this file.

@@ -16,6 +16,9 @@ pub table Skip      | reason: Str {
   linked            | "this language's file is a link"
 }
 
+// What the user is shown first. `listed` has the keys of the answers to look at.
+pub data Preview { taken: Size, clashes: Size, unchanged: Size, skipped: Size, listed: List<Text> }
+
 pub fn Intake.new(language: Size, entries: [po.Entry], is_linked: Bool) -> Intake {
   answered = entries.filter(entry => not entry.text.is_empty() and not entry.is_fuzzy)
   answers =
@@ -56,6 +59,27 @@ fn is_up_to_date(catalog: Catalog, language: Size, key: Str) -> Bool {
     :current => true
     :inherited(_) => not catalog.inherits_outdated(language, key)
     :outdated | :missing => false
+  }
+}
+
+// The clashes are listed first, since they're what the user has to decide.
+pub fn Intake.preview(self, catalog: Catalog) -> Preview {
+  require source < @language < catalog.languages.size
+
+  keys = @answers.keys()
+  clashes = keys.filter(key => @outcome(catalog, key) is :clash)
+  others = keys.filter(key => match @outcome(catalog, key) {
+    :clash => false
+    :skipped(_) => true
+    :taken | :unchanged => @is_late(catalog, key)
+  })
+
+  Preview {
+    taken: keys.count(key => @outcome(catalog, key) is :taken),
+    clashes: clashes.size,
+    unchanged: keys.count(key => @outcome(catalog, key) is :unchanged),
+    skipped: keys.count(key => @outcome(catalog, key) is :skipped(_)),
+    listed: clashes + others,
   }
 }
 

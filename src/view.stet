@@ -32,6 +32,7 @@ pub fn show(edit app: App, folder: Path) {
   if ui.is_pressed(:char('A')) { app.ask_to_adopt() }
   if ui.is_pressed(:char('p')) { app.ask_for_parent() }
   if ui.is_pressed(:char('h')) { exchange.hand_out(edit app, folder) }
+  if ui.is_pressed(:char('i')) { exchange.open_inbox(edit app, folder) }
   if ui.is_pressed(:char('u'), help: "undo") { app.undo() }
   if ui.is_pressed(:char('r')) { _ = sync.run(edit app, folder, :reload) }
   if ui.is_pressed(:char('s'), help: "save") { _ = sync.run(edit app, folder, :save) }

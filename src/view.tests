@@ -8,7 +8,9 @@ import ./app { Dialog }
 import ./catalog { Approval }
 import ./contents { Contents }
 import ./folder as files { Reading }
+import ./intake { Intake }
 import ./merge { Conflict }
+import ./po
 import ./samples { fr, fr_ca, shop, shop_contents }
 
 with Fs, Disk, FileInfo, FileControl = FakeDisk.new()
@@ -269,6 +271,8 @@ test "whatever a box holds, its warning and its keys can be seen" (words: WordCo
   for n in 0..words { loaded.messages["de-{n}"] = Map() }
   listed = Set.of(List.filled_by(words * 5, n => Conflict.message("fr", "key{n}")))
   var editor = Editor.new(loaded, size: (80, rows))
+  answers = List.filled_by(words, n => po.Entry { key: "key{n}", wording: "", text: filler(words) })
+  intake = Intake.new(1, answers, false)
   editor.app.move_right()
   editor.app.draft = "first line\nlast line"
   editor.app.dialog = each<Dialog>(
@@ -277,6 +281,7 @@ test "whatever a box holds, its warning and its keys can be seen" (words: WordCo
     :adopt(1),
     :parent(0),
     :conflicts(listed, :save),
+    :take_back(Frozen.of(intake), Frozen.of(intake.preview(editor.app.catalog()))),
     :search,
     :help,
     :quit,
@@ -295,6 +300,7 @@ test "whatever a box holds, its warning and its keys can be seen" (words: WordCo
 test "no keys crash the editor, at any size" (choices: List<u8>, columns: u8, rows: u8) {
   for name, messages in shop_contents().messages {
     Fs.write_file("app/{name}.json", json.encode(messages))
+    send_back(name, mixed_answers)
   }
 
   var editor = Editor.new(size: (columns, Int(rows) % 40))
@@ -311,7 +317,7 @@ test "a source with no messages and no translations can be opened" {
   var loaded = shop_contents()
   loaded.messages = Map.of_pairs([("en", Map<Text, Text>())])
   var editor = Editor.new(loaded)
-  expect editor.press(right + "n\raxvApu").contains("The source has no messages.")
+  expect editor.press(right + "n\raxvAphiu").contains("The source has no messages.")
 }
 
 test "a reload that fails says why, and keeps the table" {
@@ -333,6 +339,7 @@ table Command | keys: Str {
   remove      | "x"
   approve     | "a"
   adopt       | "Ay"
+  take_back   | "iyt"
   undo        | "u"
 }
 
@@ -353,6 +360,7 @@ test "whichever file is a link, whatever the editor lets me do can be saved" (
 ) {
   var editor = open_saved_shop()
   turn_into_link(shop().name(linked))
+  for language in shop().languages { send_back(language.name, mixed_answers) }
   before = io.read("app/shared.txt")
   for (column, row, command) in steps.first_items(10) {
     _ = editor.press(left.repeat(3) + up.repeat(2) + right.repeat(column) + down.repeat(row))
@@ -397,4 +405,91 @@ test "h says so if there's nobody to hand work to" {
   loaded.messages.retain((name, _) => name == "en")
   var editor = Editor.new(loaded)
   expect editor.press("h").contains("Wrote nothing, as there are no other languages.")
+}
+
+fn send_back(name: Str, answers: [(Str, Str, Str)]) {
+  entries = answers.map(((key, wording, text)) => po.Entry { key, wording, text })
+  Fs.write_file("app/inbox/{name}.po", po.write(name, entries))
+}
+
+// There's one of each outcome for French.
+const mixed_answers: [(Str, Str, Str)] = [
+  ("old", "Old", "Vieux"),
+  ("quit", "Exit", "Sortir"),
+  ("cart", "Add to basket", "Au panier"),
+  ("hello", "Hello", "Salut"),
+]
+
+test "i counts the answers, and lists the clashes and those that are skipped or late" {
+  send_back("fr", mixed_answers)
+  screen = screen_after(right + right + "i")
+  lines = [
+    "1 to take, 1 clash, 1 unchanged, 1 skipped",
+    "hello: clash",
+    "Mine Bonjour",
+    "Theirs Salut",
+    "old: skipped, as the source has no such key",
+    "quit: late, will be taken as outdated",
+    "Made from Exit",
+    "cart: late, unchanged",
+    "m keep mine t take theirs escape close",
+  ]
+
+  places = lines.filter_map(line => screen.find_bytes("│ {line} │"))
+  expect places.size == lines.size and places.is_sorted()
+}
+
+test "with a clash y does nothing, and Esc changes nothing" {
+  send_back("fr", mixed_answers)
+  var editor = Editor.new()
+  expect editor.press(right + right + "iy").contains("hello: clash")
+  expect not editor.press(escape).contains("clash")
+  expect editor.app.catalog() == shop() and editor.app.is_saved()
+}
+
+test "keeping mine when there are only clashes leaves nothing to save or to undo" {
+  send_back("fr", [("hello", "Hello", "Salut")])
+  var editor = Editor.new()
+  expect not editor.press(right + right + "i").contains("nothing to take")
+  expect editor.press("m").contains("Took 0 answers.") and editor.app.is_saved()
+  expect editor.press("u").contains("nothing to undo")
+}
+
+test "what's taken is what the box showed, even if the file changes while it's open" {
+  send_back("fr", [("quit", "Quit", "Quitter")])
+  var editor = Editor.new()
+  _ = editor.press(right + right + "i")
+  send_back("fr", mixed_answers)
+  expect editor.press("y").contains("✓ Quitter")
+    and editor.app.catalog().shown(fr, "hello") == "Bonjour"
+  expect editor.press(left + "u").contains("Undid taking the answers for fr.")
+  expect editor.app.column == fr and editor.app.catalog() == shop()
+}
+
+test "the list scrolls to the end of a long text, and to the last of many answers" {
+  var entries: List<po.Entry> = [
+    po.Entry { key: "hello", wording: "Hello", text: "mot ".repeat(600) + "enfin" },
+  ]
+  for n in 0..100 {
+    entries.push(po.Entry { key: "old{n}", wording: "Old", text: "Vieux" })
+  }
+
+  Fs.write_file("app/inbox/fr.po", po.write("fr", entries))
+  var editor = Editor.new()
+  expect not editor.press(right + right + "i").contains("enfin")
+  expect editor.press(page_down + down.repeat(5)).contains("enfin")
+  screen = editor.press(page_down.repeat(20))
+  expect screen.contains("old99: skipped") and screen.contains("│ m keep mine")
+}
+
+test "i says why it does nothing" {
+  send_back("en", mixed_answers)
+  Fs.write_file("app/inbox/fr.po", "\nmsgid")
+  (column, reason) = each(
+    (0, "The source language has no answers to take back."),
+    (1, "Can't take back: there's no inbox/de.po"),
+    (2, "Can't take back: inbox/fr.po, line 2: msgid needs a quoted string"),
+  )
+  var editor = Editor.new()
+  expect editor.press(right.repeat(column) + "i").contains(reason) and editor.app.dialog is none
 }
