@@ -137,10 +137,10 @@ fn take_back(edit app: App, intake: Frozen<Intake>, preview: Frozen<Preview>) {
 
 fn describe_answers(catalog: Catalog, intake: Intake, preview: Preview) {
   counts = [
-    "{preview.taken} to take",
+    "{preview.taken.with_commas()} to take",
     preview.clashes.with_noun("clash", "clashes"),
-    "{preview.unchanged} unchanged",
-    "{preview.skipped} skipped",
+    "{preview.unchanged.with_commas()} unchanged",
+    "{preview.skipped.with_commas()} skipped",
   ]
 
   ui.text(counts.join(", "))

@@ -10,6 +10,7 @@ import extra/tui
 
 const message_count = 20_000
 const patience = 30s
+const a_few_seconds = 5s
 const languages: List<Text> = ["de", "es", "fr", "it", "ja", "ko", "nl", "pt", "sv", "zh"]
 
 fn write_language(name: Str, every_nth: Size) {
@@ -111,6 +112,44 @@ fn restore_a_deleted_file() {
   }
 }
 
+fn press_promptly(terminal: net.Conn, edit screen: tui.Pane, keys: Str, text: Str) {
+  started = Clock.monotonic()
+  press(terminal, edit screen, keys, text)
+  if Clock.monotonic() - started > a_few_seconds { panic("it was slow to show {text}") }
+}
+
+fn answer_everything(text: Str) {
+  (_, entries) = io.read_text("app/outbox/de.po").cut_text("\n\n")
+  file = (entries else panic("it has only a header")).replace(`msgstr ""`, "msgstr \"{text}\"")
+  io.save("app/inbox/de.po", file)
+}
+
+// Every message is missing at first. In the second file, every answer is a clash.
+fn hand_out_and_take_back() {
+  io.save("app/de.json", `{}`)
+  io.make_folders("app/inbox")
+  child = start()
+  terminal = Exec.stream(child, :input) else panic("it has no terminal")
+  var screen = tui.Pane.new(100, 24, 0)
+  press(terminal, edit screen, "", "en (source)")
+  press(terminal, edit screen, "h", "outbox/zh-XX.po")
+  press_promptly(terminal, edit screen, "\x1b[Ch", "Wrote outbox/de.po (20,000 messages).")
+
+  answer_everything("erste")
+  press_promptly(terminal, edit screen, "i", "20,000 to take")
+  press_promptly(terminal, edit screen, "y", "✓ erste")
+  press_promptly(terminal, edit screen, "u", "de (20000)")
+  press(terminal, edit screen, "iys", "Saved")
+
+  answer_everything("zweite")
+  press_promptly(terminal, edit screen, "i", "20,000 clashes")
+  press_promptly(terminal, edit screen, "\x1b[F", "message.19999: clash")
+  press_promptly(terminal, edit screen, "t", "✓ zweite")
+  if Exec.signal(child, :hup, false) is not :done { panic("it can't be signaled") }
+  if not wait_for_end(child, terminal) is :killed(1) { panic("it didn't end by the signal") }
+  if io.read_text("app/de.json").count("zweite") != message_count { panic("answers were lost") }
+}
+
 fn main() {
   io.make_folders("app")
   write_language("en", 1)
@@ -122,4 +161,5 @@ fn main() {
   edit_and_save()
   stop_while_the_folder_is_locked()
   restore_a_deleted_file()
+  hand_out_and_take_back()
 }
