@@ -24,7 +24,7 @@ const key_guide = [
   ("x", "remove a translation, so that the cell falls back"),
   ("p", "choose this language's parent"),
   ("h", "hand out this language's work, as a PO file in outbox"),
-  ("i", "take back this language's answers, from a PO file in inbox"),
+  ("i", "take back its answers, from a PO file in inbox"),
   ("u", "undo"),
   ("r", "reload the files, keeping your changes"),
   ("s", "save the files and the worklists"),
