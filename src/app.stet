@@ -5,7 +5,7 @@ import ./contents { Contents }
 import ./fallbacks
 import ./folder { Reading }
 import ./history { Change, History }
-import ./intake { Intake, Preview }
+import ./intake { Intake, Preview, is_same_cell }
 import ./merge { Conflict, Side }
 import ./worklist { Task }
 
@@ -241,6 +241,41 @@ pub fn App.ask_to_take_back(edit self, take intake: Intake) {
 
 // An intake that takes nothing leaves nothing to save or to undo.
 pub fn App.take_back(edit self, intake: Frozen<Intake>, winner: Side) {
+  require source < intake.language < @catalog().languages.size
+
+  spec before = (old self).catalog()
+  spec language = intake.language
+
+  claim intake.value.is_applied(before, @catalog(), winner)
+
+  // An answer is only ever approved for the wording that it was made from.
+  claim every key: Text {
+    is_same_cell(before, @catalog(), language, key) or intake.value.is_in(@catalog(), key)
+  }
+
+  // A current translation stays, unless it's a clash and the user chose theirs. It's still current.
+  claim every key, _ in before.languages[source].messages {
+    if before.status(language, key) is :current {
+      @catalog().status(language, key) is :current
+        and (is_same_cell(before, @catalog(), language, key)
+          or (winner is :theirs
+            and intake.answers.has(key)
+            and intake.value.outcome(before, key) is :clash))
+    }
+  }
+
+  // No text is added to a link or changed in one, and none is copied from a parent.
+  claim every key, _ in before.languages[source].messages {
+    @catalog().own_text(language, key) == before.own_text(language, key)
+      or not (intake.is_linked
+        or (before.status(language, key) is :inherited(_)
+          and @catalog().own_text(language, key) == before.shown(language, key)))
+  }
+
+  claim if intake.answers.is_empty() {
+    identical(@history, old @history) and @saved_changes == old @saved_changes
+  }
+
   count = intake.value.chosen(@catalog(), winner).size
   if count == 0 { @dialog = none } else { @apply(:take_back(intake, winner)) }
   @tell("Took {count.with_noun("answer", "answers")}.")

@@ -33,6 +33,10 @@ pub fn History.apply(edit self, take change: Change) {
     succeeds and is_adopted((old self).now(), @now(), language)
   }
 
+  claim if old change is :take_back(intake, winner) {
+    succeeds and intake.value.is_applied((old self).now(), @now(), winner)
+  }
+
   @latest.edit_value(catalog => make(edit catalog, change))
   @changes.push(change)
 }
@@ -53,6 +57,9 @@ pub fn History.undo(edit self) -> Change? {
 
 fn make(edit catalog: Catalog, change: Change) {
   claim if change is :adopt(language) { succeeds and is_adopted(old catalog, catalog, language) }
+  claim if change is :take_back(intake, winner) {
+    succeeds and intake.value.is_applied(old catalog, catalog, winner)
+  }
 
   match change {
     :write(language, key, text) if language == source => catalog.reword(key, text)

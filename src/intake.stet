@@ -1,7 +1,8 @@
 // Decides which of a translator's answers are taken, and takes them.
-import ./catalog { Approval, Catalog, source }
+import ./catalog { Approval, Catalog, only_language_differs, source }
 import ./merge { Side }
 import ./po
+import ./worklist
 
 // Each answer is a text and the wording that it was made from, which is what an approval holds.
 // `is_linked` says that the language's file is a link.
@@ -20,10 +21,33 @@ pub table Skip      | reason: Str {
 pub data Preview { taken: Size, clashes: Size, unchanged: Size, skipped: Size, listed: List<Text> }
 
 pub fn Intake.new(language: Size, entries: [po.Entry], is_linked: Bool) -> Intake {
+  // An answer's text and wording come from one entry, and no answer is overlooked.
+  claim every key, answer in result.answers {
+    any entry in entries {
+      entry.key == key
+        and entry.wording == answer.source
+        and entry.text == answer.text
+        and is_answer(entry)
+    }
+  }
+
+  claim every entry in entries {
+    if is_answer(entry) { result.answers.has(entry.key) }
+  }
+
   answered = entries.filter(entry => not entry.text.is_empty() and not entry.is_fuzzy)
   answers =
     Map.of(answered, entry => (entry.key, Approval { source: entry.wording, text: entry.text }))
   Intake { language, answers, is_linked }
+}
+
+spec fn is_answer(entry: po.Entry) -> Bool { entry.text != "" and not entry.is_fuzzy }
+
+// Nothing that's handed out is an answer until the translator makes it one.
+pub proof fn untouched_has_no_answers(catalog: Catalog, language: Size, is_linked: Bool) {
+  require language < catalog.languages.size
+
+  claim Intake.new(language, worklist.entries(catalog, language), is_linked).answers.is_empty()
 }
 
 pub fn Intake.is_late(self, catalog: Catalog, key: Str) -> Bool {
@@ -66,6 +90,16 @@ fn is_up_to_date(catalog: Catalog, language: Size, key: Str) -> Bool {
 pub fn Intake.preview(self, catalog: Catalog) -> Preview {
   require source < @language < catalog.languages.size
 
+  claim every key, answer in @answers {
+    result.listed.has(key)
+      == (@outcome(catalog, key) is :clash | :skipped(_) or answer.source != catalog.wording(key))
+  }
+
+  // The box asks whose texts to keep whenever there's a clash.
+  claim every key, _ in @answers {
+    if @outcome(catalog, key) is :clash { result.clashes > 0 }
+  }
+
   keys = @answers.keys()
   clashes = keys.filter(key => @outcome(catalog, key) is :clash)
   others = keys.filter(key => match @outcome(catalog, key) {
@@ -87,6 +121,8 @@ pub fn Intake.preview(self, catalog: Catalog) -> Preview {
 pub fn Intake.chosen(self, catalog: Catalog, winner: Side) -> List<Text> {
   require source < @language < catalog.languages.size
 
+  claim every key: Text { result.has(key) == @takes(catalog, winner, key) }
+
   @answers.keys().filter(key => match @outcome(catalog, key) {
     :taken => true
     :clash => winner is :theirs
@@ -94,8 +130,55 @@ pub fn Intake.chosen(self, catalog: Catalog, winner: Side) -> List<Text> {
   })
 }
 
+spec fn Intake.takes(self, catalog: Catalog, winner: Side, key: Text) -> Bool {
+  source < @language < catalog.languages.size
+    and @answers.has(key)
+    and (@outcome(catalog, key) is :taken
+      or (@outcome(catalog, key) is :clash and winner is :theirs))
+}
+
 pub fn Intake.apply(self, edit catalog: Catalog, winner: Side) {
   require source < @language < catalog.languages.size
 
-  for key in @chosen(catalog, winner) { catalog.set_translation(@language, key, @answers[key]) }
+  claim succeeds and @is_applied(old catalog, catalog, winner)
+
+  keys = @chosen(catalog, winner)
+  for at, key in keys {
+    invariant only_language_differs(old catalog, catalog, @language)
+    invariant every each: Text {
+      if keys[..at].has(each) {
+        @is_in(catalog, each)
+      } else {
+        is_same_cell(old catalog, catalog, @language, each)
+      }
+    }
+
+    catalog.set_translation(@language, key, @answers[key])
+  }
+}
+
+// Each answer that's to be taken is, and nothing else changes.
+pub spec fn Intake.is_applied(self, before: Catalog, after: Catalog, winner: Side) -> Bool {
+  only_language_differs(before, after, @language) and every key: Text {
+    if @takes(before, winner, key) {
+      @is_in(after, key)
+    } else {
+      is_same_cell(before, after, @language, key)
+    }
+  }
+}
+
+// Whether the cell has the answer's text, approved for the wording that it was made from.
+pub spec fn Intake.is_in(self, catalog: Catalog, key: Text) -> Bool {
+  @language < catalog.languages.size
+    and @answers.get(key) is some(answer)
+    and catalog.own_text(@language, key) == answer.text
+    and catalog.approval(@language, key) == answer
+}
+
+pub spec fn is_same_cell(before: Catalog, after: Catalog, language: Size, key: Text) -> Bool {
+  language < before.languages.size
+    and language < after.languages.size
+    and after.own_text(language, key) == before.own_text(language, key)
+    and after.approval(language, key) == before.approval(language, key)
 }

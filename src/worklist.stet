@@ -55,6 +55,19 @@ fn keys_with(task: Task, catalog: Catalog, language: Size) -> List<Text> {
 pub fn entries(catalog: Catalog, language: Size) -> List<po.Entry> {
   require language < catalog.languages.size
 
+  claim every entry in result {
+    catalog.has(entry.key)
+      and Task.of(catalog, language, entry.key) is some(:review | :translate)
+      and entry.wording == catalog.wording(entry.key)
+      and (entry.is_fuzzy or entry.text == "")
+  }
+
+  claim every key, _ in catalog.languages[source].messages {
+    if Task.of(catalog, language, key) is some(:review | :translate) {
+      any entry in result { entry.key == key }
+    }
+  }
+
   catalog.keys()
     .filter(key => Task.of(catalog, language, key) is some(:review | :translate))
     .map(key => po_entry(catalog, language, key))
