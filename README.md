@@ -28,6 +28,7 @@ skips the unchanged words that are far from a change, and `v` shows them all.
 | `A` | approve all in this language that were never approved. Start with this in a new folder |
 | `x` | remove a translation, so that the cell falls back |
 | `p` | choose this language's parent. A circular chain is refused |
+| `h`, `i` | hand this language's work out to its translator, take the answers back |
 | `u`, `r`, `s` | undo, reload, save |
 | `?`, `q` | list the keys, quit |
 
@@ -38,6 +39,7 @@ skips the unchanged words that are far from a change, and `v` shows them all.
   A save keeps each of these files byte for byte, apart from the messages that changed.
 - `.stale.json` has the approvals and the chosen parents. Commit it with the messages.
 - `worklists/fr.txt` and so on say what each translator has to do. Each save rewrites them.
+- `outbox/fr.po` is what `h` last handed out, and `inbox/fr.po` is where you put what comes back.
 - `unsaved.txt` has whatever couldn't be saved when the terminal closed, including a text that was
   still in the edit box. Texts are quoted as in JSON. The editor only adds to this file, and
   mentions it on starting until you delete it.
@@ -59,6 +61,36 @@ texts can be approved, but not edited or removed. These limits remain:
 - `.stale.json` can't be saved if it's a link.
 - A hard link isn't noticed. A save gives the language that changed a file of its own.
 
+## Working with translators
+`h` writes a gettext PO file for the selected language, from the table as it stands, and saves
+nothing else. On the source's column it writes one for every other language. The file has each
+message to review or translate, with its key as the `msgctxt`. An outdated one is marked fuzzy.
+
+`i` reads the language's file in `inbox`, and never changes it. An *answer* is an entry that isn't
+empty or fuzzy, so the translator has to clear that flag. It's *late* if its `msgid` isn't exactly
+today's source. The first rule that fits decides each answer:
+
+1. Its key isn't in the source: it's skipped.
+2. The language has that text, approved for that wording: it's unchanged.
+3. It's late, and the cell is current or inherits a text that isn't outdated: it's skipped.
+4. It would change the language's own text to the one that the cell would inherit, or add or change
+   a text in a linked file: it's skipped.
+5. The language has a different text, approved for that wording: it's a *clash*.
+6. Otherwise it's taken.
+
+A box first counts the answers, and lists those that are late, skipped or clashes. `y` goes ahead.
+If there are clashes, `m` goes ahead and keeps your texts, and `t` takes theirs too. Escape changes
+nothing. The intake is unsaved until you save, and one `u` undoes it all.
+
+A taken answer is approved for its `msgid`. So a late one is outdated and shows the words that have
+changed since, and `A` leaves it alone. These limits remain:
+- Nothing remembers what was handed out, so under rule 6 a late answer may replace newer work that's
+  also outdated.
+- Only `.stale.json` knows an answer's wording. If its approval is lost, as when a save is cut short
+  before that file, the text may count as never approved, and `A` would then approve it for today's
+  source. Take the file back again first.
+- Plural entries aren't supported, and a file that has one is refused.
+
 ## What's proved
 The table:
 - A translation is current exactly when that text was approved for today's source wording. Any
@@ -77,6 +109,19 @@ The table:
   an outdated one. If a language is told to wait for one, a language that it falls back to is asked
   to translate or review it. Writing them out is only tested.
 
+Handing out and taking back, between the table and a PO file's entries:
+- The entries that are handed out are for exactly the messages to review or translate, each with
+  today's source. None of them is an answer, and an intake with no answers changes nothing.
+- An intake changes only its own language. Each cell that it changes gets the text of an entry for
+  that key that isn't empty or fuzzy, approved for that entry's wording.
+- A current translation stays as it is, unless its answer is a clash and I chose theirs. Even then
+  the cell is still current.
+- An intake never gives an inherited cell the text that it showed. If it's told that the file is a
+  link, it changes no text.
+- The list that's made for the box has exactly the answers that are late, skipped or clashes.
+- Reading and writing the PO files, the six rules, that the box shows that list, and which key
+  chooses which side are only tested.
+
 Loading and saving, between the table and the files' decoded contents:
 - A table that loads has a column for each language's file, with that language's own messages,
   approvals and parent. Which folders are refused, and how a parent follows from the record and the
@@ -85,10 +130,11 @@ Loading and saving, between the table and the files' decoded contents:
   nothing that it inherits. What's remembered about a language whose file is away is kept.
 - A save writes the merge of that with the files as it has just read them, and the record last. If
   it succeeds, it has skipped no file that differed or was to be put back.
-- Apart from the code that writes the worklists, nothing removes a file, or replaces one without
-  checking it first. A save checks it against the bytes that it remembers for that file.
-- That each language's text goes to its own file's name, that the worklists stay in their folder,
-  and that an ordinary save makes them from what it saved, are only tested.
+- Apart from the code that writes the worklists and the outbox, nothing removes a file, or replaces
+  one without checking it first. A save checks it against the bytes that it remembers for that file.
+- That each language's text goes to its own file's name, that the worklists and the hand-outs stay
+  in their folders, and that an ordinary save makes the worklists from what it saved, are only
+  tested.
 
 Merging, for every message of every language:
 - In a file that's there, a text that I didn't change stays as it is, whatever I choose. No change
@@ -118,7 +164,8 @@ the rest of the screen, and the keys.
 The tests compare generated sessions with a plain model, run two editors and a translator on one
 folder, generate layouts, deletions and mishaps before a hangup, cut the power and fail the disk
 during a save, save from two editors at once, send signals during the last save, and run the built
-program on 20,000 messages in 21 languages.
+program on 20,000 messages in 21 languages. They also try each kind of answer on every state of a
+cell and its parent, and send every character through a PO file and back.
 
 Indexes and lookups that aren't proved are checked at run time, and if one fails, that key press is
 undone. A program that ignores the editor's lock can still lose a write that it makes in the instant
