@@ -1,7 +1,13 @@
 # Notes
 
 ## Open questions about the spec
-None.
+- Should `f` fill from a twin that's outdated (!) or inherited (↑)? The ticket says any twin that's
+  "translated in that language's column". But the first would make a text current that nobody
+  approved for today's wording (rules 1 and 11), and the second would save inherited text as the
+  language's own (rule 3). So it doesn't. Approve the twin, or press `f` on the parent.
+- Should such a twin still count when twins disagree? It does, as no rule is against that, and an
+  unapproved "Ouvert" is as good a warning as an approved one. So a twin that awaits review can hold
+  up a fill.
 
 ## Rules that must always hold
 1. A translation is only marked current if it was approved for exactly today's source wording.
@@ -97,3 +103,10 @@ None.
   plural entry or a message with no key, or if its header names another language. Fuzzy and empty
   entries count for that, and obsolete ones (`#~`) don't. An empty `Language` names none. The bytes
   decide whether it's UTF-8, whatever charset the header gives.
+- `f` fills a missing message only if a twin has a current text of the language's own, and every
+  twin that's translated in that column shows that same text, even an outdated or inherited one. An
+  empty text is neither copied nor counted, even if it's approved, and its cell isn't filled.
+- If `f` leaves messages whose twins agree but are all outdated or inherited, it counts them apart
+  from those whose twins disagree.
+- A fill is one step for undo, or none if it fills nothing. It's saved, merged and rescued as typed
+  texts are. A filled message has its own approval, and doesn't follow its twin afterward.
