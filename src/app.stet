@@ -7,6 +7,7 @@ import ./folder { Reading }
 import ./history { Change, History }
 import ./intake { Intake, Preview, is_same_cell }
 import ./merge { Conflict, Side }
+import ./twins
 import ./worklist { Task }
 
 pub type Goal = save | save_and_quit | reload
@@ -234,6 +235,15 @@ pub fn App.adopt(edit self) {
   @apply(:adopt(@column))
 }
 
+// A fill that fills nothing leaves nothing to save or to undo.
+pub fn App.fill(edit self) {
+  if @column == source { return @warn("The source language has nothing to fill in.") }
+
+  plan = twins.plan(@catalog(), @column)
+  if not plan.texts.is_empty() { @apply(:fill(@column)) }
+  @tell(plan.report())
+}
+
 pub fn App.ask_to_take_back(edit self, take intake: Intake) {
   preview = intake.preview(@catalog())
   @dialog = :take_back(Frozen.of(intake), Frozen.of(preview))
@@ -308,6 +318,10 @@ pub fn App.undo(edit self) {
     :adopt(language) | :set_parent(language, _) => {
       @column = language
       @tell("Undid a change to {@catalog().name(language)}.")
+    }
+    :fill(language) => {
+      @column = language
+      @tell("Undid filling in {@catalog().name(language)}.")
     }
     :take_back(intake, _) => {
       @column = intake.language

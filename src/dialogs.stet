@@ -21,6 +21,7 @@ const key_guide = [
   ("Enter", "edit a translation and approve it, or reword the source"),
   ("a", "approve a translation as it is"),
   ("A", "approve all in this language that were never approved"),
+  ("f", "fill in what's missing from messages with the same source"),
   ("x", "remove a translation, so that the cell falls back"),
   ("p", "choose this language's parent"),
   ("h", "hand out this language's work, as a PO file in outbox"),

@@ -3,12 +3,14 @@
 import ./catalog { Catalog, only_language_differs, source }
 import ./intake { Intake }
 import ./merge { Side }
+import ./twins
 
 pub type Change =
   | write(language: Size, key: Text, text: Text)
   | approve(language: Size, key: Text)
   // Approves the translations that have never been approved, as a first run needs.
   | adopt(language: Size)
+  | fill(language: Size)
   | remove(language: Size, key: Text)
   | set_parent(language: Size, parent: Size?)
   | take_back(Frozen<Intake>, winner: Side)
@@ -66,6 +68,7 @@ fn make(edit catalog: Catalog, change: Change) {
     :write(language, key, text) => catalog.translate(language, key, text)
     :approve(language, key) => catalog.approve(language, key)
     :adopt(language) => adopt(edit catalog, language)
+    :fill(language) => twins.fill(edit catalog, language)
     :remove(language, key) => catalog.remove(language, key)
     :set_parent(language, parent) => catalog.set_parent(language, parent)
     :take_back(intake, winner) => intake.value.apply(edit catalog, winner)

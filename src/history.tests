@@ -22,6 +22,7 @@ type Step =
   | write(Position, Name, Word)
   | approve(Position, Name)
   | adopt(Position)
+  | fill(Position)
   | remove(Position, Name)
   | set_parent(Position, Position?)
   | take_back(Translated, List<(Name, Word, Word)>, Side)
@@ -32,6 +33,7 @@ fn Step.change(self) -> Change? {
     :write(language, key, text) => :write(language, key.name, text.name)
     :approve(language, key) => :approve(language, key.name)
     :adopt(language) => :adopt(language)
+    :fill(language) => :fill(language)
     :remove(language, key) => :remove(language, key.name)
     :set_parent(language, parent) => :set_parent(language, parent)
     :take_back(language, rows, winner) => {

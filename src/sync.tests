@@ -16,6 +16,7 @@ type Step =
   | write(Position, Name, Word)
   | approve(Position, Name)
   | adopt(Position)
+  | fill(Position)
   | remove(Position, Name)
   | set_parent(Position, Position?)
   | restart
@@ -61,6 +62,18 @@ fn Model.file(self, language: Int) -> Map<Text, Text> {
 
 fn Model.is_current(self, language: Int, key: Name) -> Bool {
   language == 0 or @approved.get((language, key)) == (@texts[(0, key)], @texts[(language, key)])
+}
+
+// With only two messages, there are never two twins to disagree.
+fn Model.fill(edit self, language: Int) {
+  for (key, twin) in [(Name.cart, Name.quit), (Name.quit, Name.cart)] {
+    text = copy (@texts.get((language, twin)) else continue)
+    if @owner(language, key) is none
+        and @texts[(0, key)] == @texts[(0, twin)]
+        and @is_current(language, twin) {
+      @write(language, key, text)
+    }
+  }
 }
 
 fn Model.worklist(self, language: Int) -> List<Text> {
@@ -131,6 +144,11 @@ test "the cells and the saved files agree with a model" (steps: List<Step>) {
         for key in Name.all {
           if not model.approved.has((language, key)) { model.approve(language, key) }
         }
+      }
+      :fill(language) => {
+        app.go_to(language)
+        app.fill()
+        model.fill(language)
       }
       :remove(language, key) => {
         app.go_to(language)
@@ -250,6 +268,7 @@ type Action =
   | approve(Position, Name)
   | remove(Position, Name)
   | set_parent(Position, Position?)
+  | fill(Position)
   | write_elsewhere(Position, Name, Word)
   | undo
   | sync(Goal, Side)
@@ -306,6 +325,10 @@ fn act(edit app: App, action: Action) {
     :set_parent(language, parent) => {
       app.go_to(language)
       app.set_parent(if parent is some(other) { other + 1 } else { 0 })
+    }
+    :fill(language) => {
+      app.go_to(language)
+      app.fill()
     }
     :write_elsewhere(language, key, word) => {
       var messages = copy theirs.languages[language].messages

@@ -24,6 +24,13 @@ pub fn plan(catalog: Catalog, language: Size) -> Plan {
   }
 }
 
+pub fn Plan.report(self) -> Text {
+  filled = @texts.size.with_noun("message", "messages")
+  counts = "Filled {filled}, and left {@disputed.size.with_commas()} whose twins disagree."
+  if @waiting.is_empty() { return counts }
+  "{counts} Also left {@waiting.size.with_commas()} whose twins are outdated or inherited."
+}
+
 // A column's translations by their source wording, so that no message has to search for its twins.
 // `texts` has one translation of each wording. A wording is `disputed` if it has another too, and
 // `current` if one of them is the language's own and is current.

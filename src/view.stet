@@ -30,6 +30,7 @@ pub fn show(edit app: App, folder: Path) {
   if ui.is_pressed(:char('n'), help: "next") { app.move_to_next_task() }
   if ui.is_pressed(:char('/')) { app.start_searching() }
   if ui.is_pressed(:char('A')) { app.ask_to_adopt() }
+  if ui.is_pressed(:char('f')) and may_change_texts(edit app, folder) { app.fill() }
   if ui.is_pressed(:char('p')) { app.ask_for_parent() }
   if ui.is_pressed(:char('h')) { exchange.hand_out(edit app, folder) }
   if ui.is_pressed(:char('i')) { exchange.open_inbox(edit app, folder) }

@@ -261,6 +261,7 @@ test "undo brings back a row that the search hides" {
 
 test "? lists the keys" {
   expect screen_after("?").contains("p choose this language's parent")
+  expect screen_after("?").contains("f fill in what's missing from messages with the same source")
 }
 
 type Rows = Int where 16 <= it <= 50
@@ -317,7 +318,7 @@ test "a source with no messages and no translations can be opened" {
   var loaded = shop_contents()
   loaded.messages = Map.of_pairs([("en", Map<Text, Text>())])
   var editor = Editor.new(loaded)
-  expect editor.press(right + "n\raxvAphiu").contains("The source has no messages.")
+  expect editor.press(right + "n\raxvAfphiu").contains("The source has no messages.")
 }
 
 test "a reload that fails says why, and keeps the table" {
@@ -339,6 +340,7 @@ table Command | keys: Str {
   remove      | "x"
   approve     | "a"
   adopt       | "Ay"
+  fill        | "f"
   take_back   | "iyt"
   undo        | "u"
 }
@@ -492,4 +494,38 @@ test "i says why it does nothing" {
   )
   var editor = Editor.new()
   expect editor.press(right.repeat(column) + "i").contains(reason) and editor.app.dialog is none
+}
+
+// Rewords quit so that it's hello's twin.
+const make_twins = "{down}{down}\r{clear_line}Hello\r"
+
+test "f fills a message even if no row is shown, and u goes back to that language" {
+  var editor = Editor.new()
+  screen = editor.press(make_twins + right + right + "/nothing\rf")
+  expect screen.lines().has("Filled 1 message, and left 0 whose twins disagree.")
+  expect screen.contains("de (3) fr (1) fr-CA→fr (1)") and editor.app.dialog is none
+  expect editor.press(escape).contains("quit Hello ✗ Hello ✓ Bonjour ↑ Bonjour")
+  expect editor.press(left + "u").contains("Undid filling in fr.")
+  expect editor.app.column == fr and editor.app.catalog().status(fr, "quit") == :missing
+}
+
+test "f says that a twin is outdated, and fills from it once it's approved" {
+  var editor = Editor.new()
+  screen = editor.press(make_twins + right + "f").replace("\n", " ")
+  expect screen.contains("Filled 0 messages") and screen.contains("quit · de · missing")
+  expect screen.contains("Also left 1 whose twins are outdated or inherited.")
+  expect editor.press("Ayf").contains("quit Hello ✓ Hallo")
+}
+
+test "f doesn't make a late answer current under another key" {
+  send_back("de", [("hello", "Goodbye", "Tschüss")])
+  screen = screen_after(make_twins + right + "iyf")
+  expect screen.contains("hello Hello ! Tschüss") and screen.contains("quit · de · missing")
+}
+
+test "f fills a region from its own text, and never from one that it inherits" {
+  var editor = Editor.new()
+  expect editor.press(make_twins + right.repeat(3) + "f").contains("✗ Hello ✗ Hello ✓ Allô")
+  screen = editor.press("u" + up + "xf")
+  expect screen.contains("↑ Bonjour") and screen.contains("quit Hello ✗ Hello ✗ Hello ✗ Hello")
 }
