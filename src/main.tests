@@ -6,6 +6,7 @@ import extra/tui
 import server/scenarios {
   HostProcess, becomes_true, read_file, read_file_bytes, run_command, start_command, write_file,
 }
+import ./catalog { Approval }
 
 const english = `{"cart": "Add to basket", "hello": "Hello"}`
 const french = `{"cart": "Au panier", "hello": "Bonjour"}`
@@ -689,5 +690,194 @@ test "two editors that hand out at once leave a whole file" with scenarios {
     press(first, "", "fr-CA.po")
     expect not screen(first).contains("Can't") and not screen(second).contains("Can't")
     expect handed_out("fr").count("msgctxt") == 3
+  })
+}
+
+const twin_source: [(Str, Str)] = [
+  ("cart.cancel", "Cancel"),
+  ("pay.cancel", "Cancel"),
+  ("edit.cancel", "Cancel"),
+  ("tip.cancel", "cancel"),
+  ("file.open", "Open"),
+  ("menu.open", "Open"),
+  ("shop.open", "Open"),
+  ("door.open", "Open"),
+]
+
+const twin_french: [(Str, Str)] = [
+  ("pay.cancel", "Annuler"),
+  ("file.open", "Ouvrir"),
+  ("menu.open", "Ouvrir"),
+  ("shop.open", "Ouvert"),
+]
+
+fn write_messages(name: Str, messages: [(Str, Str)]) {
+  write_file("app/{name}.json", json.encode(Map.of(messages, x => (copy x.0, copy x.1))))
+}
+
+// Writes a record by which all of these languages' texts are current.
+fn make_current(names: [Str]) {
+  wordings = json.decode<Map<Text, Text>>(io.read("app/en.json"))
+  var record = contents.Record { source: "en" }
+  for name in names {
+    edit approvals = record.approvals.get_or_insert(name, Map())
+    for key, text in json.decode<Map<Text, Text>>(io.read("app/{name}.json")) {
+      approvals[key] = Approval { source: wordings[key], text }
+    }
+  }
+
+  write_file("app/.stale.json", json.encode(record))
+}
+
+// For filling from twins. The columns are en, de, fr and fr-CA.
+fn with_twins(scene: fn()) {
+  files = ["app/de.json", "app/fr-CA.json"].map(path => (path, `{}`.bytes))
+  scenarios.run(main, autostart: false, files: files, () => {
+    write_messages("en", twin_source)
+    write_messages("fr", twin_french)
+    make_current(["fr"])
+    scene()
+  })
+}
+
+// The cells of a message's row, with one space between words.
+fn row(editor: HostProcess, key: Str) -> Text {
+  for line in screen(editor).lines() {
+    if line.strip_prefix("{key} ") is some(cells) { return cells.words().list().join(" ") }
+  }
+
+  panic("there's no row for {key}")
+}
+
+test "f fills the messages whose twins agree, which are then saved and not handed out"
+    with scenarios {
+  with_twins(() => {
+    editor = start()
+    press(editor, right + right + "f", "Filled 2 messages, and left 1 whose twins disagree.")
+    expect shows_all(editor, ["● unsaved"]) and saved("fr").size == 4
+    press(editor, "h", "Wrote outbox/fr.po (2 messages).")
+    expect handed_out("fr").lines().filter(line => line.starts_with("msgctxt"))
+      == [`msgctxt "tip.cancel"`, `msgctxt "door.open"`]
+
+    press(editor, "s", "Saved")
+    expect saved("fr") == ["Annuler", "Ouvrir", "Ouvrir", "Ouvert", "Annuler", "Annuler"]
+    expect read_file("app/fr-CA.json") == `{}` and read_file("app/de.json") == `{}`
+    expect read_text("app/worklists/fr.txt").lines().filter(line => line.starts_with("\""))
+      == [`"tip.cancel"`, `"door.open"`]
+
+    for each in [editor, start()] {
+      press(each, right.repeat(3), "fr-CA · inherited")
+      expect row(each, "cart.cancel") == "Cancel ✓ Annuler ↑ Annuler"
+      expect row(each, "edit.cancel") == "Cancel ✓ Annuler ↑ Annuler"
+      expect row(each, "tip.cancel") == "cancel ✗ cancel ✗ cancel"
+      expect row(each, "door.open") == "Open ✗ Open ✗ Open"
+    }
+  })
+}
+
+test "a second fill fills nothing, and one u undoes the first" with scenarios {
+  with_twins(() => {
+    editor = start()
+    press(editor, right + right + "ff", "Filled 0 messages, and left 1 whose twins disagree.")
+    press(editor, "u", "Undid")
+    for key in ["cart.cancel", "edit.cancel"] { expect row(editor, key).ends_with("✗ Cancel") }
+    expect not screen(editor).contains("unsaved")
+    press(editor, "u", "nothing to undo")
+  })
+}
+
+test "f goes by the table as it stands, and fills the rows that a search hides" with scenarios {
+  with_twins(() => {
+    editor = start()
+    press(editor, right + right + down.repeat(6) + "x/tip\rf", "Filled 4 messages, and left 0")
+    expect shows_all(editor, ["1 message with"])
+    press(editor, "\x1b", "door.open")
+    for key in ["cart.cancel", "edit.cancel"] { expect row(editor, key).ends_with("✓ Annuler") }
+    for key in ["shop.open", "door.open"] { expect row(editor, key).ends_with("✓ Ouvrir") }
+  })
+}
+
+test "twins go by today's source, and a filled message has its own approval" with scenarios {
+  with_twins(() => {
+    editor = start()
+    press(editor, down + down + "\r \r" + down + "\r" + clear_line + "Cancel\r", "unsaved")
+    press(editor, right + right + "f", "Filled 2 messages")
+    for key in ["cart.cancel", "tip.cancel"] { expect row(editor, key).ends_with("✓ Annuler") }
+    expect row(editor, "edit.cancel").ends_with("✗ Cancel")
+
+    to_source = "\x1b[D\x1b[D"
+    press(editor, to_source + "\x1b[H\r order\r" + right + right, `Cancel{+ order+}`)
+    expect row(editor, "cart.cancel").ends_with("! Annuler")
+    for key in ["pay.cancel", "tip.cancel"] { expect row(editor, key).ends_with("✓ Annuler") }
+    press(editor, to_source + "\r" + clear_line + "Cancel\r" + right + right, "fr · current")
+    expect row(editor, "cart.cancel").ends_with("✓ Annuler")
+  })
+}
+
+test "f leaves nothing unsaved on the source, or in a language with no texts" with scenarios {
+  (column, notice) = each(
+    (0, "The source language has nothing to fill in."),
+    (1, "Filled 0 messages, and left 0 whose twins disagree."),
+  )
+  with_twins(() => {
+    editor = start()
+    press(editor, right.repeat(column) + "f", notice)
+    expect not screen(editor).contains("unsaved")
+    press(editor, "u", "nothing to undo")
+  })
+}
+
+test "f refuses a linked file, and fills the one that it leads to" with scenarios {
+  with_twins(() => {
+    write_messages("nb", [("pay.cancel", "Avbryt")])
+    file_details.make_symlink("nb.json", "app/no.json")
+    make_current(["fr", "nb", "no"])
+    editor = start()
+    press(editor, right.repeat(5) + "f", "no.json is a link")
+    expect shows_all(editor, ["no · missing"]) and not screen(editor).contains("unsaved")
+    press(editor, "\x1b[Df", "Filled 2 messages")
+    press(editor, "s", "Saved")
+    expect saved("nb") == ["Avbryt", "Avbryt", "Avbryt"]
+    expect file_details.link_target("app/no.json") == "nb.json".bytes
+  })
+}
+
+test "f doesn't fill a message that's inherited" with scenarios {
+  with_twins(() => {
+    write_messages("en", [("a.mail", "Email"), ("b.mail", "Email")])
+    write_messages("fr", [("a.mail", "E-mail"), ("b.mail", "E-mail")])
+    write_messages("fr-CA", [("a.mail", "Courriel")])
+    make_current(["fr", "fr-CA"])
+    editor = start()
+    press(editor, right.repeat(3) + "f", "Filled 0 messages, and left 0")
+    expect row(editor, "b.mail") == "Email ✓ E-mail ↑ E-mail"
+    expect not screen(editor).contains("unsaved")
+  })
+}
+
+test "filled texts meet an outside change and a hangup as typed texts do" with scenarios {
+  with_twins(() => {
+    editor = start()
+    press(editor, right + right + "f", "Filled 2 messages")
+    write_messages("fr", twin_french + [("cart.cancel", "Abandonner")])
+    if each(false, true) { press(editor, "s", "cart.cancel in fr") }
+    hang_up(editor)
+    expect saved("fr")[4..] == ["Abandonner", "Annuler"]
+    expect read_file("app/unsaved.txt")
+      == `The text for "cart.cancel" in fr: "Annuler" (it was changed in the files too)` + "\n"
+
+    again = start()
+    expect row(again, "cart.cancel").ends_with("! Abandonner")
+    expect row(again, "edit.cancel").ends_with("✓ Annuler")
+  })
+}
+
+test "two editors that fill and save at once have no conflict" with scenarios {
+  with_twins(() => {
+    editors = [start(), start()]
+    for editor in editors { press(editor, right + right + "f", "Filled 2 messages") }
+    for editor in editors { editor.type_text("qs") }
+    for editor in editors { expect editor.wait_for_exit(10s) == 0 }
+    expect screen(start()).count("✓ Annuler") == 3
   })
 }
