@@ -150,6 +150,34 @@ fn hand_out_and_take_back() {
   if io.read_text("app/de.json").count("zweite") != message_count { panic("answers were lost") }
 }
 
+// The source has this many wordings, and German has the first half of its messages.
+fn fill_from_twins(wording_count: Size) {
+  require wording_count > 0
+
+  var english = Map<Text, Text>(), german = Map<Text, Text>()
+  for number in 0..message_count {
+    english["twin.{number}"] = "en {number % wording_count}, and enough words for a real message"
+    german["twin.{number}"] = "de {number % wording_count}, and enough words for a real message"
+  }
+
+  first_half = Set.of(german.keys().first_items(message_count / 2))
+  io.save("app/en.json", json.encode(english))
+  io.save("app/de.json", json.encode(german.filter((key, _) => first_half.has(key))))
+  io.remove("app/.stale.json")
+
+  child = start()
+  terminal = Exec.stream(child, :input) else panic("it has no terminal")
+  var screen = tui.Pane.new(100, 24, 0)
+  press(terminal, edit screen, "", "en (source)")
+  press(terminal, edit screen, "\x1b[CAy", "de (10000)")
+  press_promptly(terminal, edit screen, "f", "Filled 10,000 messages, and left 0")
+  press_promptly(terminal, edit screen, "u", "de (10000)")
+  press(terminal, edit screen, "fs", "Saved")
+  terminal.add("q".bytes)
+  if not wait_for_end(child, terminal) is :exited(0) { panic("it didn't end cleanly") }
+  if json.decode<Map<Text, Text>>(io.read("app/de.json")) != german { panic("wrong texts") }
+}
+
 fn main() {
   io.make_folders("app")
   write_language("en", 1)
@@ -162,4 +190,6 @@ fn main() {
   stop_while_the_folder_is_locked()
   restore_a_deleted_file()
   hand_out_and_take_back()
+  fill_from_twins(message_count / 2)
+  fill_from_twins(1)
 }
