@@ -19,12 +19,22 @@ data Entry { gap: Text, key: Text, label: Text, value: Text }
 // its last.
 data Layout { opening: Str, entries: List<Entry>, last_gap: Text, closing: Str }
 
+// What a new message copies from its file. Finding these can take a pass over all of it, so that's
+// done once, however many messages are added.
+data Habits { line_end: Text, indent: Text, is_one_line: Bool }
+
 // Returns the file as it has to be to hold `wanted`. It has to be a valid object of strings.
 pub fn with_messages(file: Str, wanted: Messages) -> Text {
   var layout = Layout.of(file)
   keys = Set.of(layout.entries.map(entry => entry.key))
+  habits = Habits {
+    line_end: first_line_end(file) else "\n",
+    indent: indent_of(file),
+    is_one_line: layout.entries.all(entry => entry.gap.find_in(line_ends) is none),
+  }
+
   for key, text in wanted {
-    if not keys.has(key) { layout.add(file, key, text) }
+    if not keys.has(key) { layout.add(habits, key, text) }
   }
 
   var edited = copy layout.opening, gap_of_removed: Text? = none
@@ -120,17 +130,17 @@ fn eat_string(edit scanner: Scanner) -> Str? {
 }
 
 // The new message gets a line right after the last one's, unless the messages are all on one line.
-fn Layout.add(edit self, file: Str, key: Str, text: Str) {
-  line_end = first_line_end(@last_gap) else first_line_end(file) else "\n"
+fn Layout.add(edit self, habits: Habits, key: Str, text: Str) {
+  line_end = first_line_end(@last_gap) else habits.line_end
   var gap = if @entries.is_empty() { "" } else { "," }
   if @last_gap.find_in(line_ends) is some(at) {
-    gap += @last_gap[..at] + line_end + indent_of(file)
+    gap += @last_gap[..at] + line_end + habits.indent
     @last_gap = copy @last_gap[at..]
   } else if @entries.is_empty() {
     gap += line_end + default_indent
     @last_gap = line_end
-  } else if @entries.any(entry => entry.gap.find_in(line_ends) is not none) {
-    gap += line_end + indent_of(file)
+  } else if not habits.is_one_line {
+    gap += line_end + habits.indent
   } else {
     gap += " "
   }

@@ -172,7 +172,7 @@ fn fill_from_twins(wording_count: Size) {
   press(terminal, edit screen, "\x1b[CAy", "de (10000)")
   press_promptly(terminal, edit screen, "f", "Filled 10,000 messages, and left 0")
   press_promptly(terminal, edit screen, "u", "de (10000)")
-  press(terminal, edit screen, "fs", "Saved")
+  press_promptly(terminal, edit screen, "fs", "Saved")
   terminal.add("q".bytes)
   if not wait_for_end(child, terminal) is :exited(0) { panic("it didn't end cleanly") }
   if json.decode<Map<Text, Text>>(io.read("app/de.json")) != german { panic("wrong texts") }
