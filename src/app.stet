@@ -1,11 +1,11 @@
 // The state of the editor, and what the user can do to it. There are no ports here.
 import unicode
-import ./catalog { Catalog, source }
+import ./catalog { Catalog, is_same_cell, only_language_differs, source }
 import ./contents { Contents }
 import ./fallbacks
 import ./folder { Reading }
 import ./history { Change, History }
-import ./intake { Intake, Preview, is_same_cell }
+import ./intake { Intake, Preview }
 import ./merge { Conflict, Side }
 import ./twins
 import ./worklist { Task }
@@ -237,6 +237,28 @@ pub fn App.adopt(edit self) {
 
 // A fill that fills nothing leaves nothing to save or to undo.
 pub fn App.fill(edit self) {
+  require @column < @catalog().languages.size
+
+  spec before = (old self).catalog()
+  spec language = old @column
+
+  claim twins.is_filled(before, @catalog(), language)
+
+  // Only missing messages of this language change. Each gets a text that isn't empty, and that the
+  // language already had as its own, approved for the very same wording, under a twin's key.
+  claim only_language_differs(before, @catalog(), language)
+  claim every key: Text {
+    is_same_cell(before, @catalog(), language, key) or any twin: Text {
+      twins.are_twins(before, key, twin)
+        and before.status(language, key) is :missing
+        and before.approval(language, twin) is some(approval)
+        and approval.source == before.wording(key)
+        and approval.text != ""
+        and before.own_text(language, twin) == approval.text
+        and @catalog().own_text(language, key) == approval.text
+    }
+  }
+
   if @column == source { return @warn("The source language has nothing to fill in.") }
 
   plan = twins.plan(@catalog(), @column)

@@ -278,6 +278,13 @@ pub spec fn only_language_differs(before: Catalog, after: Catalog, language: Siz
     and after.languages[language].name == before.languages[language].name
 }
 
+pub spec fn is_same_cell(before: Catalog, after: Catalog, language: Size, key: Text) -> Bool {
+  language < before.languages.size
+    and language < after.languages.size
+    and after.own_text(language, key) == before.own_text(language, key)
+    and after.approval(language, key) == before.approval(language, key)
+}
+
 spec fn only_key_differs(before: Language, after: Language, key: Str) -> Bool {
   every other: Text {
     other == key

@@ -35,6 +35,10 @@ pub fn History.apply(edit self, take change: Change) {
     succeeds and is_adopted((old self).now(), @now(), language)
   }
 
+  claim if old change is :fill(language) {
+    succeeds and twins.is_filled((old self).now(), @now(), language)
+  }
+
   claim if old change is :take_back(intake, winner) {
     succeeds and intake.value.is_applied((old self).now(), @now(), winner)
   }
@@ -59,6 +63,10 @@ pub fn History.undo(edit self) -> Change? {
 
 fn make(edit catalog: Catalog, change: Change) {
   claim if change is :adopt(language) { succeeds and is_adopted(old catalog, catalog, language) }
+  claim if change is :fill(language) {
+    succeeds and twins.is_filled(old catalog, catalog, language)
+  }
+
   claim if change is :take_back(intake, winner) {
     succeeds and intake.value.is_applied(old catalog, catalog, winner)
   }

@@ -1,5 +1,5 @@
 // Decides which of a translator's answers are taken, and takes them.
-import ./catalog { Approval, Catalog, only_language_differs, source }
+import ./catalog { Approval, Catalog, is_same_cell, only_language_differs, source }
 import ./merge { Side }
 import ./po
 import ./worklist
@@ -174,11 +174,4 @@ pub spec fn Intake.is_in(self, catalog: Catalog, key: Text) -> Bool {
     and @answers.get(key) is some(answer)
     and catalog.own_text(@language, key) == answer.text
     and catalog.approval(@language, key) == answer
-}
-
-pub spec fn is_same_cell(before: Catalog, after: Catalog, language: Size, key: Text) -> Bool {
-  language < before.languages.size
-    and language < after.languages.size
-    and after.own_text(language, key) == before.own_text(language, key)
-    and after.approval(language, key) == before.approval(language, key)
 }
