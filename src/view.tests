@@ -261,7 +261,10 @@ test "undo brings back a row that the search hides" {
 
 test "? lists the keys" {
   expect screen_after("?").contains("p choose this language's parent")
-  expect screen_after("?").contains("f fill in what's missing from messages with the same source")
+  var editor = Editor.new(size: (80, 24))
+  screen = editor.press("?")
+  expect screen.contains("f fill in what's missing from messages with the same source")
+  expect screen.contains("│ q quit") and screen.contains("the size of its worklist.")
 }
 
 type Rows = Int where 16 <= it <= 50
