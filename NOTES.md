@@ -50,8 +50,8 @@
 - Approvals are kept for a key or a file that has gone, in case it comes back. That file's worklist
   stays as it last was. A reload that takes away a language's column takes the approvals and the
   parent that I haven't saved for it too.
-- Editing or removing a text is refused at once if its file is a link, even the source's. Approving
-  it isn't.
+- Editing, filling or removing a text is refused at once if its file is a link, even the source's.
+  Approving it isn't.
 - Typing exactly the text that a cell would inherit is refused. Text that a region already has stays
   its own, even if it equals its parent's.
 - A message that's missing in a language with a parent is listed in its worklist as waiting, and is

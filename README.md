@@ -26,6 +26,7 @@ skips the unchanged words that are far from a change, and `v` shows them all.
 | Enter | edit a translation and approve it, or reword the source |
 | `a` | approve a translation as it is |
 | `A` | approve all in this language that were never approved. Start with this in a new folder |
+| `f` | fill this language's missing messages from others that have the same source |
 | `x` | remove a translation, so that the cell falls back |
 | `p` | choose this language's parent. A circular chain is refused |
 | `h`, `i` | hand this language's work out to its translator, take the answers back |
@@ -50,7 +51,7 @@ file of a language in which you've changed a text, and can put it back whole.
 
 ### Links
 A language's file may be a symbolic link to another file in the folder, as no.json to nb.json. Its
-texts can be approved, but not edited or removed. These limits remain:
+texts can be approved, but not edited, filled or removed. These limits remain:
 - A link that leads out of the folder, or to a file that has gone, stops the program from starting,
   saving or reloading.
 - The two are separate languages, each with its own approvals. A saved change to nb reaches no's
@@ -60,6 +61,17 @@ texts can be approved, but not edited or removed. These limits remain:
   change or make it an ordinary file again.
 - `.stale.json` can't be saved if it's a link.
 - A hard link isn't noticed. A save gives the language that changed a file of its own.
+
+## Filling from twins
+Two messages are *twins* if their sources are exactly the same, including case, spaces and
+punctuation. `f` gives each missing message (✗) in the selected language the text of a twin that's
+current (✓) there, and makes it current too. It covers the rows that a search hides. The fill is
+unsaved until you save, and one `u` undoes it all.
+
+An empty text isn't a translation, and is ignored. `f` leaves these missing, and counts them:
+- Messages whose twins show different texts in that column, even if one is outdated or inherited.
+- Messages whose translated twins are all outdated or inherited. Approve one first, or press `f` on
+  the parent language.
 
 ## Working with translators
 `h` writes a gettext PO file for the selected language, from the table as it stands, and saves
@@ -108,6 +120,13 @@ The table:
 - The messages picked for a worklist are exactly those that are outdated, missing or inherited from
   an outdated one. If a language is told to wait for one, a language that it falls back to is asked
   to translate or review it. Writing them out is only tested.
+
+Filling from twins, in the table:
+- A fill changes only messages that were missing, and only in the selected language.
+- A filled message is current, and has the text of one of its twins. That text isn't empty, and was
+  the language's own, approved for the same wording.
+- A missing message is filled exactly if it has such a twin, and no twin shows another translation.
+- The counts that `f` reports, and its refusal of a link, are only tested.
 
 Handing out and taking back, between the table and a PO file's entries:
 - The entries that are handed out are for exactly the messages to review or translate, each with
