@@ -104,81 +104,91 @@ changed since, and `A` leaves it alone. These limits remain:
 - Plural entries aren't supported, and a file that has one is refused.
 
 ## What's proved
+The proofs are about the *table*, which is the texts, approvals and parents that the editor holds in
+memory, and about how it's loaded, merged and saved. Reading and writing the JSON and PO formats is
+only tested.
+
 The table:
 - A translation is current exactly when that text was approved for today's source wording. Any
   rewording outdates it, and putting the wording back makes it current again.
 - Inherited text can't be approved or confirmed as a language's own. Editing, approving or removing
   a cell changes no other cell's own text or approval, and choosing a parent changes none.
-- `A` approves each of the language's texts that isn't empty and was never approved. It renews no
-  approval, and changes nothing else.
+- `A` approves each of the language's texts that isn't empty and has no approval. It renews no
+  approval, and changes nothing else. It can't tell a lost approval from one that was never given.
 - No chain of fallbacks is circular. Any language but the source may have any parent that doesn't
   make a circle.
 - The text that users are said to see is that of the nearest language in the chain that has one, or
   else the source's.
-- The mark that's made for a cell is the one for its status, and the text beside it is made from the
-  one that users see. Drawing them in the right row and column is only tested.
+- Each cell gets the right mark, beside the text that users see. Fitting that text on one line, and
+  drawing it in the right row and column, are only tested.
 - The messages picked for a worklist are exactly those that are outdated, missing or inherited from
-  an outdated one. If a language is told to wait for one, a language that it falls back to is asked
-  to translate or review it. Writing them out is only tested.
+  an outdated one. If a message is listed as waiting, a language that this one falls back to is
+  asked to translate or review it. Writing the worklists is only tested.
 
-Filling from twins, in the table:
-- A fill changes only messages that were missing, and only in the selected language.
+Filling from twins:
+- A fill changes only messages that were missing, and only in the selected language's column. That
+  saving it changes no other language's file is only tested, and a link to the filled file does get
+  the new texts.
 - A filled message is current, and has the text of one of its twins. That text isn't empty, and was
   the language's own, approved for the same wording.
 - A missing message is filled exactly if it has such a twin, and no twin shows another translation.
 - The counts that `f` reports, and its refusal of a link, are only tested.
 
-Handing out and taking back, between the table and a PO file's entries:
+Handing out and taking back:
 - The entries that are handed out are for exactly the messages to review or translate, each with
-  today's source. None of them is an answer, and an intake with no answers changes nothing.
-- An intake changes only its own language. Each cell that it changes gets the text of an entry for
-  that key that isn't empty or fuzzy, approved for that entry's wording.
-- A current translation stays as it is, unless its answer is a clash and I chose theirs. Even then
+  today's source. Taking them back untouched changes nothing.
+- Taking answers changes only that language. Each cell that changes gets the answer for its key,
+  approved for the wording that the answer was made from.
+- A current translation stays as it is, unless its answer is a clash and you chose theirs. Even then
   the cell is still current.
-- An intake never gives an inherited cell the text that it showed. If it's told that the file is a
-  link, it changes no text.
-- The list that's made for the box has exactly the answers that are late, skipped or clashes.
-- Reading and writing the PO files, the six rules, that the box shows that list, and which key
-  chooses which side are only tested.
+- An inherited cell is never given the text that it already showed. No text changes in a file that
+  was found to be a link.
+- The answers picked for the box are exactly those that are late, skipped or clashes.
+- The six rules are only tested, and so is whether an answer is taken, skipped or a clash. So are
+  drawing the box, and which key chooses which side.
 
-Loading and saving, between the table and the files' decoded contents:
+Loading and saving:
 - A table that loads has a column for each language's file, with that language's own messages,
-  approvals and parent. Which folders are refused, and how a parent follows from the record and the
-  languages' names, are only tested.
-- What's gathered for a save has the same: each language's own messages, approvals and parent, and
-  nothing that it inherits. What's remembered about a language whose file is away is kept.
-- A save writes the merge of that with the files as it has just read them, and the record last. If
-  it succeeds, it has skipped no file that differed or was to be put back.
-- Apart from the code that writes the worklists and the outbox, nothing removes a file, or replaces
-  one without checking it first. A save checks it against the bytes that it remembers for that file.
-- That each language's text goes to its own file's name, that the worklists and the hand-outs stay
-  in their folders, and that an ordinary save makes the worklists from what it saved, are only
-  tested.
+  approvals and parent. Which folders are refused, and how a parent follows from `.stale.json` and
+  the languages' names, are only tested.
+- A save takes each language's own messages, approvals and parent from the table, and nothing that
+  it inherits. What's remembered about a language whose file is away is kept.
+- A save that you ask for reads the files again, merges your changes in, and writes `.stale.json`
+  last. If it succeeds, it has skipped no file that needed writing.
+- Apart from the code that writes the worklists and the outbox, nothing removes a file, and nothing
+  replaces one unchecked. A save checks that the file still has the bytes that it remembers.
+- That each language's texts go to the right file, that the worklists and the hand-outs stay in
+  their folders, and that `s` makes the worklists from what it saved, are only tested.
 
-Merging, for every message of every language:
-- In a file that's there, a text that I didn't change stays as it is, whatever I choose. No change
-  to a text, mine or theirs, is lost unless it's listed as a conflict.
-- A language whose file has gone is never cut down. The merge has none of its texts, or else all
-  that were last known, with my changes.
-- A file that has newly gone is listed as deleted exactly if it's the record, or a language in which
-  I've changed a text. It's put back exactly if I keep mine. That the source's deletion is refused,
-  and which approvals and parents are left when a deletion is accepted, are only tested.
-- With no file deleted, the conflicts are exactly the texts, approvals and recorded parents that we
-  both changed in different ways, apart from my approval of a text that they've replaced. A
-  conflict's text and approval both go to the side that's chosen. Any other change that only one
-  side made is kept.
-- A save or a reload goes ahead only if each conflict is on the list that came with the user's
-  answer. That the box shows that list is only tested.
+Merging your changes with someone else's:
+- A change is a difference from the editor's copy of the files as it last read or saved them. All
+  the rules below rely on that copy. Keeping it up to date, and bringing the other side's changes
+  into the table, are only tested.
+- In a file that's there, a text that you didn't change stays as it is, whatever you choose. No
+  change to a text, yours or theirs, is lost unless it's listed as a conflict.
+- A language's file that was deleted never comes back with only some of its texts. It gets all that
+  were last known, with your changes, or none.
+- You're asked about a deleted file exactly if it's `.stale.json`, or a language in which you've
+  changed a text. It's put back exactly if you keep yours. That the source's deletion is refused,
+  and which approvals and parents are left when you accept a deletion, are only tested.
+- With no file deleted, the conflicts are exactly the texts, approvals and chosen parents that both
+  sides changed in different ways. It's no conflict if you only approved a text that they replaced.
+  The side that you choose gives both the text and its approval. Any other change that only one side
+  made is kept.
+- A save or a reload that you ask for goes ahead only if your answer covered every conflict. That
+  the box shows them all is only tested.
 
-When the terminal closes:
-- The list of losses has, in whole, each text that I changed and that the saved contents lack. What
-  that's given to compare, the text in the edit box, and writing `unsaved.txt` are only tested.
+When the terminal closes or a signal stops the program:
+- Comparing the table with what was saved finds every text of yours that was left out, in full.
+- The rest is only tested: that this last save runs at all, what it writes, that the right things
+  are compared, and that those texts and the one in the edit box reach `unsaved.txt`. That save may
+  not run if a signal comes while the terminal is frozen, and unsaved work is then lost. REVIEWS.md
+  has the case.
 
 ## What's only tested
-Besides what's named above: reading and writing JSON, keeping a file's other bytes, the reasons for
-refusing a file, links, which files count as languages, what's saved when the terminal closes,
-carrying on after a failed save, knowing when there's something unsaved, undo, the word differences,
-the rest of the screen, and the keys.
+Besides what's named above: keeping a file's other bytes, the reasons for refusing a file, links,
+which files count as languages, carrying on after a failed save, knowing when there's something
+unsaved, undo, the word differences, the rest of the screen, and the keys.
 
 The tests compare generated sessions with a plain model, run two editors and a translator on one
 folder, generate layouts, deletions and mishaps before a hangup, cut the power and fail the disk
