@@ -1,15 +1,13 @@
 // Types into the built program, PROGRAM, on a terminal of its own, with 20,000 messages in each of
-// 21 languages. Each step has to answer within `patience`.
+// 21 languages.
 import exec
 import io
 import json
 import net
-import settings
-import tasks
 import extra/tui
+import ./driver { press, start, wait_for_end }
 
 const message_count = 20_000
-const patience = 30s
 const a_few_seconds = 5s
 const languages: List<Text> = ["de", "es", "fr", "it", "ja", "ko", "nl", "pt", "sv", "zh"]
 
@@ -22,38 +20,6 @@ fn write_language(name: Str, every_nth: Size) {
   }
 
   io.save("app/{name}.json", json.encode(messages))
-}
-
-// Types the keys, and plays the output on `screen`, which is an emulator, until that shows `text`.
-fn press(terminal: net.Conn, edit screen: tui.Pane, keys: Str, text: Str) {
-  started = Clock.monotonic()
-  terminal.add(keys.bytes)
-  while not screen.frame(0).text().contains(text) {
-    output = tasks.limit_waits(patience, () => terminal.next()) catch _ { none }
-    _ = screen.push(output else panic("it didn't show {text}, but {screen.frame(0).text()}"))
-  }
-
-  Console.print("{(Clock.monotonic() - started).ms()} ms until {text}")
-}
-
-fn start() -> exec.Child {
-  program = settings.program("PROGRAM") else panic("PROGRAM isn't set")
-  options = exec.Start {
-    input: :terminal,
-    output: :terminal,
-    rows: 24,
-    columns: 100,
-    input_permit: exec.any_input(),
-  }
-
-  :started(child) = exec.start("{program} app", options) else panic("it didn't start")
-  child
-}
-
-// Reads to the end, since the program can't end while the terminal's buffer is full.
-fn wait_for_end(child: exec.Child, terminal: net.Conn) -> exec.StopResult {
-  while tasks.limit_waits(patience, () => terminal.next()) is not none {}
-  exec.wait_for_end(child)
 }
 
 fn edit_and_save() {
