@@ -1,0 +1,125 @@
+// Stops the built program while it's behind on its keys, or while its terminal is frozen. The
+// simulated machine in src/main.tests can show neither.
+import exec
+import io
+import json { Json }
+import net
+import tasks
+import unix { SignalKind }
+import extra/tui
+import ./driver { patience, press, start }
+
+const down = "\x1b[B"
+const right = "\x1b[C"
+const page_down = "\x1b[6~"
+
+data Approval is Json { source: Text, text: Text }
+
+data Record is Json {
+  source: Text,
+  parents: Map<Text, Text?> = Map(),
+  approvals: Map<Text, Map<Text, Approval>> = Map(),
+}
+
+type Stop = close | signal(SignalKind)
+
+fn numbered<T: Owned>(count: Size, value: fn(Int) -> T) -> Map<Text, T> {
+  var values = Map<Text, T>()
+  for number in 0..count { values["k{number}"] = value(number) }
+  values
+}
+
+fn empty_the_folder() {
+  io.remove_tree("app")
+  io.make_folders("app")
+}
+
+// It has 20,000 messages, which are outdated in each of twenty languages, so each change is slow.
+fn write_large_folder() {
+  empty_the_folder()
+  io.save("app/en.json", json.encode(numbered(20_000, n => "Message number {n}")))
+  var record = Record { source: "en" }
+  for letter in "abcdefghijklmnopqrst".chars {
+    name = "a{letter}"
+    io.save("app/{name}.json", json.encode(numbered(20_000, n => "{name} text k{n}")))
+    record.approvals[name] =
+      numbered(20_000, n => Approval { source: "Old Message number {n}", text: "{name} text k{n}" })
+  }
+
+  io.save("app/.stale.json", json.encode(record))
+}
+
+// Its rows all differ, so that a few pages fill the terminal's buffer.
+fn write_wordy_folder() {
+  empty_the_folder()
+  io.save("app/en.json", json.encode(numbered(3000, n => "Hi {n * 7919} ".repeat(5))))
+  io.save("app/de.json", `{"k0": "Hallo"}`)
+}
+
+// Starts the editor, and adds a Z to the first language's first text.
+fn start_with_unsaved_text(columns: Int, rows: Int) -> (exec.Child, net.ConnId) {
+  child = start(columns, rows)
+  terminal = Exec.stream(child, :input) else panic("it has no terminal")
+  var screen = tui.Pane.new(columns, rows, 0)
+  press(terminal, edit screen, "", "en (source)")
+  press(terminal, edit screen, right + "\rZ\r", "unsaved")
+  (child, terminal)
+}
+
+// Stops the editor half a second from now, and waits for it to end.
+fn Stop.apply(self, child: exec.Child, terminal: net.Conn, is_frozen: Bool) {
+  _ = tasks.sleep(500ms)
+  expected = match self {
+    :close => {
+      Net.close(terminal)
+      SignalKind.hup
+    }
+    :signal(signal) => {
+      if Exec.signal(child, signal, false) is not :done { panic("it can't be signaled") }
+      signal
+    }
+  }
+
+  ending = if is_frozen or self is :close {
+    tasks.limit_waits(patience, () => exec.wait_for_end(child))
+  } else {
+    driver.wait_for_end(child, terminal)
+  }
+
+  if ending != :killed(expected.number) { panic("after {self}, its ending was {ending}") }
+}
+
+fn expect_current(name: Str, text: Str) {
+  source = json.decode<Map<Text, Text>>(io.read("app/en.json"))["k0"]
+  saved = json.decode<Map<Text, Text>>(io.read("app/{name}.json"))["k0"]
+  if saved != text { panic("{text} was lost") }
+  record = json.decode<Record>(io.read("app/.stale.json"))
+  if record.approvals[name]["k0"] != (Approval { source, text }) { panic("{text} isn't current") }
+}
+
+fn stop_while_busy(stop: Stop, keys: Str) {
+  write_large_folder()
+  (child, terminal) = start_with_unsaved_text(80, 24)
+  terminal.add(keys.bytes)
+  stop.apply(child, terminal, is_frozen: false)
+  expect_current("aa", "aa text k0Z")
+}
+
+fn stop_while_frozen(stop: Stop) {
+  write_wordy_folder()
+  (child, terminal) = start_with_unsaved_text(160, 40)
+
+  // Keys that come together are drawn as one frame.
+  for _ in 0..20 {
+    terminal.add(page_down.bytes)
+    _ = tasks.sleep(20ms)
+  }
+
+  stop.apply(child, terminal, is_frozen: true)
+  expect_current("de", "HalloZ")
+}
+
+fn main() {
+  for stop in [Stop.close, :signal(:term)] { stop_while_busy(stop, (down + "a").repeat(100)) }
+  stop_while_frozen(:signal(:term))
+}
