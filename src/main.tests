@@ -128,6 +128,21 @@ test "no further signal cuts the last save short, however slow it is" with scena
   })
 }
 
+test "a signal loses nothing, at whatever point of a slow save, with more keys waiting"
+    with scenarios {
+  (signal, moment) = (each<SignalKind>(:hup, :term, :int, :quit), each(0..12))
+  with_app(() => {
+    editor = start()
+    press(editor, right + "\r!\r", "unsaved")
+    scenarios.set_disk_fault(:slow(1s))
+    editor.type_text("s" + "r".repeat(20))
+    expect editor.wait_for_exit(1300ms * moment) is none
+    editor.signal(signal)
+    expect editor.wait_for_exit(1m) == Int(signal.exit_code())
+    expect screen(start()).contains("✓ Au panier!") and read_file("app/unsaved.txt") is none
+  })
+}
+
 test "two editors that save at once keep each other's changes" with scenarios {
   with_app(() => {
     (first, second) = (start(), start())

@@ -21,7 +21,10 @@ data Record is Json {
   approvals: Map<Text, Map<Text, Approval>> = Map(),
 }
 
-type Stop = close | signal(SignalKind)
+// An impatient user sends a signal `twice`.
+type Stop = close | signal(SignalKind) | twice(SignalKind)
+
+const stops: List<Stop> = [:close, :signal(:term), :signal(:hup), :signal(:quit), :twice(:int)]
 
 fn numbered<T: Owned>(count: Size, value: fn(Int) -> T) -> Map<Text, T> {
   var values = Map<Text, T>()
@@ -66,17 +69,20 @@ fn start_with_unsaved_text(columns: Int, rows: Int) -> (exec.Child, net.ConnId) 
   (child, terminal)
 }
 
-// Stops the editor half a second from now, and waits for it to end.
+fn send(child: exec.Child, signal: SignalKind) {
+  if Exec.signal(child, signal, false) is not :done { panic("it can't be signaled") }
+}
+
+// Stops the editor half a second from now, and waits for it to end by that signal.
 fn Stop.apply(self, child: exec.Child, terminal: net.Conn, is_frozen: Bool) {
   _ = tasks.sleep(500ms)
-  expected = match self {
-    :close => {
-      Net.close(terminal)
-      SignalKind.hup
-    }
-    :signal(signal) => {
-      if Exec.signal(child, signal, false) is not :done { panic("it can't be signaled") }
-      signal
+  match self {
+    :close => Net.close(terminal)
+    :signal(signal) => send(child, signal)
+    :twice(signal) => {
+      send(child, signal)
+      _ = tasks.sleep(250ms)
+      send(child, signal)
     }
   }
 
@@ -86,6 +92,7 @@ fn Stop.apply(self, child: exec.Child, terminal: net.Conn, is_frozen: Bool) {
     driver.wait_for_end(child, terminal)
   }
 
+  expected = if self is :signal(signal) | :twice(signal) { signal } else { SignalKind.hup }
   if ending != :killed(expected.number) { panic("after {self}, its ending was {ending}") }
 }
 
@@ -120,6 +127,11 @@ fn stop_while_frozen(stop: Stop) {
 }
 
 fn main() {
-  for stop in [Stop.close, :signal(:term)] { stop_while_busy(stop, (down + "a").repeat(100)) }
-  stop_while_frozen(:signal(:term))
+  for stop in stops {
+    stop_while_frozen(stop)
+    stop_while_busy(stop, (down + "a").repeat(100))
+  }
+
+  // Each of these would take minutes to work through.
+  for keys in ["xu", down + "\r!\r", "/zz\r"] { stop_while_busy(:signal(:term), keys.repeat(600)) }
 }
