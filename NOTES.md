@@ -18,8 +18,9 @@
 6. Saving never loses a message that I didn't change, even if someone else has just edited the files.
 7. A translator's worklist has every message that's outdated or missing in their language.
 8. A save never cuts a file down to just the messages that I changed.
-9. When the terminal closes, each unsaved text reaches its language's file or unsaved.txt, if the
-   folder can be written.
+9. When the terminal closes, or at SIGHUP, SIGINT, SIGTERM or SIGQUIT, each unsaved text reaches its
+   language's file or unsaved.txt, if the folder can be written. That holds however busy the editor
+   is, and whether or not the terminal still takes output.
 10. A save changes no byte of a message that nobody changed.
 11. An answer is only ever approved for the wording that it was made from. It's another matter if I
     then approve that text myself.
@@ -78,8 +79,8 @@
   outdated, but never wrongly current. If a write fails and the folder then can't be read, whatever
   did reach that one file is later taken for someone else's change.
 - Undo goes back past a save, but not past a save or a reload that took in someone else's changes.
-- `q` and Ctrl-C ask before dropping unsaved changes. If the terminal closes or a signal stops the
-  program, they're saved, except for any that conflict with the files, deletions included. The same
+- `q` and Ctrl-C ask before dropping unsaved changes. If the terminal closes or a signal in rule 9
+  comes, they're saved, except for any that conflict with the files, deletions included. The same
   goes for a parent that would now be circular or has no file, and for what belongs in a file that's
   damaged or can't be written. Such a file is left as it is, and standard error lists what wasn't
   saved. The worklists then follow the files, and not what was dropped. A further hangup, SIGINT,

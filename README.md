@@ -49,6 +49,17 @@ The files may be edited while the editor is open. Saving and reloading merge tho
 yours, and ask if both changed the same message. They also ask if .stale.json was deleted, or the
 file of a language in which you've changed a text, and can put it back whole.
 
+### Stopping
+Closing the terminal, SIGHUP, SIGINT, SIGTERM and SIGQUIT each save your work before the program
+ends, even if it's busy or the terminal has frozen. These limits remain:
+- The key in hand is finished first, unless it's waiting for the disk. Keys behind it are dropped,
+  along with any text that they would have typed.
+- Any other signal that ends the program, such as SIGKILL or SIGUSR1, saves nothing.
+- A frozen terminal gets 5 s after the save. The program then ends without putting the screen back
+  or reporting there. So if `unsaved.txt` couldn't be written either, its lines aren't shown.
+- If the terminal freezes just as Ctrl-Z suspends the program, or is frozen when it's resumed, the
+  save waits until the terminal takes output again or is closed.
+
 ### Links
 A language's file may be a symbolic link to another file in the folder, as no.json to nb.json. Its
 texts can be approved, but not edited, filled or removed. These limits remain:
@@ -178,12 +189,10 @@ Merging your changes with someone else's:
 - A save or a reload that you ask for goes ahead only if your answer covered every conflict. That
   the box shows them all is only tested.
 
-When the terminal closes or a signal stops the program:
+When the terminal closes or one of the four signals stops the program:
 - Comparing the table with what was saved finds every text of yours that was left out, in full.
 - The rest is only tested: that this last save runs at all, what it writes, that the right things
-  are compared, and that those texts and the one in the edit box reach `unsaved.txt`. That save may
-  not run if a signal comes while the terminal is frozen, and unsaved work is then lost. REVIEWS.md
-  has the case.
+  are compared, and that those texts and the one in the edit box reach `unsaved.txt`.
 
 ## What's only tested
 Besides what's named above: keeping a file's other bytes, the reasons for refusing a file, links,
@@ -193,8 +202,9 @@ unsaved, undo, the word differences, the rest of the screen, and the keys.
 The tests compare generated sessions with a plain model, run two editors and a translator on one
 folder, generate layouts, deletions and mishaps before a hangup, cut the power and fail the disk
 during a save, save from two editors at once, send signals during the last save, and run the built
-program on 20,000 messages in 21 languages. They also try each kind of answer on every state of a
-cell and its parent, and send every character through a PO file and back.
+program on 20,000 messages in 21 languages. They stop it in each way while it's busy, and while its
+terminal is frozen. They also try each kind of answer on every state of a cell and its parent, and
+send every character through a PO file and back.
 
 Indexes and lookups that aren't proved are checked at run time, and if one fails, that key press is
 undone. A program that ignores the editor's lock can still lose a write that it makes in the instant

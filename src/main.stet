@@ -7,6 +7,7 @@ import io
 import screen_io { ScreenIo }
 import sockets
 import system
+import tasks
 import terminal
 import unix { SignalKind }
 import extra/term_ui as ui
@@ -14,6 +15,7 @@ import ./app { App }
 import ./contents { Problem }
 import ./folder as storage { unsaved_name }
 import ./grid
+import ./output { Backlog }
 import ./rescue
 import ./view
 
@@ -36,19 +38,39 @@ data Options {
 
 Options is cli.Cli { folder as "FOLDER", source as "--source LANGUAGE" }
 
-// How long the view has to end after a signal such as SIGTERM.
+// How long the terminal has to take the last of its output after a signal such as SIGTERM.
 const time_to_stop = 5s
 
-// Takes over the terminal, runs the view until it ends, and then puts the terminal back. It also
-// returns the signal that stopped the view, if one did.
+// Takes over the terminal, and runs the view until it ends. It also returns the signal that stopped
+// the view, if one did. The output that puts the screen back is left in the backlog.
 fn run_on_screen(edit app: App, folder: Path) -> (ui.Ending, SignalKind?) {
-  terminal.full_screen(time_to_stop, screen => with ScreenIo = screen.io() {
-    ui.run(
-      edit app,
-      ui.Options { theme: grid.theme },
-      (edit draft, edit provider) => with ui.View = edit provider { view.show(edit draft, folder) },
-    )
-  })
+  var interrupt: SignalKind? = none
+
+  // Any limit on the time to stop could end the program before its last save.
+  (ending, received) = with Stdout = output.NonBlocking {} {
+    terminal.full_screen(forever, screen => {
+      with ScreenIo = screen.io(), ScreenIo = output.Suspendable {} {
+        until_interrupt(edit interrupt, () => run_view(edit app, folder))
+      }
+    })
+  }
+
+  (ending, received else interrupt)
+}
+
+// SIGINT is kept from `full_screen`, where it would kill the program if it followed another signal.
+fn until_interrupt(edit received: SignalKind?, work: fn() -> ui.Ending) -> ui.Ending {
+  sockets.ignore_signals([:int], () => sockets.receive_signals([:int], signals => {
+    tasks.cancel_when_with(edit received, work, (edit signal) => signal = signals.next())
+  }))
+}
+
+fn run_view(edit app: App, folder: Path) -> ui.Ending {
+  ui.run(
+    edit app,
+    ui.Options { theme: grid.theme },
+    (edit draft, edit provider) => with ui.View = edit provider { view.show(edit draft, folder) },
+  )
 }
 
 fn open(folder: Path, source: Str?) -> App {
@@ -73,25 +95,34 @@ fn main() -> u8 {
     }
   }
 
-  (ending, received) = run_on_screen(edit app, folder) catch e {
-    save_unasked(app, folder)
-    return io.report(1, "stale: can't use the terminal: {e}")
+  with Backlog = output.Buffer.new() {
+    (ending, received) = run_on_screen(edit app, folder) catch e {
+      leave_screen(save_unasked(app, folder), time_to_stop)
+      return io.report(1, "stale: can't use the terminal: {e}")
+    }
+
+    report = if ending is :quit { List<Text>() } else { save_unasked(app, folder) }
+    leave_screen(report, if received is none { forever } else { time_to_stop })
+
+    // If a signal stopped the program, it exits by that signal once main has returned.
+    if received is some(signal) { Signals.exit_with_signal(signal) }
+    if ending is :quit { 0 } else { 130 }  // 130 is how a shell reports Ctrl-C.
   }
-
-  if ending is not :quit { save_unasked(app, folder) }
-
-  // If a signal stopped the program, it exits by that signal once main has returned.
-  if received is some(signal) { Signals.exit_with_signal(signal) }
-  if ending is :quit { 0 } else { 130 }  // 130 is how a shell reports Ctrl-C.
 }
 
-fn save_unasked(app: App, folder: Path) {
-  if app.is_saved() and app.key_being_changed() is none { return }
+// Returns what the user is to be told.
+fn save_unasked(app: App, folder: Path) -> List<Text> {
+  if app.is_saved() and app.key_being_changed() is none { return [] }
 
   // One signal is often followed by another, as when a session is ended and its terminal closes.
   losses = sockets.ignore_signals([:term, :int, :hup, :quit], () => rescue.run(app, folder))
-  for loss in losses { io.print_error("stale: Can't save {loss}") }
-  io.print_error(
-    if losses.is_empty() { "stale: Saved your changes." } else { "stale: Saved any other changes." }
-  )
+  if losses.is_empty() { return ["Saved your changes."] }
+  losses.map(loss => "Can't save {loss}") + ["Saved any other changes."]
+}
+
+// A report to a frozen terminal would keep the program from ending.
+fn leave_screen(report: [Text], patience: Duration) {
+  is_frozen = not tasks.limit_waits(patience, output.send_backlog)
+  if is_frozen and Terminal.is_terminal(:error) { return }
+  for line in report { io.print_error("stale: {line}") }
 }

@@ -1,4 +1,5 @@
 // What the screen shows, and what each key does.
+import tasks
 import extra/term_ui as ui
 import extra/tui { Event, Style }
 import ./app { App }
@@ -14,6 +15,10 @@ const details_height = ui.Length.percent(35)
 // This runs again after every key, so the state changes only inside a handler.
 pub fn show(edit app: App, folder: Path) {
   ui.intercept_keys(event => intercept(edit app, event))
+
+  // Nothing more is drawn after a signal, so the keys that are dropped then take no time.
+  if tasks.is_canceled() { return }
+
   ui.row(() => {
     grid.legend()
     if not app.is_saved() { ui.label("● unsaved", style: Style { bold: true }) }
@@ -53,6 +58,9 @@ pub fn show(edit app: App, folder: Path) {
 
 // Sees each key first, even in a dialog, and returns whether it took it.
 fn intercept(edit app: App, event: Event) -> Bool {
+  // A signal is only noticed at a wait. The keys that are waiting then would hold up the last save.
+  if not tasks.yield_now() { return true }
+
   // A notice stays until the next key.
   app.notice = none
 

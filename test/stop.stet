@@ -21,10 +21,17 @@ data Record is Json {
   approvals: Map<Text, Map<Text, Approval>> = Map(),
 }
 
-// An impatient user sends a signal `twice`.
-type Stop = close | signal(SignalKind) | twice(SignalKind)
+// An impatient user sends SIGINT twice, and a service manager follows SIGTERM with SIGCONT.
+type Stop = close | signal(SignalKind) | signals(first: SignalKind, second: SignalKind)
 
-const stops: List<Stop> = [:close, :signal(:term), :signal(:hup), :signal(:quit), :twice(:int)]
+const stops: List<Stop> = [
+  :close,
+  :signal(:term),
+  :signal(:hup),
+  :signal(:quit),
+  :signals(:int, :int),
+  :signals(:term, :cont),
+]
 
 fn numbered<T: Owned>(count: Size, value: fn(Int) -> T) -> Map<Text, T> {
   var values = Map<Text, T>()
@@ -79,10 +86,12 @@ fn Stop.apply(self, child: exec.Child, terminal: net.Conn, is_frozen: Bool) {
   match self {
     :close => Net.close(terminal)
     :signal(signal) => send(child, signal)
-    :twice(signal) => {
-      send(child, signal)
-      _ = tasks.sleep(250ms)
-      send(child, signal)
+    :signals(first, second) => {
+      send(child, first)
+
+      // A SIGINT that's repeated any sooner doesn't count.
+      if second is :int { _ = tasks.sleep(250ms) }
+      send(child, second)
     }
   }
 
@@ -92,7 +101,7 @@ fn Stop.apply(self, child: exec.Child, terminal: net.Conn, is_frozen: Bool) {
     driver.wait_for_end(child, terminal)
   }
 
-  expected = if self is :signal(signal) | :twice(signal) { signal } else { SignalKind.hup }
+  expected = if self is :signal(signal) | :signals(signal, _) { signal } else { SignalKind.hup }
   if ending != :killed(expected.number) { panic("after {self}, its ending was {ending}") }
 }
 
