@@ -896,3 +896,49 @@ test "two editors that fill and save at once have no conflict" with scenarios {
     expect screen(start()).count("✓ Annuler") == 3
   })
 }
+
+// Each file is given by its name in the folder.
+fn with_files(files: [(Str, Str)], scene: fn()) {
+  scenarios.run(main, autostart: false, () => {
+    for (name, text) in files { write_file("app/{name}", text) }
+    scene()
+  })
+}
+
+test "x is refused if the source's file or a parent's is a link to this one" with scenarios {
+  (link, target, column) = each(("en", "en-US", 1), ("pt", "pt-BR", 2))
+  messages = `{"a": "A", "b": "B"}`
+  with_files([("{target}.json", messages)], () => {
+    if link != "en" { write_file("app/en.json", messages) }
+    file_details.make_symlink_below(io.Folder.open_to_edit("app"), "{link}.json", "{target}.json")
+    editor = start()
+    press(editor, right.repeat(column) + "x", "{link}.json is a link")
+    expect not screen(editor).contains("unsaved")
+    press(editor, "s", "Saved")
+    expect saved(target) == ["A", "B"]
+  })
+}
+
+test "one save takes a removal to a link's column and its worklist" with scenarios {
+  with_files([("en.json", `{"k": "Hi"}`), ("nb.json", `{"k": "Hei"}`)], () => {
+    file_details.make_symlink("nb.json", "app/no.json")
+    make_current(["nb", "no"])
+    editor = start()
+    press(editor, right + "xs", "Saved the files and the worklists.")
+    expect row(editor, "k") == "Hi ✗ Hi ✗ Hi" and not screen(editor).contains("unsaved")
+    for name in ["nb", "no"] {
+      expect read_text("app/worklists/{name}.txt").contains("To translate (1)")
+    }
+  })
+}
+
+test "one save takes a new text to a source that's a link" with scenarios {
+  with_files([("en-US.json", `{"k": "Hi"}`), ("fr.json", `{"k": "Salut"}`)], () => {
+    file_details.make_symlink("en-US.json", "app/en.json")
+    make_current(["fr"])
+    editor = start()
+    press(editor, right + "\r" + clear_line + "Hello\rs", "Saved")
+    expect row(editor, "k") == "Hello ! Hello ! Salut"
+    expect read_text("app/worklists/fr.txt").contains("To review (1)")
+  })
+}
