@@ -11,7 +11,9 @@ import ./folder as files { Reading }
 import ./intake { Intake }
 import ./merge { Conflict }
 import ./po
+import ./rescue
 import ./samples { fr, fr_ca, shop, shop_contents }
+import ./worklist
 
 with Fs, Disk, FileInfo, FileControl = FakeDisk.new()
 
@@ -351,12 +353,22 @@ table Command | keys: Str {
 fn open_saved_shop() -> Editor {
   Fs.write_file("app/en.json", `{}`)
   files.load("app", none).write("app", shop_contents())
+  open_folder()
+}
+
+fn open_folder() -> Editor {
   Editor { app: App.new(files.load("app", none)), session: ui.Session.new((100, 24), grid.theme) }
 }
 
 fn turn_into_link(name: Str) {
   io.rename("app/{name}.json", "app/shared.txt")
   file_details.make_symlink("shared.txt", "app/{name}.json")
+}
+
+fn Editor.run(edit self, column: Column, row: Row, command: Command) {
+  _ = @press(left.repeat(3) + up.repeat(2) + right.repeat(column) + down.repeat(row))
+  _ = @press(command.keys)
+  if @app.dialog is not none { _ = @press(escape) }
 }
 
 test "whichever file is a link, whatever the editor lets me do can be saved" (
@@ -367,11 +379,7 @@ test "whichever file is a link, whatever the editor lets me do can be saved" (
   turn_into_link(shop().name(linked))
   for language in shop().languages { send_back(language.name, mixed_answers) }
   before = io.read("app/shared.txt")
-  for (column, row, command) in steps.first_items(10) {
-    _ = editor.press(left.repeat(3) + up.repeat(2) + right.repeat(column) + down.repeat(row))
-    _ = editor.press(command.keys)
-    if editor.app.dialog is not none { _ = editor.press(escape) }
-  }
+  for (column, row, command) in steps.first_items(10) { editor.run(column, row, command) }
 
   expect editor.press("s").contains("Saved") and io.read("app/shared.txt") == before
   expect files.load("app", none).contents.to_catalog() == editor.app.catalog()
@@ -384,6 +392,108 @@ test "if a file becomes a link after I've changed it, a save says so, and I can 
   Fs.write_file("app/shared.txt", `{"quit": "Ende"}`)
   expect editor.press("s").contains("de.json is now a link")
   expect editor.press("us").contains("Saved") and io.read_text("app/fr.json").contains("Au panier!")
+}
+
+// Makes one language's file a link to another's, by way of a link that's no language's.
+fn link_language(link: Column, target: Column) {
+  (folder, name) = (io.Folder.open_to_edit("app"), copy shop().name(link))
+  io.remove("app/{name}.json")
+  file_details.make_symlink_below(folder, "{name}.txt", "./{shop().name(target)}.json")
+  file_details.make_symlink_below(folder, "{name}.json", "{name}.txt")
+}
+
+fn saved_table() -> catalog.Catalog { files.load("app", none).contents.to_catalog() }
+
+fn expect_whole_source_and_true_worklists() {
+  saved = saved_table()
+  expect shop().keys().all(key => saved.has(key))
+  for language in 1..saved.languages.size {
+    expect io.read_text("app/worklists/{saved.name(language)}.txt")
+      == worklist.text(saved, language)
+  }
+}
+
+// Gives every file every message, so that the source can be a link to any of them.
+fn save_full_shop() {
+  var full = shop_contents()
+  for name, edit messages in full.messages {
+    for key in shop().keys() { _ = messages.get_or_insert(key, "{key} in {name}") }
+  }
+
+  Fs.write_file("app/en.json", `{}`)
+  files.load("app", none).write("app", full)
+}
+
+test "whichever language links to which, a save keeps the source whole and shows the files" (
+  link: Column,
+  target: Column,
+  steps: List<(Column?, Row, Command, Bool)>,
+) {
+  save_full_shop()
+  if link != target { link_language(link, target) }
+  var editor = open_folder()
+  for (column, row, command, saves) in steps.first_items(6) + [(none, 0, :remove, true)] {
+    editor.run(column else target, row, command)
+    if not saves { continue }
+    expect editor.press("s").contains("Saved the files and the worklists.")
+    expect editor.app.catalog() == saved_table() and editor.app.is_saved()
+    expect_whole_source_and_true_worklists()
+  }
+}
+
+test "x is refused exactly if what the cell would fall back to is a link to its file" {
+  (link, target) = (each(0..4), each(1..4))
+  if link == target { return }
+  save_full_shop()
+  link_language(link, target)
+
+  // This makes the chain fr-CA → fr → de, so a language falls back on every column to its left.
+  var editor = open_folder()
+  _ = editor.press(right + right + "p" + down + down + "\r" + left + left + right.repeat(target))
+  is_refused = editor.press("x").contains("{shop().name(link)}.json is a link")
+  expect is_refused == (link < target)
+  expect is_refused == (editor.app.catalog().own_text(target, "cart") is not none)
+}
+
+test "no save removes a source's message through a link that was made after x" {
+  save_full_shop()
+  var editor = open_folder()
+  _ = editor.press(right + right + "\r!\r" + down + "x")
+  link_language(0, fr)
+  if each(false, true) {
+    expect editor.press("s").contains("en.json is now a link to fr.json")
+    expect editor.press("us").contains("Saved")
+  } else {
+    expect rescue.run(editor.app, "app") == ["the removals in fr: the source is a link to its file"]
+    expect io.read_text("app/unsaved.txt").lines()
+      == [`The removal of "hello" in fr (the source is a link to its file)`]
+  }
+
+  expect saved_table().own_text(fr, "cart") == "Au panier!"
+  expect saved_table().approval(fr, "hello") == shop().approval(fr, "hello")
+  expect_whole_source_and_true_worklists()
+}
+
+test "undo goes back past a save that changed no link's column" {
+  save_full_shop()
+  link_language(1, fr_ca)
+  var editor = open_folder()
+  expect editor.press(right + right + "xsu").contains("Undid a change to cart in fr.")
+}
+
+test "whichever call fails as I save a link's target, the next save shows the files" {
+  save_full_shop()
+  link_language(1, fr)
+  var editor = open_folder()
+  _ = editor.press(right + right + "x")
+  Fs.failing_calls = [each(0..200)]
+  _ = editor.press("s")
+  Fs.failing_calls = []
+  expect not editor.app.is_saved() or editor.app.catalog() == saved_table()
+
+  expect editor.press("s").contains("Saved") and editor.app.catalog() == saved_table()
+  expect saved_table().own_text(1, "cart") is none
+  expect_whole_source_and_true_worklists()
 }
 
 test "h hands out the table as it stands, and replaces the last file" {
