@@ -27,6 +27,7 @@
 12. Taking answers never replaces a current translation, unless it was listed as a clash and I chose
     theirs.
 13. Taking back a file that the translator hasn't touched changes nothing.
+14. After a save, each column and each worklist matches the files, links included.
 
 ## Other rules
 - Each language is one flat JSON object of strings.
@@ -53,6 +54,8 @@
   parent that I haven't saved for it too.
 - Editing, filling or removing a text is refused at once if its file is a link, even the source's.
   Approving it isn't.
+- If the source becomes a link to a file from which I've removed a text, the last save drops those
+  removals (rule 6), and saves my other changes to that file.
 - Typing exactly the text that a cell would inherit is refused. Text that a region already has stays
   its own, even if it equals its parent's.
 - A message that's missing in a language with a parent is listed in its worklist as waiting, and is
@@ -79,6 +82,7 @@
   outdated, but never wrongly current. If a write fails and the folder then can't be read, whatever
   did reach that one file is later taken for someone else's change.
 - Undo goes back past a save, but not past a save or a reload that took in someone else's changes.
+  Nor does it go past a save that changed a link's column.
 - `q` and Ctrl-C ask before dropping unsaved changes. If the terminal closes or a signal in rule 9
   comes, they're saved, except for any that conflict with the files, deletions included. The same
   goes for a parent that would now be circular or has no file, and for what belongs in a file that's

@@ -62,14 +62,17 @@ ends, even if it's busy or the terminal has frozen. These limits remain:
 
 ### Links
 A language's file may be a symbolic link to another file in the folder, as no.json to nb.json. Its
-texts can be approved, but not edited, filled or removed. These limits remain:
+texts can be approved, but not edited, filled or removed. A change to nb reaches no's column and
+worklist when you save it, and the same goes for a source that's a link. `x` is refused in a language
+if the source's file, or that of a language that it falls back to, is a link to its own. These limits
+remain:
 - A link that leads out of the folder, or to a file that has gone, stops the program from starting,
   saving or reloading.
-- The two are separate languages, each with its own approvals. A saved change to nb reaches no's
-  column at the next save or reload, as a change that was made elsewhere, and no's worklist at the
-  next save.
+- The two are separate languages, each with its own approvals. Undo stops at a save that changed a
+  link's column.
 - If a file becomes a link after you've changed a text in it, saving is refused until you undo that
-  change or make it an ordinary file again.
+  change or make it an ordinary file again. So it is if the source becomes a link to a file from
+  which you've removed a text. For a parent, only the links and parents at the time of `x` count.
 - `.stale.json` can't be saved if it's a link.
 - A hard link isn't noticed. A save gives the language that changed a file of its own.
 

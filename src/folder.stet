@@ -274,6 +274,33 @@ pub fn is_link(folder: Path, name: Str) -> Bool fails io.Error {
   file_details.metadata("{folder}/{name}.json", follow: false)?.kind is some(:link)
 }
 
+// Whether one language's file leads to another's, through however many links.
+pub fn links_to(folder: Path, link: Str, target: Str) -> Bool fails io.Error {
+  is_link(folder, link)
+    and file_details.resolve_inside_text(folder, "{link}.json", :follow) == "{target}.json"
+}
+
+// Whether writing these messages to a language's file would remove one from the source.
+pub fn Reading.would_cut_source(self, folder: Path, name: Str, messages: Messages) -> Bool
+    fails io.Error {
+  @contents.messages.get(name) is some(on_disk)
+    and on_disk.any((key, _) => not messages.has(key))
+    and links_to(folder, @contents.record.source, name)
+}
+
+// A write also changes each link to its file. This reads them all again, or none if it fails, and
+// returns whether any had changed.
+pub fn Reading.reread_links(edit self, folder: Path) -> Bool fails Problem | io.Error {
+  var links = Reading.empty(@contents.record.source)
+  for name, _ in @contents.messages {
+    if is_link(folder, name) { links.read_language(folder, name) }
+  }
+
+  has_changed = links.contents.messages.any((name, now) => @contents.messages.get(name) != now)
+  for name, _ in links.contents.messages { @catch_up(links, :language(name)) }
+  has_changed
+}
+
 pub fn write_worklists(folder: Path, saved: Catalog) fails io.Error {
   io.make_folders("{folder}/worklists")
   for language in 1..saved.languages.size {

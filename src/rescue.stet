@@ -3,6 +3,7 @@
 // adds the rest to unsaved.txt.
 import io
 import ./app { App }
+import ./catalog { Language }
 import ./contents { Contents, File }
 import ./deletions
 import ./folder as files { Reading, unsaved_name }
@@ -10,12 +11,15 @@ import ./losses { Loss }
 import ./merge { Conflict }
 
 const lock_wait = 5s
+const source_is_link = "the source is a link to its file"
 
-// What stood in the way of the save. `failures` has the reason for each write that failed.
+// What stood in the way of the save. `failures` has the reason for each write that failed, and
+// `source_target` is the language whose removals would have been the source's too.
 type Obstacles {
   conflicts: Set<Conflict>,
   failures: Map<File, Text> = Map(),
   unsound_parents: List<Text> = [],
+  source_target: Text? = none,
 }
 
 // Returns a short report, with a line about each thing that wasn't saved.
@@ -55,8 +59,14 @@ fn write_what_it_can(
   edit obstacles: Obstacles,
 ) {
   for name in saved.messages.keys() {
-    reason = files.failure_of(() => reading.write_language(folder, name, saved.messages[name]))
-      else continue
+    reason = files.failure_of(() => {
+      if reading.would_cut_source(folder, name, saved.messages[name]) {
+        obstacles.source_target = name
+        saved.set_cells(without_removals(saved.language(name), reading.contents.language(name)))
+      }
+
+      reading.write_language(folder, name, saved.messages[name])
+    }) else continue
 
     obstacles.failures[:language(name)] = reason
     saved.set_cells(merge.without_my_texts(saved.language(name), reading.contents.language(name)))
@@ -67,6 +77,16 @@ fn write_what_it_can(
   if files.failure_of(() => reading.write_record(folder, saved.record)) is some(reason) {
     obstacles.failures[:record] = reason
   }
+}
+
+fn without_removals(take merged: Language, on_disk: Language) -> Language {
+  for key, text in on_disk.messages {
+    if merged.messages.has(key) { continue }
+    merged.messages[key] = text
+    if on_disk.approvals.get(key) is some(approval) { merged.approvals[key] = approval }
+  }
+
+  merged
 }
 
 // Adds the lines to unsaved.txt, with any text from the edit box, and returns what's to be
@@ -94,6 +114,7 @@ fn Obstacles.reason_for(self, loss: Loss) -> Text? {
     :text(language, key, _) | :removal(language, key) => {
       if @was_deleted(language) { return "{language}.json was deleted" }
       if @conflicts.has(:message(language, key)) { return changed }
+      if loss is :removal(_, _) and @source_target == language { return source_is_link }
       @failures.get(:language(language)) else changed
     }
     :approval(language, key) => {
@@ -122,8 +143,12 @@ fn Obstacles.report(self) -> List<Text> {
     :record => "the approvals and parents: {reason}"
   })
 
+  var removals = List<Text>()
+  if @source_target is some(name) { removals.push("the removals in {name}: {source_is_link}") }
+
   conflicts
     + failures
+    + removals
     + @unsound_parents.map(name => "the parent of {name}, which would be circular or has no file")
 }
 

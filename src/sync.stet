@@ -39,10 +39,12 @@ fn attempt(edit app: App, folder: Path, goal: Goal, decision: Decision) -> Bool 
       and decision.listed.has_all(merged.conflicts)
   }
 
-  // Nor does the table give up a change of mine for a conflict that wasn't listed.
-  claim before App.start_again(_, _, shown) {
+  // Nor does the table give up a change of mine for a conflict that wasn't listed. It becomes the
+  // merge, or once that's written, the files.
+  claim before App.start_again(_, on_disk, shown) {
     last deletions.merge_files returned merged
-      and identical(shown, merged.contents)
+      and (identical(shown, merged.contents)
+        or (files.Reading.write returned _ and identical(shown, on_disk.contents)))
       and decision.listed.has_all(merged.conflicts)
   }
 
@@ -65,7 +67,7 @@ fn attempt(edit app: App, folder: Path, goal: Goal, decision: Decision) -> Bool 
     fail Problem { message: "{source}.json is the source, so its deletion can't be accepted" }
   }
 
-  if goal is not :reload { refuse_links(folder, reading.contents, merged.contents) }
+  if goal is not :reload { refuse_links(folder, reading, merged.contents) }
 
   has_news =
     reading.contents != app.base.contents or reading.contents.rows() != app.catalog().keys()
@@ -79,6 +81,7 @@ fn attempt(edit app: App, folder: Path, goal: Goal, decision: Decision) -> Bool 
 
   {
     reading.write(folder, merged.contents)
+    if reading.reread_links(folder) { app.start_again(reading, reading.contents) }
     files.write_worklists(folder, app.catalog())
   } catch e {
     app.mark_partly_saved(written_part(folder, reading, merged.contents))
@@ -91,12 +94,17 @@ fn attempt(edit app: App, folder: Path, goal: Goal, decision: Decision) -> Bool 
   true
 }
 
-// A file can become a link after I've changed a text in it. This comes before their changes are
-// taken in, so that mine can still be undone.
-fn refuse_links(folder: Path, on_disk: Contents, wanted: Contents) {
+// A file can become a link, or the source a link to it, after I've changed its texts. This comes
+// before their changes are taken in, so that mine can still be undone.
+fn refuse_links(folder: Path, on_disk: Reading, wanted: Contents) {
   for name, messages in wanted.messages {
-    if on_disk.messages.get(name) != messages and files.is_link(folder, name) {
+    if on_disk.contents.messages.get(name) != messages and files.is_link(folder, name) {
       fail Problem { message: "{name}.json is now a link, so undo your changes to its texts" }
+    }
+
+    if on_disk.would_cut_source(folder, name, messages) {
+      link = "{wanted.record.source}.json"
+      fail Problem { message: "{link} is now a link to {name}.json, so undo your removals there" }
     }
   }
 }

@@ -3,6 +3,7 @@ import tasks
 import extra/term_ui as ui
 import extra/tui { Event, Style }
 import ./app { App }
+import ./catalog { source }
 import ./details
 import ./dialogs
 import ./exchange
@@ -90,7 +91,7 @@ fn selected_cell(edit app: App, folder: Path, key: Str) {
   }
 
   if ui.is_pressed(:char('a'), help: "approve") { app.approve(key) }
-  if ui.is_pressed(:char('x')) and may_change_texts(edit app, folder) { app.remove(key) }
+  if ui.is_pressed(:char('x')) and may_remove_texts(edit app, folder) { app.remove(key) }
   if ui.is_pressed(:char('v')) { app.dialog = :details(key) }
 }
 
@@ -104,4 +105,17 @@ fn may_change_texts(edit app: App, folder: Path) -> Bool {
   }
 
   not is_link
+}
+
+// The text would also go from each link to this file, so the cell mustn't fall back on one.
+fn may_remove_texts(edit app: App, folder: Path) -> Bool {
+  if not may_change_texts(edit app, folder) { return false }
+
+  name = copy app.catalog().name(app.column)
+  fallbacks = app.catalog().names([source] + app.catalog().fallbacks.chains[app.column][1..])
+  link = fallbacks.first_where(other => files.links_to(folder, other, name) catch _ { false })
+    else return true
+
+  app.warn("{link}.json is a link to {name}.json, so the text would be removed there too.")
+  false
 }
