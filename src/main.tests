@@ -942,3 +942,58 @@ test "one save takes a new text to a source that's a link" with scenarios {
     expect read_text("app/worklists/fr.txt").contains("To review (1)")
   })
 }
+
+fn answer_in_french(wording: Str, text: Str) {
+  write_file("app/inbox/fr.po", "msgctxt \"k\"\nmsgid \"{wording}\"\nmsgstr \"{text}\"\n")
+}
+
+fn approve_in_french(source: Str, text: Str) {
+  var record = contents.Record { source: "en" }
+  record.approvals["fr"] = Map.of_pairs([("k", Approval { source, text })])
+  write_file("app/.stale.json", json.encode(record))
+}
+
+test "taking an inbox again asks before it undoes a correction that was made outside"
+    with scenarios {
+  (key, cell) = each(("m", "! Salut"), ("t", "✓ Slaut"))
+  with_files([("en.json", `{"k": "Hi"}`), ("fr.json", `{}`)], () => {
+    answer_in_french("Hi", "Slaut")
+    editor = start()
+    press(editor, right + "iys", "Saved")
+    write_file("app/fr.json", `{"k": "Salut"}`)
+    press(editor, "ri", "0 to take, 1 clash")
+    expect shows_all(editor, ["Mine       Salut", "Theirs     Slaut"])
+    press(editor, key, "Took")
+    expect row(editor, "k") == "Hi {cell}"
+  })
+}
+
+fn with_days(scene: fn()) {
+  with_files([("en.json", `{"k": "60 days"}`), ("fr.json", `{"k": "30 jours"}`)], () => {
+    approve_in_french("30 days", "30 jours")
+    scene()
+  })
+}
+
+test "a late answer clashes with an outdated text, and the winner keeps its wording"
+    with scenarios {
+  (key, days) = each(("m", 30), ("t", 14))
+  with_days(() => {
+    answer_in_french("14 days", "14 jours")
+    editor = start()
+    press(editor, right + "i", "k: late, clash")
+    expect shows_all(editor, ["Mine       30 jours", "Theirs     14 jours"])
+    press(editor, key, "Took")
+    expect row(editor, "k") == "60 days ! {days} jours"
+    press(editor, "\x1b[D\r" + clear_line + "{days} days\r", "✓ {days} jours")
+  })
+}
+
+test "an answer for today's wording replaces an outdated text with no clash" with scenarios {
+  with_days(() => {
+    answer_in_french("60 days", "60 jours")
+    editor = start()
+    press(editor, right + "i", "1 to take, 0 clashes")
+    press(editor, "y", "✓ 60 jours")
+  })
+}
