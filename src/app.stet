@@ -296,6 +296,18 @@ pub fn App.take_back(edit self, intake: Frozen<Intake>, winner: Side) {
     }
   }
 
+  // Unless it's a clash and the user chose theirs, a text only gives way to a current one, and only
+  // if nothing in its cell had been approved for today's wording.
+  claim every key, wording in before.languages[source].messages {
+    if before.own_text(language, key) is some(text) and @catalog().own_text(language, key) != text {
+      (winner is :theirs
+          and intake.answers.has(key)
+          and intake.value.outcome(before, key) is :clash)
+        or (@catalog().status(language, key) is :current
+          and not (before.approval(language, key) is some(approval) and approval.source == wording))
+    }
+  }
+
   // No text is added to a link or changed in one, and none is copied from a parent.
   claim every key, _ in before.languages[source].messages {
     @catalog().own_text(language, key) == before.own_text(language, key)

@@ -27,7 +27,10 @@ test "the first rule that fits decides an answer" {
     (fr_ca, "cart", "Add to cart", "Au panier", :skipped(:same_as_inherited)),
     (fr, "hello", "Hello", "Salut", :clash),
     (fr, "cart", "Add to basket", "Acheter", :clash),
-    (fr, "cart", "Add to bag", "Acheter", :taken),
+    (fr, "cart", "Add to bag", "Acheter", :clash),
+    (de, "hello", "Hi", "Guten Tag", :clash),
+    (fr, "cart", "Add to bag", "Au panier", :taken),
+    (fr, "cart", "Add to cart", "Acheter", :taken),
     (fr_ca, "cart", "Add to basket", "Acheter", :taken),
     (de, "hello", "Hello", "Guten Tag", :taken),
     (de, "quit", "Quit", "Quit", :taken),
@@ -73,7 +76,9 @@ fn Row.outcome(self, is_linked: Bool) -> Outcome {
 
   if @own.text != text and @parent.text == text { return :skipped(:same_as_inherited) }
   if @own.text != text and is_linked { return :skipped(:linked) }
-  if @own.text != text and @own.is_approved_for(wording) { :clash } else { :taken }
+  has_other_text = @own.text is some(own) and own != text
+  is_for_its_wording = @own.approval is some((approved, _)) and approved == wording
+  if has_other_text and (wording != :today or is_for_its_wording) { :clash } else { :taken }
 }
 
 fn language_of(name: Str, cells: [Cell]) -> Language {
