@@ -24,8 +24,8 @@
 10. A save changes no byte of a message that nobody changed.
 11. An answer is only ever approved for the wording that it was made from. It's another matter if I
     then approve that text myself.
-12. Taking answers never replaces a current translation, unless it was listed as a clash and I chose
-    theirs.
+12. Unless it was listed as a clash and I chose theirs, a late answer replaces no text, and no answer
+    replaces one whose cell has an approval for the answer's wording, even if it's been changed since.
 13. Taking back a file that the translator hasn't touched changes nothing.
 14. After a save, each column and each worklist matches the files, links included.
 

@@ -101,17 +101,18 @@ today's source. The first rule that fits decides each answer:
 3. It's late, and the cell is current or inherits a text that isn't outdated: it's skipped.
 4. It would change the language's own text to the one that the cell would inherit, or add or change
    a text in a linked file: it's skipped.
-5. The language has a different text, approved for that wording: it's a *clash*.
+5. The language has a different text of its own, and either the answer is late, or the cell's
+   approval is for the answer's wording, even if its text has been changed since: it's a *clash*.
 6. Otherwise it's taken.
 
 A box first counts the answers, and lists those that are late, skipped or clashes. `y` goes ahead.
-If there are clashes, `m` goes ahead and keeps your texts, and `t` takes theirs too. Escape changes
-nothing. The intake is unsaved until you save, and one `u` undoes it all.
+If there are clashes, it shows both texts of each, `m` goes ahead and keeps yours, and `t` takes
+theirs too. Escape changes nothing. The intake is unsaved until you save, and one `u` undoes it all.
 
 A taken answer is approved for its `msgid`. So a late one is outdated and shows the words that have
 changed since, and `A` leaves it alone. These limits remain:
-- Nothing remembers what was handed out, so under rule 6 a late answer may replace newer work that's
-  also outdated.
+- Nothing remembers what was handed out. So under rule 6, an answer that isn't late replaces a text
+  that was changed outside meanwhile, if the cell has no approval for today's wording.
 - Only `.stale.json` knows an answer's wording. If its approval is lost, as when a save is cut short
   before that file, the text may count as never approved, and `A` would then approve it for today's
   source. Take the file back again first.
@@ -155,6 +156,8 @@ Handing out and taking back:
   approved for the wording that the answer was made from.
 - A current translation stays as it is, unless its answer is a clash and you chose theirs. Even then
   the cell is still current.
+- Apart from such a clash, a text is only replaced by an answer for today's wording, and never if
+  the cell's approval was already for that wording.
 - An inherited cell is never given the text that it already showed. No text changes in a file that
   was found to be a link.
 - The answers picked for the box are exactly those that are late, skipped or clashes.

@@ -63,19 +63,20 @@ pub fn Intake.outcome(self, catalog: Catalog, key: Str) -> Outcome {
   if not catalog.has(key) { return :skipped(:no_such_key) }
 
   answer = @answers[key]
-  has_same_text = catalog.own_text(@language, key) == answer.text
-  has_approved_text = catalog.approval(@language, key) is some(approval)
-    and approval.source == answer.source
-    and catalog.own_text(@language, key) == approval.text
+  (text, approval) = (catalog.own_text(@language, key), catalog.approval(@language, key))
+  has_same_text = text == answer.text
 
-  if has_approved_text and has_same_text { return :unchanged }
+  if has_same_text and approval == answer { return :unchanged }
   if @is_late(catalog, key) and is_up_to_date(catalog, @language, key) {
     return :skipped(:superseded)
   }
 
   if catalog.would_copy(@language, key, answer.text) { return :skipped(:same_as_inherited) }
   if @is_linked and not has_same_text { return :skipped(:linked) }
-  if has_approved_text { :clash } else { :taken }
+  if has_same_text or text is none { return :taken }
+
+  // In either case, the language's text may be newer than the answer.
+  if @is_late(catalog, key) or approval?.source == answer.source { :clash } else { :taken }
 }
 
 fn is_up_to_date(catalog: Catalog, language: Size, key: Str) -> Bool {

@@ -632,7 +632,7 @@ test "f says that a twin is outdated, and fills from it once it's approved" {
 
 test "f doesn't make a late answer current under another key" {
   send_back("de", [("hello", "Goodbye", "Tschüss")])
-  screen = screen_after(make_twins + right + "iyf")
+  screen = screen_after(make_twins + right + "itf")
   expect screen.contains("hello Hello ! Tschüss") and screen.contains("quit · de · missing")
 }
 
