@@ -10,6 +10,7 @@ import ./catalog { Approval }
 
 const english = `{"cart": "Add to basket", "hello": "Hello"}`
 const french = `{"cart": "Au panier", "hello": "Bonjour"}`
+const up = "\x1b[A"
 const down = "\x1b[B"
 const right = "\x1b[C"
 
@@ -995,5 +996,72 @@ test "an answer for today's wording replaces an outdated text with no clash" wit
     editor = start()
     press(editor, right + "i", "1 to take, 0 clashes")
     press(editor, "y", "✓ 60 jours")
+  })
+}
+
+fn with_software(language: Str, scene: fn()) {
+  with_files([("en.json", `{"k": "Software"}`), ("{language}.json", `{}`)], scene)
+}
+
+const simplified = `{"k": "软件"}`
+
+type Arrival = before_saving | after_saving | before_a_hangup
+
+test "my choice of no parent stays when zh arrives" with scenarios {
+  (has_saved_parent, arrival) = (each(true, false), each(Arrival.all))
+  with_software("zh-TW", () => {
+    if has_saved_parent {
+      write_file("app/.stale.json", `{"source": "en", "parents": {"zh-TW": "en"}}`)
+    }
+
+    editor = start()
+    press(editor, right + "p" + up + "\r", "unsaved")
+    if arrival is :after_saving { press(editor, "s", "Saved") }
+    write_file("app/zh.json", simplified)
+    if arrival is :before_a_hangup {
+      hang_up(editor)
+    } else {
+      press(editor, "sh", "Wrote outbox/zh-TW.po (1 message).")
+      expect row(editor, "k") == "Software ! 软件 ✗ Software"
+    }
+
+    again = start()
+    press(again, right + right + "h", "Wrote outbox/zh-TW.po (1 message).")
+    expect shows_all(again, ["k · zh-TW · missing"]) and not screen(again).contains("→")
+    expect read_file("app/unsaved.txt") is none
+  })
+}
+
+test "my choice of zh stays when zh-Hant arrives" with scenarios {
+  with_software("zh-Hant-TW", () => {
+    write_file("app/zh.json", simplified)
+    editor = start()
+    press(editor, right + right + "p\rs", "Saved")
+    write_file("app/zh-Hant.json", `{"k": "軟體"}`)
+    press(editor, "r", "Reloaded")
+    expect shows_all(editor, ["It comes from zh."])
+  })
+}
+
+test "a language for which I've never chosen follows its name" with scenarios {
+  with_software("zh-TW", () => {
+    editor = start()
+    press(editor, "\r!\r", "unsaved")
+    write_file("app/zh.json", simplified)
+    if each(false, true) { press(editor, "s", "zh-TW→zh") } else { hang_up(editor) }
+    expect shows_all(start(), ["zh-TW→zh"]) and read_file("app/unsaved.txt") is none
+  })
+}
+
+test "choosing what the name implies is one step for undo, even past a save" with scenarios {
+  with_software("zh-TW", () => {
+    editor = start()
+    press(editor, right + "p\rp\r", "unsaved")
+    press(editor, "sp\rh", "Wrote")
+    expect not screen(editor).contains("unsaved")
+    press(editor, "u", "unsaved")
+    press(editor, "u", "nothing to undo")
+    write_file("app/zh.json", simplified)
+    press(editor, "s", "zh-TW→zh")
   })
 }
