@@ -289,6 +289,20 @@ test "if the record is damaged, the approval of a text that was saved gets a lin
     == [`The approval of "quit" in de`, "The parent of fr-CA: none"]
 }
 
+test "a choice of the parent that the name implies is saved, or else gets a line" {
+  var app = start()
+  app.choose_parent(fr_ca, fr)
+  mishap = each<Mishap?>(none, :delete_record, :damage_record, :delete(fr))
+  if mishap is some(each) { each.happen(app.catalog().names([0, de, fr, fr_ca])) }
+  _ = run(app, "app")
+  if mishap is none | some(:delete_record) {
+    expect files.load("app", none).contents.record.parents.get("fr-CA") == some("fr")
+    expect unsaved_lines().is_empty()
+  } else {
+    expect unsaved_lines().any(line => line.starts_with("The parent of fr-CA: fr ("))
+  }
+}
+
 test "a parent that would be circular, and a removal from a deleted file, each get a line" {
   var app = start()
   app.choose_parent(de, fr)

@@ -560,3 +560,61 @@ test "a file keeps the layout that it was last seen with, even if it's deleted a
   _ = sync_and_answer(edit app, :save, :mine)
   expect io.read("app/fr.json") == theirs.replace(`"fr"`, `"two"`).bytes
 }
+
+table Tag    | text: Str {
+  en         | "en"
+  zh         | "zh"
+  zh_hant    | "zh-Hant"
+  zh_hant_tw | "zh-Hant-TW"
+}
+
+type Event = choose(Tag, parent: Tag?) | arrive(Tag) | sync(Goal) | hang_up
+
+// Which files there are, and what I've chosen.
+type Family { present: Set<Tag>, chosen: Map<Tag, Tag?> = Map() }
+
+fn Family.parent(self, tag: Tag) -> Tag? {
+  if @chosen.has(tag) { return @chosen[tag] }
+  Tag.all[..Int(tag)].last_where(shorter => shorter != :en and @present.has(shorter))
+}
+
+fn Family.choose(edit self, edit app: App, tag: Tag, parent: Tag?) {
+  language = app.catalog().find(tag.text) else return
+  row = if parent is some(other) { (app.catalog().find(other.text) else return) + 1 } else { 0 }
+  is_circular = row > 0 and app.catalog().fallbacks.chains[row - 1].has(language)
+  is_news = tag != :en and not is_circular and @chosen.get(tag) != some(parent)
+  was_saved = app.is_saved()
+
+  app.go_to(language)
+  app.set_parent(row)
+  if is_news { @chosen[tag] = parent }
+  expect app.is_saved() == (was_saved and not is_news)
+}
+
+test "whichever files arrive, a parent is the one that I last chose, or else follows the name" (
+  events: List<Event>,
+) {
+  var family = Family { present: Set.of([Tag.en, :zh_hant_tw]) }
+  for tag in family.present { Fs.write_file("app/{tag.text}.json", `{}`) }
+  var app = start()
+  for event in events + [:arrive(:zh), :arrive(:zh_hant), :hang_up] {
+    match event {
+      :choose(tag, parent) => family.choose(edit app, tag, parent)
+      :arrive(tag) => {
+        Fs.write_file("app/{tag.text}.json", `{}`)
+        family.present.add(tag)
+      }
+      :sync(goal) => expect run(edit app, "app", goal)
+      :hang_up => {
+        expect rescue.run(app, "app").is_empty() and not io.exists("app/unsaved.txt")
+        app = start()
+      }
+    }
+
+    if event is :choose(_, _) | :arrive(_) { continue }
+    for tag in family.present {
+      language = app.catalog().find(tag.text) else panic("it has no column")
+      expect app.catalog().parent_name(language) == family.parent(tag).map(each => copy each.text)
+    }
+  }
+}
