@@ -28,12 +28,16 @@
     replaces one whose cell has an approval for the answer's wording, even if it's been changed since.
 13. Taking back a file that the translator hasn't touched changes nothing.
 14. After a save, each column and each worklist matches the files, links included.
+15. A file's arrival never changes a parent that I chose.
 
 ## Other rules
 - Each language is one flat JSON object of strings.
 - A file is a language's exactly if its name is shaped like a tag: two or three letters, and then
   any parts after `-` or `_`. So ui.json is a language. Other files are ignored.
-- A name alone gives a language its parent, so zh-TW falls back to zh until that's changed with `p`.
+- A name alone gives a language its parent, so zh-TW falls back to zh until I choose with `p`.
+- Choosing what the name already implies is an unsaved change, and one step for undo. Undoing it lets
+  the language follow its name again, even past a save. Repeating a choice changes nothing. Each
+  parent in .stale.json counts as chosen.
 - A translation that was never approved is outdated. So is one that was changed outside the editor,
   until it's approved or the approved text is put back.
 - Only the latest approval is remembered, so going back to a wording from before it isn't current.

@@ -36,8 +36,9 @@ skips the unchanged words that are far from a change, and `v` shows them all.
 ## The folder
 - `en.json`, `fr.json`, `fr-CA.json` and so on are each a flat JSON object of strings. The source is
   `en`, unless the first run has an option such as `--source de`. To add a language, add a file that
-  holds `{}`. A region falls back to its language, as fr-CA does to fr, until you choose otherwise.
-  A save keeps each of these files byte for byte, apart from the messages that changed.
+  holds `{}`. A region falls back to its language, as fr-CA does to fr, until you choose with `p`.
+  What you choose stays whichever files arrive, even if it's no parent, or what the name implied. A
+  save keeps each of these files byte for byte, apart from the messages that changed.
 - `.stale.json` has the approvals and the chosen parents. Commit it with the messages.
 - `worklists/fr.txt` and so on say what each translator has to do. Each save rewrites them.
 - `outbox/fr.po` is what `h` last handed out, and `inbox/fr.po` is where you put what comes back.
@@ -166,8 +167,10 @@ Handing out and taking back:
 
 Loading and saving:
 - A table that loads has a column for each language's file, with that language's own messages,
-  approvals and parent. Which folders are refused, and how a parent follows from `.stale.json` and
+  approvals and parent. Which folders are refused, and how a parent that wasn't chosen follows from
   the languages' names, are only tested.
+- A parent that the table has as chosen is recorded by a save, and a recorded one is loaded whichever
+  other files there are. That `p` makes that choice, and that undo takes it back, are only tested.
 - A save takes each language's own messages, approvals and parent from the table, and nothing that
   it inherits. What's remembered about a language whose file is away is kept.
 - A save that you ask for reads the files again, merges your changes in, and writes `.stale.json`

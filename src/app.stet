@@ -333,7 +333,7 @@ pub fn App.ask_for_parent(edit self) {
 
 pub fn App.set_parent(edit self, choice: Size) {
   parent = Size.of(choice - 1)
-  if parent == @catalog().fallbacks.parent(@column) {
+  if @catalog().has_chosen_parent(@column) and parent == @catalog().fallbacks.parent(@column) {
     @dialog = none
   } else {
     @apply(:set_parent(@column, parent))

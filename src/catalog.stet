@@ -15,7 +15,12 @@ pub data Approval is Json { source: Text, text: Text }
 // `messages` has only the language's own text, and is what its file holds.
 pub data Language { name: Text, messages: Messages, approvals: Map<Text, Approval> = Map() }
 
-pub type Catalog { pub readonly languages: List<Language>, pub readonly fallbacks: Fallbacks }
+pub type Catalog {
+  pub readonly languages: List<Language>,
+  pub readonly fallbacks: Fallbacks,
+  // The names of the languages whose parent, or lack of one, the user chose.
+  pub readonly chosen: Set<Text>,
+}
   claim @languages.size > 0 and @fallbacks.chains.size == @languages.size
   claim @fallbacks.parent(source) is none
   claim have_distinct_names(@languages)
@@ -38,14 +43,14 @@ pub table Refusal   | message: Str {
 }
 
 // The first language is the source. None of them has a parent yet.
-pub fn Catalog.new(take languages: List<Language>) -> Catalog {
+pub fn Catalog.new(take languages: List<Language>, take chosen: Set<Text> = Set()) -> Catalog {
   require languages.size > 0
   proved require have_distinct_names(languages)
 
-  claim identical(result.languages, old languages)
+  claim identical(result.languages, old languages) and identical(result.chosen, old chosen)
   claim every language in 0..result.languages.size { result.fallbacks.parent(language) is none }
 
-  Catalog { fallbacks: Fallbacks.new(languages.size), languages }
+  Catalog { fallbacks: Fallbacks.new(languages.size), languages, chosen }
 }
 
 pub fn Catalog.find(self, name: Str) -> Size? { @languages.find_where(each => each.name == name) }
@@ -65,6 +70,12 @@ pub fn Catalog.parent_name(self, language: Size) -> Text? {
   require language < @languages.size
 
   @fallbacks.parent(language).map(parent => copy @languages[parent].name)
+}
+
+pub fn Catalog.has_chosen_parent(self, language: Size) -> Bool {
+  require language < @languages.size
+
+  @chosen.has(@languages[language].name)
 }
 
 pub fn Catalog.wording(self, key: Str) -> Str {
@@ -170,6 +181,21 @@ pub fn Catalog.set_parent(edit self, language: Size, parent: Size?) {
   @fallbacks.set_parent(language, parent)
 }
 
+// Unlike a parent that a name implies, this one stays whichever files arrive.
+pub fn Catalog.choose_parent(edit self, language: Size, parent: Size?) {
+  require language < @languages.size
+  require if parent is some(other) { other < @languages.size }
+
+  claim identical(@languages, old @languages)
+  claim if fails { identical(self, old self) }
+  claim if succeeds {
+    @fallbacks.parent(language) == parent and @has_chosen_parent(language)
+  }
+
+  @set_parent(language, parent)
+  @chosen.add(@languages[language].name)
+}
+
 // Changes the source wording. No approval is touched, which is why changing it back undoes all of
 // the effect.
 pub fn Catalog.reword(edit self, key: Str, text: Str) {
@@ -270,6 +296,7 @@ spec fn only_cell_differs(before: Catalog, after: Catalog, language: Size, key: 
 
 pub spec fn only_language_differs(before: Catalog, after: Catalog, language: Size) -> Bool {
   identical(after.fallbacks, before.fallbacks)
+    and identical(after.chosen, before.chosen)
     and after.languages.size == before.languages.size
     and language < after.languages.size
     and every other in 0..after.languages.size {

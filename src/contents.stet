@@ -7,7 +7,7 @@ import ./fallbacks
 // messages.
 pub data Record {
   source: Text,
-  // This has only the parents that differ from what the languages' names imply.
+  // This has only the parents that the user chose. Any other language follows its name.
   parents: Map<Text, Text?> = Map(),
   approvals: Map<Text, Map<Text, Approval>> = Map(),
 }
@@ -57,6 +57,9 @@ fn is_region_of(name: Str, language: Str) -> Bool {
 
 // The source's name implies nothing, so en-US doesn't fall back to en if it's the source.
 pub fn Contents.parent(self, name: Str) -> Text? {
+  // A choice doesn't depend on which files there are.
+  claim if @record.parents.get(name) is some(chosen) { result == chosen }
+
   if @record.parents.has(name) { return @record.parents[name] }
   if name == @record.source { none } else { @implied_parent(name) }
 }
@@ -72,14 +75,17 @@ fn Contents.circle_from(self, name: Str) -> List<Text>? {
 }
 
 // Whether the catalog and the files say the same. They have the same source and languages, and each
-// language has its own file's messages, its own approvals and its own parent.
+// language has its own file's messages, its own approvals and its own parent. A parent that was
+// chosen is recorded.
 pub spec fn Contents.agrees_with(self, grid: Catalog) -> Bool {
   grid.languages[catalog.source].name == @record.source
     and every name, _ in @messages {
       any language in grid.languages { language.name == name }
     }
     and every at, language in grid.languages {
-      @has_cells_of(language) and grid.parent_name(at) == @parent(language.name)
+      @has_cells_of(language)
+        and grid.parent_name(at) == @parent(language.name)
+        and (@record.parents.has(language.name) or not grid.has_chosen_parent(at))
     }
 }
 
@@ -110,13 +116,16 @@ fn Contents.names(self) -> List<Text> {
 
 pub fn Contents.to_catalog(self) -> Catalog fails Problem {
   claim if succeeds { @agrees_with(result) }
+  claim if succeeds {
+    every name: Text { result.chosen.has(name) == @record.parents.has(name) }
+  }
 
   if not @messages.has(@record.source) {
     fail no_file(@record.source, "there's no {@record.source}.json for the source language")
   }
 
   names = @names()
-  var loaded = Catalog.new(names.map(name => @language(name)))
+  var loaded = Catalog.new(names.map(name => @language(name)), Set.of(@record.parents.keys()))
   spec languages = loaded.languages
   prove languages.size == names.size
   prove every at, language in languages { language.name == names[at] and @has_cells_of(language) }
@@ -254,6 +263,10 @@ pub fn Contents.updated(self, edited: Catalog) -> Contents {
       edited.parent_name(done) == saved.parent(edited.languages[done].name)
     }
 
+    invariant every done in 0..at {
+      saved.record.parents.has(edited.languages[done].name) or not edited.has_chosen_parent(done)
+    }
+
     invariant every name: Text {
       messages.has(name) or saved.record.agrees_about(@record, name)
     }
@@ -262,24 +275,24 @@ pub fn Contents.updated(self, edited: Catalog) -> Contents {
       saved.record.approvals[language.name] = language.approvals
     }
 
-    saved.set_parent(language.name, edited.parent_name(at))
+    saved.set_parent(language.name, edited.parent_name(at), edited.has_chosen_parent(at))
   }
 
   saved
 }
 
-// A parent is recorded only if the language's name doesn't imply it.
-fn Contents.set_parent(edit self, name: Str, parent: Text?) {
+// A parent is left out of the record if it wasn't chosen, and the language's name implies it.
+fn Contents.set_parent(edit self, name: Str, parent: Text?, is_chosen: Bool) {
   claim @parent(name) == parent
+  claim if is_chosen { @record.parents.has(name) }
   claim every other: Text {
     other == name
       or (@record.parents.get(other) == (old @record).parents.get(other)
         and @parent(other) == (old self).parent(other))
   }
 
-  if parent == @parent(name) { return }
-  @record.parents.retain((other, _) => other != name)
-  if parent != @parent(name) { @record.parents[name] = parent }
+  if not is_chosen { @record.parents.retain((other, _) => other != name) }
+  if is_chosen or parent != @parent(name) { @record.parents[name] = parent }
 }
 
 // Puts back the parent in `on_disk` wherever this one would make a circle or has no file, and
@@ -287,20 +300,20 @@ fn Contents.set_parent(edit self, name: Str, parent: Text?) {
 // that fits.
 pub fn Contents.drop_unsound_parents(edit self, on_disk: Map<Text, Text?>) -> List<Text> {
   wanted = Map.of(on_disk.keys() + @record.parents.keys(), name => (name, @parent(name)))
-  @record.parents = on_disk
-  var left = wanted.filter((name, parent) => parent != @parent(name))
+  chosen = replace(edit @record.parents, on_disk)
+  var left = wanted.filter((name, _) => chosen.get(name) != on_disk.get(name))
 
   loop {
     count = left.size
-    left.retain((name, parent) => not @try_parent(name, parent))
+    left.retain((name, parent) => not @try_parent(name, parent, chosen.has(name)))
     if left.size == count { return left.keys() }
   }
 }
 
-fn Contents.try_parent(edit self, name: Str, parent: Text?) -> Bool {
+fn Contents.try_parent(edit self, name: Str, parent: Text?, is_chosen: Bool) -> Bool {
   if parent is some(other) and not @messages.has(other) { return false }
   before = copy @record.parents
-  @set_parent(name, parent)
+  @set_parent(name, parent, is_chosen)
   is_circular = @circle_from(name) is some(circle) and circle[0] == name
   if is_circular { @record.parents = before }
   not is_circular

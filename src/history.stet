@@ -78,7 +78,7 @@ fn make(edit catalog: Catalog, change: Change) {
     :adopt(language) => adopt(edit catalog, language)
     :fill(language) => twins.fill(edit catalog, language)
     :remove(language, key) => catalog.remove(language, key)
-    :set_parent(language, parent) => catalog.set_parent(language, parent)
+    :set_parent(language, parent) => catalog.choose_parent(language, parent)
     :take_back(intake, winner) => intake.value.apply(edit catalog, winner)
   }
 }

@@ -46,9 +46,8 @@ pub fn find(base: Contents, mine: Contents, saved: Contents) -> List<Loss> {
       lost += lost_removals(before, my, saved)
     }
 
-    parent = mine.parent(name)
-    if parent != base.parent(name) and parent != saved.parent(name) {
-      lost.push(:parent(name, parent))
+    if is_lost(base.record.parents, mine.record.parents, saved.record.parents, name) {
+      lost.push(:parent(name, mine.parent(name)))
     }
   }
 
