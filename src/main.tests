@@ -1065,3 +1065,42 @@ test "choosing what the name implies is one step for undo, even past a save" wit
     press(editor, "s", "zh-TW→zh")
   })
 }
+
+// Payer was approved, and then changed outside. The first editor types it again, and the second
+// approves the text that's in the file.
+fn with_rival_editors(scene: fn(HostProcess, HostProcess)) {
+  with_files([("en.json", `{"k": "Pay"}`), ("fr.json", `{"k": "Régler"}`)], () => {
+    approve_in_french("Pay", "Payer")
+    (first, second) = (start(), start())
+    press(first, right + "\r" + clear_line + "Payer\r", "✓ Payer")
+    press(second, right + "a", "✓ Régler")
+    scene(first, second)
+  })
+}
+
+test "replacing a text that someone has just approved is a conflict" with scenarios {
+  (answer, text) = each<(Str?, Str)>(("m", "Payer"), ("t", "Régler"), (none, "Régler"))
+  with_rival_editors((first, second) => {
+    press(second, "s", "Saved")
+    record = read_file("app/.stale.json")
+    if answer is some(key) {
+      press(first, "s", "k in fr")
+      expect saved("fr") == ["Régler"] and read_file("app/.stale.json") == record
+      press(first, key, "Saved")
+    } else {
+      hang_up(first)
+      expect read_file("app/unsaved.txt")
+        == `The text for "k" in fr: "Payer" (it was changed in the files too)` + "\n"
+    }
+
+    expect row(start(), "k") == "Pay ✓ {text}"
+  })
+}
+
+test "if I only approved the text that they replaced, theirs stays current" with scenarios {
+  with_rival_editors((first, second) => {
+    press(first, "s", "Saved")
+    if each(false, true) { press(second, "s", "Saved") } else { hang_up(second) }
+    expect row(start(), "k") == "Pay ✓ Payer" and read_file("app/unsaved.txt") is none
+  })
+}
