@@ -48,6 +48,18 @@ pub fn merge(base: Contents, mine: Contents, theirs: Contents, winner: Side) -> 
           or mine.cell(language, key).text == after))
   }
 
+  // A text that they've just approved, or typed again, stays unless it's listed. So does its
+  // approval, unless I have that text too.
+  claim every language: Text, key: Text {
+    spec their = theirs.cell(language, key)
+    if is_approved(their) and their != base.cell(language, key) {
+      result.conflicts.has(:message(language, key))
+        or result.contents.cell(language, key) == their
+        or (result.contents.cell(language, key) == mine.cell(language, key)
+          and mine.cell(language, key).text == their.text)
+    }
+  }
+
   claim every name: Text {
     spec before = base.record.parents.get(name)
     spec my = mine.record.parents.get(name)
@@ -106,6 +118,11 @@ spec fn is_merged(
 spec fn is_left_alone(theirs: Contents, merged: Merged, language: Text, key: Text) -> Bool {
   not merged.conflicts.has(:message(language, key))
     and merged.contents.cell(language, key) == theirs.cell(language, key)
+}
+
+// Whether the cell's approval is of its text, for whichever wording.
+spec fn is_approved(cell: Cell) -> Bool {
+  cell.approval is some(approval) and approval.text == cell.text
 }
 
 spec fn is_conflict(base: Cell, mine: Cell, theirs: Cell) -> Bool {
