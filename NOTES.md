@@ -66,8 +66,9 @@
   to be translated by the last language in the chain.
 - "Keep mine" and "take theirs" decide only the conflicts that are listed. If another has arisen
   meanwhile, nothing is saved, and the list is shown again.
-- A conflict is decided for a text and its approval together. If I only approved a text, and someone
-  else replaced it and approved theirs, that's no conflict, and theirs is kept.
+- A conflict is decided for a text and its approval together. It's one if I've replaced or removed a
+  text that someone else has meanwhile approved. If I only approved a text, and someone else replaced
+  it, that's no conflict, and theirs is kept. So is its approval, even one that it had before.
 - A file that has gone since it was last read or written is one conflict, if it's .stale.json or a
   language in which I've changed a text. "Keep mine" keeps the whole file as the editor last knew
   it, with my changes. After a reload, that's unsaved until the next save, which doesn't ask again.

@@ -192,9 +192,10 @@ Merging your changes with someone else's:
   changed a text. It's put back exactly if you keep yours. That the source's deletion is refused,
   and which approvals and parents are left when you accept a deletion, are only tested.
 - With no file deleted, the conflicts are exactly the texts, approvals and chosen parents that both
-  sides changed in different ways. It's no conflict if you only approved a text that they replaced.
-  The side that you choose gives both the text and its approval. Any other change that only one side
-  made is kept.
+  sides changed in different ways, and the texts that you replaced or removed and they approved. It's
+  no conflict if you only approved a text that they replaced, and theirs then keeps any approval that
+  it has. The side that you choose gives both the text and its approval. Any other change that only
+  one side made is kept.
 - A save or a reload that you ask for goes ahead only if your answer covered every conflict. That
   the box shows them all is only tested.
 

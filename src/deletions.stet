@@ -106,6 +106,16 @@ pub fn merge_files(known: Reading, mine: Contents, edit found: Reading, winner: 
     }
   }
 
+  prove every name: Text, key: Text {
+    if known.has(:language(name)) and mine.messages.has(name) and not found.has(:language(name)) {
+      merged.contents.cell(name, key).text is none
+    }
+  } by {
+    prove found.contents.cell(name, key).text is none
+    prove mine.cell(name, key).text == known.contents.cell(name, key).text
+      or (winner is :theirs and deleted.has(:language(name)))
+  }
+
   // This step only makes the proof quicker.
   prove every name: Text, key: Text {
     if (old found).has(:language(name)) {
@@ -115,6 +125,19 @@ pub fn merge_files(known: Reading, mine: Contents, edit found: Reading, winner: 
   }
 
   merged.conflicts = list_conflicts(merged.conflicts, deleted)
+  prove every name: Text, key: Text {
+    if mine.messages.has(name)
+        and found.has(:language(name))
+        and not (old found).has(:language(name)) {
+      merged.contents.cell(name, key).text == mine.cell(name, key).text
+        or (merged.contents.cell(name, key).text == known.contents.cell(name, key).text
+          and merged.conflicts.has(:message(name, key)))
+    }
+  } by {
+    prove found.contents.cell(name, key).text == known.contents.cell(name, key).text
+    prove winner is :mine or not is_covered(:message(name, key), deleted)
+  }
+
   prove deleted.is_empty() or merged.conflicts.has(:deleted(deleted.keys()[0]))
   merged
 }

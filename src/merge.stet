@@ -1,6 +1,6 @@
 // Combines the user's unsaved changes with those that someone else has made to the files. `base` is
 // what the files held when they were last read, and `theirs` is what they hold now.
-import ./catalog { Language }
+import ./catalog { Approval, Language }
 import ./contents { Cell, Contents, File, cell_in }
 
 pub type Side = mine | theirs
@@ -126,6 +126,12 @@ spec fn is_approved(cell: Cell) -> Bool {
 }
 
 spec fn is_conflict(base: Cell, mine: Cell, theirs: Cell) -> Bool {
+  if mine.text != base.text
+      and theirs.approval != base.approval
+      and is_approved(Cell { text: base.text, approval: theirs.approval }) {
+    return mine != theirs
+  }
+
   if theirs.text != base.text and theirs.text != mine.text { return mine.text != base.text }
   mine.approval != base.approval
     and theirs.approval != base.approval
@@ -136,6 +142,8 @@ spec fn merged_cell(base: Cell, mine: Cell, theirs: Cell, winner: Side) -> Cell 
   if is_conflict(base, mine, theirs) {
     return if winner is :mine { mine } else { theirs }
   }
+
+  if mine.text == base.text and theirs.text != base.text and is_approved(theirs) { return theirs }
 
   Cell {
     text: if mine.text != base.text { mine.text } else { theirs.text },
@@ -184,8 +192,36 @@ fn Merged.add_language(edit self, base: Language, mine: Language, theirs: Langua
   @contents.set_cells(Language {
     name: mine.name,
     messages: merge_keys(base.messages, mine.messages, theirs.messages, keys, winner),
-    approvals: merge_keys(base.approvals, mine.approvals, theirs.approvals, keys, winner),
+    approvals: merge_approvals(base, mine, theirs, keys, winner),
   })
+}
+
+// Typing an approved text again leaves its approval as it was. That one still comes before mine, if
+// I only approved the text that it replaced.
+fn merge_approvals(
+  base: Language,
+  mine: Language,
+  theirs: Language,
+  conflicts: Set<Text>,
+  winner: Side,
+) -> Map<Text, Approval> {
+  proved require every key: Text {
+    conflicts.has(key) == is_conflict(cell_in(base, key), cell_in(mine, key), cell_in(theirs, key))
+  }
+
+  claim every key: Text {
+    result.get(key)
+      == merged_cell(cell_in(base, key), cell_in(mine, key), cell_in(theirs, key), winner).approval
+  }
+
+  retyped = theirs.approvals.keys().filter(
+    key => theirs.messages.get(key) == theirs.approvals[key].text
+      and theirs.messages.get(key) != base.messages.get(key)
+      and mine.messages.get(key) == base.messages.get(key)
+  )
+
+  merged = merge_keys(base.approvals, mine.approvals, theirs.approvals, conflicts, winner)
+  merge_keys(theirs.approvals, merged, theirs.approvals, Set.of(retyped), :theirs)
 }
 
 fn Merged.add_parents(
@@ -251,7 +287,22 @@ fn conflicting_cells(base: Language, mine: Language, theirs: Language) -> Set<Te
       or theirs.messages.get(key) == base.messages.get(key)
   )
 
-  conflicting_keys(base.messages, mine.messages, theirs.messages).union(approvals)
+  conflicting_keys(base.messages, mine.messages, theirs.messages)
+    .union(approvals)
+    .union(approved_meanwhile(base, mine, theirs))
+}
+
+// The keys of the texts that I've replaced or removed, and that they've approved.
+fn approved_meanwhile(base: Language, mine: Language, theirs: Language) -> Set<Text> {
+  Set.of(
+    base.messages.keys().filter(
+      key => mine.messages.get(key) != base.messages.get(key)
+        and theirs.approvals.get(key) != base.approvals.get(key)
+        and theirs.approvals.get(key)?.text == base.messages[key]
+        and (mine.messages.get(key) != theirs.messages.get(key)
+          or mine.approvals.get(key) != theirs.approvals.get(key))
+    )
+  )
 }
 
 fn conflicting_keys<V: Equal + Copy + Owned>(

@@ -97,3 +97,13 @@ test "if I only approved a text, the one that they wrote and approved replaces i
   merged = merge(shop_contents(), mine, theirs, each(Side.all))
   expect merged.contents == theirs and merged.conflicts.is_empty()
 }
+
+test "removing a text that they've just given its first approval is a conflict" {
+  mine = after((edit sample) => sample.remove(de, "hello"))
+  theirs = after((edit sample) => sample.approve(de, "hello"))
+  winner = each(Side.all)
+  merged = merge(shop_contents(), mine, theirs, winner)
+  expect conflict_names(merged) == ["hello in de"]
+  expect merged.contents.language("de")
+    == (if winner is :mine { mine } else { theirs }).language("de")
+}
