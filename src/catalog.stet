@@ -192,6 +192,10 @@ pub fn Catalog.choose_parent(edit self, language: Size, parent: Size?) {
     @fallbacks.parent(language) == parent and @has_chosen_parent(language)
   }
 
+  claim fails
+    == (language == source
+      or (parent is some(other) and (old @fallbacks).chains[other].has(language)))
+
   @set_parent(language, parent)
   @chosen.add(@languages[language].name)
 }
