@@ -1,13 +1,9 @@
 # Notes
 
 ## Open questions about the spec
-- Should `f` fill from a twin that's outdated (!) or inherited (↑)? The ticket says any twin that's
-  "translated in that language's column". But the first would make a text current that nobody
-  approved for today's wording (rules 1 and 11), and the second would save inherited text as the
-  language's own (rule 3). So it doesn't. Approve the twin, or press `f` on the parent.
-- Should such a twin still count when twins disagree? It does, as no rule is against that, and an
-  unapproved "Ouvert" is as good a warning as an approved one. So a twin that awaits review can hold
-  up a fill.
+- Should a removal be saved if the source became a link to that file after `x`? The ticket only
+  refuses `x` at once, but saving it would delete a source message (rule 6). So `s` refuses, and the
+  last save lists the removal in unsaved.txt.
 
 ## Rules that must always hold
 1. A translation is only marked current if it was approved for exactly today's source wording.
