@@ -124,18 +124,20 @@ pub fn merge_files(known: Reading, mine: Contents, edit found: Reading, winner: 
     }
   }
 
+  spec unlisted = merged.conflicts
   merged.conflicts = list_conflicts(merged.conflicts, deleted)
   prove every name: Text, key: Text {
     if mine.messages.has(name)
         and found.has(:language(name))
-        and not (old found).has(:language(name)) {
-      merged.contents.cell(name, key).text == mine.cell(name, key).text
-        or (merged.contents.cell(name, key).text == known.contents.cell(name, key).text
-          and merged.conflicts.has(:message(name, key)))
+        and not (old found).has(:language(name))
+        and merged.contents.cell(name, key).text != mine.cell(name, key).text {
+      merged.contents.cell(name, key).text == known.contents.cell(name, key).text
+        and merged.conflicts.has(:message(name, key))
     }
   } by {
     prove found.contents.cell(name, key).text == known.contents.cell(name, key).text
-    prove winner is :mine or not is_covered(:message(name, key), deleted)
+    prove winner is :mine or not deleted.has(:language(name))
+    prove winner is :theirs and unlisted.has(:message(name, key))
   }
 
   prove deleted.is_empty() or merged.conflicts.has(:deleted(deleted.keys()[0]))
@@ -150,6 +152,10 @@ fn list_conflicts(others: Set<Conflict>, deleted: Set<File>) -> Set<Conflict> {
 
   claim every each in others { result.has(each) or is_covered(each, deleted) }
   claim every each in result { each is :deleted(_) or others.has(each) }
+  claim every name: Text, key: Text {
+    result.has(:message(name, key))
+      == (others.has(:message(name, key)) and not deleted.has(:language(name)))
+  }
 
   var listed = others.filter(each => not is_covered(each, deleted))
   for file in deleted {
