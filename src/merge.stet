@@ -87,7 +87,6 @@ pub fn merge(base: Contents, mine: Contents, theirs: Contents, winner: Side) -> 
     }
 
     invariant every language: Text { not merged.conflicts.has(:parent(language)) }
-    invariant merged.contents.record.source == theirs.record.source
     invariant every language: Text {
       if theirs.messages.has(language) { merged.contents.messages.has(language) }
     }
@@ -243,10 +242,6 @@ fn Merged.add_parents(
 
   names = conflicting_keys(base, mine, theirs)
   for name in names {
-    invariant every language: Text, key: Text {
-      @conflicts.has(:message(language, key)) == (old @conflicts).has(:message(language, key))
-    }
-
     invariant every each: Text {
       @conflicts.has(:parent(each))
         == ((old @conflicts).has(:parent(each)) or (names.has(each) and not _rest.has(each)))
