@@ -37,8 +37,9 @@ skips the unchanged words that are far from a change, and `v` shows them all.
 - `en.json`, `fr.json`, `fr-CA.json` and so on are each a flat JSON object of strings. The source is
   `en`, unless the first run has an option such as `--source de`. To add a language, add a file that
   holds `{}`. A region falls back to its language, as fr-CA does to fr, until you choose with `p`.
-  What you choose stays whichever files arrive, even if it's no parent, or what the name implied. A
-  save keeps each of these files byte for byte, apart from the messages that changed.
+  What you choose stays whichever files arrive, even if it's no parent, or what the name implied. The
+  folder doesn't load if a chosen parent's file has gone. A save keeps each of these files byte for
+  byte, apart from the messages that changed.
 - `.stale.json` has the approvals and the chosen parents. Commit it with the messages.
 - `worklists/fr.txt` and so on say what each translator has to do. Each save rewrites them.
 - `outbox/fr.po` is what `h` last handed out, and `inbox/fr.po` is where you put what comes back.
@@ -57,7 +58,8 @@ ends, even if it's busy or the terminal has frozen. These limits remain:
   along with any text that they would have typed.
 - Any other signal that ends the program, such as SIGKILL or SIGUSR1, saves nothing.
 - A frozen terminal gets 5 s after the save. The program then ends without putting the screen back
-  or reporting there. So if `unsaved.txt` couldn't be written either, its lines aren't shown.
+  or reporting there. So if `unsaved.txt` couldn't be written either, its lines aren't shown. If the
+  terminal only freezes during the report, the program waits for it, or for another signal.
 - If the terminal freezes just as Ctrl-Z suspends the program, or is frozen when it's resumed, the
   save waits until the terminal takes output again or is closed.
 
@@ -70,7 +72,7 @@ remain:
 - A link that leads out of the folder, or to a file that has gone, stops the program from starting,
   saving or reloading.
 - The two are separate languages, each with its own approvals. Undo stops at a save that changed a
-  link's column.
+  link's column. After a save that fails, that column may be behind until the next save or reload.
 - If a file becomes a link after you've changed a text in it, saving is refused until you undo that
   change or make it an ordinary file again. So it is if the source becomes a link to a file from
   which you've removed a text. For a parent, only the links and parents at the time of `x` count.
