@@ -7,12 +7,12 @@ import server/scenarios {
   HostProcess, becomes_true, read_file, read_file_bytes, run_command, start_command, write_file,
 }
 import ./catalog { Approval }
+import /test/keys {
+  append, backspace, clear_line, ctrl_c, down, enter, escape, home, left, retype, right, up,
+}
 
 const english = `{"cart": "Add to basket", "hello": "Hello"}`
 const french = `{"cart": "Au panier", "hello": "Bonjour"}`
-const up = "\x1b[A"
-const down = "\x1b[B"
-const right = "\x1b[C"
 
 fn with_app(scene: fn()) {
   files = [("app/en.json", english), ("app/fr.json", french), ("app/fr-CA.json", `{}`)]
@@ -38,7 +38,7 @@ fn start() -> HostProcess {
 }
 
 test "it shows the folder's messages until q or Ctrl-C" with scenarios {
-  (key, exit_code) = each(("q", 0), ("\x03", 130))
+  (key, exit_code) = each(("q", 0), (ctrl_c, 130))
   with_app(() => {
     editor = start()
     expect screen(editor).contains("! Au panier")
@@ -87,7 +87,7 @@ test "changes are saved if the terminal closes, and not if they're discarded" wi
   is_discarded = each(false, true)
   with_app(() => {
     editor = start()
-    press(editor, right + "\r!\r", "unsaved")
+    press(editor, right + append("!"), "unsaved")
     if is_discarded { editor.type_text("qd") } else { editor.signal(each(:hup, :term)) }
     expect editor.wait_for_exit(10s) is not none
     expect saved("fr")[0] == if is_discarded { "Au panier" } else { "Au panier!" }
@@ -103,8 +103,8 @@ test "a hangup saves a text even while another file is damaged, or my parent is 
   with_app(() => {
     write_file("app/de.json", `{}`)
     editor = start()
-    press(editor, right + right + "\r!\r", "unsaved")
-    press(editor, "p" + down + down + "\r", "fr→de")
+    press(editor, right + right + append("!"), "unsaved")
+    press(editor, "p" + down + down + enter, "fr→de")
     write_file(file, text)
     editor.signal(:hup)
     expect editor.wait_for_exit(10s) is not none
@@ -117,7 +117,7 @@ test "no further signal cuts the last save short, however slow it is" with scena
   second = each<SignalKind>(:hup, :term, :int, :quit)
   with_app(() => {
     editor = start()
-    press(editor, right + "\r!\r", "unsaved")
+    press(editor, right + append("!"), "unsaved")
     _lock = io.lock("app/")
     scenarios.set_disk_fault(:slow(1s))
     editor.signal(first)
@@ -134,7 +134,7 @@ test "a signal loses nothing, at whatever point of a slow save, with more keys w
   (signal, moment) = (each<SignalKind>(:hup, :term, :int, :quit), each(0..12))
   with_app(() => {
     editor = start()
-    press(editor, right + "\r!\r", "unsaved")
+    press(editor, right + append("!"), "unsaved")
     scenarios.set_disk_fault(:slow(1s))
     editor.type_text("s" + "r".repeat(20))
     expect editor.wait_for_exit(1300ms * moment) is none
@@ -147,8 +147,8 @@ test "a signal loses nothing, at whatever point of a slow save, with more keys w
 test "two editors that save at once keep each other's changes" with scenarios {
   with_app(() => {
     (first, second) = (start(), start())
-    press(first, right + "\r1\r", "✓ Au panier1")
-    press(second, right + down + "\r2\r", "✓ Bonjour2")
+    press(first, right + append("1"), "✓ Au panier1")
+    press(second, right + down + append("2"), "✓ Bonjour2")
     first.type_text("qs")
     second.type_text("qs")
     expect first.wait_for_exit(10s) == 0 and second.wait_for_exit(10s) == 0
@@ -161,8 +161,8 @@ test "two editors that save at once keep each other's changes" with scenarios {
 test "two editors whose terminals close at once keep each other's changes" with scenarios {
   with_app(() => {
     (first, second) = (start(), start())
-    press(first, right + "\r1\r", "✓ Au panier1")
-    press(second, right + down + "\r2\r", "✓ Bonjour2")
+    press(first, right + append("1"), "✓ Au panier1")
+    press(second, right + down + append("2"), "✓ Bonjour2")
     first.signal(:hup)
     second.signal(:hup)
     expect first.wait_for_exit(10s) is not none and second.wait_for_exit(10s) is not none
@@ -184,7 +184,7 @@ test "the user decides about a message that was also changed in the file" with s
   (key, expected) = each(("m", "Au panier!"), ("t", "Acheter"))
   with_app(() => {
     editor = start()
-    press(editor, right + "\r!\r", "unsaved")
+    press(editor, right + append("!"), "unsaved")
     write_file("app/fr.json", `{"cart": "Acheter", "hello": "Salut"}`)
     press(editor, "s", "cart in fr")
     expect saved("fr") == ["Acheter", "Salut"]
@@ -197,7 +197,7 @@ test "a conflict that arises while the box is open is listed before it's decided
   (key, cart, hello) = each(("m", "Au panier!", "Bonjour!"), ("t", "Acheter", "Salut"))
   with_app(() => {
     editor = start()
-    press(editor, right + "\r!\r" + down + "\r!\r", "Bonjour!")
+    press(editor, right + append("!") + down + append("!"), "Bonjour!")
     write_file("app/fr.json", `{"cart": "Acheter", "hello": "Bonjour"}`)
     press(editor, "s", "cart in fr")
     write_file("app/fr.json", `{"cart": "Acheter", "hello": "Salut"}`)
@@ -211,7 +211,7 @@ test "a conflict that arises while the box is open is listed before it's decided
 test "a conflict on the way out is settled, even if the file was deleted" with scenarios {
   with_app(() => {
     editor = start()
-    press(editor, right + "\r!\r", "unsaved")
+    press(editor, right + append("!"), "unsaved")
     delete("fr.json")
     press(editor, "qs", "fr.json (deleted)")
     editor.type_text("m")
@@ -244,7 +244,7 @@ test "a deleted language is put back whole, or its deletion is accepted" with sc
   keeps_mine = each(true, false)
   with_letters(() => {
     editor = start()
-    press(editor, right + down + down + "\rfc\r", "✓ fc")
+    press(editor, right + down + down + append("fc"), "✓ fc")
     delete("fr.json")
     record = read_file("app/.stale.json")
     press(editor, "s", "fr.json (deleted)")
@@ -262,7 +262,7 @@ test "a deleted language is put back whole, or its deletion is accepted" with sc
 test "the source's deletion can't be accepted, and its file is put back whole" with scenarios {
   with_letters(() => {
     editor = start()
-    press(editor, "\r2\r", "unsaved")
+    press(editor, append("2"), "unsaved")
     delete("en.json")
     press(editor, "s", "en.json (deleted)")
     press(editor, "t", "its deletion can't be accepted")
@@ -280,9 +280,9 @@ test "a deleted record is put back whole, or keeps only what I changed" with sce
   with_letters(() => {
     write_file("app/de.json", `{}`)
     editor = start()
-    press(editor, right + "p" + down.repeat(3) + "\r", "de→fr")
+    press(editor, right + "p" + down.repeat(3) + enter, "de→fr")
     press(editor, "s", "Saved")
-    press(editor, right + down + down + "\rfc\r", "✓ fc")
+    press(editor, right + down + down + append("fc"), "✓ fc")
     delete(".stale.json")
     press(editor, "s", ".stale.json (deleted)")
     press(editor, if keeps_mine { "m" } else { "t" }, "Saved")
@@ -294,8 +294,6 @@ test "a deleted record is put back whole, or keeps only what I changed" with sce
   })
 }
 
-const clear_line = "\x15"
-
 fn hang_up(editor: HostProcess) {
   editor.signal(:hup)
   expect editor.wait_for_exit(10s) is not none
@@ -305,8 +303,8 @@ test "a hangup adds what it can't save to unsaved.txt, and the next start says s
   with_letters(() => {
     first = start()
     expect not screen(first).contains("unsaved.txt")
-    press(first, right + "\r" + clear_line + "mine\r" + down + down + "\rfc\r", "✓ fc")
-    press(first, "\x1b[A\r" + clear_line + "half typed", "half typed")
+    press(first, right + retype("mine") + down + down + append("fc"), "✓ fc")
+    press(first, up + enter + clear_line + "half typed", "half typed")
     write_file("app/fr.json", `{"a": "theirs", "b": "fb"}`)
     hang_up(first)
     lines = """
@@ -318,7 +316,7 @@ test "a hangup adds what it can't save to unsaved.txt, and the next start says s
 
     second = start()
     expect shows_all(second, ["✓ fb", "unsaved.txt"])
-    press(second, right + down + "\r" + clear_line + "again\r", "✓ again")
+    press(second, right + down + retype("again"), "✓ again")
     delete("fr.json")
     hang_up(second)
     expect read_file("app/fr.json") is none
@@ -329,10 +327,10 @@ test "a hangup adds what it can't save to unsaved.txt, and the next start says s
 
 test "a hangup makes no unsaved.txt if nothing is dropped" with scenarios {
   (keys, shown) = each(
-    (down + down + "\rfc\r", "✓ fc"),
-    ("\r", "Enter approves"),
-    (down + down + "\r", "Enter approves"),
-    ("\r!\x7f", "Enter approves"),
+    (down + down + append("fc"), "✓ fc"),
+    (enter, "Enter approves"),
+    (down + down + enter, "Enter approves"),
+    (enter + "!" + backspace, "Enter approves"),
     ("/some words", "some words"),
   )
   with_letters(() => {
@@ -346,8 +344,8 @@ test "a hangup makes no unsaved.txt if nothing is dropped" with scenarios {
 test "two editors whose terminals close at once both keep what was in the edit box" with scenarios {
   with_app(() => {
     (first, second) = (start(), start())
-    press(first, "\r, first", "basket, first")
-    press(second, "\r, second", "basket, second")
+    press(first, enter + ", first", "basket, first")
+    press(second, enter + ", second", "basket, second")
     first.signal(:hup)
     second.signal(:term)
     expect first.wait_for_exit(10s) is not none and second.wait_for_exit(10s) is not none
@@ -364,11 +362,11 @@ test "a save changes only the bytes of the messages that changed" with scenarios
   with_letters(() => {
     write_file("app/fr.json", start_of_file + `  "b" : "fb"` + "\r\n}")
     editor = start()
-    press(editor, right + down + "\r" + clear_line + "thé\rs", "Saved")
+    press(editor, right + down + retype("thé") + "s", "Saved")
     reworded = start_of_file + `  "b" : "thé"` + "\r\n}"
     expect read_file_bytes("app/fr.json") == reworded.bytes
 
-    press(editor, down + "\rfc\r", "unsaved")
+    press(editor, down + append("fc"), "unsaved")
     press(editor, "s", "Saved")
     extended = start_of_file + `  "b" : "thé",` + "\r\n" + `  "c": "fc"` + "\r\n}"
     expect read_file_bytes("app/fr.json") == extended.bytes
@@ -393,7 +391,7 @@ test "the reason for refusing a file names one line, the key and what's wrong" w
 }
 
 test "a linked file's texts can be approved but not changed, so it blocks no save" with scenarios {
-  key = each("\r", "x")
+  key = each(enter, "x")
   with_letters(() => {
     write_file("app/nb.json", `{"a": "na"}`)
     file_details.make_symlink("nb.json", "app/no.json")
@@ -402,7 +400,7 @@ test "a linked file's texts can be approved but not changed, so it blocks no sav
     expect shows_all(editor, ["a · no · outdated"]) and not screen(editor).contains("unsaved")
     press(editor, "a", "a · no · current")
 
-    press(editor, "\x1b[D\x1b[D" + down + down + "\rfc\r", "✓ fc")
+    press(editor, left + left + down + down + append("fc"), "✓ fc")
     press(editor, "s", "Saved")
     expect saved("fr") == ["fa", "fb", "fc"] and saved("nb") == ["na"]
     expect file_details.link_target("app/no.json") == "nb.json".bytes
@@ -463,7 +461,7 @@ test "h hands out what's to be reviewed or translated, and saves nothing else" w
     expect is_shop_unchanged() and not screen(editor).contains("unsaved")
     expect read_file("app/outbox/fr-CA.po") is none and read_file("app/worklists/fr.txt") is none
 
-    press(editor, "\x1b[Dh", "outbox/fr-CA.po (0 messages)")
+    press(editor, left + "h", "outbox/fr-CA.po (0 messages)")
     expect handed_out("fr-CA") == "" and read_file("app/outbox/en.po") is none
   })
 }
@@ -529,7 +527,7 @@ test "a late answer is approved for the wording that it was made from" with scen
   with_shop(() => {
     write_file("app/inbox/fr.po", track_answer)
     first = start_at_track()
-    press(first, "\r" + clear_line + "Cancel tracking\r" + right + "i", "track: late")
+    press(first, retype("Cancel tracking") + right + "i", "track: late")
     press(first, "y", "! Suivre")
     expect shows_all(first, [`[-Track-]{+Cancel tracking+}`])
     press(first, "Ay", "✓ Payer")
@@ -547,7 +545,7 @@ test "a late answer is approved for the wording that it was made from" with scen
 
     first.type_text("qs")
     expect first.wait_for_exit(5s) == 0
-    press(start_at_track(), "\r" + clear_line + "Track\r", "✓ Suivre")
+    press(start_at_track(), retype("Track"), "✓ Suivre")
   })
 }
 
@@ -556,7 +554,7 @@ test "the user decides a clash, and the other answers are taken either way" with
   with_shop(() => {
     write_file("app/inbox/fr.po", track_answer + pay_answer)
     editor = start_at_track()
-    press(editor, right + "\rPister\ri", "track: clash")
+    press(editor, right + append("Pister") + "i", "track: clash")
     expect shows_all(editor, ["Mine       Pister", "Theirs     Suivre"])
     press(editor, key, "Took")
     expect shows_all(editor, [track, "✓ Payer maintenant"])
@@ -567,11 +565,7 @@ test "a late answer doesn't replace a current text, and isn't a clash" with scen
   with_shop(() => {
     write_file("app/inbox/fr.po", track_answer + pay_answer)
     editor = start_at_track()
-    press(
-      editor,
-      "\r" + clear_line + "Cancel tracking\r" + right + "\rAnnuler le suivi\r",
-      "✓ Annuler",
-    )
+    press(editor, retype("Cancel tracking") + right + append("Annuler le suivi"), "✓ Annuler")
     press(editor, "i", "track: late, skipped, as the cell is already up to date")
     expect shows_all(editor, ["1 to take, 0 clashes, 0 unchanged, 1 skipped"])
     press(editor, "y", "Took 1 answer.")
@@ -805,9 +799,13 @@ test "a second fill fills nothing, and one u undoes the first" with scenarios {
 test "f goes by the table as it stands, and fills the rows that a search hides" with scenarios {
   with_twins(() => {
     editor = start()
-    press(editor, right + right + down.repeat(6) + "x/tip\rf", "Filled 4 messages, and left 0")
+    press(
+      editor,
+      right + right + down.repeat(6) + "x/tip" + enter + "f",
+      "Filled 4 messages, and left 0",
+    )
     expect shows_all(editor, ["1 message with"])
-    press(editor, "\x1b", "door.open")
+    press(editor, escape, "door.open")
     for key in ["cart.cancel", "edit.cancel"] { expect row(editor, key).ends_with("✓ Annuler") }
     for key in ["shop.open", "door.open"] { expect row(editor, key).ends_with("✓ Ouvrir") }
   })
@@ -816,16 +814,16 @@ test "f goes by the table as it stands, and fills the rows that a search hides" 
 test "twins go by today's source, and a filled message has its own approval" with scenarios {
   with_twins(() => {
     editor = start()
-    press(editor, down + down + "\r \r" + down + "\r" + clear_line + "Cancel\r", "unsaved")
+    press(editor, down + down + append(" ") + down + retype("Cancel"), "unsaved")
     press(editor, right + right + "f", "Filled 2 messages")
     for key in ["cart.cancel", "tip.cancel"] { expect row(editor, key).ends_with("✓ Annuler") }
     expect row(editor, "edit.cancel").ends_with("✗ Cancel")
 
-    to_source = "\x1b[D\x1b[D"
-    press(editor, to_source + "\x1b[H\r order\r" + right + right, `Cancel{+ order+}`)
+    to_source = left + left
+    press(editor, to_source + home + append(" order") + right + right, `Cancel{+ order+}`)
     expect row(editor, "cart.cancel").ends_with("! Annuler")
     for key in ["pay.cancel", "tip.cancel"] { expect row(editor, key).ends_with("✓ Annuler") }
-    press(editor, to_source + "\r" + clear_line + "Cancel\r" + right + right, "fr · current")
+    press(editor, to_source + retype("Cancel") + right + right, "fr · current")
     expect row(editor, "cart.cancel").ends_with("✓ Annuler")
   })
 }
@@ -851,7 +849,7 @@ test "f refuses a linked file, and fills the one that it leads to" with scenario
     editor = start()
     press(editor, right.repeat(5) + "f", "no.json is a link")
     expect shows_all(editor, ["no · missing"]) and not screen(editor).contains("unsaved")
-    press(editor, "\x1b[Df", "Filled 2 messages")
+    press(editor, left + "f", "Filled 2 messages")
     press(editor, "s", "Saved")
     expect saved("nb") == ["Avbryt", "Avbryt", "Avbryt"]
     expect file_details.link_target("app/no.json") == "nb.json".bytes
@@ -938,7 +936,7 @@ test "one save takes a new text to a source that's a link" with scenarios {
     file_details.make_symlink("en-US.json", "app/en.json")
     make_current(["fr"])
     editor = start()
-    press(editor, right + "\r" + clear_line + "Hello\rs", "Saved")
+    press(editor, right + retype("Hello") + "s", "Saved")
     expect row(editor, "k") == "Hello ! Hello ! Salut"
     expect read_text("app/worklists/fr.txt").contains("To review (1)")
   })
@@ -986,7 +984,7 @@ test "a late answer clashes with an outdated text, and the winner keeps its word
     expect shows_all(editor, ["Mine       30 jours", "Theirs     14 jours"])
     press(editor, key, "Took")
     expect row(editor, "k") == "60 days ! {days} jours"
-    press(editor, "\x1b[D\r" + clear_line + "{days} days\r", "✓ {days} jours")
+    press(editor, left + retype("{days} days"), "✓ {days} jours")
   })
 }
 
@@ -1015,7 +1013,7 @@ test "my choice of no parent stays when zh arrives" with scenarios {
     }
 
     editor = start()
-    press(editor, right + "p" + up + "\r", "unsaved")
+    press(editor, right + "p" + up + enter, "unsaved")
     if arrival is :after_saving { press(editor, "s", "Saved") }
     write_file("app/zh.json", simplified)
     if arrival is :before_a_hangup {
@@ -1036,7 +1034,7 @@ test "my choice of zh stays when zh-Hant arrives" with scenarios {
   with_software("zh-Hant-TW", () => {
     write_file("app/zh.json", simplified)
     editor = start()
-    press(editor, right + right + "p\rs", "Saved")
+    press(editor, right + right + "p" + enter + "s", "Saved")
     write_file("app/zh-Hant.json", `{"k": "軟體"}`)
     press(editor, "r", "Reloaded")
     expect shows_all(editor, ["It comes from zh."])
@@ -1046,7 +1044,7 @@ test "my choice of zh stays when zh-Hant arrives" with scenarios {
 test "a language for which I've never chosen follows its name" with scenarios {
   with_software("zh-TW", () => {
     editor = start()
-    press(editor, "\r!\r", "unsaved")
+    press(editor, append("!"), "unsaved")
     write_file("app/zh.json", simplified)
     if each(false, true) { press(editor, "s", "zh-TW→zh") } else { hang_up(editor) }
     expect shows_all(start(), ["zh-TW→zh"]) and read_file("app/unsaved.txt") is none
@@ -1056,8 +1054,8 @@ test "a language for which I've never chosen follows its name" with scenarios {
 test "choosing what the name implies is one step for undo, even past a save" with scenarios {
   with_software("zh-TW", () => {
     editor = start()
-    press(editor, right + "p\rp\r", "unsaved")
-    press(editor, "sp\rh", "Wrote")
+    press(editor, right + ("p" + enter).repeat(2), "unsaved")
+    press(editor, "sp" + enter + "h", "Wrote")
     expect not screen(editor).contains("unsaved")
     press(editor, "u", "unsaved")
     press(editor, "u", "nothing to undo")
@@ -1072,7 +1070,7 @@ fn with_rival_editors(scene: fn(HostProcess, HostProcess)) {
   with_files([("en.json", `{"k": "Pay"}`), ("fr.json", `{"k": "Régler"}`)], () => {
     approve_in_french("Pay", "Payer")
     (first, second) = (start(), start())
-    press(first, right + "\r" + clear_line + "Payer\r", "✓ Payer")
+    press(first, right + retype("Payer"), "✓ Payer")
     press(second, right + "a", "✓ Régler")
     scene(first, second)
   })

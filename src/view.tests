@@ -14,17 +14,11 @@ import ./po
 import ./rescue
 import ./samples { fr, fr_ca, shop, shop_contents }
 import ./worklist
+import /test/keys {
+  append, backspace, clear_line, ctrl_c, down, enter, escape, left, page_down, retype, right, up,
+}
 
 with Fs, Disk, FileInfo, FileControl = FakeDisk.new()
-
-const up = "\x1b[A"
-const down = "\x1b[B"
-const right = "\x1b[C"
-const left = "\x1b[D"
-const escape = "\x1b"
-const backspace = "\x7f"
-const clear_line = "\x15"
-const page_down = "\x1b[6~"
 
 type Editor { app: App, session: ui.Session }
 
@@ -136,28 +130,29 @@ test "v shows a message that's too long for the panel" {
 
 test "rewording the source outdates its translations, and typing it back restores them" {
   var editor = Editor.new()
-  expect editor.press(down + "\r!\r").contains("hello Hello! ! Hallo ! Bonjour ! Allô")
-  expect editor.press("\r" + backspace + "\r").contains("hello Hello ! Hallo ✓ Bonjour ✓ Allô")
+  expect editor.press(down + append("!")).contains("hello Hello! ! Hallo ! Bonjour ! Allô")
+  expect editor.press(enter + backspace + enter).contains("hello Hello ! Hallo ✓ Bonjour ✓ Allô")
 }
 
 test "a missing cell starts empty, and what's typed reaches the children" {
   var editor = Editor.new()
-  expect editor.press(down + down + right + right + "\r\r").contains("Users would see nothing.")
-  expect editor.press("Quitter\r").contains("quit Quit ✗ Quit ✓ Quitter ↑ Quitter")
+  expect editor.press(down + down + right + right + enter + enter)
+    .contains("Users would see nothing.")
+  expect editor.press("Quitter" + enter).contains("quit Quit ✗ Quit ✓ Quitter ↑ Quitter")
 }
 
 test "Esc drops what was typed" {
   var editor = Editor.new()
-  _ = editor.press("\rqax")
+  _ = editor.press(enter + "qax")
   expect not editor.press(escape).contains("qax") and editor.app.catalog() == shop()
 }
 
 test "an inherited cell becomes the region's own only if its text is changed" {
   var editor = Editor.new()
   expect editor.press(right.repeat(3) + "a").contains("no text of its own")
-  expect editor.press("\r\r").contains("never saved as a language's own")
+  expect editor.press(enter + enter).contains("never saved as a language's own")
   expect editor.app.catalog() == shop()
-  expect editor.press(clear_line + "Au chariot\r").contains("! Au panier ✓ Au chariot")
+  expect editor.press(clear_line + "Au chariot" + enter).contains("! Au panier ✓ Au chariot")
   expect editor.press("x").contains("! Au panier ↑! Au panier")
 }
 
@@ -165,14 +160,14 @@ test "a refusal can be seen even when the message is too long for the box" {
   var loaded = shop_contents()
   loaded.messages["en"]["cart"] = "You agree to each of these terms. ".repeat(20)
   var editor = Editor.new(loaded, size: (80, 24))
-  expect editor.press(right.repeat(3) + "\r\r").contains("never saved as a language's own")
+  expect editor.press(right.repeat(3) + enter + enter).contains("never saved as a language's own")
 }
 
 test "a long source can be paged through while its translation is typed" {
   var loaded = shop_contents()
   loaded.messages["en"]["quit"] = "word ".repeat(600) + "finally"
   var editor = Editor.new(loaded)
-  expect not editor.press(down + down + right + "\rBe").contains("finally")
+  expect not editor.press(down + down + right + enter + "Be").contains("finally")
   screen = editor.press(page_down.repeat(2) + "enden")
   expect screen.contains("finally") and screen.contains("Beenden")
 }
@@ -182,7 +177,7 @@ test "editing keeps a message's line breaks, tabs and outer spaces" {
   var loaded = shop_contents()
   loaded.messages["fr"]["cart"] = text
   var editor = Editor.new(loaded)
-  _ = editor.press(right + right + "\r!\r")
+  _ = editor.press(right + right + append("!"))
   expect editor.app.catalog().own_text(fr, "cart") == text + "!"
 }
 
@@ -204,7 +199,7 @@ test "A asks before it approves a language for the first time" {
 test "q asks first only while there's something unsaved" {
   var editor = Editor.new()
   expect editor.press(right + right + "a").contains("● unsaved")
-  expect editor.press(each("q", "\x03")).contains("aren't saved") and not editor.session.has_quit()
+  expect editor.press(each("q", ctrl_c)).contains("aren't saved") and not editor.session.has_quit()
   _ = editor.press(escape)
   expect not editor.press("uq").contains("unsaved") and editor.session.has_quit()
 }
@@ -219,15 +214,15 @@ test "a save that fails says why, and doesn't quit" {
 
 test "p changes where a language's users get their text" {
   var editor = Editor.new()
-  screen = editor.press(right.repeat(3) + "p" + up + up + "\r")
+  screen = editor.press(right.repeat(3) + "p" + up + up + enter)
   expect screen.contains("fr-CA→en") and screen.contains("! Au panier ↑ Add to cart")
-  expect editor.press("p" + up + "\r").contains("! Au panier ✗ Add to cart")
+  expect editor.press("p" + up + enter).contains("! Au panier ✗ Add to cart")
   expect editor.press("uu").contains("fr-CA→fr") and editor.app.is_saved()
 }
 
 test "a circular chain is refused, and spelled out" {
   var editor = Editor.new()
-  screen = editor.press(right + right + "p" + down.repeat(4) + "\r")
+  screen = editor.press(right + right + "p" + down.repeat(4) + enter)
   expect screen.contains("circle: fr → fr-CA → fr") and editor.app.catalog() == shop()
 }
 
@@ -235,7 +230,7 @@ test "a long list of parents leaves room for the refusal and the keys" {
   var loaded = shop_contents()
   for n in 0..7 { loaded.messages["de-{n}"] = Map() }
   var editor = Editor.new(loaded, size: (80, 16))
-  screen = editor.press(right + "p" + down.repeat(3) + "\r")
+  screen = editor.press(right + "p" + down.repeat(3) + enter)
   expect screen.contains("circle: de → de-0 → de")
     and screen.contains("│ enter choose escape close")
 }
@@ -243,22 +238,22 @@ test "a long list of parents leaves room for the refusal and the keys" {
 test "n skips what's current, wraps around, and says when the language is done" {
   var editor = Editor.new()
   expect editor.press(right + right + "n").contains("quit · fr · missing")
-  expect editor.press("\rQuitter\rn").contains("cart · fr · outdated")
+  expect editor.press(append("Quitter") + "n").contains("cart · fr · outdated")
   screen = editor.press("an")
   expect screen.contains("Nothing here is outdated") and screen.contains("de (3) fr fr-CA→fr\n")
 }
 
 test "a search looks in every language, and Esc keeps the selected message" {
   var editor = Editor.new()
-  screen = editor.press("/ALLÔ\r")
+  screen = editor.press("/ALLÔ" + enter)
   expect screen.contains("1 message with") and not screen.contains("cart")
   restored = editor.press(escape)
   expect restored.contains("Add to cart") and restored.contains("hello · en · source")
 }
 
 test "undo brings back a row that the search hides" {
-  expect screen_after("\r!\r/nothing\r").contains("Nothing matches.")
-  expect screen_after("\r!\r/nothing\ru").contains("cart · en · source")
+  expect screen_after(append("!") + "/nothing" + enter).contains("Nothing matches.")
+  expect screen_after(append("!") + "/nothing" + enter + "u").contains("cart · en · source")
 }
 
 test "? lists the keys" {
@@ -323,7 +318,7 @@ test "a source with no messages and no translations can be opened" {
   var loaded = shop_contents()
   loaded.messages = Map.of_pairs([("en", Map<Text, Text>())])
   var editor = Editor.new(loaded)
-  expect editor.press(right + "n\raxvAfphiu").contains("The source has no messages.")
+  expect editor.press(right + "n" + enter + "axvAfphiu").contains("The source has no messages.")
 }
 
 test "a reload that fails says why, and keeps the table" {
@@ -334,14 +329,15 @@ test "a reload that fails says why, and keeps the table" {
 
 test "Ctrl-C in a dialog only closes it" {
   var editor = Editor.new()
-  expect not editor.press("\rdraft\x03").contains("draft") and not editor.session.has_quit()
+  expect not editor.press(enter + "draft" + ctrl_c).contains("draft")
+    and not editor.session.has_quit()
 }
 
 type Column = Int where 0 <= it <= 3
 type Row = Int where 0 <= it <= 2
 
 table Command | keys: Str {
-  write       | "\r9\r"
+  write       | append("9")
   remove      | "x"
   approve     | "a"
   adopt       | "Ay"
@@ -387,7 +383,7 @@ test "whichever file is a link, whatever the editor lets me do can be saved" (
 
 test "if a file becomes a link after I've changed it, a save says so, and I can still undo that" {
   var editor = open_saved_shop()
-  _ = editor.press(right + right + "\r!\r" + left + "\rKaufen\r")
+  _ = editor.press(right + right + append("!") + left + append("Kaufen"))
   turn_into_link("de")
   Fs.write_file("app/shared.txt", `{"quit": "Ende"}`)
   expect editor.press("s").contains("de.json is now a link")
@@ -449,7 +445,7 @@ test "x is refused exactly if what the cell would fall back to is a link to its 
 
   // This makes the chain fr-CA → fr → de, so a language falls back on every column to its left.
   var editor = open_folder()
-  _ = editor.press(right + right + "p" + down + down + "\r" + left + left + right.repeat(target))
+  _ = editor.press(right + right + "p" + down + down + enter + left + left + right.repeat(target))
   is_refused = editor.press("x").contains("{shop().name(link)}.json is a link")
   expect is_refused == (link < target)
   expect is_refused == (editor.app.catalog().own_text(target, "cart") is not none)
@@ -458,7 +454,7 @@ test "x is refused exactly if what the cell would fall back to is a link to its 
 test "no save removes a source's message through a link that was made after x" {
   save_full_shop()
   var editor = open_folder()
-  _ = editor.press(right + right + "\r!\r" + down + "x")
+  _ = editor.press(right + right + append("!") + down + "x")
   link_language(0, fr)
   if each(false, true) {
     expect editor.press("s").contains("en.json is now a link to fr.json")
@@ -610,11 +606,11 @@ test "i says why it does nothing" {
 }
 
 // Rewords quit so that it's hello's twin.
-const make_twins = "{down}{down}\r{clear_line}Hello\r"
+const make_twins = down + down + retype("Hello")
 
 test "f fills a message even if no row is shown, and u goes back to that language" {
   var editor = Editor.new()
-  screen = editor.press(make_twins + right + right + "/nothing\rf")
+  screen = editor.press(make_twins + right + right + "/nothing" + enter + "f")
   expect screen.lines().has("Filled 1 message, and left 0 whose twins disagree.")
   expect screen.contains("de (3) fr (1) fr-CA→fr (1)") and editor.app.dialog is none
   expect editor.press(escape).contains("quit Hello ✗ Hello ✓ Bonjour ↑ Bonjour")

@@ -6,6 +6,7 @@ import json
 import net
 import extra/tui
 import ./driver { press, start, wait_for_end }
+import ./keys { append, down, end, enter, left, right }
 
 const message_count = 20_000
 const a_few_seconds = 5s
@@ -27,12 +28,12 @@ fn edit_and_save() {
   terminal = Exec.stream(child, :input) else panic("it has no terminal")
   var screen = tui.Pane.new(100, 24, 0)
   press(terminal, edit screen, "", "de (20000)")
-  press(terminal, edit screen, "\x1b[CAy", "✓ de 0")
-  press(terminal, edit screen, "\x1b[D\x1b[F", "message.19999 · en")
-  press(terminal, edit screen, "\r!\r\x1b[C", `message{+!+}`)
+  press(terminal, edit screen, right + "Ay", "✓ de 0")
+  press(terminal, edit screen, left + end, "message.19999 · en")
+  press(terminal, edit screen, append("!") + right, `message{+!+}`)
   press(terminal, edit screen, "a", "de · current")
   press(terminal, edit screen, "u", "de · outdated")
-  press(terminal, edit screen, "/zh 19999\r", "1 message with")
+  press(terminal, edit screen, "/zh 19999" + enter, "1 message with")
   press(terminal, edit screen, "s", "Saved")
   terminal.add("q".bytes)
   if not wait_for_end(child, terminal) is :exited(0) { panic("it didn't end cleanly") }
@@ -46,7 +47,7 @@ fn stop_while_the_folder_is_locked() {
   terminal = Exec.stream(child, :input) else panic("it has no terminal")
   var screen = tui.Pane.new(100, 24, 0)
   press(terminal, edit screen, "", "en (source)")
-  press(terminal, edit screen, "\x1b[C\r, rescued\r", "unsaved")
+  press(terminal, edit screen, right + append(", rescued"), "unsaved")
   _lock = io.lock("app/")
   if Exec.signal(child, :term, false) is not :done { panic("it can't be signaled") }
   if not wait_for_end(child, terminal) is :killed(15) { panic("it didn't end by the signal") }
@@ -59,14 +60,14 @@ fn restore_a_deleted_file() {
   terminal = Exec.stream(child, :input) else panic("it has no terminal")
   var screen = tui.Pane.new(100, 24, 0)
   press(terminal, edit screen, "", "en (source)")
-  press(terminal, edit screen, "\x1b[C\r, restored\r", "unsaved")
+  press(terminal, edit screen, right + append(", restored"), "unsaved")
   expected = io.read_text("app/de.json").replace("rescued", "rescued, restored")
   io.remove("app/de.json")
   press(terminal, edit screen, "s", "de.json (deleted)")
   press(terminal, edit screen, "m", "Saved")
   if io.read_text("app/de.json") != expected { panic("the file wasn't put back as it was") }
 
-  press(terminal, edit screen, "\x1b[B\rx\r\x1b[B\r, half typed", "half typed")
+  press(terminal, edit screen, down + append("x") + down + enter + ", half typed", "half typed")
   io.remove("app/de.json")
   if Exec.signal(child, :hup, false) is not :done { panic("it can't be signaled") }
   if not wait_for_end(child, terminal) is :killed(1) { panic("it didn't end by the signal") }
@@ -99,7 +100,7 @@ fn hand_out_and_take_back() {
   var screen = tui.Pane.new(100, 24, 0)
   press(terminal, edit screen, "", "en (source)")
   press(terminal, edit screen, "h", "outbox/zh-XX.po")
-  press_promptly(terminal, edit screen, "\x1b[Ch", "Wrote outbox/de.po (20,000 messages).")
+  press_promptly(terminal, edit screen, right + "h", "Wrote outbox/de.po (20,000 messages).")
 
   answer_everything("erste")
   press_promptly(terminal, edit screen, "i", "20,000 to take")
@@ -109,7 +110,7 @@ fn hand_out_and_take_back() {
 
   answer_everything("zweite")
   press_promptly(terminal, edit screen, "i", "20,000 clashes")
-  press_promptly(terminal, edit screen, "\x1b[F", "message.19999: clash")
+  press_promptly(terminal, edit screen, end, "message.19999: clash")
   press_promptly(terminal, edit screen, "t", "✓ zweite")
   if Exec.signal(child, :hup, false) is not :done { panic("it can't be signaled") }
   if not wait_for_end(child, terminal) is :killed(1) { panic("it didn't end by the signal") }
@@ -135,7 +136,7 @@ fn fill_from_twins(wording_count: Size) {
   terminal = Exec.stream(child, :input) else panic("it has no terminal")
   var screen = tui.Pane.new(100, 24, 0)
   press(terminal, edit screen, "", "en (source)")
-  press(terminal, edit screen, "\x1b[CAy", "de (10000)")
+  press(terminal, edit screen, right + "Ay", "de (10000)")
   press_promptly(terminal, edit screen, "f", "Filled 10,000 messages, and left 0")
   press_promptly(terminal, edit screen, "u", "de (10000)")
   press_promptly(terminal, edit screen, "fs", "Saved")

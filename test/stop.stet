@@ -8,10 +8,7 @@ import tasks
 import unix { SignalKind }
 import extra/tui
 import ./driver { patience, press, start }
-
-const down = "\x1b[B"
-const right = "\x1b[C"
-const page_down = "\x1b[6~"
+import ./keys { append, down, enter, page_down, right }
 
 data Approval is Json { source: Text, text: Text }
 
@@ -72,7 +69,7 @@ fn start_with_unsaved_text(columns: Int, rows: Int) -> (exec.Child, net.ConnId) 
   terminal = Exec.stream(child, :input) else panic("it has no terminal")
   var screen = tui.Pane.new(columns, rows, 0)
   press(terminal, edit screen, "", "en (source)")
-  press(terminal, edit screen, right + "\rZ\r", "unsaved")
+  press(terminal, edit screen, right + append("Z"), "unsaved")
   (child, terminal)
 }
 
@@ -142,5 +139,7 @@ fn main() {
   }
 
   // Each of these would take minutes to work through.
-  for keys in ["xu", down + "\r!\r", "/zz\r"] { stop_while_busy(:signal(:term), keys.repeat(600)) }
+  for keys in ["xu", down + append("!"), "/zz" + enter] {
+    stop_while_busy(:signal(:term), keys.repeat(600))
+  }
 }
