@@ -1,11 +1,8 @@
 // Types into the built program, PROGRAM, on a terminal of its own, with 20,000 messages in each of
 // 21 languages.
-import exec
 import io
 import json
-import net
-import extra/tui
-import ./driver { press, start, wait_for_end }
+import ./driver { Editor }
 import ./keys { append, down, end, enter, left, right }
 
 const message_count = 20_000
@@ -24,53 +21,42 @@ fn write_language(name: Str, every_nth: Size) {
 }
 
 fn edit_and_save() {
-  child = start()
-  terminal = Exec.stream(child, :input) else panic("it has no terminal")
-  var screen = tui.Pane.new(100, 24, 0)
-  press(terminal, edit screen, "", "de (20000)")
-  press(terminal, edit screen, right + "Ay", "✓ de 0")
-  press(terminal, edit screen, left + end, "message.19999 · en")
-  press(terminal, edit screen, append("!") + right, `message{+!+}`)
-  press(terminal, edit screen, "a", "de · current")
-  press(terminal, edit screen, "u", "de · outdated")
-  press(terminal, edit screen, "/zh 19999" + enter, "1 message with")
-  press(terminal, edit screen, "s", "Saved")
-  terminal.add("q".bytes)
-  if not wait_for_end(child, terminal) is :exited(0) { panic("it didn't end cleanly") }
+  var editor = Editor.start()
+  editor.press("", "de (20000)")
+  editor.press(right + "Ay", "✓ de 0")
+  editor.press(left + end, "message.19999 · en")
+  editor.press(append("!") + right, `message{+!+}`)
+  editor.press("a", "de · current")
+  editor.press("u", "de · outdated")
+  editor.press("/zh 19999" + enter, "1 message with")
+  editor.press("s", "Saved")
+  editor.quit()
   if not io.read_text("app/worklists/de.txt").contains("To review (1)") { panic("wrong worklist") }
 }
 
 // The last save has to wait for the lock, which takes longer than a signal's grace period. The
 // simulated machine in src/main.tests doesn't enforce that period.
 fn stop_while_the_folder_is_locked() {
-  child = start()
-  terminal = Exec.stream(child, :input) else panic("it has no terminal")
-  var screen = tui.Pane.new(100, 24, 0)
-  press(terminal, edit screen, "", "en (source)")
-  press(terminal, edit screen, right + append(", rescued"), "unsaved")
+  var editor = Editor.start()
+  editor.press(right + append(", rescued"), "unsaved")
   _lock = io.lock("app/")
-  if Exec.signal(child, :term, false) is not :done { panic("it can't be signaled") }
-  if not wait_for_end(child, terminal) is :killed(15) { panic("it didn't end by the signal") }
+  editor.stop_by(:term)
   if not io.read_text("app/de.json").contains("rescued") { panic("the change was lost") }
 }
 
 // The file is put back whole, and a hangup then keeps the text that's in the edit box.
 fn restore_a_deleted_file() {
-  child = start()
-  terminal = Exec.stream(child, :input) else panic("it has no terminal")
-  var screen = tui.Pane.new(100, 24, 0)
-  press(terminal, edit screen, "", "en (source)")
-  press(terminal, edit screen, right + append(", restored"), "unsaved")
+  var editor = Editor.start()
+  editor.press(right + append(", restored"), "unsaved")
   expected = io.read_text("app/de.json").replace("rescued", "rescued, restored")
   io.remove("app/de.json")
-  press(terminal, edit screen, "s", "de.json (deleted)")
-  press(terminal, edit screen, "m", "Saved")
+  editor.press("s", "de.json (deleted)")
+  editor.press("m", "Saved")
   if io.read_text("app/de.json") != expected { panic("the file wasn't put back as it was") }
 
-  press(terminal, edit screen, down + append("x") + down + enter + ", half typed", "half typed")
+  editor.press(down + append("x") + down + enter + ", half typed", "half typed")
   io.remove("app/de.json")
-  if Exec.signal(child, :hup, false) is not :done { panic("it can't be signaled") }
-  if not wait_for_end(child, terminal) is :killed(1) { panic("it didn't end by the signal") }
+  editor.stop_by(:hup)
   unsaved = io.read_text("app/unsaved.txt")
   if unsaved.lines().size != 2
       or not unsaved.contains("messagex")
@@ -79,9 +65,9 @@ fn restore_a_deleted_file() {
   }
 }
 
-fn press_promptly(terminal: net.Conn, edit screen: tui.Pane, keys: Str, text: Str) {
+fn press_promptly(edit editor: Editor, keys: Str, text: Str) {
   started = Clock.monotonic()
-  press(terminal, edit screen, keys, text)
+  editor.press(keys, text)
   if Clock.monotonic() - started > a_few_seconds { panic("it was slow to show {text}") }
 }
 
@@ -95,25 +81,21 @@ fn answer_everything(text: Str) {
 fn hand_out_and_take_back() {
   io.save("app/de.json", `{}`)
   io.make_folders("app/inbox")
-  child = start()
-  terminal = Exec.stream(child, :input) else panic("it has no terminal")
-  var screen = tui.Pane.new(100, 24, 0)
-  press(terminal, edit screen, "", "en (source)")
-  press(terminal, edit screen, "h", "outbox/zh-XX.po")
-  press_promptly(terminal, edit screen, right + "h", "Wrote outbox/de.po (20,000 messages).")
+  var editor = Editor.start()
+  editor.press("h", "outbox/zh-XX.po")
+  press_promptly(edit editor, right + "h", "Wrote outbox/de.po (20,000 messages).")
 
   answer_everything("erste")
-  press_promptly(terminal, edit screen, "i", "20,000 to take")
-  press_promptly(terminal, edit screen, "y", "✓ erste")
-  press_promptly(terminal, edit screen, "u", "de (20000)")
-  press(terminal, edit screen, "iys", "Saved")
+  press_promptly(edit editor, "i", "20,000 to take")
+  press_promptly(edit editor, "y", "✓ erste")
+  press_promptly(edit editor, "u", "de (20000)")
+  editor.press("iys", "Saved")
 
   answer_everything("zweite")
-  press_promptly(terminal, edit screen, "i", "20,000 clashes")
-  press_promptly(terminal, edit screen, end, "message.19999: clash")
-  press_promptly(terminal, edit screen, "t", "✓ zweite")
-  if Exec.signal(child, :hup, false) is not :done { panic("it can't be signaled") }
-  if not wait_for_end(child, terminal) is :killed(1) { panic("it didn't end by the signal") }
+  press_promptly(edit editor, "i", "20,000 clashes")
+  press_promptly(edit editor, end, "message.19999: clash")
+  press_promptly(edit editor, "t", "✓ zweite")
+  editor.stop_by(:hup)
   if io.read_text("app/de.json").count("zweite") != message_count { panic("answers were lost") }
 }
 
@@ -132,16 +114,12 @@ fn fill_from_twins(wording_count: Size) {
   io.save("app/de.json", json.encode(german.filter((key, _) => first_half.has(key))))
   io.remove("app/.stale.json")
 
-  child = start()
-  terminal = Exec.stream(child, :input) else panic("it has no terminal")
-  var screen = tui.Pane.new(100, 24, 0)
-  press(terminal, edit screen, "", "en (source)")
-  press(terminal, edit screen, right + "Ay", "de (10000)")
-  press_promptly(terminal, edit screen, "f", "Filled 10,000 messages, and left 0")
-  press_promptly(terminal, edit screen, "u", "de (10000)")
-  press_promptly(terminal, edit screen, "fs", "Saved")
-  terminal.add("q".bytes)
-  if not wait_for_end(child, terminal) is :exited(0) { panic("it didn't end cleanly") }
+  var editor = Editor.start()
+  editor.press(right + "Ay", "de (10000)")
+  press_promptly(edit editor, "f", "Filled 10,000 messages, and left 0")
+  press_promptly(edit editor, "u", "de (10000)")
+  press_promptly(edit editor, "fs", "Saved")
+  editor.quit()
   if json.decode<Map<Text, Text>>(io.read("app/de.json")) != german { panic("wrong texts") }
 }
 

@@ -1,13 +1,10 @@
 // Stops the built program while it's behind on its keys, or while its terminal is frozen. The
 // simulated machine in src/main.tests can show neither.
-import exec
 import io
 import json { Json }
-import net
 import tasks
 import unix { SignalKind }
-import extra/tui
-import ./driver { patience, press, start }
+import ./driver { Editor }
 import ./keys { append, down, enter, page_down, right }
 
 data Approval is Json { source: Text, text: Text }
@@ -64,40 +61,28 @@ fn write_wordy_folder() {
 }
 
 // Starts the editor, and adds a Z to the first language's first text.
-fn start_with_unsaved_text(columns: Int, rows: Int) -> (exec.Child, net.ConnId) {
-  child = start(columns, rows)
-  terminal = Exec.stream(child, :input) else panic("it has no terminal")
-  var screen = tui.Pane.new(columns, rows, 0)
-  press(terminal, edit screen, "", "en (source)")
-  press(terminal, edit screen, right + append("Z"), "unsaved")
-  (child, terminal)
-}
-
-fn send(child: exec.Child, signal: SignalKind) {
-  if Exec.signal(child, signal, false) is not :done { panic("it can't be signaled") }
+fn start_with_unsaved_text(columns: Int, rows: Int) -> Editor {
+  var editor = Editor.start(columns, rows)
+  editor.press(right + append("Z"), "unsaved")
+  editor
 }
 
 // Stops the editor half a second from now, and waits for it to end by that signal.
-fn Stop.apply(self, child: exec.Child, terminal: net.Conn, is_frozen: Bool) {
+fn Stop.apply(self, editor: Editor, is_frozen: Bool) {
   _ = tasks.sleep(500ms)
   match self {
-    :close => Net.close(terminal)
-    :signal(signal) => send(child, signal)
+    :close => editor.close_terminal()
+    :signal(signal) => editor.send(signal)
     :signals(first, second) => {
-      send(child, first)
+      editor.send(first)
 
       // A SIGINT that's repeated any sooner doesn't count.
       if second is :int { _ = tasks.sleep(250ms) }
-      send(child, second)
+      editor.send(second)
     }
   }
 
-  ending = if is_frozen or self is :close {
-    tasks.limit_waits(patience, () => exec.wait_for_end(child))
-  } else {
-    driver.wait_for_end(child, terminal)
-  }
-
+  ending = editor.wait_for_end(reads_output: not is_frozen and self is not :close)
   expected = if self is :signal(signal) | :signals(signal, _) { signal } else { SignalKind.hup }
   if ending != :killed(expected.number) { panic("after {self}, its ending was {ending}") }
 }
@@ -112,23 +97,23 @@ fn expect_current(name: Str, text: Str) {
 
 fn stop_while_busy(stop: Stop, keys: Str) {
   write_large_folder()
-  (child, terminal) = start_with_unsaved_text(80, 24)
-  terminal.add(keys.bytes)
-  stop.apply(child, terminal, is_frozen: false)
+  editor = start_with_unsaved_text(80, 24)
+  editor.type_keys(keys)
+  stop.apply(editor, is_frozen: false)
   expect_current("aa", "aa text k0Z")
 }
 
 fn stop_while_frozen(stop: Stop) {
   write_wordy_folder()
-  (child, terminal) = start_with_unsaved_text(160, 40)
+  editor = start_with_unsaved_text(160, 40)
 
   // Keys that come together are drawn as one frame.
   for _ in 0..20 {
-    terminal.add(page_down.bytes)
+    editor.type_keys(page_down)
     _ = tasks.sleep(20ms)
   }
 
-  stop.apply(child, terminal, is_frozen: true)
+  stop.apply(editor, is_frozen: true)
   expect_current("de", "HalloZ")
 }
 
