@@ -11,13 +11,17 @@ import /test/keys {
   append, backspace, clear_line, ctrl_c, down, enter, escape, home, left, retype, right, up,
 }
 
+// Runs the scene with these files in the folder app, and with no editor started yet.
+fn with_files(files: [(Str, Str)], scene: fn()) {
+  placed = files.map(((name, text)) => ("app/{name}", text))
+  scenarios.run(main, autostart: false, files: placed.map(x => (x.0[..], x.1.bytes)), scene)
+}
+
 const english = `{"cart": "Add to basket", "hello": "Hello"}`
 const french = `{"cart": "Au panier", "hello": "Bonjour"}`
 
-fn with_app(scene: fn()) {
-  files = [("app/en.json", english), ("app/fr.json", french), ("app/fr-CA.json", `{}`)]
-  scenarios.run(main, autostart: false, files: files.map(x => (x.0, x.1.bytes)), scene)
-}
+// Neither French text has been approved.
+const basket: [(Str, Str)] = [("en.json", english), ("fr.json", french), ("fr-CA.json", `{}`)]
 
 fn screen(editor: HostProcess) -> Text {
   var pane = tui.Pane.new(80, 24, 0)
@@ -39,7 +43,7 @@ fn start() -> HostProcess {
 
 test "it shows the folder's messages until q or Ctrl-C" with scenarios {
   (key, exit_code) = each(("q", 0), (ctrl_c, 130))
-  with_app(() => {
+  with_files(basket, () => {
     editor = start()
     expect screen(editor).contains("! Au panier")
     editor.type_text(key)
@@ -53,19 +57,18 @@ test "it says why it can't start" with scenarios {
     ("nowhere", "no such file or folder"),
     ("app --source de", "there's no de.json for the source language"),
   )
-  with_app(() => {
+  with_files(basket, () => {
     outcome = run_command(arguments)
     expect outcome.exit_code == 1 and outcome.stderr.contains(reason)
   })
 }
 
 fn saved(name: Str) -> List<Text> {
-  text = read_file("app/{name}.json") else panic("there's no such file")
-  json.decode<Map<Text, Text>>(text).values()
+  json.decode<Map<Text, Text>>(read_text("app/{name}.json")).values()
 }
 
 test "an approval is remembered from one run to the next, as the source changes" with scenarios {
-  with_app(() => {
+  with_files(basket, () => {
     first = start()
     press(first, right + "Ay", "✓ Au panier")
     first.type_text("qs")
@@ -85,7 +88,7 @@ test "an approval is remembered from one run to the next, as the source changes"
 
 test "changes are saved if the terminal closes, and not if they're discarded" with scenarios {
   is_discarded = each(false, true)
-  with_app(() => {
+  with_files(basket, () => {
     editor = start()
     press(editor, right + append("!"), "unsaved")
     if is_discarded { editor.type_text("qd") } else { editor.signal(each(:hup, :term)) }
@@ -100,14 +103,13 @@ test "a hangup saves a text even while another file is damaged, or my parent is 
     ("app/fr-CA.json", "<<<<<<<"),
     ("app/.stale.json", `{"source": "en", "parents": {"de": "fr"}}`),
   )
-  with_app(() => {
+  with_files(basket, () => {
     write_file("app/de.json", `{}`)
     editor = start()
     press(editor, right + right + append("!"), "unsaved")
     press(editor, "p" + down + down + enter, "fr→de")
     write_file(file, text)
-    editor.signal(:hup)
-    expect editor.wait_for_exit(10s) is not none
+    hang_up(editor)
     expect saved("fr")[0] == "Au panier!"
   })
 }
@@ -115,7 +117,7 @@ test "a hangup saves a text even while another file is damaged, or my parent is 
 test "no further signal cuts the last save short, however slow it is" with scenarios {
   first = each<SignalKind>(:hup, :term, :int)
   second = each<SignalKind>(:hup, :term, :int, :quit)
-  with_app(() => {
+  with_files(basket, () => {
     editor = start()
     press(editor, right + append("!"), "unsaved")
     _lock = io.lock("app/")
@@ -132,7 +134,7 @@ test "no further signal cuts the last save short, however slow it is" with scena
 test "a signal loses nothing, at whatever point of a slow save, with more keys waiting"
     with scenarios {
   (signal, moment) = (each<SignalKind>(:hup, :term, :int, :quit), each(0..12))
-  with_app(() => {
+  with_files(basket, () => {
     editor = start()
     press(editor, right + append("!"), "unsaved")
     scenarios.set_disk_fault(:slow(1s))
@@ -145,7 +147,7 @@ test "a signal loses nothing, at whatever point of a slow save, with more keys w
 }
 
 test "two editors that save at once keep each other's changes" with scenarios {
-  with_app(() => {
+  with_files(basket, () => {
     (first, second) = (start(), start())
     press(first, right + append("1"), "✓ Au panier1")
     press(second, right + down + append("2"), "✓ Bonjour2")
@@ -159,7 +161,7 @@ test "two editors that save at once keep each other's changes" with scenarios {
 }
 
 test "two editors whose terminals close at once keep each other's changes" with scenarios {
-  with_app(() => {
+  with_files(basket, () => {
     (first, second) = (start(), start())
     press(first, right + append("1"), "✓ Au panier1")
     press(second, right + down + append("2"), "✓ Bonjour2")
@@ -173,16 +175,16 @@ test "two editors whose terminals close at once keep each other's changes" with 
 }
 
 test "a hangup writes nothing if nothing is unsaved" with scenarios {
-  with_app(() => {
+  with_files(basket, () => {
     editor = start()
-    editor.signal(:hup)
-    expect editor.wait_for_exit(10s) is not none and read_file("app/.stale.json") is none
+    hang_up(editor)
+    expect read_file("app/.stale.json") is none
   })
 }
 
 test "the user decides about a message that was also changed in the file" with scenarios {
   (key, expected) = each(("m", "Au panier!"), ("t", "Acheter"))
-  with_app(() => {
+  with_files(basket, () => {
     editor = start()
     press(editor, right + append("!"), "unsaved")
     write_file("app/fr.json", `{"cart": "Acheter", "hello": "Salut"}`)
@@ -195,7 +197,7 @@ test "the user decides about a message that was also changed in the file" with s
 
 test "a conflict that arises while the box is open is listed before it's decided" with scenarios {
   (key, cart, hello) = each(("m", "Au panier!", "Bonjour!"), ("t", "Acheter", "Salut"))
-  with_app(() => {
+  with_files(basket, () => {
     editor = start()
     press(editor, right + append("!") + down + append("!"), "Bonjour!")
     write_file("app/fr.json", `{"cart": "Acheter", "hello": "Bonjour"}`)
@@ -209,7 +211,7 @@ test "a conflict that arises while the box is open is listed before it's decided
 }
 
 test "a conflict on the way out is settled, even if the file was deleted" with scenarios {
-  with_app(() => {
+  with_files(basket, () => {
     editor = start()
     press(editor, right + append("!"), "unsaved")
     delete("fr.json")
@@ -219,18 +221,19 @@ test "a conflict on the way out is settled, even if the file was deleted" with s
   })
 }
 
-// The rest start from three messages, of which two have a current French text.
-fn with_letters(scene: fn()) {
-  approvals = `"a": {"source": "A", "text": "fa"}, "b": {"source": "B", "text": "fb"}`
-  record = `{"source": "en", "approvals": {"fr": {` + approvals + "}}}"
-  files = [
-    ("app/en.json", `{"a": "A", "b": "B", "c": "C"}`),
-    ("app/fr.json", `{"a": "fa", "b": "fb"}`),
-    ("app/.stale.json", record[..]),
-  ]
+// Two of the three messages have a current French text.
+const letters: [(Str, Str)] = [
+  ("en.json", `{"a": "A", "b": "B", "c": "C"}`),
+  ("fr.json", `{"a": "fa", "b": "fb"}`),
+  (".stale.json", letters_record),
+]
 
-  scenarios.run(main, autostart: false, files: files.map(x => (x.0, x.1.bytes)), scene)
-}
+const letters_record = """
+  \{"source": "en", "approvals": \{"fr": \{
+    "a": \{"source": "A", "text": "fa"},
+    "b": \{"source": "B", "text": "fb"}
+  }}}
+  """
 
 fn delete(name: Str) {
   scenarios.main_host().edit_disk(disk => _ = disk.files.swap_remove("app/{name}"))
@@ -242,7 +245,7 @@ fn shows_all(editor: HostProcess, texts: [Str]) -> Bool {
 
 test "a deleted language is put back whole, or its deletion is accepted" with scenarios {
   keeps_mine = each(true, false)
-  with_letters(() => {
+  with_files(letters, () => {
     editor = start()
     press(editor, right + down + down + append("fc"), "✓ fc")
     delete("fr.json")
@@ -260,7 +263,7 @@ test "a deleted language is put back whole, or its deletion is accepted" with sc
 }
 
 test "the source's deletion can't be accepted, and its file is put back whole" with scenarios {
-  with_letters(() => {
+  with_files(letters, () => {
     editor = start()
     press(editor, append("2"), "unsaved")
     delete("en.json")
@@ -277,7 +280,7 @@ test "the source's deletion can't be accepted, and its file is put back whole" w
 
 test "a deleted record is put back whole, or keeps only what I changed" with scenarios {
   keeps_mine = each(true, false)
-  with_letters(() => {
+  with_files(letters, () => {
     write_file("app/de.json", `{}`)
     editor = start()
     press(editor, right + "p" + down.repeat(3) + enter, "de→fr")
@@ -300,7 +303,7 @@ fn hang_up(editor: HostProcess) {
 }
 
 test "a hangup adds what it can't save to unsaved.txt, and the next start says so" with scenarios {
-  with_letters(() => {
+  with_files(letters, () => {
     first = start()
     expect not screen(first).contains("unsaved.txt")
     press(first, right + retype("mine") + down + down + append("fc"), "✓ fc")
@@ -333,7 +336,7 @@ test "a hangup makes no unsaved.txt if nothing is dropped" with scenarios {
     (enter + "!" + backspace, "Enter approves"),
     ("/some words", "some words"),
   )
-  with_letters(() => {
+  with_files(letters, () => {
     editor = start()
     press(editor, right + keys, shown)
     hang_up(editor)
@@ -342,7 +345,7 @@ test "a hangup makes no unsaved.txt if nothing is dropped" with scenarios {
 }
 
 test "two editors whose terminals close at once both keep what was in the edit box" with scenarios {
-  with_app(() => {
+  with_files(basket, () => {
     (first, second) = (start(), start())
     press(first, enter + ", first", "basket, first")
     press(second, enter + ", second", "basket, second")
@@ -359,7 +362,7 @@ test "two editors whose terminals close at once both keep what was in the edit b
 
 test "a save changes only the bytes of the messages that changed" with scenarios {
   start_of_file = "\u{feff}\{\r\n" + `  "a": "caf\u00e9",` + "\r\n\r\n"
-  with_letters(() => {
+  with_files(letters, () => {
     write_file("app/fr.json", start_of_file + `  "b" : "fb"` + "\r\n}")
     editor = start()
     press(editor, right + down + retype("thé") + "s", "Saved")
@@ -383,7 +386,7 @@ test "the reason for refusing a file names one line, the key and what's wrong" w
     (`"count": 3`, `"count" must be a string`),
     (`"a": "B"`, `"a" appears twice`),
   )
-  with_letters(() => {
+  with_files(letters, () => {
     write_file("app/en.json", "\{\n\"a\": \"A\",\n{line}\n}\n")
     outcome = run_command("app")
     expect outcome.exit_code == 1 and outcome.stderr == "stale: en.json, line 3: {reason}\n"
@@ -392,7 +395,7 @@ test "the reason for refusing a file names one line, the key and what's wrong" w
 
 test "a linked file's texts can be approved but not changed, so it blocks no save" with scenarios {
   key = each(enter, "x")
-  with_letters(() => {
+  with_files(letters, () => {
     write_file("app/nb.json", `{"a": "na"}`)
     file_details.make_symlink("nb.json", "app/no.json")
     editor = start()
@@ -416,29 +419,21 @@ const shop_record = """
   }}}
   """
 
-const shop_files: [(Str, Str)] = [
-  ("app/en.json", shop_source),
-  ("app/fr.json", shop_french),
-  ("app/fr-CA.json", `{}`),
-  ("app/.stale.json", shop_record),
+// In French, cart is outdated, hi is current, pay was never approved and track is missing.
+const shop: [(Str, Str)] = [
+  ("en.json", shop_source),
+  ("fr.json", shop_french),
+  ("fr-CA.json", `{}`),
+  (".stale.json", shop_record),
 ]
 
-// For the exchange with translators. In French, cart is outdated, hi is current, pay was never
-// approved and track is missing.
-fn with_shop(scene: fn()) {
-  scenarios.run(main, autostart: false, files: shop_files.map(x => (x.0, x.1.bytes)), scene)
-}
-
-fn is_shop_unchanged() -> Bool { shop_files.all(((path, text)) => read_file(path) == text) }
+fn is_shop_unchanged() -> Bool { shop.all(((name, text)) => read_file("app/{name}") == text) }
 
 // What follows the header of a file in the outbox.
-fn handed_out(name: Str) -> Text {
-  file = read_file("app/outbox/{name}.po") else panic("there's no such file")
-  file.cut_text("\n\n").1 else ""
-}
+fn handed_out(name: Str) -> Text { read_text("app/outbox/{name}.po").cut_text("\n\n").1 else "" }
 
 test "h hands out what's to be reviewed or translated, and saves nothing else" with scenarios {
-  with_shop(() => {
+  with_files(shop, () => {
     editor = start()
     press(editor, right + "h", "Wrote outbox/fr.po (3 messages).")
     expect handed_out("fr") == """
@@ -485,7 +480,7 @@ fn start_at_track() -> HostProcess {
 }
 
 test "a file that comes back untouched changes nothing" with scenarios {
-  with_shop(() => {
+  with_files(shop, () => {
     editor = start()
     write_file("app/inbox/fr.po", hand_out_french(editor))
     press(editor, "i", "There's nothing to take.")
@@ -496,7 +491,7 @@ test "a file that comes back untouched changes nothing" with scenarios {
 }
 
 test "answers are taken in one step, and taking them again changes nothing" with scenarios {
-  with_shop(() => {
+  with_files(shop, () => {
     editor = start()
     returned = hand_out_french(editor)
       .replace("#, fuzzy\n#|", "#|")
@@ -524,7 +519,7 @@ test "answers are taken in one step, and taking them again changes nothing" with
 }
 
 test "a late answer is approved for the wording that it was made from" with scenarios {
-  with_shop(() => {
+  with_files(shop, () => {
     write_file("app/inbox/fr.po", track_answer)
     first = start_at_track()
     press(first, retype("Cancel tracking") + right + "i", "track: late")
@@ -551,7 +546,7 @@ test "a late answer is approved for the wording that it was made from" with scen
 
 test "the user decides a clash, and the other answers are taken either way" with scenarios {
   (key, track) = each(("m", "✓ Pister"), ("t", "✓ Suivre"))
-  with_shop(() => {
+  with_files(shop, () => {
     write_file("app/inbox/fr.po", track_answer + pay_answer)
     editor = start_at_track()
     press(editor, right + append("Pister") + "i", "track: clash")
@@ -562,7 +557,7 @@ test "the user decides a clash, and the other answers are taken either way" with
 }
 
 test "a late answer doesn't replace a current text, and isn't a clash" with scenarios {
-  with_shop(() => {
+  with_files(shop, () => {
     write_file("app/inbox/fr.po", track_answer + pay_answer)
     editor = start_at_track()
     press(editor, retype("Cancel tracking") + right + append("Annuler le suivi"), "✓ Annuler")
@@ -574,7 +569,7 @@ test "a late answer doesn't replace a current text, and isn't a clash" with scen
 }
 
 test "a region skips an answer that it would inherit, and one for an unknown key" with scenarios {
-  with_shop(() => {
+  with_files(shop, () => {
     write_file(
       "app/inbox/fr-CA.po",
       """
@@ -604,7 +599,7 @@ test "a region skips an answer that it would inherit, and one for an unknown key
 }
 
 test "an answer can approve a linked file's text, but can't add one" with scenarios {
-  with_shop(() => {
+  with_files(shop, () => {
     write_file("app/nb.json", `{"hi": "Hei"}`)
     file_details.make_symlink("nb.json", "app/no.json")
     hi_answer = "msgctxt \"hi\"\nmsgid \"Hello\"\nmsgstr \"Hei\"\n"
@@ -637,7 +632,7 @@ test "quotes, backslashes and line breaks go out and come back, as a tool wrote 
     `#~ msgstr "Suivre"`,
   ]
 
-  with_shop(() => {
+  with_files(shop, () => {
     write_file("app/en.json", shop_source.replace("}", `, "note": "Say \"hi\"\nC:\\temp"}`))
     editor = start()
     expect hand_out_french(editor).lines().has(`msgid "Say \"hi\"\nC:\\temp"`)
@@ -657,7 +652,7 @@ test "a file with a flaw is refused whole, with its name, the line and the reaso
     (track_answer, `5: "track" appears twice`),
     ("msgid \"\"\nmsgstr \"Language: de\\n\"\n", "5: the header says that it's for de, not fr"),
   )
-  with_shop(() => {
+  with_files(shop, () => {
     write_file("app/inbox/fr.po", track_answer + "\n" + rest)
     editor = start_at_track()
     press(editor, right + "i", "inbox/fr.po, line {reason}")
@@ -666,7 +661,7 @@ test "a file with a flaw is refused whole, with its name, the line and the reaso
 }
 
 test "taken answers meet an outside change and a hangup as typed texts do" with scenarios {
-  with_shop(() => {
+  with_files(shop, () => {
     write_file("app/inbox/fr.po", track_answer + pay_answer)
     editor = start()
     press(editor, right + "iy", "Took 2 answers.")
@@ -682,7 +677,7 @@ test "taken answers meet an outside change and a hangup as typed texts do" with 
 
 test "an answer keeps its wording if the source is reworded outside before it's saved"
     with scenarios {
-  with_shop(() => {
+  with_files(shop, () => {
     write_file("app/inbox/fr.po", track_answer)
     editor = start_at_track()
     press(editor, right + "iy", "✓ Suivre")
@@ -693,7 +688,7 @@ test "an answer keeps its wording if the source is reworded outside before it's 
 }
 
 test "two editors that hand out at once leave a whole file" with scenarios {
-  with_shop(() => {
+  with_files(shop, () => {
     (first, second) = (start(), start())
     first.type_text("h")
     press(second, "h", "fr-CA.po")
@@ -741,8 +736,7 @@ fn make_current(names: [Str]) {
 
 // For filling from twins. The columns are en, de, fr and fr-CA.
 fn with_twins(scene: fn()) {
-  files = ["app/de.json", "app/fr-CA.json"].map(path => (path, `{}`.bytes))
-  scenarios.run(main, autostart: false, files: files, () => {
+  with_files([("de.json", `{}`), ("fr-CA.json", `{}`)], () => {
     write_messages("en", twin_source)
     write_messages("fr", twin_french)
     make_current(["fr"])
@@ -893,14 +887,6 @@ test "two editors that fill and save at once have no conflict" with scenarios {
     for editor in editors { editor.type_text("qs") }
     for editor in editors { expect editor.wait_for_exit(10s) == 0 }
     expect screen(start()).count("✓ Annuler") == 3
-  })
-}
-
-// Each file is given by its name in the folder.
-fn with_files(files: [(Str, Str)], scene: fn()) {
-  scenarios.run(main, autostart: false, () => {
-    for (name, text) in files { write_file("app/{name}", text) }
-    scene()
   })
 }
 
