@@ -1,44 +1,59 @@
-// These tests run the real main on a simulated machine.
+// Runs the real main on a simulated machine. This file has the ways to drive it, and the tests of
+// starting it. The other scenes are in src/scenes, by topic.
 import file_details
-import json
 import unix { SignalKind }
 import extra/tui
 import server/scenarios {
   HostProcess, becomes_true, read_file, read_file_bytes, run_command, start_command, write_file,
 }
-import ./catalog { Approval }
+import ./scenes/folders {
+  approve_in_french, basket, delete, english, french, letters, make_current, read_text, saved,
+  write_messages,
+}
 import /test/keys {
   append, backspace, clear_line, ctrl_c, down, enter, escape, home, left, retype, right, up,
 }
 
 // Runs the scene with these files in the folder app, and with no editor started yet.
-fn with_files(files: [(Str, Str)], scene: fn()) {
+pub fn with_files(files: [(Str, Str)], scene: fn()) {
   placed = files.map(((name, text)) => ("app/{name}", text))
   scenarios.run(main, autostart: false, files: placed.map(x => (x.0[..], x.1.bytes)), scene)
 }
 
-const english = `{"cart": "Add to basket", "hello": "Hello"}`
-const french = `{"cart": "Au panier", "hello": "Bonjour"}`
-
-// Neither French text has been approved.
-const basket: [(Str, Str)] = [("en.json", english), ("fr.json", french), ("fr-CA.json", `{}`)]
-
-fn screen(editor: HostProcess) -> Text {
+pub fn screen(editor: HostProcess) -> Text {
   var pane = tui.Pane.new(80, 24, 0)
   _ = pane.push(editor.terminal_output().bytes)
   pane.frame(0).text()
 }
 
+pub fn shows_all(editor: HostProcess, texts: [Str]) -> Bool {
+  texts.all(text => screen(editor).contains(text))
+}
+
+// The cells of a message's row, with one space between words.
+pub fn row(editor: HostProcess, key: Str) -> Text {
+  for line in screen(editor).lines() {
+    if line.strip_prefix("{key} ") is some(cells) { return cells.words().list().join(" ") }
+  }
+
+  panic("there's no row for {key}")
+}
+
 // Types the keys, and waits for the screen to show the text.
-fn press(editor: HostProcess, keys: Str, expected: Str) {
+pub fn press(editor: HostProcess, keys: Str, expected: Str) {
   editor.type_text(keys)
   expect becomes_true(5s, () => screen(editor).contains(expected))
 }
 
-fn start() -> HostProcess {
+pub fn start() -> HostProcess {
   editor = start_command("app", has_terminal: true)
   press(editor, "", "en (source)")
   editor
+}
+
+pub fn hang_up(editor: HostProcess) {
+  editor.signal(:hup)
+  expect editor.wait_for_exit(10s) is not none
 }
 
 test "it shows the folder's messages until q or Ctrl-C" with scenarios {
@@ -63,8 +78,17 @@ test "it says why it can't start" with scenarios {
   })
 }
 
-fn saved(name: Str) -> List<Text> {
-  json.decode<Map<Text, Text>>(read_text("app/{name}.json")).values()
+test "the reason for refusing a file names one line, the key and what's wrong" with scenarios {
+  (line, reason) = each(
+    (`"nav": {"home": "Home"}`, `"nav" must be a string, and nested messages aren't supported`),
+    (`"count": 3`, `"count" must be a string`),
+    (`"a": "B"`, `"a" appears twice`),
+  )
+  with_files(letters, () => {
+    write_file("app/en.json", "\{\n\"a\": \"A\",\n{line}\n}\n")
+    outcome = run_command("app")
+    expect outcome.exit_code == 1 and outcome.stderr == "stale: en.json, line 3: {reason}\n"
+  })
 }
 
 test "an approval is remembered from one run to the next, as the source changes" with scenarios {
@@ -221,28 +245,6 @@ test "a conflict on the way out is settled, even if the file was deleted" with s
   })
 }
 
-// Two of the three messages have a current French text.
-const letters: [(Str, Str)] = [
-  ("en.json", `{"a": "A", "b": "B", "c": "C"}`),
-  ("fr.json", `{"a": "fa", "b": "fb"}`),
-  (".stale.json", letters_record),
-]
-
-const letters_record = """
-  \{"source": "en", "approvals": \{"fr": \{
-    "a": \{"source": "A", "text": "fa"},
-    "b": \{"source": "B", "text": "fb"}
-  }}}
-  """
-
-fn delete(name: Str) {
-  scenarios.main_host().edit_disk(disk => _ = disk.files.swap_remove("app/{name}"))
-}
-
-fn shows_all(editor: HostProcess, texts: [Str]) -> Bool {
-  texts.all(text => screen(editor).contains(text))
-}
-
 test "a deleted language is put back whole, or its deletion is accepted" with scenarios {
   keeps_mine = each(true, false)
   with_files(letters, () => {
@@ -295,11 +297,6 @@ test "a deleted record is put back whole, or keeps only what I changed" with sce
       expect shows_all(each, expected) and screen(each).contains("de→fr") == keeps_mine
     }
   })
-}
-
-fn hang_up(editor: HostProcess) {
-  editor.signal(:hup)
-  expect editor.wait_for_exit(10s) is not none
 }
 
 test "a hangup adds what it can't save to unsaved.txt, and the next start says so" with scenarios {
@@ -380,19 +377,6 @@ test "a save changes only the bytes of the messages that changed" with scenarios
   })
 }
 
-test "the reason for refusing a file names one line, the key and what's wrong" with scenarios {
-  (line, reason) = each(
-    (`"nav": {"home": "Home"}`, `"nav" must be a string, and nested messages aren't supported`),
-    (`"count": 3`, `"count" must be a string`),
-    (`"a": "B"`, `"a" appears twice`),
-  )
-  with_files(letters, () => {
-    write_file("app/en.json", "\{\n\"a\": \"A\",\n{line}\n}\n")
-    outcome = run_command("app")
-    expect outcome.exit_code == 1 and outcome.stderr == "stale: en.json, line 3: {reason}\n"
-  })
-}
-
 test "a linked file's texts can be approved but not changed, so it blocks no save" with scenarios {
   key = each(enter, "x")
   with_files(letters, () => {
@@ -463,8 +447,6 @@ test "h hands out what's to be reviewed or translated, and saves nothing else" w
 
 const track_answer = "msgctxt \"track\"\nmsgid \"Track\"\nmsgstr \"Suivre\"\n"
 const pay_answer = "msgctxt \"pay\"\nmsgid \"Pay now\"\nmsgstr \"Payer maintenant\"\n"
-
-fn read_text(path: Str) -> Text { read_file(path) else panic("there's no {path}") }
 
 // Presses h on French, and returns that file.
 fn hand_out_french(editor: HostProcess) -> Text {
@@ -716,24 +698,6 @@ const twin_french: [(Str, Str)] = [
   ("shop.open", "Ouvert"),
 ]
 
-fn write_messages(name: Str, messages: [(Str, Str)]) {
-  write_file("app/{name}.json", json.encode(Map.of(messages, x => (copy x.0, copy x.1))))
-}
-
-// Writes a record by which all of these languages' texts are current.
-fn make_current(names: [Str]) {
-  wordings = json.decode<Map<Text, Text>>(io.read("app/en.json"))
-  var record = contents.Record { source: "en" }
-  for name in names {
-    edit approvals = record.approvals.get_or_insert(name, Map())
-    for key, text in json.decode<Map<Text, Text>>(io.read("app/{name}.json")) {
-      approvals[key] = Approval { source: wordings[key], text }
-    }
-  }
-
-  write_file("app/.stale.json", json.encode(record))
-}
-
 // For filling from twins. The columns are en, de, fr and fr-CA.
 fn with_twins(scene: fn()) {
   with_files([("de.json", `{}`), ("fr-CA.json", `{}`)], () => {
@@ -742,15 +706,6 @@ fn with_twins(scene: fn()) {
     make_current(["fr"])
     scene()
   })
-}
-
-// The cells of a message's row, with one space between words.
-fn row(editor: HostProcess, key: Str) -> Text {
-  for line in screen(editor).lines() {
-    if line.strip_prefix("{key} ") is some(cells) { return cells.words().list().join(" ") }
-  }
-
-  panic("there's no row for {key}")
 }
 
 test "f fills the messages whose twins agree, which are then saved and not handed out"
@@ -930,12 +885,6 @@ test "one save takes a new text to a source that's a link" with scenarios {
 
 fn answer_in_french(wording: Str, text: Str) {
   write_file("app/inbox/fr.po", "msgctxt \"k\"\nmsgid \"{wording}\"\nmsgstr \"{text}\"\n")
-}
-
-fn approve_in_french(source: Str, text: Str) {
-  var record = contents.Record { source: "en" }
-  record.approvals["fr"] = Map.of_pairs([("k", Approval { source, text })])
-  write_file("app/.stale.json", json.encode(record))
 }
 
 test "taking an inbox again asks before it undoes a correction that was made outside"
