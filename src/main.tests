@@ -1,13 +1,12 @@
 // Runs the real main on a simulated machine. This file has the ways to drive it, and the tests of
 // starting it. The other scenes are in src/scenes, by topic.
-import file_details
 import extra/tui
 import server/scenarios {
   HostProcess, becomes_true, read_file, read_file_bytes, run_command, start_command, write_file,
 }
 import ./scenes/folders {
-  approve_in_french, basket, delete, english, french, letters, make_current, read_text, saved,
-  write_messages,
+  approve_in_french, basket, delete, english, french, letters, make_current, read_text, saved, shop,
+  shop_french, shop_source, track_answer, twin_french, with_twins, write_messages,
 }
 import /test/keys { append, ctrl_c, down, enter, escape, home, left, retype, right, up }
 
@@ -234,40 +233,6 @@ test "a save changes only the bytes of the messages that changed" with scenarios
   })
 }
 
-test "a linked file's texts can be approved but not changed, so it blocks no save" with scenarios {
-  key = each(enter, "x")
-  with_files(letters, () => {
-    write_file("app/nb.json", `{"a": "na"}`)
-    file_details.make_symlink("nb.json", "app/no.json")
-    editor = start()
-    press(editor, right.repeat(3) + key, "no.json is a link")
-    expect shows_all(editor, ["a · no · outdated"]) and not screen(editor).contains("unsaved")
-    press(editor, "a", "a · no · current")
-
-    press(editor, left + left + down + down + append("fc"), "✓ fc")
-    press(editor, "s", "Saved")
-    expect saved("fr") == ["fa", "fb", "fc"] and saved("nb") == ["na"]
-    expect file_details.link_target("app/no.json") == "nb.json".bytes
-  })
-}
-
-const shop_source = `{"cart": "Add to cart", "hi": "Hello", "pay": "Pay now", "track": "Track"}`
-const shop_french = `{"cart": "Ajouter au panier", "hi": "Bonjour", "pay": "Payer"}`
-const shop_record = """
-  \{"source": "en", "approvals": \{"fr": \{
-    "cart": \{"source": "Add to basket", "text": "Ajouter au panier"},
-    "hi": \{"source": "Hello", "text": "Bonjour"}
-  }}}
-  """
-
-// In French, cart is outdated, hi is current, pay was never approved and track is missing.
-const shop: [(Str, Str)] = [
-  ("en.json", shop_source),
-  ("fr.json", shop_french),
-  ("fr-CA.json", `{}`),
-  (".stale.json", shop_record),
-]
-
 fn is_shop_unchanged() -> Bool { shop.all(((name, text)) => read_file("app/{name}") == text) }
 
 // What follows the header of a file in the outbox.
@@ -302,7 +267,6 @@ test "h hands out what's to be reviewed or translated, and saves nothing else" w
   })
 }
 
-const track_answer = "msgctxt \"track\"\nmsgid \"Track\"\nmsgstr \"Suivre\"\n"
 const pay_answer = "msgctxt \"pay\"\nmsgid \"Pay now\"\nmsgstr \"Payer maintenant\"\n"
 
 // Presses h on French, and returns that file.
@@ -437,19 +401,6 @@ test "a region skips an answer that it would inherit, and one for an unknown key
   })
 }
 
-test "an answer can approve a linked file's text, but can't add one" with scenarios {
-  with_files(shop, () => {
-    write_file("app/nb.json", `{"hi": "Hei"}`)
-    file_details.make_symlink("nb.json", "app/no.json")
-    hi_answer = "msgctxt \"hi\"\nmsgid \"Hello\"\nmsgstr \"Hei\"\n"
-    write_file("app/inbox/no.po", hi_answer + track_answer.replace("Suivre", "Spor"))
-    editor = start()
-    press(editor, right.repeat(4) + down + "i", "track: skipped, as this language's file is a link")
-    press(editor, "ys", "Saved")
-    expect shows_all(editor, ["hi · no · current"]) and read_file("app/nb.json") == `{"hi": "Hei"}`
-  })
-}
-
 test "quotes, backslashes and line breaks go out and come back, as a tool wrote them"
     with scenarios {
   lines = [
@@ -537,34 +488,6 @@ test "two editors that hand out at once leave a whole file" with scenarios {
   })
 }
 
-const twin_source: [(Str, Str)] = [
-  ("cart.cancel", "Cancel"),
-  ("pay.cancel", "Cancel"),
-  ("edit.cancel", "Cancel"),
-  ("tip.cancel", "cancel"),
-  ("file.open", "Open"),
-  ("menu.open", "Open"),
-  ("shop.open", "Open"),
-  ("door.open", "Open"),
-]
-
-const twin_french: [(Str, Str)] = [
-  ("pay.cancel", "Annuler"),
-  ("file.open", "Ouvrir"),
-  ("menu.open", "Ouvrir"),
-  ("shop.open", "Ouvert"),
-]
-
-// For filling from twins. The columns are en, de, fr and fr-CA.
-fn with_twins(scene: fn()) {
-  with_files([("de.json", `{}`), ("fr-CA.json", `{}`)], () => {
-    write_messages("en", twin_source)
-    write_messages("fr", twin_french)
-    make_current(["fr"])
-    scene()
-  })
-}
-
 test "f fills the messages whose twins agree, which are then saved and not handed out"
     with scenarios {
   with_twins(() => {
@@ -647,21 +570,6 @@ test "f leaves nothing unsaved on the source, or in a language with no texts" wi
   })
 }
 
-test "f refuses a linked file, and fills the one that it leads to" with scenarios {
-  with_twins(() => {
-    write_messages("nb", [("pay.cancel", "Avbryt")])
-    file_details.make_symlink("nb.json", "app/no.json")
-    make_current(["fr", "nb", "no"])
-    editor = start()
-    press(editor, right.repeat(5) + "f", "no.json is a link")
-    expect shows_all(editor, ["no · missing"]) and not screen(editor).contains("unsaved")
-    press(editor, left + "f", "Filled 2 messages")
-    press(editor, "s", "Saved")
-    expect saved("nb") == ["Avbryt", "Avbryt", "Avbryt"]
-    expect file_details.link_target("app/no.json") == "nb.json".bytes
-  })
-}
-
 test "f doesn't fill a message that's inherited" with scenarios {
   with_twins(() => {
     write_messages("en", [("a.mail", "Email"), ("b.mail", "Email")])
@@ -699,44 +607,6 @@ test "two editors that fill and save at once have no conflict" with scenarios {
     for editor in editors { editor.type_text("qs") }
     for editor in editors { expect editor.wait_for_exit(10s) == 0 }
     expect screen(start()).count("✓ Annuler") == 3
-  })
-}
-
-test "x is refused if the source's file or a parent's is a link to this one" with scenarios {
-  (link, target, column) = each(("en", "en-US", 1), ("pt", "pt-BR", 2))
-  messages = `{"a": "A", "b": "B"}`
-  with_files([("{target}.json", messages)], () => {
-    if link != "en" { write_file("app/en.json", messages) }
-    file_details.make_symlink_below(io.Folder.open_to_edit("app"), "{link}.json", "{target}.json")
-    editor = start()
-    press(editor, right.repeat(column) + "x", "{link}.json is a link")
-    expect not screen(editor).contains("unsaved")
-    press(editor, "s", "Saved")
-    expect saved(target) == ["A", "B"]
-  })
-}
-
-test "one save takes a removal to a link's column and its worklist" with scenarios {
-  with_files([("en.json", `{"k": "Hi"}`), ("nb.json", `{"k": "Hei"}`)], () => {
-    file_details.make_symlink("nb.json", "app/no.json")
-    make_current(["nb", "no"])
-    editor = start()
-    press(editor, right + "xs", "Saved the files and the worklists.")
-    expect row(editor, "k") == "Hi ✗ Hi ✗ Hi" and not screen(editor).contains("unsaved")
-    for name in ["nb", "no"] {
-      expect read_text("app/worklists/{name}.txt").contains("To translate (1)")
-    }
-  })
-}
-
-test "one save takes a new text to a source that's a link" with scenarios {
-  with_files([("en-US.json", `{"k": "Hi"}`), ("fr.json", `{"k": "Salut"}`)], () => {
-    file_details.make_symlink("en-US.json", "app/en.json")
-    make_current(["fr"])
-    editor = start()
-    press(editor, right + retype("Hello") + "s", "Saved")
-    expect row(editor, "k") == "Hello ! Hello ! Salut"
-    expect read_text("app/worklists/fr.txt").contains("To review (1)")
   })
 }
 

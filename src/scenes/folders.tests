@@ -4,6 +4,7 @@ import json
 import server/scenarios { read_file, write_file }
 import ../catalog { Approval }
 import ../contents
+import ../main { with_files }
 
 pub const english = `{"cart": "Add to basket", "hello": "Hello"}`
 pub const french = `{"cart": "Au panier", "hello": "Bonjour"}`
@@ -24,6 +25,53 @@ const letters_record = """
     "b": \{"source": "B", "text": "fb"}
   }}}
   """
+
+pub const shop_source = `{"cart": "Add to cart", "hi": "Hello", "pay": "Pay now", "track": "Track"}`
+pub const shop_french = `{"cart": "Ajouter au panier", "hi": "Bonjour", "pay": "Payer"}`
+const shop_record = """
+  \{"source": "en", "approvals": \{"fr": \{
+    "cart": \{"source": "Add to basket", "text": "Ajouter au panier"},
+    "hi": \{"source": "Hello", "text": "Bonjour"}
+  }}}
+  """
+
+// In French, cart is outdated, hi is current, pay was never approved and track is missing.
+pub const shop: [(Str, Str)] = [
+  ("en.json", shop_source),
+  ("fr.json", shop_french),
+  ("fr-CA.json", `{}`),
+  (".stale.json", shop_record),
+]
+
+pub const track_answer = "msgctxt \"track\"\nmsgid \"Track\"\nmsgstr \"Suivre\"\n"
+
+const twin_source: [(Str, Str)] = [
+  ("cart.cancel", "Cancel"),
+  ("pay.cancel", "Cancel"),
+  ("edit.cancel", "Cancel"),
+  ("tip.cancel", "cancel"),
+  ("file.open", "Open"),
+  ("menu.open", "Open"),
+  ("shop.open", "Open"),
+  ("door.open", "Open"),
+]
+
+pub const twin_french: [(Str, Str)] = [
+  ("pay.cancel", "Annuler"),
+  ("file.open", "Ouvrir"),
+  ("menu.open", "Ouvrir"),
+  ("shop.open", "Ouvert"),
+]
+
+// For filling from twins. The columns are en, de, fr and fr-CA.
+pub fn with_twins(scene: fn()) {
+  with_files([("de.json", `{}`), ("fr-CA.json", `{}`)], () => {
+    write_messages("en", twin_source)
+    write_messages("fr", twin_french)
+    make_current(["fr"])
+    scene()
+  })
+}
 
 pub fn read_text(path: Str) -> Text { read_file(path) else panic("there's no {path}") }
 
