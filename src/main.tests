@@ -5,10 +5,10 @@ import server/scenarios {
   HostProcess, becomes_true, read_file, run_command, start_command, write_file,
 }
 import ./scenes/folders {
-  approve_in_french, basket, letters, make_current, read_text, saved, shop, shop_french,
-  shop_source, track_answer, twin_french, with_twins, write_messages,
+  approve_in_french, basket, handed_out, letters, read_text, saved, shop, shop_french, shop_source,
+  track_answer,
 }
-import /test/keys { append, ctrl_c, down, enter, escape, home, left, retype, right, up }
+import /test/keys { append, ctrl_c, down, left, retype, right }
 
 // Runs the scene with these files in the folder app, and with no editor started yet.
 pub fn with_files(files: [(Str, Str)], scene: fn()) {
@@ -88,9 +88,6 @@ test "the reason for refusing a file names one line, the key and what's wrong" w
 }
 
 fn is_shop_unchanged() -> Bool { shop.all(((name, text)) => read_file("app/{name}") == text) }
-
-// What follows the header of a file in the outbox.
-fn handed_out(name: Str) -> Text { read_text("app/outbox/{name}.po").cut_text("\n\n").1 else "" }
 
 test "h hands out what's to be reviewed or translated, and saves nothing else" with scenarios {
   with_files(shop, () => {
@@ -342,128 +339,6 @@ test "two editors that hand out at once leave a whole file" with scenarios {
   })
 }
 
-test "f fills the messages whose twins agree, which are then saved and not handed out"
-    with scenarios {
-  with_twins(() => {
-    editor = start()
-    press(editor, right + right + "f", "Filled 2 messages, and left 1 whose twins disagree.")
-    expect shows_all(editor, ["● unsaved"]) and saved("fr").size == 4
-    press(editor, "h", "Wrote outbox/fr.po (2 messages).")
-    expect handed_out("fr").lines().filter(line => line.starts_with("msgctxt"))
-      == [`msgctxt "tip.cancel"`, `msgctxt "door.open"`]
-
-    press(editor, "s", "Saved")
-    expect saved("fr") == ["Annuler", "Ouvrir", "Ouvrir", "Ouvert", "Annuler", "Annuler"]
-    expect read_file("app/fr-CA.json") == `{}` and read_file("app/de.json") == `{}`
-    expect read_text("app/worklists/fr.txt").lines().filter(line => line.starts_with("\""))
-      == [`"tip.cancel"`, `"door.open"`]
-
-    for each in [editor, start()] {
-      press(each, right.repeat(3), "fr-CA · inherited")
-      expect row(each, "cart.cancel") == "Cancel ✓ Annuler ↑ Annuler"
-      expect row(each, "edit.cancel") == "Cancel ✓ Annuler ↑ Annuler"
-      expect row(each, "tip.cancel") == "cancel ✗ cancel ✗ cancel"
-      expect row(each, "door.open") == "Open ✗ Open ✗ Open"
-    }
-  })
-}
-
-test "a second fill fills nothing, and one u undoes the first" with scenarios {
-  with_twins(() => {
-    editor = start()
-    press(editor, right + right + "ff", "Filled 0 messages, and left 1 whose twins disagree.")
-    press(editor, "u", "Undid")
-    for key in ["cart.cancel", "edit.cancel"] { expect row(editor, key).ends_with("✗ Cancel") }
-    expect not screen(editor).contains("unsaved")
-    press(editor, "u", "nothing to undo")
-  })
-}
-
-test "f goes by the table as it stands, and fills the rows that a search hides" with scenarios {
-  with_twins(() => {
-    editor = start()
-    press(
-      editor,
-      right + right + down.repeat(6) + "x/tip" + enter + "f",
-      "Filled 4 messages, and left 0",
-    )
-    expect shows_all(editor, ["1 message with"])
-    press(editor, escape, "door.open")
-    for key in ["cart.cancel", "edit.cancel"] { expect row(editor, key).ends_with("✓ Annuler") }
-    for key in ["shop.open", "door.open"] { expect row(editor, key).ends_with("✓ Ouvrir") }
-  })
-}
-
-test "twins go by today's source, and a filled message has its own approval" with scenarios {
-  with_twins(() => {
-    editor = start()
-    press(editor, down + down + append(" ") + down + retype("Cancel"), "unsaved")
-    press(editor, right + right + "f", "Filled 2 messages")
-    for key in ["cart.cancel", "tip.cancel"] { expect row(editor, key).ends_with("✓ Annuler") }
-    expect row(editor, "edit.cancel").ends_with("✗ Cancel")
-
-    to_source = left + left
-    press(editor, to_source + home + append(" order") + right + right, `Cancel{+ order+}`)
-    expect row(editor, "cart.cancel").ends_with("! Annuler")
-    for key in ["pay.cancel", "tip.cancel"] { expect row(editor, key).ends_with("✓ Annuler") }
-    press(editor, to_source + retype("Cancel") + right + right, "fr · current")
-    expect row(editor, "cart.cancel").ends_with("✓ Annuler")
-  })
-}
-
-test "f leaves nothing unsaved on the source, or in a language with no texts" with scenarios {
-  (column, notice) = each(
-    (0, "The source language has nothing to fill in."),
-    (1, "Filled 0 messages, and left 0 whose twins disagree."),
-  )
-  with_twins(() => {
-    editor = start()
-    press(editor, right.repeat(column) + "f", notice)
-    expect not screen(editor).contains("unsaved")
-    press(editor, "u", "nothing to undo")
-  })
-}
-
-test "f doesn't fill a message that's inherited" with scenarios {
-  with_twins(() => {
-    write_messages("en", [("a.mail", "Email"), ("b.mail", "Email")])
-    write_messages("fr", [("a.mail", "E-mail"), ("b.mail", "E-mail")])
-    write_messages("fr-CA", [("a.mail", "Courriel")])
-    make_current(["fr", "fr-CA"])
-    editor = start()
-    press(editor, right.repeat(3) + "f", "Filled 0 messages, and left 0")
-    expect row(editor, "b.mail") == "Email ✓ E-mail ↑ E-mail"
-    expect not screen(editor).contains("unsaved")
-  })
-}
-
-test "filled texts meet an outside change and a hangup as typed texts do" with scenarios {
-  with_twins(() => {
-    editor = start()
-    press(editor, right + right + "f", "Filled 2 messages")
-    write_messages("fr", twin_french + [("cart.cancel", "Abandonner")])
-    if each(false, true) { press(editor, "s", "cart.cancel in fr") }
-    hang_up(editor)
-    expect saved("fr")[4..] == ["Abandonner", "Annuler"]
-    expect read_file("app/unsaved.txt")
-      == `The text for "cart.cancel" in fr: "Annuler" (it was changed in the files too)` + "\n"
-
-    again = start()
-    expect row(again, "cart.cancel").ends_with("! Abandonner")
-    expect row(again, "edit.cancel").ends_with("✓ Annuler")
-  })
-}
-
-test "two editors that fill and save at once have no conflict" with scenarios {
-  with_twins(() => {
-    editors = [start(), start()]
-    for editor in editors { press(editor, right + right + "f", "Filled 2 messages") }
-    for editor in editors { editor.type_text("qs") }
-    for editor in editors { expect editor.wait_for_exit(10s) == 0 }
-    expect screen(start()).count("✓ Annuler") == 3
-  })
-}
-
 fn answer_in_french(wording: Str, text: Str) {
   write_file("app/inbox/fr.po", "msgctxt \"k\"\nmsgid \"{wording}\"\nmsgstr \"{text}\"\n")
 }
@@ -510,72 +385,5 @@ test "an answer for today's wording replaces an outdated text with no clash" wit
     editor = start()
     press(editor, right + "i", "1 to take, 0 clashes")
     press(editor, "y", "✓ 60 jours")
-  })
-}
-
-fn with_software(language: Str, scene: fn()) {
-  with_files([("en.json", `{"k": "Software"}`), ("{language}.json", `{}`)], scene)
-}
-
-const simplified = `{"k": "软件"}`
-
-type Arrival = before_saving | after_saving | before_a_hangup
-
-test "my choice of no parent stays when zh arrives" with scenarios {
-  (has_saved_parent, arrival) = (each(true, false), each(Arrival.all))
-  with_software("zh-TW", () => {
-    if has_saved_parent {
-      write_file("app/.stale.json", `{"source": "en", "parents": {"zh-TW": "en"}}`)
-    }
-
-    editor = start()
-    press(editor, right + "p" + up + enter, "unsaved")
-    if arrival is :after_saving { press(editor, "s", "Saved") }
-    write_file("app/zh.json", simplified)
-    if arrival is :before_a_hangup {
-      hang_up(editor)
-    } else {
-      press(editor, "sh", "Wrote outbox/zh-TW.po (1 message).")
-      expect row(editor, "k") == "Software ! 软件 ✗ Software"
-    }
-
-    again = start()
-    press(again, right + right + "h", "Wrote outbox/zh-TW.po (1 message).")
-    expect shows_all(again, ["k · zh-TW · missing"]) and not screen(again).contains("→")
-    expect read_file("app/unsaved.txt") is none
-  })
-}
-
-test "my choice of zh stays when zh-Hant arrives" with scenarios {
-  with_software("zh-Hant-TW", () => {
-    write_file("app/zh.json", simplified)
-    editor = start()
-    press(editor, right + right + "p" + enter + "s", "Saved")
-    write_file("app/zh-Hant.json", `{"k": "軟體"}`)
-    press(editor, "r", "Reloaded")
-    expect shows_all(editor, ["It comes from zh."])
-  })
-}
-
-test "a language for which I've never chosen follows its name" with scenarios {
-  with_software("zh-TW", () => {
-    editor = start()
-    press(editor, append("!"), "unsaved")
-    write_file("app/zh.json", simplified)
-    if each(false, true) { press(editor, "s", "zh-TW→zh") } else { hang_up(editor) }
-    expect shows_all(start(), ["zh-TW→zh"]) and read_file("app/unsaved.txt") is none
-  })
-}
-
-test "choosing what the name implies is one step for undo, even past a save" with scenarios {
-  with_software("zh-TW", () => {
-    editor = start()
-    press(editor, right + ("p" + enter).repeat(2), "unsaved")
-    press(editor, "sp" + enter + "h", "Wrote")
-    expect not screen(editor).contains("unsaved")
-    press(editor, "u", "unsaved")
-    press(editor, "u", "nothing to undo")
-    write_file("app/zh.json", simplified)
-    press(editor, "s", "zh-TW→zh")
   })
 }

@@ -80,6 +80,11 @@ pub fn saved(name: Str) -> List<Text> {
   json.decode<Map<Text, Text>>(read_text("app/{name}.json")).values()
 }
 
+// What follows the header of a file in the outbox.
+pub fn handed_out(name: Str) -> Text {
+  read_text("app/outbox/{name}.po").cut_text("\n\n").1 else ""
+}
+
 pub fn delete(name: Str) {
   scenarios.main_host().edit_disk(disk => _ = disk.files.swap_remove("app/{name}"))
 }
