@@ -19,6 +19,9 @@ pub const letters: [(Str, Str)] = [
   (".stale.json", letters_record),
 ]
 
+// The same, with a region for which no parent has been chosen.
+pub const letters_and_region = letters + [("fr-CA.json", `{}`)]
+
 const letters_record = """
   \{"source": "en", "approvals": \{"fr": \{
     "a": \{"source": "A", "text": "fa"},
@@ -83,6 +86,10 @@ pub fn saved(name: Str) -> List<Text> {
 // What follows the header of a file in the outbox.
 pub fn handed_out(name: Str) -> Text {
   read_text("app/outbox/{name}.po").cut_text("\n\n").1 else ""
+}
+
+pub fn recorded_parents() -> Map<Text, Text?> {
+  json.decode_saved<contents.Record>(read_text("app/.stale.json")).parents
 }
 
 pub fn delete(name: Str) {

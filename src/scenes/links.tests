@@ -2,7 +2,7 @@
 import file_details
 import io
 import server/scenarios { read_file, write_file }
-import ../main { press, row, screen, shows_all, start, with_files }
+import ../main { hang_up, press, row, screen, shows_all, start, with_files }
 import ./folders {
   letters, make_current, read_text, saved, shop, track_answer, with_twins, write_messages,
 }
@@ -67,16 +67,37 @@ test "x is refused if the source's file or a parent's is a link to this one" wit
   })
 }
 
-test "one save takes a removal to a link's column and its worklist" with scenarios {
+// The one message is current in both nb and no, which is a link to it.
+fn with_norwegian(scene: fn()) {
   with_files([("en.json", `{"k": "Hi"}`), ("nb.json", `{"k": "Hei"}`)], () => {
     file_details.make_symlink("nb.json", "app/no.json")
     make_current(["nb", "no"])
+    scene()
+  })
+}
+
+test "one save takes a removal to a link's column and its worklist, and ends undo" with scenarios {
+  with_norwegian(() => {
     editor = start()
     press(editor, right + "xs", "Saved the files and the worklists.")
     expect row(editor, "k") == "Hi ✗ Hi ✗ Hi" and not screen(editor).contains("unsaved")
     for name in ["nb", "no"] {
       expect read_text("app/worklists/{name}.txt").contains("To translate (1)")
     }
+
+    press(editor, "u", "There's nothing to undo.")
+  })
+}
+
+test "the last save takes a removal to a link's worklist" with scenarios {
+  with_norwegian(() => {
+    editor = start()
+    press(editor, right + "x", "unsaved")
+    hang_up(editor)
+    worklist = read_text("app/worklists/no.txt")
+    expect worklist.contains("To translate (1)") and worklist.lines().has(`"k"`)
+    expect file_details.link_target("app/no.json") == "nb.json".bytes
+    expect read_file("app/unsaved.txt") is none
   })
 }
 

@@ -1,7 +1,8 @@
-// What becomes of a language's parent when other files arrive.
+// What becomes of a language's parent when files come and go, or someone else chooses another.
 import server/scenarios { read_file, write_file }
 import ../main { hang_up, press, row, screen, shows_all, start, with_files }
-import /test/keys { append, enter, right, up }
+import ./folders { delete, letters_and_region, recorded_parents, saved }
+import /test/keys { append, enter, left, retype, right, up }
 
 fn with_software(language: Str, scene: fn()) {
   with_files([("en.json", `{"k": "Software"}`), ("{language}.json", `{}`)], scene)
@@ -67,5 +68,40 @@ test "choosing what the name implies is one step for undo, even past a save" wit
     press(editor, "u", "nothing to undo")
     write_file("app/zh.json", simplified)
     press(editor, "s", "zh-TW→zh")
+  })
+}
+
+test "choosing what the name implies conflicts with another editor's choice" with scenarios {
+  (answer, parent) = each<(Str?, Text?)>(("m", "fr"), ("t", none), (none, none))
+  with_files(letters_and_region, () => {
+    (first, second) = (start(), start())
+    press(first, right + right + "p" + enter, "unsaved")
+    press(second, right + right + "p" + up + up + enter + "s", "Saved")
+    if answer is some(key) {
+      press(first, "s", "the parent of fr-CA")
+      press(first, key, "Saved")
+    } else {
+      hang_up(first)
+      expect read_file("app/unsaved.txt")
+        == "The parent of fr-CA: fr (it was changed in the files too)\n"
+    }
+
+    expect recorded_parents().get("fr-CA") == some(parent)
+  })
+}
+
+test "a chosen parent's deletion can't be accepted, and its file is put back whole" with scenarios {
+  with_files(letters_and_region, () => {
+    editor = start()
+    press(editor, right + right + "p" + enter + "s", "Saved")
+    press(editor, left + retype("mine"), "✓ mine")
+    delete("fr.json")
+    press(editor, "s", "fr.json (deleted)")
+    press(editor, "t", "Can't save: fr-CA falls back to fr, which has no file")
+    expect shows_all(editor, ["✓ mine", "● unsaved"])
+
+    press(editor, "s", "fr.json (deleted)")
+    press(editor, "m", "Saved")
+    expect saved("fr") == ["mine", "fb"]
   })
 }

@@ -1,7 +1,7 @@
 // Saves and reloads that have nothing to ask.
 import server/scenarios { read_file, read_file_bytes, write_file }
-import ../main { press, screen, start, with_files }
-import ./folders { basket, english, french, letters }
+import ../main { press, screen, shows_all, start, with_files }
+import ./folders { basket, english, french, letters, letters_and_region, write_messages }
 import /test/keys { append, down, retype, right }
 
 test "an approval is remembered from one run to the next, as the source changes" with scenarios {
@@ -20,6 +20,37 @@ test "an approval is remembered from one run to the next, as the source changes"
 
     write_file("app/en.json", english)
     press(second, "r", "✓ Au panier")
+  })
+}
+
+test "undo goes back past a reload that found nothing, but not past a save that did"
+    with scenarios {
+  with_files(letters_and_region, () => {
+    editor = start()
+    press(editor, right + retype("mine") + "r", "The files haven't changed.")
+    press(editor, "u", "✓ fa")
+    press(editor, retype("mine"), "✓ mine")
+    write_messages("en", [("a", "A"), ("b", "B2"), ("c", "C")])
+    press(
+      editor,
+      "s",
+      "Saved the files and the worklists, along with changes that were made elsewhere.",
+    )
+    expect shows_all(editor, ["✓ mine", "! fb"])
+    press(editor, "u", "There's nothing to undo.")
+  })
+}
+
+test "a text and its approval are kept while its key is away from the source" with scenarios {
+  with_files(letters_and_region, () => {
+    editor = start()
+    write_messages("en", [("a", "A"), ("c", "C")])
+    press(editor, "r", "Reloaded.")
+    editor.type_text(right + retype("mine") + "sq")
+    expect editor.wait_for_exit(5s) == 0
+
+    write_messages("en", [("a", "A"), ("b", "B"), ("c", "C")])
+    expect shows_all(start(), ["✓ mine", "✓ fb"])
   })
 }
 

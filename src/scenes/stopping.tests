@@ -3,7 +3,7 @@ import io
 import unix { SignalKind }
 import server/scenarios { read_file, write_file }
 import ../main { hang_up, press, screen, shows_all, start, with_files }
-import ./folders { basket, delete, english, letters, saved }
+import ./folders { basket, delete, english, letters, letters_and_region, saved, write_messages }
 import /test/keys { append, backspace, clear_line, down, enter, retype, right, up }
 
 test "changes are saved if the terminal closes, and not if they're discarded" with scenarios {
@@ -14,6 +14,30 @@ test "changes are saved if the terminal closes, and not if they're discarded" wi
     if is_discarded { editor.type_text("qd") } else { editor.signal(each(:hup, :term)) }
     expect editor.wait_for_exit(10s) is not none
     expect saved("fr")[0] == if is_discarded { "Au panier" } else { "Au panier!" }
+  })
+}
+
+test "the last save says whether it saved everything" with scenarios {
+  has_conflict = each(false, true)
+  with_files(letters_and_region, () => {
+    editor = start()
+    press(editor, right + retype("mine"), "✓ mine")
+    if has_conflict {
+      press(editor, down + retype("too"), "✓ too")
+      write_messages("fr", [("a", "theirs"), ("b", "fb")])
+    }
+
+    editor.signal(:term)
+    expect editor.wait_for_exit(10s) is not none
+    if has_conflict {
+      expect editor.stderr().lines() == [
+        "stale: Can't save a in fr, which was changed in the files too",
+        "stale: Saved any other changes.",
+      ]
+      expect saved("fr") == ["theirs", "too"]
+    } else {
+      expect editor.stderr() == "stale: Saved your changes.\n" and saved("fr") == ["mine", "fb"]
+    }
   })
 }
 
