@@ -1,36 +1,17 @@
 import json
 import system { FakeDisk }
-import ./catalog { Catalog }
+import ./app { choose_parent, go_to, on_disk, open_app, put_on_disk, type_in }
 import ./samples { de, fr, fr_ca, shop_contents }
 import ./sync { Decision }
 import ./worklist
 
 with Fs, Disk, FileInfo, FileControl = FakeDisk.new()
 
-fn on_disk() -> Catalog { files.load("app", none).contents.to_catalog() }
-
-fn App.go_to(edit self, language: Size) {
-  while @column < language { @move_right() }
-  while @column > language { @move_left() }
-}
-
-fn App.type_in(edit self, language: Size, key: Str, text: Str) {
-  @go_to(language)
-  @draft = text
-  @finish_writing(key)
-}
-
-fn App.choose_parent(edit self, language: Size, parent: Size?) {
-  @go_to(language)
-  @set_parent(if parent is some(other) { other + 1 } else { 0 })
-}
-
 // Saves the sample shop, opens it, and types a German text that isn't saved.
 fn start() -> App {
-  Fs.write_file("app/en.json", `{}`)
-  files.load("app", none).write("app", shop_contents())
-  var app = App.new(files.load("app", none))
-  app.type_in(de, "quit", "Beenden")
+  put_on_disk(shop_contents())
+  var app = open_app()
+  type_in(edit app, de, "quit", "Beenden")
   app
 }
 
@@ -49,7 +30,7 @@ test "with nothing in the way, everything is saved" {
 
 test "a conflict loses only that message" {
   var app = start()
-  app.type_in(fr, "cart", "Dans le chariot")
+  type_in(edit app, fr, "cart", "Dans le chariot")
   Fs.write_file("app/fr.json", `{"cart": "Acheter"}`)
   expect run(app, "app") == ["cart in fr, which was changed in the files too"]
   expect on_disk().status(de, "quit") == :current and on_disk().shown(fr, "cart") == "Acheter"
@@ -71,7 +52,7 @@ test "a damaged file is left as it is, and the text in another is saved" {
 
 test "of my changes to a language whose file is damaged, only the texts are lost" {
   var app = start()
-  app.type_in(fr, "hello", "Salut")
+  type_in(edit app, fr, "hello", "Salut")
   app.approve("cart")
   sound = io.read_text("app/fr.json")
   io.save("app/fr.json", "<<<<<<<")
@@ -84,7 +65,7 @@ test "of my changes to a language whose file is damaged, only the texts are lost
 
 test "an approval that can't be saved doesn't take its message off the worklist" {
   var app = start()
-  app.go_to(fr)
+  go_to(edit app, fr)
   app.approve("cart")
   io.save("app/.stale.json", "<<<<<<<")
   expect run(app, "app").size == 1 and io.read_text("app/worklists/fr.txt").contains(`"cart"`)
@@ -92,8 +73,8 @@ test "an approval that can't be saved doesn't take its message off the worklist"
 
 test "a parent that makes a circle with theirs is dropped, and the rest is saved" {
   var app = start()
-  app.choose_parent(de, fr)
-  app.choose_parent(fr_ca, none)
+  choose_parent(edit app, de, fr)
+  choose_parent(edit app, fr_ca, none)
   change_record((edit record) => record.parents["fr"] = "de")
   expect run(app, "app") == ["the parent of de, which would be circular or has no file"]
   expect on_disk().fallbacks.chains == [[0], [de], [fr, de], [fr_ca]]
@@ -102,7 +83,7 @@ test "a parent that makes a circle with theirs is dropped, and the rest is saved
 
 test "a parent whose file has gone is dropped, and the rest is saved" {
   var app = start()
-  app.choose_parent(de, fr)
+  choose_parent(edit app, de, fr)
   io.remove("app/fr.json")
   expect run(app, "app").size == 1
   expect on_disk().fallbacks.parent(de) is none and on_disk().status(de, "quit") == :current
@@ -110,7 +91,7 @@ test "a parent whose file has gone is dropped, and the rest is saved" {
 
 test "a parent is kept if the circle that it leads into is all theirs" {
   var app = start()
-  app.choose_parent(de, fr)
+  choose_parent(edit app, de, fr)
   change_record((edit record) => record.parents["fr"] = "fr-CA")
   _ = run(app, "app")
   expect files.load("app", none).contents.record.parents.get("de") == some("fr")
@@ -118,8 +99,8 @@ test "a parent is kept if the circle that it leads into is all theirs" {
 
 test "parents that are only sound together are all saved" {
   var app = start()
-  app.choose_parent(fr_ca, none)
-  app.choose_parent(fr, fr_ca)
+  choose_parent(edit app, fr_ca, none)
+  choose_parent(edit app, fr, fr_ca)
   expect run(app, "app").is_empty() and on_disk() == app.catalog()
 }
 
@@ -143,7 +124,7 @@ test "everything is saved even if another program won't let go of the folder" {
 
 test "whichever write fails, the other files are saved" {
   var app = start()
-  app.type_in(fr, "quit", "Quitter")
+  type_in(edit app, fr, "quit", "Quitter")
   Fs.failing_changes = [each(0..40)]
   losses = run(app, "app")
   Fs.failing_changes = []
@@ -157,9 +138,9 @@ test "whichever write fails, the other files are saved" {
 
 test "whichever write fails, the worklists are those of the files, or are reported as lost" {
   var app = start()
-  app.type_in(fr, "quit", "Quitter")
+  type_in(edit app, fr, "quit", "Quitter")
   app.approve("cart")
-  app.choose_parent(de, fr)
+  choose_parent(edit app, de, fr)
   Fs.failing_changes = [each(0..60)]
   losses = run(app, "app")
   Fs.failing_changes = []
@@ -173,7 +154,7 @@ test "whichever write fails, the worklists are those of the files, or are report
 
 test "whichever write fails, a parent isn't saved without its file" {
   var app = start()
-  app.choose_parent(fr, de)
+  choose_parent(edit app, fr, de)
   io.remove("app/de.json")
   Fs.failing_changes = [each(0..40)]
   _ = run(app, "app")
@@ -226,13 +207,13 @@ test "whatever has happened to the files, each unsaved text is in its file or el
   typed[(de, :quit)] = "Beenden"
   for at, (language, key, text) in edits {
     typed[(language, key)] = "edit {at}: {text}"
-    app.type_in(language, key.name, typed[(language, key)])
+    type_in(edit app, language, key.name, typed[(language, key)])
   }
 
   names = app.catalog().names([0, de, fr, fr_ca])
   var expected = List<Text>()
   if in_box is some((language, key, text)) {
-    app.go_to(language)
+    go_to(edit app, language)
     app.start_writing(key.name)
     app.draft = "in the box: {text}"
     expected.push("\"{key.name}\" in {names[language]}: {json.quote(app.draft)}")
@@ -262,10 +243,10 @@ test "whatever has happened to the files, each unsaved text is in its file or el
 
 test "a dropped removal, approval and parent each get a line" {
   var app = start()
-  app.go_to(fr)
+  go_to(edit app, fr)
   app.remove("hello")
   app.approve("cart")
-  app.choose_parent(de, fr)
+  choose_parent(edit app, de, fr)
   Fs.write_file("app/fr.json", `{"cart": "Au panier", "hello": "Salut"}`)
   change_record((edit record) => {
     record.approvals["fr"]["cart"].source = "Buy"
@@ -282,7 +263,7 @@ test "a dropped removal, approval and parent each get a line" {
 
 test "if the record is damaged, the approval of a text that was saved gets a line" {
   var app = start()
-  app.choose_parent(fr_ca, none)
+  choose_parent(edit app, fr_ca, none)
   io.save("app/.stale.json", "")
   _ = run(app, "app")
   expect unsaved_lines().map(line => copy line.cut_text(" (.stale.json").0)
@@ -291,7 +272,7 @@ test "if the record is damaged, the approval of a text that was saved gets a lin
 
 test "a choice of the parent that the name implies is saved, or else gets a line" {
   var app = start()
-  app.choose_parent(fr_ca, fr)
+  choose_parent(edit app, fr_ca, fr)
   mishap = each<Mishap?>(none, :delete_record, :damage_record, :delete(fr))
   if mishap is some(each) { each.happen(app.catalog().names([0, de, fr, fr_ca])) }
   _ = run(app, "app")
@@ -305,8 +286,8 @@ test "a choice of the parent that the name implies is saved, or else gets a line
 
 test "a parent that would be circular, and a removal from a deleted file, each get a line" {
   var app = start()
-  app.choose_parent(de, fr)
-  app.go_to(fr_ca)
+  choose_parent(edit app, de, fr)
+  go_to(edit app, fr_ca)
   app.remove("hello")
   change_record((edit record) => record.parents["fr"] = "de")
   io.remove("app/fr-CA.json")
@@ -319,7 +300,7 @@ test "a parent that would be circular, and a removal from a deleted file, each g
 
 test "a deleted record stays forgotten, and costs me none of my own changes" {
   var app = start()
-  app.type_in(fr, "cart", "Dans le chariot")
+  type_in(edit app, fr, "cart", "Dans le chariot")
   io.remove("app/.stale.json")
   expect run(app, "app").is_empty() and not io.exists("app/unsaved.txt")
   expect on_disk().status(fr, "cart") == :current and on_disk().status(fr, "hello") == :outdated
@@ -342,7 +323,7 @@ test "if unsaved.txt can't be written either, the report has the text" {
 
 test "whichever write fails, a file that I kept at a reload is put back, or is in unsaved.txt" {
   var app = start()
-  app.choose_parent(fr, de)
+  choose_parent(edit app, fr, de)
   io.remove("app/de.json")
   listed = Set.of([Conflict.deleted(:language("de"))])
   expect sync.run(edit app, "app", :reload, Decision { winner: :mine, listed })

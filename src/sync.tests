@@ -1,6 +1,7 @@
 // Runs generated sessions, in which someone else edits the files too, beside a model of the spec.
 import json
 import system { FakeDisk }
+import ./app { choose_parent, go_to, on_disk, open_app, type_in }
 import ./catalog { Approval, Catalog }
 import ./rescue
 
@@ -103,13 +104,6 @@ fn Model.write_file(self, language: Int) {
   Fs.write_file("app/{names[language]}.json", json.encode(@file(language)))
 }
 
-fn start() -> App { App.new(files.load("app", none)) }
-
-fn App.go_to(edit self, language: Size) {
-  while @column < language { @move_right() }
-  while @column > language { @move_left() }
-}
-
 fn save_and_check(edit app: App, model: Model) {
   expect run(edit app, "app", :save) and app.is_saved()
   for language, name in names {
@@ -124,49 +118,46 @@ fn save_and_check(edit app: App, model: Model) {
 test "the cells and the saved files agree with a model" (steps: List<Step>) {
   var model = Model {}
   for language in 0..names.size { model.write_file(language) }
-  var app = start()
+  var app = open_app()
   for step in steps {
     match step {
       :write(language, key, word) => {
-        app.go_to(language)
-        app.draft = word.name
-        app.finish_writing(key.name)
+        type_in(edit app, language, key.name, word.name)
         model.write(language, key, word.name)
       }
       :approve(language, key) => {
-        app.go_to(language)
+        go_to(edit app, language)
         app.approve(key.name)
         model.approve(language, key)
       }
       :adopt(language) => {
-        app.go_to(language)
+        go_to(edit app, language)
         app.adopt()
         for key in Name.all {
           if not model.approved.has((language, key)) { model.approve(language, key) }
         }
       }
       :fill(language) => {
-        app.go_to(language)
+        go_to(edit app, language)
         app.fill()
         model.fill(language)
       }
       :remove(language, key) => {
-        app.go_to(language)
+        go_to(edit app, language)
         app.remove(key.name)
         if language > 0 and model.texts.swap_remove((language, key)) is not none {
           _ = model.approved.swap_remove((language, key))
         }
       }
       :set_parent(language, parent) => {
-        app.go_to(language)
-        app.set_parent(if parent is some(other) { other + 1 } else { 0 })
+        choose_parent(edit app, language, parent)
         if language > 0 and not model.leads_to(parent, language) {
           model.parents[language] = parent
         }
       }
       :restart => {
         save_and_check(edit app, model)
-        app = start()
+        app = open_app()
       }
       :save_then_write_elsewhere(language, key, word) => {
         save_and_check(edit app, model)
@@ -185,11 +176,9 @@ test "the cells and the saved files agree with a model" (steps: List<Step>) {
 test "whichever write fails, the changes stay unsaved until a later save works" {
   var model = Model {}
   for language in 0..names.size { model.write_file(language) }
-  var app = start()
+  var app = open_app()
   for language in 1..=2 {
-    app.go_to(language)
-    app.draft = "two"
-    app.finish_writing("cart")
+    type_in(edit app, language, "cart", "two")
     model.write(language, :cart, "two")
   }
 
@@ -197,16 +186,14 @@ test "whichever write fails, the changes stay unsaved until a later save works" 
   expect run(edit app, "app", :save) == app.is_saved()
   Fs.failing_changes = []
   save_and_check(edit app, model)
-  model.expect_same_cells(start())
+  model.expect_same_cells(open_app())
 }
 
 test "whichever write fails, what I do next isn't taken for a conflict or overruled" {
   var model = Model {}
   for language in 0..names.size { model.write_file(language) }
-  var app = start()
-  app.go_to(2)
-  app.draft = "two"
-  app.finish_writing("cart")
+  var app = open_app()
+  type_in(edit app, 2, "cart", "two")
   Fs.failing_changes = [each(0..40)]
   _ = run(edit app, "app", :save)
   Fs.failing_changes = []
@@ -215,19 +202,18 @@ test "whichever write fails, what I do next isn't taken for a conflict or overru
     app.undo()
     expect not app.is_saved() or on_disk() == app.catalog()
   } else {
-    app.draft = "three"
-    app.finish_writing("cart")
+    type_in(edit app, 2, "cart", "three")
     model.write(2, :cart, "three")
   }
 
   save_and_check(edit app, model)
-  model.expect_same_cells(start())
+  model.expect_same_cells(open_app())
 }
 
 test "an undo isn't overruled if the folder couldn't be read after a failed save" {
   model = Model {}
   for language in 0..names.size { model.write_file(language) }
-  var app = start()
+  var app = open_app()
   act(edit app, :write(2, :cart, :two))
 
   // The disk goes away once the files and the record are saved.
@@ -244,7 +230,7 @@ test "an undo isn't overruled if the folder couldn't be read after a failed save
 test "whenever the disk goes away, the files that were saved before that are known to be mine" {
   model = Model {}
   for language in 0..names.size { model.write_file(language) }
-  var app = start()
+  var app = open_app()
   for language in 1..=2 { act(edit app, :write(language, :cart, :two)) }
   Fs.failing_calls = [each(0..160)] + List.filled(1000, 0)
   _ = run(edit app, "app", :save)
@@ -273,8 +259,6 @@ type Action =
   | undo
   | sync(Goal, Side)
   | hang_up
-
-fn on_disk() -> Catalog { files.load("app", none).contents.to_catalog() }
 
 // Saves or reloads, and returns the conflicts that it was asked about, or none if it was refused.
 fn sync_and_answer(edit app: App, goal: Goal, winner: Side) -> Set<Conflict>? {
@@ -309,25 +293,18 @@ fn expect_merged(before: App, theirs: Catalog, after: Catalog, winner_of: fn(Con
 fn act(edit app: App, action: Action) {
   (before, theirs) = (copy app, on_disk())
   match action {
-    :write(language, key, word) => {
-      app.go_to(language)
-      app.draft = word.name
-      app.finish_writing(key.name)
-    }
+    :write(language, key, word) => { type_in(edit app, language, key.name, word.name) }
     :approve(language, key) => {
-      app.go_to(language)
+      go_to(edit app, language)
       app.approve(key.name)
     }
     :remove(language, key) => {
-      app.go_to(language)
+      go_to(edit app, language)
       app.remove(key.name)
     }
-    :set_parent(language, parent) => {
-      app.go_to(language)
-      app.set_parent(if parent is some(other) { other + 1 } else { 0 })
-    }
+    :set_parent(language, parent) => { choose_parent(edit app, language, parent) }
     :fill(language) => {
-      app.go_to(language)
+      go_to(edit app, language)
       app.fill()
     }
     :write_elsewhere(language, key, word) => {
@@ -352,7 +329,7 @@ fn act(edit app: App, action: Action) {
     }
     :hang_up => {
       losses = rescue.run(app, "app")
-      app = start()
+      app = open_app()
       expect_merged(before, theirs, app.catalog(), each => {
         if losses.any(loss => loss.starts_with("{each.name()},")) { :theirs } else { none }
       })
@@ -365,7 +342,7 @@ test "two editors and a translator lose no text unasked, and the folder always l
 ) {
   model = Model {}
   for language in 0..names.size { model.write_file(language) }
-  var editors = [start(), start()]
+  var editors = [open_app(), open_app()]
   for (is_second, action) in actions + [(false, :sync(:save, :mine)), (true, :hang_up)] {
     edit app = editors[if is_second { 1 } else { 0 }]
     act(edit app, action)
@@ -378,7 +355,7 @@ test "two editors and a translator lose no text unasked, and the folder always l
 test "a save is refused if my parent and theirs make a circle" {
   model = Model {}
   for language in 0..names.size { model.write_file(language) }
-  var first = start(), second = start()
+  var first = open_app(), second = open_app()
   act(edit first, :set_parent(1, 2))
   act(edit second, :set_parent(2, 1))
   expect run(edit first, "app", :save) and not run(edit second, "app", :save)
@@ -388,15 +365,15 @@ test "a save is refused if my parent and theirs make a circle" {
 
 test "a reload notices that the source's keys were only put in another order" {
   Fs.write_file("app/en.json", `{"a": "One", "b": "Two"}`)
-  var app = start()
+  var app = open_app()
   Fs.write_file("app/en.json", `{"b": "Two", "a": "One"}`)
   expect run(edit app, "app", :reload) and app.rows.value == ["b", "a"] and app.is_saved()
 }
 
 test "the selection stays on its language when a file is added, and leaves one that's removed" {
   for name in ["en", "fr"] { Fs.write_file("app/{name}.json", `{}`) }
-  var app = start()
-  app.go_to(1)
+  var app = open_app()
+  go_to(edit app, 1)
   Fs.write_file("app/de.json", `{}`)
   expect run(edit app, "app", :reload) and app.catalog().name(app.column) == "fr"
   io.remove("app/fr.json")
@@ -435,7 +412,7 @@ fn start_with_full_files() -> App {
   }
 
   Fs.write_file("app/.stale.json", json.encode(record))
-  start()
+  open_app()
 }
 
 test "whichever files are deleted, each is asked about once, and is whole or gone afterward" (
@@ -513,7 +490,7 @@ test "a deleted file is one conflict, even if its approvals went with it" {
 
 test "a file counts as deleted if the editor only ever wrote it, or only met it at a reload" {
   Fs.write_file("app/en.json", `{}`)
-  var app = start()
+  var app = open_app()
   goal = each<Goal>(:save, :reload)
   if goal is :reload { Fs.write_file("app/.stale.json", `{"source": "en"}`) }
   expect run(edit app, "app", goal)
@@ -580,13 +557,17 @@ fn Family.parent(self, tag: Tag) -> Tag? {
 
 fn Family.choose(edit self, edit app: App, tag: Tag, parent: Tag?) {
   language = app.catalog().find(tag.text) else return
-  row = if parent is some(other) { (app.catalog().find(other.text) else return) + 1 } else { 0 }
-  is_circular = row > 0 and app.catalog().fallbacks.chains[row - 1].has(language)
+  position: Size? = if parent is some(other) {
+    app.catalog().find(other.text) else return
+  } else {
+    none
+  }
+
+  is_circular = position is some(at) and app.catalog().fallbacks.chains[at].has(language)
   is_news = tag != :en and not is_circular and @chosen.get(tag) != some(parent)
   was_saved = app.is_saved()
 
-  app.go_to(language)
-  app.set_parent(row)
+  choose_parent(edit app, language, position)
   if is_news { @chosen[tag] = parent }
   expect app.is_saved() == (was_saved and not is_news)
 }
@@ -596,7 +577,7 @@ test "whichever files arrive, a parent is the one that I last chose, or else fol
 ) {
   var family = Family { present: Set.of([Tag.en, :zh_hant_tw]) }
   for tag in family.present { Fs.write_file("app/{tag.text}.json", `{}`) }
-  var app = start()
+  var app = open_app()
   for event in events + [:arrive(:zh), :arrive(:zh_hant), :hang_up] {
     match event {
       :choose(tag, parent) => family.choose(edit app, tag, parent)
@@ -607,7 +588,7 @@ test "whichever files arrive, a parent is the one that I last chose, or else fol
       :sync(goal) => expect run(edit app, "app", goal)
       :hang_up => {
         expect rescue.run(app, "app").is_empty() and not io.exists("app/unsaved.txt")
-        app = start()
+        app = open_app()
       }
     }
 

@@ -4,10 +4,10 @@ import io
 import json
 import system { FakeDisk }
 import extra/tui { Frame }
-import ./app { Dialog }
+import ./app { Dialog, on_disk, open_app, put_on_disk }
 import ./catalog { Approval }
 import ./contents { Contents }
-import ./folder as files { Reading }
+import ./folder { Reading }
 import ./intake { Intake }
 import ./merge { Conflict }
 import ./po
@@ -347,13 +347,12 @@ table Command | keys: Str {
 }
 
 fn open_saved_shop() -> Editor {
-  Fs.write_file("app/en.json", `{}`)
-  files.load("app", none).write("app", shop_contents())
+  put_on_disk(shop_contents())
   open_folder()
 }
 
 fn open_folder() -> Editor {
-  Editor { app: App.new(files.load("app", none)), session: ui.Session.new((100, 24), grid.theme) }
+  Editor { app: open_app(), session: ui.Session.new((100, 24), grid.theme) }
 }
 
 fn turn_into_link(name: Str) {
@@ -378,7 +377,7 @@ test "whichever file is a link, whatever the editor lets me do can be saved" (
   for (column, row, command) in steps.first_items(10) { editor.run(column, row, command) }
 
   expect editor.press("s").contains("Saved") and io.read("app/shared.txt") == before
-  expect files.load("app", none).contents.to_catalog() == editor.app.catalog()
+  expect on_disk() == editor.app.catalog()
 }
 
 test "if a file becomes a link after I've changed it, a save says so, and I can still undo that" {
@@ -398,10 +397,8 @@ fn link_language(link: Column, target: Column) {
   file_details.make_symlink_below(folder, "{name}.json", "{name}.txt")
 }
 
-fn saved_table() -> catalog.Catalog { files.load("app", none).contents.to_catalog() }
-
 fn expect_whole_source_and_true_worklists() {
-  saved = saved_table()
+  saved = on_disk()
   expect shop().keys().all(key => saved.has(key))
   for language in 1..saved.languages.size {
     expect io.read_text("app/worklists/{saved.name(language)}.txt")
@@ -416,8 +413,7 @@ fn save_full_shop() {
     for key in shop().keys() { _ = messages.get_or_insert(key, "{key} in {name}") }
   }
 
-  Fs.write_file("app/en.json", `{}`)
-  files.load("app", none).write("app", full)
+  put_on_disk(full)
 }
 
 test "whichever language links to which, a save keeps the source whole and shows the files" (
@@ -432,7 +428,7 @@ test "whichever language links to which, a save keeps the source whole and shows
     editor.run(column else target, row, command)
     if not saves { continue }
     expect editor.press("s").contains("Saved the files and the worklists.")
-    expect editor.app.catalog() == saved_table() and editor.app.is_saved()
+    expect editor.app.catalog() == on_disk() and editor.app.is_saved()
     expect_whole_source_and_true_worklists()
   }
 }
@@ -465,8 +461,8 @@ test "no save removes a source's message through a link that was made after x" {
       == [`The removal of "hello" in fr (the source is a link to its file)`]
   }
 
-  expect saved_table().own_text(fr, "cart") == "Au panier!"
-  expect saved_table().approval(fr, "hello") == shop().approval(fr, "hello")
+  expect on_disk().own_text(fr, "cart") == "Au panier!"
+  expect on_disk().approval(fr, "hello") == shop().approval(fr, "hello")
   expect_whole_source_and_true_worklists()
 }
 
@@ -485,10 +481,10 @@ test "whichever call fails as I save a link's target, the next save shows the fi
   Fs.failing_calls = [each(0..200)]
   _ = editor.press("s")
   Fs.failing_calls = []
-  expect not editor.app.is_saved() or editor.app.catalog() == saved_table()
+  expect not editor.app.is_saved() or editor.app.catalog() == on_disk()
 
-  expect editor.press("s").contains("Saved") and editor.app.catalog() == saved_table()
-  expect saved_table().own_text(1, "cart") is none
+  expect editor.press("s").contains("Saved") and editor.app.catalog() == on_disk()
+  expect on_disk().own_text(1, "cart") is none
   expect_whole_source_and_true_worklists()
 }
 
@@ -498,7 +494,7 @@ test "h hands out the table as it stands, and replaces the last file" {
   screen = editor.press("ah")
   expect screen.contains("Wrote outbox/fr.po (1 message).") and screen.contains("● unsaved")
   expect not io.read_text("app/outbox/fr.po").contains("cart")
-  expect files.load("app", none).contents.to_catalog() == shop()
+  expect on_disk() == shop()
 }
 
 test "h doesn't write through a link, and says how far it got" {
