@@ -13,15 +13,37 @@ type Position = Int where 0 <= it <= 3
 type Name = cart | quit
 type Word = one | two
 
-type Step =
+// What the user can do to the table.
+type Edit =
   | write(Position, Name, Word)
   | approve(Position, Name)
   | adopt(Position)
   | fill(Position)
   | remove(Position, Name)
-  | set_parent(Position, Position?)
-  | restart
-  | save_then_write_elsewhere(Position, Name, Word)
+  | choose_parent(Position, Position?)
+
+fn Edit.perform(self, edit app: App) {
+  match self {
+    :write(language, key, word) => type_in(edit app, language, key.name, word.name)
+    :approve(language, key) => {
+      go_to(edit app, language)
+      app.approve(key.name)
+    }
+    :adopt(language) => {
+      go_to(edit app, language)
+      app.adopt()
+    }
+    :fill(language) => {
+      go_to(edit app, language)
+      app.fill()
+    }
+    :remove(language, key) => {
+      go_to(edit app, language)
+      app.remove(key.name)
+    }
+    :choose_parent(language, parent) => choose_parent(edit app, language, parent)
+  }
+}
 
 // `approved` has the source and the text of each approval.
 type Model {
@@ -77,6 +99,23 @@ fn Model.fill(edit self, language: Int) {
   }
 }
 
+fn Model.follow(edit self, change: Edit) {
+  match change {
+    :write(language, key, word) => @write(language, key, word.name)
+    :approve(language, key) => @approve(language, key)
+    :adopt(language) => for key in Name.all {
+      if not @approved.has((language, key)) { @approve(language, key) }
+    }
+    :fill(language) => @fill(language)
+    :remove(language, key) => if language > 0 and @texts.swap_remove((language, key)) is not none {
+      _ = @approved.swap_remove((language, key))
+    }
+    :choose_parent(language, parent) => if language > 0 and not @leads_to(parent, language) {
+      @parents[language] = parent
+    }
+  }
+}
+
 fn Model.worklist(self, language: Int) -> List<Text> {
   Name.all
     .filter(key => not (@owner(language, key) is some(from) and @is_current(from, key)))
@@ -104,6 +143,13 @@ fn Model.write_file(self, language: Int) {
   Fs.write_file("app/{names[language]}.json", json.encode(@file(language)))
 }
 
+// Returns the model of a new folder, whose files it writes.
+fn new_folder() -> Model {
+  model = Model {}
+  for language in 0..names.size { model.write_file(language) }
+  model
+}
+
 fn save_and_check(edit app: App, model: Model) {
   expect run(edit app, "app", :save) and app.is_saved()
   for language, name in names {
@@ -115,46 +161,20 @@ fn save_and_check(edit app: App, model: Model) {
   }
 }
 
-test "the cells and the saved files agree with a model" (steps: List<Step>) {
-  var model = Model {}
-  for language in 0..names.size { model.write_file(language) }
+// What ends a run of edits.
+type Pause = restart | save_then_write_elsewhere(Position, Name, Word)
+
+test "the cells and the saved files agree with a model" (rounds: List<(List<Edit>, Pause)>) {
+  var model = new_folder()
   var app = open_app()
-  for step in steps {
-    match step {
-      :write(language, key, word) => {
-        type_in(edit app, language, key.name, word.name)
-        model.write(language, key, word.name)
-      }
-      :approve(language, key) => {
-        go_to(edit app, language)
-        app.approve(key.name)
-        model.approve(language, key)
-      }
-      :adopt(language) => {
-        go_to(edit app, language)
-        app.adopt()
-        for key in Name.all {
-          if not model.approved.has((language, key)) { model.approve(language, key) }
-        }
-      }
-      :fill(language) => {
-        go_to(edit app, language)
-        app.fill()
-        model.fill(language)
-      }
-      :remove(language, key) => {
-        go_to(edit app, language)
-        app.remove(key.name)
-        if language > 0 and model.texts.swap_remove((language, key)) is not none {
-          _ = model.approved.swap_remove((language, key))
-        }
-      }
-      :set_parent(language, parent) => {
-        choose_parent(edit app, language, parent)
-        if language > 0 and not model.leads_to(parent, language) {
-          model.parents[language] = parent
-        }
-      }
+  for (edits, pause) in rounds {
+    for each in edits {
+      each.perform(edit app)
+      model.follow(each)
+      model.expect_same_cells(app)
+    }
+
+    match pause {
       :restart => {
         save_and_check(edit app, model)
         app = open_app()
@@ -174,8 +194,7 @@ test "the cells and the saved files agree with a model" (steps: List<Step>) {
 }
 
 test "whichever write fails, the changes stay unsaved until a later save works" {
-  var model = Model {}
-  for language in 0..names.size { model.write_file(language) }
+  var model = new_folder()
   var app = open_app()
   for language in 1..=2 {
     type_in(edit app, language, "cart", "two")
@@ -190,8 +209,7 @@ test "whichever write fails, the changes stay unsaved until a later save works" 
 }
 
 test "whichever write fails, what I do next isn't taken for a conflict or overruled" {
-  var model = Model {}
-  for language in 0..names.size { model.write_file(language) }
+  var model = new_folder()
   var app = open_app()
   type_in(edit app, 2, "cart", "two")
   Fs.failing_changes = [each(0..40)]
@@ -211,10 +229,9 @@ test "whichever write fails, what I do next isn't taken for a conflict or overru
 }
 
 test "an undo isn't overruled if the folder couldn't be read after a failed save" {
-  model = Model {}
-  for language in 0..names.size { model.write_file(language) }
+  model = new_folder()
   var app = open_app()
-  act(edit app, :write(2, :cart, :two))
+  type_in(edit app, 2, "cart", "two")
 
   // The disk goes away once the files and the record are saved.
   Fs.failing_calls = [100] + List.filled(1000, 0)
@@ -228,10 +245,9 @@ test "an undo isn't overruled if the folder couldn't be read after a failed save
 }
 
 test "whenever the disk goes away, the files that were saved before that are known to be mine" {
-  model = Model {}
-  for language in 0..names.size { model.write_file(language) }
+  model = new_folder()
   var app = open_app()
-  for language in 1..=2 { act(edit app, :write(language, :cart, :two)) }
+  for language in 1..=2 { type_in(edit app, language, "cart", "two") }
   Fs.failing_calls = [each(0..160)] + List.filled(1000, 0)
   _ = run(edit app, "app", :save)
   Fs.failing_calls = []
@@ -248,17 +264,8 @@ test "whenever the disk goes away, the files that were saved before that are kno
     or app.base.contents.record == files.load("app", none).contents.record
 }
 
-// The rest has two editors open on one folder, each with changes that the other hasn't seen.
-type Action =
-  | write(Position, Name, Word)
-  | approve(Position, Name)
-  | remove(Position, Name)
-  | set_parent(Position, Position?)
-  | fill(Position)
-  | write_elsewhere(Position, Name, Word)
-  | undo
-  | sync(Goal, Side)
-  | hang_up
+// What ends a run of edits, when two editors are open on one folder.
+type Action = write_elsewhere(Position, Name, Word) | undo | sync(Goal, Side) | hang_up
 
 // Saves or reloads, and returns the conflicts that it was asked about, or none if it was refused.
 fn sync_and_answer(edit app: App, goal: Goal, winner: Side) -> Set<Conflict>? {
@@ -293,20 +300,6 @@ fn expect_merged(before: App, theirs: Catalog, after: Catalog, winner_of: fn(Con
 fn act(edit app: App, action: Action) {
   (before, theirs) = (copy app, on_disk())
   match action {
-    :write(language, key, word) => { type_in(edit app, language, key.name, word.name) }
-    :approve(language, key) => {
-      go_to(edit app, language)
-      app.approve(key.name)
-    }
-    :remove(language, key) => {
-      go_to(edit app, language)
-      app.remove(key.name)
-    }
-    :set_parent(language, parent) => { choose_parent(edit app, language, parent) }
-    :fill(language) => {
-      go_to(edit app, language)
-      app.fill()
-    }
     :write_elsewhere(language, key, word) => {
       var messages = copy theirs.languages[language].messages
       messages[key.name] = word.name
@@ -337,27 +330,34 @@ fn act(edit app: App, action: Action) {
   }
 }
 
-test "two editors and a translator lose no text unasked, and the folder always loads" (
-  actions: List<(Bool, Action)>,
-) {
-  model = Model {}
-  for language in 0..names.size { model.write_file(language) }
-  var editors = [open_app(), open_app()]
-  for (is_second, action) in actions + [(false, :sync(:save, :mine)), (true, :hang_up)] {
-    edit app = editors[if is_second { 1 } else { 0 }]
-    act(edit app, action)
+// Otherwise q would drop a change without asking.
+fn expect_no_hidden_change(app: App) {
+  expect not app.is_saved() or app.catalog() == app.base.contents.to_catalog()
+}
 
-    // Otherwise q would drop a change without asking.
-    expect not app.is_saved() or app.catalog() == app.base.contents.to_catalog()
+test "two editors and a translator lose no text unasked, and the folder always loads" (
+  turns: List<(Bool, List<Edit>, Action)>,
+) {
+  _ = new_folder()
+  var editors = [open_app(), open_app()]
+  for (is_second, edits, action) in turns
+      + [(false, [], :sync(:save, :mine)), (true, [], :hang_up)] {
+    edit app = editors[if is_second { 1 } else { 0 }]
+    for each in edits {
+      each.perform(edit app)
+      expect_no_hidden_change(app)
+    }
+
+    act(edit app, action)
+    expect_no_hidden_change(app)
   }
 }
 
 test "a save is refused if my parent and theirs make a circle" {
-  model = Model {}
-  for language in 0..names.size { model.write_file(language) }
+  _ = new_folder()
   var first = open_app(), second = open_app()
-  act(edit first, :set_parent(1, 2))
-  act(edit second, :set_parent(2, 1))
+  choose_parent(edit first, 1, 2)
+  choose_parent(edit second, 2, 1)
   expect run(edit first, "app", :save) and not run(edit second, "app", :save)
   expect second.notice?.text == "Can't save: the fallbacks go in a circle: fr → de → fr"
   expect on_disk() == first.catalog() and not second.is_saved()
@@ -389,15 +389,7 @@ test "the first save records the source, and a save is refused if that has since
   expect app.notice?.text == "Can't save: .stale.json says that the source is en, not de"
 }
 
-type Edit = write(Position, Name, Word) | approve(Position, Name) | remove(Position, Name)
-
-fn Edit.action(self) -> Action {
-  match self {
-    :write(language, key, word) => :write(language, key, word)
-    :approve(language, key) => :approve(language, key)
-    :remove(language, key) => :remove(language, key)
-  }
-}
+type CellEdit = Edit where it is :write(_, _, _) | :approve(_, _) | :remove(_, _)
 
 // Each language has both messages, and each translation of "cart" is current. The record also has a
 // parent, and an approval for a language whose file is away.
@@ -416,7 +408,7 @@ fn start_with_full_files() -> App {
 }
 
 test "whichever files are deleted, each is asked about once, and is whole or gone afterward" (
-  edits: List<Edit>,
+  edits: List<CellEdit>,
   is_deleted: [Bool; 4],
   is_record_deleted: Bool,
   winner: Side,
@@ -424,7 +416,7 @@ test "whichever files are deleted, each is asked about once, and is whole or gon
 ) {
   var app = start_with_full_files()
   before = files.load("app", none).contents
-  for each in edits { act(edit app, each.action()) }
+  for each in edits { each.perform(edit app) }
   mine = before.updated(app.catalog())
 
   var expected = copy mine, questions = List<Text>()
@@ -481,7 +473,7 @@ test "whichever files are deleted, each is asked about once, and is whole or gon
 
 test "a deleted file is one conflict, even if its approvals went with it" {
   var app = start_with_full_files()
-  act(edit app, :write(2, :cart, :two))
+  type_in(edit app, 2, "cart", "two")
   io.remove("app/fr.json")
   Fs.write_file("app/.stale.json", `{"source": "en"}`)
   expect sync_and_answer(edit app, :save, each(Side.all))
@@ -501,7 +493,7 @@ test "a file counts as deleted if the editor only ever wrote it, or only met it 
 
 test "a deleted source that I haven't changed is refused, and nothing is written" {
   var app = start_with_full_files()
-  act(edit app, :write(2, :cart, :two))
+  type_in(edit app, 2, "cart", "two")
   io.remove("app/en.json")
   before = copy Fs.files
   expect not run(edit app, "app", :save) and Fs.files == before and not app.is_saved()
@@ -510,7 +502,7 @@ test "a deleted source that I haven't changed is refused, and nothing is written
 
 test "whichever write fails, the next save puts the files that I kept back whole" {
   var app = start_with_full_files()
-  act(edit app, :write(2, :cart, :two))
+  type_in(edit app, 2, "cart", "two")
   mine = app.base.contents.updated(app.catalog())
   for name in ["fr.json", ".stale.json"] { io.remove("app/{name}") }
   expect not run(edit app, "app", :save)
@@ -525,7 +517,7 @@ test "whichever write fails, the next save puts the files that I kept back whole
 
 test "a file keeps the layout that it was last seen with, even if it's deleted and put back" {
   var app = start_with_full_files()
-  act(edit app, :write(2, :cart, :two))
+  type_in(edit app, 2, "cart", "two")
   theirs = "\{\r\n\t" + `"quit" : "\u0066r",` + "\r\n\r\n\t" + `"cart" : "fr"` + "\r\n}"
   Fs.write_file("app/fr.json", theirs)
   if each(false, true) {
