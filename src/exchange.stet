@@ -4,6 +4,7 @@ import ./catalog { source }
 import ./contents { Problem }
 import ./folder as files
 import ./intake { Intake }
+import ./links
 import ./po
 import ./worklist
 
@@ -39,7 +40,7 @@ pub fn open_inbox(edit app: App, folder: Path) {
   failure = files.failure_of(() => {
     entries = files.read_inbox(folder, name)
       else fail Problem { message: "there's no inbox/{name}.po" }
-    app.ask_to_take_back(Intake.new(app.column, entries, files.is_link(folder, name)))
+    app.ask_to_take_back(Intake.new(app.column, entries, links.is_link(folder, name)))
   })
 
   if failure is some(reason) { app.warn("Can't take back: {reason}") }

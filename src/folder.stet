@@ -1,6 +1,5 @@
 // Reads and writes the folder that has a JSON file for each language.
 import file_changes { Snapshot }
-import file_details
 import io
 import json
 import scan
@@ -269,35 +268,17 @@ fn Reading.replace(edit self, folder: Path, file: File, take text: Text) fails P
   @remember(file, text.into_bytes())
 }
 
-// Writing a link would change the file that it leads to, which may be another language's.
-pub fn is_link(folder: Path, name: Str) -> Bool fails io.Error {
-  file_details.metadata("{folder}/{name}.json", follow: false)?.kind is some(:link)
-}
-
-// Whether one language's file leads to another's, through however many links.
-pub fn links_to(folder: Path, link: Str, target: Str) -> Bool fails io.Error {
-  is_link(folder, link)
-    and file_details.resolve_inside_text(folder, "{link}.json", :follow) == "{target}.json"
-}
-
-// Whether writing these messages to a language's file would remove one from the source.
-pub fn Reading.would_cut_source(self, folder: Path, name: Str, messages: Messages) -> Bool
-    fails io.Error {
-  @contents.messages.get(name) is some(on_disk)
-    and on_disk.any((key, _) => not messages.has(key))
-    and links_to(folder, @contents.record.source, name)
-}
-
-// A write also changes each link to its file. This reads them all again, or none if it fails, and
-// returns whether any had changed.
-pub fn Reading.reread_links(edit self, folder: Path) -> Bool fails Problem | io.Error {
-  var links = Reading.empty(@contents.record.source)
+// Reads some of the languages again, or none of them if it fails, and returns whether any had
+// changed.
+pub fn Reading.reread(edit self, folder: Path, includes: fn(Str) -> Bool fails io.Error) -> Bool
+    fails Problem | io.Error {
+  var fresh = Reading.empty(@contents.record.source)
   for name, _ in @contents.messages {
-    if is_link(folder, name) { links.read_language(folder, name) }
+    if includes(name) { fresh.read_language(folder, name) }
   }
 
-  has_changed = links.contents.messages.any((name, now) => @contents.messages.get(name) != now)
-  for name, _ in links.contents.messages { @catch_up(links, :language(name)) }
+  has_changed = fresh.contents.messages.any((name, now) => @contents.messages.get(name) != now)
+  for name, _ in fresh.contents.messages { @catch_up(fresh, :language(name)) }
   has_changed
 }
 

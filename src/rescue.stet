@@ -3,10 +3,10 @@
 // adds the rest to unsaved.txt.
 import io
 import ./app { App }
-import ./catalog { Language }
 import ./contents { Contents, File }
 import ./deletions
 import ./folder as files { Reading, unsaved_name }
+import ./links
 import ./losses { Loss }
 import ./merge { Conflict }
 
@@ -60,9 +60,8 @@ fn write_what_it_can(
 ) {
   for name in saved.messages.keys() {
     reason = files.failure_of(() => {
-      if reading.would_cut_source(folder, name, saved.messages[name]) {
+      if links.spare_source(folder, reading.contents, edit saved, name) {
         obstacles.source_target = name
-        saved.set_cells(without_removals(saved.language(name), reading.contents.language(name)))
       }
 
       reading.write_language(folder, name, saved.messages[name])
@@ -77,16 +76,6 @@ fn write_what_it_can(
   if files.failure_of(() => reading.write_record(folder, saved.record)) is some(reason) {
     obstacles.failures[:record] = reason
   }
-}
-
-fn without_removals(take merged: Language, on_disk: Language) -> Language {
-  for key, text in on_disk.messages {
-    if merged.messages.has(key) { continue }
-    merged.messages[key] = text
-    if on_disk.approvals.get(key) is some(approval) { merged.approvals[key] = approval }
-  }
-
-  merged
 }
 
 // Adds the lines to unsaved.txt, with any text from the edit box, and returns what's to be

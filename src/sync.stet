@@ -5,6 +5,7 @@ import ./app { App, Goal }
 import ./contents { Contents, Problem }
 import ./deletions
 import ./folder as files { Reading }
+import ./links
 import ./merge { Conflict, Side }
 
 const lock_wait = 5s
@@ -67,7 +68,8 @@ fn attempt(edit app: App, folder: Path, goal: Goal, decision: Decision) -> Bool 
     fail Problem { message: "{source}.json is the source, so its deletion can't be accepted" }
   }
 
-  if goal is not :reload { refuse_links(folder, reading, merged.contents) }
+  // This comes before their changes are taken in, so that mine can still be undone.
+  if goal is not :reload { links.check_save(folder, reading.contents, merged.contents) }
 
   has_news =
     reading.contents != app.base.contents or reading.contents.rows() != app.catalog().keys()
@@ -81,7 +83,7 @@ fn attempt(edit app: App, folder: Path, goal: Goal, decision: Decision) -> Bool 
 
   {
     reading.write(folder, merged.contents)
-    if reading.reread_links(folder) { app.start_again(reading, reading.contents) }
+    if links.reread(folder, edit reading) { app.start_again(reading, reading.contents) }
     files.write_worklists(folder, app.catalog())
   } catch e {
     app.mark_partly_saved(written_part(folder, reading, merged.contents))
@@ -92,21 +94,6 @@ fn attempt(edit app: App, folder: Path, goal: Goal, decision: Decision) -> Bool 
   news = if has_news { ", along with changes that were made elsewhere" } else { "" }
   app.tell("Saved the files and the worklists{news}.")
   true
-}
-
-// A file can become a link, or the source a link to it, after I've changed its texts. This comes
-// before their changes are taken in, so that mine can still be undone.
-fn refuse_links(folder: Path, on_disk: Reading, wanted: Contents) {
-  for name, messages in wanted.messages {
-    if on_disk.contents.messages.get(name) != messages and files.is_link(folder, name) {
-      fail Problem { message: "{name}.json is now a link, so undo your changes to its texts" }
-    }
-
-    if on_disk.would_cut_source(folder, name, messages) {
-      link = "{wanted.record.source}.json"
-      fail Problem { message: "{link} is now a link to {name}.json, so undo your removals there" }
-    }
-  }
 }
 
 // The next save mustn't take what a failed one wrote for someone else's changes. `known` has the

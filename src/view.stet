@@ -3,12 +3,11 @@ import tasks
 import extra/term_ui as ui
 import extra/tui { Event, Style }
 import ./app { App }
-import ./catalog { source }
 import ./details
 import ./dialogs
 import ./exchange
-import ./folder as files
 import ./grid
+import ./links
 import ./sync
 
 const details_height = ui.Length.percent(35)
@@ -95,27 +94,16 @@ fn selected_cell(edit app: App, folder: Path, key: Str) {
   if ui.is_pressed(:char('v')) { app.dialog = :details(key) }
 }
 
-// Says why not, if the selected language's texts couldn't be saved. The user can go on typing while
-// the disk is away, and a save then says what's wrong.
 fn may_change_texts(edit app: App, folder: Path) -> Bool {
-  name = copy app.catalog().name(app.column)
-  is_link = files.is_link(folder, name) catch _ { false }
-  if is_link {
-    app.warn("{name}.json is a link, so its texts can't be changed here.")
-  }
-
-  not is_link
+  is_allowed(edit app, links.refusal_to_change(folder, app.catalog(), app.column))
 }
 
-// The text would also go from each link to this file, so the cell mustn't fall back on one.
 fn may_remove_texts(edit app: App, folder: Path) -> Bool {
-  if not may_change_texts(edit app, folder) { return false }
+  is_allowed(edit app, links.refusal_to_remove(folder, app.catalog(), app.column))
+}
 
-  name = copy app.catalog().name(app.column)
-  fallbacks = app.catalog().names([source] + app.catalog().fallbacks.chains[app.column][1..])
-  link = fallbacks.first_where(other => files.links_to(folder, other, name) catch _ { false })
-    else return true
-
-  app.warn("{link}.json is a link to {name}.json, so the text would be removed there too.")
-  false
+// Shows the refusal, if there is one.
+fn is_allowed(edit app: App, refusal: Str?) -> Bool {
+  if refusal is some(reason) { app.warn(reason) }
+  refusal is none
 }
