@@ -2,6 +2,7 @@
 import json { Json }
 import ./catalog { Approval, Catalog, Language, Messages }
 import ./fallbacks
+import ./problems { Problem }
 
 // All that the editor remembers. It has a file of its own, so that the product's files hold only
 // messages.
@@ -16,8 +17,6 @@ pub Record is Json { is_saved = true }
 
 // `messages` has an entry for each language's file.
 pub data Contents { messages: Map<Text, Messages>, record: Record }
-
-pub data Problem { message: Text }
 
 pub type File = language(Text) | record
 

@@ -2,14 +2,12 @@
 import file_changes { Snapshot }
 import io
 import json
-import scan
 import ./catalog { Catalog, Messages }
-import ./contents { Contents, File, Problem, Record, record_name }
+import ./contents { Contents, File, Record, record_name }
 import ./layout
-import ./po
+import ./problems { Problem, failure_of }
 import ./worklist
 
-pub const unsaved_name = "unsaved.txt"
 const default_source = "en"
 
 // What each file held when it was last read or written. `snapshots` has the bytes of each, by its
@@ -156,8 +154,8 @@ fn Reading.read_language(edit self, folder: Path, name: Str) fails Problem | io.
   file_name = "{name}.json"
   bytes = io.read("{folder}/{file_name}")
   @contents.messages[name] = json.decode_strict<Messages>(bytes) catch e {
-    flaw = layout.first_flaw(bytes.utf8_lossy()) else fail invalid(file_name, bytes, e)
-    fail problem_at(file_name, bytes, flaw.offset, flaw.description)
+    flaw = layout.first_flaw(bytes.utf8_lossy()) else fail Problem.of_json(file_name, bytes, e)
+    fail Problem.at(file_name, bytes, flaw.offset, flaw.description)
   }
 
   @snapshots[file_name] = Snapshot { bytes }
@@ -166,7 +164,10 @@ fn Reading.read_language(edit self, folder: Path, name: Str) fails Problem | io.
 fn Reading.read_record(edit self, folder: Path, source: Str?) fails Problem | io.Error {
   snapshot = file_changes.snapshot("{folder}/{record_name}")
   if snapshot.bytes is some(bytes) {
-    record = json.decode_saved<Record>(bytes) catch e { fail invalid(record_name, bytes, e) }
+    record = json.decode_saved<Record>(bytes) catch e {
+      fail Problem.of_json(record_name, bytes, e)
+    }
+
     if source is some(name) and name != record.source {
       fail Problem { message: "{record_name} says that the source is {record.source}, not {name}" }
     }
@@ -175,31 +176,6 @@ fn Reading.read_record(edit self, folder: Path, source: Str?) fails Problem | io
   }
 
   @snapshots[record_name] = snapshot
-}
-
-// Does the work, and returns the reason if it fails.
-pub fn failure_of(work: fn() fails Problem | io.Error) -> Text? {
-  work() catch e {
-    return match e {
-      Problem(problem) => problem.message
-      io.Error(error) => error.unquoted()
-    }
-  }
-
-  none
-}
-
-// An error's own text is for a log, and hides the key.
-fn invalid(file_name: Str, bytes: [u8], error: json.Error) -> Problem {
-  reason = error.public_message()
-  offset = error.offset else return Problem { message: "{file_name}: {reason}" }
-  problem_at(file_name, bytes, offset, reason)
-}
-
-fn problem_at(file_name: Str, bytes: [u8], offset: Size, reason: Str) -> Problem {
-  Problem {
-    message: "{file_name}, line {scan.position(bytes.utf8_lossy(), offset).line}: {reason}",
-  }
 }
 
 // Writes the files that differ from `wanted`, each whole or not at all. If it's cut short between
@@ -290,26 +266,3 @@ pub fn write_worklists(folder: Path, saved: Catalog) fails io.Error {
     if file_changes.snapshot(path).bytes != text.bytes { io.save(path, text) }
   }
 }
-
-pub fn write_outbox(folder: Path, name: Str, text: Str) fails io.Error {
-  io.make_folders("{folder}/outbox")
-  io.save("{folder}/outbox/{name}.po", text)
-}
-
-// Returns none if there's no file for that language.
-pub fn read_inbox(folder: Path, name: Str) -> List<po.Entry>? fails Problem | io.Error {
-  bytes = io.read("{folder}/inbox/{name}.po") catch io.Error { reason: :missing, .. } {
-    return none
-  }
-
-  po.read(bytes, name) catch e {
-    fail problem_at("inbox/{name}.po", bytes, e.offset, e.reason)
-  }
-}
-
-// Only the user ever takes anything out of this file.
-pub fn add_unsaved(folder: Path, lines: [Text]) fails io.Error {
-  io.append_lines("{folder}/{unsaved_name}", lines.join("\n") + "\n")
-}
-
-pub fn has_unsaved(folder: Path) -> Bool fails io.Error { io.exists("{folder}/{unsaved_name}") }

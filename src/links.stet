@@ -3,8 +3,9 @@
 import file_details
 import io
 import ./catalog { Catalog, Language, Messages, source }
-import ./contents { Contents, Problem }
+import ./contents { Contents }
 import ./folder { Reading }
+import ./problems { Problem }
 
 pub fn is_link(folder: Path, name: Str) -> Bool fails io.Error {
   file_details.metadata("{folder}/{name}.json", follow: false)?.kind is some(:link)

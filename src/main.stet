@@ -12,11 +12,12 @@ import terminal
 import unix { SignalKind }
 import extra/term_ui as ui
 import ./app { App }
-import ./contents { Problem }
-import ./folder as storage { unsaved_name }
+import ./exchange
+import ./folder as storage
 import ./grid
 import ./output { Backlog }
-import ./rescue
+import ./problems { Problem }
+import ./rescue { unsaved_name }
 import ./view
 
 // Apart from the worklists and the outbox, no file is removed, or replaced without a check that
@@ -27,7 +28,7 @@ claim never uses files except [
   io.append_lines,
   file_changes.Snapshot.replace_if_unchanged,
   storage.write_worklists,
-  storage.write_outbox,
+  exchange.write_outbox,
 ]
 
 // Shows which translations are current, outdated, missing or inherited, and edits them.
@@ -75,7 +76,7 @@ fn run_view(edit app: App, folder: Path) -> ui.Ending {
 
 fn open(folder: Path, source: Str?) -> App {
   var app = App.new(storage.load(folder, source))
-  if storage.has_unsaved(folder) {
+  if rescue.has_unsaved(folder) {
     app.warn("{unsaved_name} has work that couldn't be saved. Delete it once you've used it.")
   }
 

@@ -5,11 +5,13 @@ import io
 import ./app { App }
 import ./contents { Contents, File }
 import ./deletions
-import ./folder as files { Reading, unsaved_name }
+import ./folder as files { Reading }
 import ./links
 import ./losses { Loss }
 import ./merge { Conflict }
+import ./problems { failure_of }
 
+pub const unsaved_name = "unsaved.txt"
 const lock_wait = 5s
 const source_is_link = "the source is a link to its file"
 
@@ -45,7 +47,7 @@ pub fn run(app: App, folder: Path) -> List<Text> {
   lines = lost.filter_map(loss => loss.line(try obstacles.reason_for(loss)))
   var report = obstacles.report() + keep_unsaved(app, folder, lines)
 
-  if files.failure_of(() => write_worklists(folder, reading.contents)) is some(reason) {
+  if failure_of(() => write_worklists(folder, reading.contents)) is some(reason) {
     report.push("the worklists: {reason}")
   }
 
@@ -59,7 +61,7 @@ fn write_what_it_can(
   edit obstacles: Obstacles,
 ) {
   for name in saved.messages.keys() {
-    reason = files.failure_of(() => {
+    reason = failure_of(() => {
       if links.spare_source(folder, reading.contents, edit saved, name) {
         obstacles.source_target = name
       }
@@ -73,7 +75,7 @@ fn write_what_it_can(
   }
 
   obstacles.unsound_parents = saved.drop_unsound_parents(reading.contents.record.parents)
-  if files.failure_of(() => reading.write_record(folder, saved.record)) is some(reason) {
+  if failure_of(() => reading.write_record(folder, saved.record)) is some(reason) {
     obstacles.failures[:record] = reason
   }
 }
@@ -89,12 +91,19 @@ fn keep_unsaved(app: App, folder: Path, take lines: List<Text>) -> List<Text> {
   }
 
   if lines.is_empty() { return report }
-  files.add_unsaved(folder, lines) catch e {
+  add_unsaved(folder, lines) catch e {
     report.push("{unsaved_name}: {e.unquoted()}. It was to have:\n{lines.join("\n")}")
   }
 
   report
 }
+
+// Only the user ever takes anything out of this file.
+fn add_unsaved(folder: Path, lines: [Text]) fails io.Error {
+  io.append_lines("{folder}/{unsaved_name}", lines.join("\n") + "\n")
+}
+
+pub fn has_unsaved(folder: Path) -> Bool fails io.Error { io.exists("{folder}/{unsaved_name}") }
 
 // It's none for my bare approval of a text that they've replaced and approved, which is no loss.
 fn Obstacles.reason_for(self, loss: Loss) -> Text? {

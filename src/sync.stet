@@ -2,11 +2,12 @@
 // in another window while the editor is open.
 import io
 import ./app { App, Goal }
-import ./contents { Contents, Problem }
+import ./contents { Contents }
 import ./deletions
 import ./folder as files { Reading }
 import ./links
 import ./merge { Conflict, Side }
+import ./problems { Problem, failure_of }
 
 const lock_wait = 5s
 
@@ -18,7 +19,7 @@ pub data Decision { winner: Side = :theirs, listed: Set<Conflict> = Set() }
 pub fn run(edit app: App, folder: Path, goal: Goal, decision: Decision = Decision {}) -> Bool {
   app.dialog = none
   var is_done = false
-  if files.failure_of(() => is_done = attempt(edit app, folder, goal, decision)) is some(reason) {
+  if failure_of(() => is_done = attempt(edit app, folder, goal, decision)) is some(reason) {
     app.warn(if goal is :reload { "Can't reload: {reason}" } else { "Can't save: {reason}" })
   }
 
