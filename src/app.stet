@@ -3,10 +3,10 @@ import unicode
 import ./catalog { Catalog, is_same_cell, only_language_differs, source }
 import ./contents { Contents }
 import ./fallbacks
-import ./folder { Reading }
 import ./history { Change, History }
 import ./intake { Intake, Preview }
 import ./merge { Conflict, Side }
+import ./storage { Reading }
 import ./twins
 import ./worklist { Task }
 

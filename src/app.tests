@@ -1,15 +1,15 @@
 // Ways for other tests to open the folder app, and to do what a user would, with no screen.
 import io
 
-pub fn open_app() -> App { App.new(folder.load("app", none)) }
+pub fn open_app() -> App { App.new(storage.load("app", none)) }
 
 // The table that an editor would show if it were started now.
-pub fn on_disk() -> Catalog { folder.load("app", none).contents.to_catalog() }
+pub fn on_disk() -> Catalog { storage.load("app", none).contents.to_catalog() }
 
 pub fn put_on_disk(wanted: Contents) {
   io.make_folders("app")
   io.save("app/en.json", `{}`)
-  folder.load("app", none).write("app", wanted)
+  storage.load("app", none).write("app", wanted)
 }
 
 pub fn go_to(edit app: App, language: Size) {

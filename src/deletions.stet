@@ -1,8 +1,8 @@
 // Merges the user's changes with a folder from which whole files may have been deleted. A merge of
 // single messages would take that for the removal of each, and leave just those that I changed.
 import ./contents { Contents, File, Record }
-import ./folder { Reading }
 import ./merge { Conflict, Merged, Side }
+import ./storage { Reading }
 
 // `known` is the folder as the editor last knew it, and `found` is as it is now. A file that's to
 // be kept is put back in `found`, so that writing the result restores it.

@@ -4,8 +4,8 @@ import file_details
 import io
 import ./catalog { Catalog, Language, Messages, source }
 import ./contents { Contents }
-import ./folder { Reading }
 import ./problems { Problem }
+import ./storage { Reading }
 
 pub fn is_link(folder: Path, name: Str) -> Bool fails io.Error {
   file_details.metadata("{folder}/{name}.json", follow: false)?.kind is some(:link)

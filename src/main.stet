@@ -13,11 +13,11 @@ import unix { SignalKind }
 import extra/term_ui as ui
 import ./app { App }
 import ./exchange
-import ./folder as storage
 import ./grid
 import ./output { Backlog }
 import ./problems { Problem }
 import ./rescue { unsaved_name }
+import ./storage
 import ./view
 
 // Apart from the worklists and the outbox, no file is removed, or replaced without a check that

@@ -5,11 +5,11 @@ import io
 import ./app { App }
 import ./contents { Contents, File }
 import ./deletions
-import ./folder as files { Reading }
 import ./links
 import ./losses { Loss }
 import ./merge { Conflict }
 import ./problems { failure_of }
+import ./storage { Reading }
 
 pub const unsaved_name = "unsaved.txt"
 const lock_wait = 5s
@@ -27,15 +27,15 @@ type Obstacles {
 // Returns a short report, with a line about each thing that wasn't saved.
 pub fn run(app: App, folder: Path) -> List<Text> {
   // Any write may fail, so the worklists are made from the files as they're found afterward.
-  claim before files.write_worklists(_, listed) {
-    last files.load_what_it_can returned found and found.contents.agrees_with(listed)
+  claim before storage.write_worklists(_, listed) {
+    last storage.load_what_it_can returned found and found.contents.agrees_with(listed)
   }
 
   if app.is_saved() { return keep_unsaved(app, folder, []) }
 
   // It goes on without the lock, since a file that changes after it's read isn't replaced.
   _lock: io.Lock? = io.lock("{folder}/", lock_wait) catch _ { none }
-  var reading = files.load_what_it_can(folder, app.base.contents)
+  var reading = storage.load_what_it_can(folder, app.base.contents)
   mine = app.base.contents.updated(app.catalog())
   merged = deletions.merge_files(app.base.value, mine, edit reading, :theirs)
   var obstacles = Obstacles { conflicts: merged.conflicts }
@@ -152,5 +152,5 @@ fn Obstacles.report(self) -> List<Text> {
 
 // A file that can't be read is taken to be as it was in `before`.
 fn write_worklists(folder: Path, before: Contents) {
-  files.write_worklists(folder, files.load_what_it_can(folder, before).contents.to_catalog())
+  storage.write_worklists(folder, storage.load_what_it_can(folder, before).contents.to_catalog())
 }

@@ -16,7 +16,7 @@ fn start() -> App {
 }
 
 fn change_record(change: fn(edit contents.Record)) {
-  var reading = files.load("app", none)
+  var reading = storage.load("app", none)
   var record = copy reading.contents.record
   change(edit record)
   reading.write_record("app", record)
@@ -94,7 +94,7 @@ test "a parent is kept if the circle that it leads into is all theirs" {
   choose_parent(edit app, de, fr)
   change_record((edit record) => record.parents["fr"] = "fr-CA")
   _ = run(app, "app")
-  expect files.load("app", none).contents.record.parents.get("de") == some("fr")
+  expect storage.load("app", none).contents.record.parents.get("de") == some("fr")
 }
 
 test "parents that are only sound together are all saved" {
@@ -277,7 +277,7 @@ test "a choice of the parent that the name implies is saved, or else gets a line
   if mishap is some(each) { each.happen(app.catalog().names([0, de, fr, fr_ca])) }
   _ = run(app, "app")
   if mishap is none | some(:delete_record) {
-    expect files.load("app", none).contents.record.parents.get("fr-CA") == some("fr")
+    expect storage.load("app", none).contents.record.parents.get("fr-CA") == some("fr")
     expect unsaved_lines().is_empty()
   } else {
     expect unsaved_lines().any(line => line.starts_with("The parent of fr-CA: fr ("))

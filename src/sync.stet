@@ -4,10 +4,10 @@ import io
 import ./app { App, Goal }
 import ./contents { Contents }
 import ./deletions
-import ./folder as files { Reading }
 import ./links
 import ./merge { Conflict, Side }
 import ./problems { Problem, failure_of }
+import ./storage { Reading }
 
 const lock_wait = 5s
 
@@ -29,8 +29,8 @@ pub fn run(edit app: App, folder: Path, goal: Goal, decision: Decision = Decisio
 fn attempt(edit app: App, folder: Path, goal: Goal, decision: Decision) -> Bool {
   // What's written is the merge of the files as they were just read with the table as it was, and
   // the user has seen each conflict in it.
-  claim before files.Reading.write(written_over, _, written) {
-    last files.load returned reading
+  claim before storage.Reading.write(written_over, _, written) {
+    last storage.load returned reading
       and written_over.adds_to(reading, (old app).base.value)
       and last deletions.merge_files(base, mine, theirs, winner) returned merged
       and identical(base, (old app).base.value)
@@ -46,17 +46,17 @@ fn attempt(edit app: App, folder: Path, goal: Goal, decision: Decision) -> Bool 
   claim before App.start_again(_, on_disk, shown) {
     last deletions.merge_files returned merged
       and (identical(shown, merged.contents)
-        or (files.Reading.write returned _ and identical(shown, on_disk.contents)))
+        or (storage.Reading.write returned _ and identical(shown, on_disk.contents)))
       and decision.listed.has_all(merged.conflicts)
   }
 
-  claim if goal is :reload { files.Reading.write never called }
-  claim if succeeds and result and goal is not :reload { files.Reading.write returned _ }
+  claim if goal is :reload { storage.Reading.write never called }
+  claim if succeeds and result and goal is not :reload { storage.Reading.write returned _ }
 
   // Two editors take turns, so that each merges all of what the other saved.
   _lock = io.lock("{folder}/", lock_wait)
   source = copy app.base.contents.record.source
-  var reading = files.load(folder, source)
+  var reading = storage.load(folder, source)
   mine = app.base.contents.updated(app.catalog())
   merged = deletions.merge_files(app.base.value, mine, edit reading, decision.winner)
   if not decision.listed.has_all(merged.conflicts) {
@@ -85,7 +85,7 @@ fn attempt(edit app: App, folder: Path, goal: Goal, decision: Decision) -> Bool 
   {
     reading.write(folder, merged.contents)
     if links.reread(folder, edit reading) { app.start_again(reading, reading.contents) }
-    files.write_worklists(folder, app.catalog())
+    storage.write_worklists(folder, app.catalog())
   } catch e {
     app.mark_partly_saved(written_part(folder, reading, merged.contents))
     fail e
@@ -100,7 +100,7 @@ fn attempt(edit app: App, folder: Path, goal: Goal, decision: Decision) -> Bool 
 // The next save mustn't take what a failed one wrote for someone else's changes. `known` has the
 // writes that succeeded. This looks for another, since a write can fail after replacing its file.
 fn written_part(folder: Path, take known: Reading, wanted: Contents) -> Reading {
-  now = files.load(folder, wanted.record.source) catch _ { return known }
+  now = storage.load(folder, wanted.record.source) catch _ { return known }
   for name, messages in wanted.messages {
     if now.contents.messages.get(name) == messages { known.catch_up(now, :language(name)) }
   }

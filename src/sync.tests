@@ -261,7 +261,7 @@ test "whenever the disk goes away, the files that were saved before that are kno
   }
 
   expect warning.contains(".stale.json")
-    or app.base.contents.record == files.load("app", none).contents.record
+    or app.base.contents.record == storage.load("app", none).contents.record
 }
 
 // What ends a run of edits, when two editors are open on one folder.
@@ -382,7 +382,7 @@ test "the selection stays on its language when a file is added, and leaves one t
 
 test "the first save records the source, and a save is refused if that has since changed" {
   for name in ["de", "en"] { Fs.write_file("app/{name}.json", `{}`) }
-  var app = App.new(files.load("app", "de"))
+  var app = App.new(storage.load("app", "de"))
   expect run(edit app, "app", :save) and on_disk().name(0) == "de"
   Fs.write_file("app/.stale.json", `{"source": "en"}`)
   expect not run(edit app, "app", :save)
@@ -415,7 +415,7 @@ test "whichever files are deleted, each is asked about once, and is whole or gon
   reloads_first: Bool,
 ) {
   var app = start_with_full_files()
-  before = files.load("app", none).contents
+  before = storage.load("app", none).contents
   for each in edits { each.perform(edit app) }
   mine = before.updated(app.catalog())
 
@@ -448,7 +448,7 @@ test "whichever files are deleted, each is asked about once, and is whole or gon
     expect run(edit app, "app", :save)
   }
 
-  after = files.load("app", none).contents
+  after = storage.load("app", none).contents
   expect after.messages == expected.messages and on_disk() == app.catalog() and app.is_saved()
   is_forgotten = is_record_deleted and winner is :theirs
   expect after.record.parents.has("de") == not is_forgotten
@@ -512,7 +512,7 @@ test "whichever write fails, the next save puts the files that I kept back whole
   _ = run(edit app, "app", :save, Decision { winner: :mine, listed })
   Fs.failing_changes = []
   expect sync_and_answer(edit app, :save, :mine) is not none
-  expect files.load("app", none).contents == mine
+  expect storage.load("app", none).contents == mine
 }
 
 test "a file keeps the layout that it was last seen with, even if it's deleted and put back" {

@@ -7,11 +7,11 @@ import extra/tui { Frame }
 import ./app { Dialog, on_disk, open_app, put_on_disk }
 import ./catalog { Approval }
 import ./contents { Contents }
-import ./folder { Reading }
 import ./intake { Intake }
 import ./merge { Conflict }
 import ./po
 import ./samples { fr, fr_ca, shop, shop_contents }
+import ./storage { Reading }
 import /test/keys {
   append, backspace, clear_line, ctrl_c, down, enter, escape, left, page_down, retype, right, up,
 }

@@ -1,4 +1,4 @@
-// Reads and writes the folder that has a JSON file for each language.
+// Reads and writes the languages' files and .stale.json, and writes the worklists.
 import file_changes { Snapshot }
 import io
 import json
