@@ -87,7 +87,7 @@ pub fn App.is_saved(self) -> Bool { @saved_changes == @history.changes }
 
 // A deleted file that the user chose to keep is unsaved until it's put back.
 pub fn App.mark_reloaded(edit self, take on_disk: Reading) {
-  if not on_disk.kept.is_empty() { @saved_changes = none }
+  if not on_disk.to_restore.is_empty() { @saved_changes = none }
   @base = Frozen.of(on_disk)
 }
 

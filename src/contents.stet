@@ -76,15 +76,15 @@ fn Contents.circle_from(self, name: Str) -> List<Text>? {
 // Whether the catalog and the files say the same. They have the same source and languages, and each
 // language has its own file's messages, its own approvals and its own parent. A parent that was
 // chosen is recorded.
-pub spec fn Contents.agrees_with(self, grid: Catalog) -> Bool {
-  grid.languages[catalog.source].name == @record.source
+pub spec fn Contents.agrees_with(self, in_memory: Catalog) -> Bool {
+  in_memory.languages[catalog.source].name == @record.source
     and every name, _ in @messages {
-      any language in grid.languages { language.name == name }
+      any language in in_memory.languages { language.name == name }
     }
-    and every at, language in grid.languages {
+    and every at, language in in_memory.languages {
       @has_cells_of(language)
-        and grid.parent_name(at) == @parent(language.name)
-        and (@record.parents.has(language.name) or not grid.has_chosen_parent(at))
+        and in_memory.parent_name(at) == @parent(language.name)
+        and (@record.parents.has(language.name) or not in_memory.has_chosen_parent(at))
     }
 }
 

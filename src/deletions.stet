@@ -15,7 +15,8 @@ pub fn merge_files(known: Reading, mine: Contents, edit found: Reading, winner: 
   claim every file: File {
     if known.has(file) and not (old found).has(file) {
       found.has(file)
-        == (known.kept.has(file) or (winner is :mine and result.conflicts.has(:deleted(file))))
+        == (known.to_restore.has(file)
+          or (winner is :mine and result.conflicts.has(:deleted(file))))
     }
   }
 
@@ -67,7 +68,7 @@ pub fn merge_files(known: Reading, mine: Contents, edit found: Reading, winner: 
       or (winner is :theirs and any file: File { result.conflicts.has(:deleted(file)) }))
 
   deleted = deleted_files(known, mine, found)
-  found.put_back(known, Set.of(known.kept.keys()))
+  found.put_back(known, Set.of(known.to_restore.keys()))
   if winner is :mine { found.put_back(known, deleted) }
   prove found.adds_to(old found, known)
 
@@ -175,7 +176,7 @@ fn is_covered(conflict: Conflict, deleted: Set<File>) -> Bool {
 }
 
 spec fn needs_asking(known: Reading, mine: Contents, found: Reading, file: File) -> Bool {
-  known.has(file) and not known.kept.has(file) and not found.has(file) and match file {
+  known.has(file) and not known.to_restore.has(file) and not found.has(file) and match file {
     :language(name) => mine.messages.get(name) != known.contents.messages.get(name)
     :record => true
   }
@@ -203,7 +204,7 @@ fn deleted_files(known: Reading, mine: Contents, found: Reading) -> Set<File> {
 }
 
 fn is_newly_gone(known: Reading, found: Reading, file: File) -> Bool {
-  known.has(file) and not known.kept.has(file) and not found.has(file)
+  known.has(file) and not known.to_restore.has(file) and not found.has(file)
 }
 
 // Returns the base and my side of the merge, once the deletions are accepted. My texts for a

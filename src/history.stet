@@ -51,14 +51,14 @@ pub fn History.apply(edit self, take change: Change) {
 pub fn History.undo(edit self) -> Change? {
   claim if result is none { identical(@now(), (old self).now()) }
 
-  last = try @changes.pop()
+  undone = try @changes.pop()
   var catalog = copy @start.value
   for change in @changes {
     make(edit catalog, change) catch _ { panic("a change that was accepted is accepted again") }
   }
 
   @latest = Frozen.of(catalog)
-  last
+  undone
 }
 
 fn make(edit catalog: Catalog, change: Change) {

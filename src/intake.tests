@@ -64,7 +64,7 @@ fn Cell.is_approved_for(self, wording: Wording) -> Bool {
   @text is some(text) and @approval == (wording, text)
 }
 
-// The ticket's six rules, in its words.
+// The six rules that README.md gives for deciding an answer, in its words.
 fn Row.outcome(self, is_linked: Bool) -> Outcome {
   (wording, text) = @answer
   inherits_current = @own.text is none and @parent.is_approved_for(:today)

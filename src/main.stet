@@ -116,9 +116,9 @@ fn save_unasked(app: App, folder: Path) -> List<Text> {
   if app.is_saved() and app.key_being_changed() is none { return [] }
 
   // One signal is often followed by another, as when a session is ended and its terminal closes.
-  losses = sockets.ignore_signals([:term, :int, :hup, :quit], () => rescue.run(app, folder))
-  if losses.is_empty() { return ["Saved your changes."] }
-  losses.map(loss => "Can't save {loss}") + ["Saved any other changes."]
+  unsaved = sockets.ignore_signals([:term, :int, :hup, :quit], () => rescue.run(app, folder))
+  if unsaved.is_empty() { return ["Saved your changes."] }
+  unsaved.map(line => "Can't save {line}") + ["Saved any other changes."]
 }
 
 // A report to a frozen terminal would keep the program from ending.

@@ -42,7 +42,7 @@ pub fn run(app: App, folder: Path) -> List<Text> {
   write_what_it_can(edit reading, folder, merged.contents, edit obstacles)
 
   // If a file that I chose to keep couldn't be put back, all of it is lost.
-  missing = reading.kept.keys()
+  missing = reading.to_restore.keys()
   lost = losses.find(app.base.contents.without(missing), mine, reading.contents.without(missing))
   lines = lost.filter_map(loss => loss.line(try obstacles.reason_for(loss)))
   var report = obstacles.report() + keep_unsaved(app, folder, lines)
@@ -71,7 +71,7 @@ fn write_what_it_can(
 
     obstacles.failures[:language(name)] = reason
     saved.set_cells(merge.without_my_texts(saved.language(name), reading.contents.language(name)))
-    if reading.kept.has(:language(name)) { _ = saved.messages.swap_remove(name) }
+    if reading.to_restore.has(:language(name)) { _ = saved.messages.swap_remove(name) }
   }
 
   obstacles.unsound_parents = saved.drop_unsound_parents(reading.contents.record.parents)

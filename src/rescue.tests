@@ -56,8 +56,8 @@ test "of my changes to a language whose file is damaged, only the texts are lost
   app.approve("cart")
   sound = io.read_text("app/fr.json")
   io.save("app/fr.json", "<<<<<<<")
-  losses = run(app, "app")
-  expect losses.size == 1 and losses[0].starts_with("the texts in fr: fr.json, line 1")
+  report = run(app, "app")
+  expect report.size == 1 and report[0].starts_with("the texts in fr: fr.json, line 1")
 
   io.save("app/fr.json", sound)
   expect on_disk().status(fr, "cart") == :current and on_disk().status(fr, "hello") == :current
@@ -126,13 +126,13 @@ test "whichever write fails, the other files are saved" {
   var app = start()
   type_in(edit app, fr, "quit", "Quitter")
   Fs.failing_changes = [each(0..40)]
-  losses = run(app, "app")
+  report = run(app, "app")
   Fs.failing_changes = []
 
-  expect losses.size <= 1
+  expect report.size <= 1
   for (language, text) in [(de, "Beenden"), (fr, "Quitter")] {
     expect on_disk().own_text(language, "quit") == text
-      or losses.any(loss => loss.starts_with("the texts in {on_disk().name(language)}:"))
+      or report.any(line => line.starts_with("the texts in {on_disk().name(language)}:"))
   }
 }
 
@@ -142,10 +142,10 @@ test "whichever write fails, the worklists are those of the files, or are report
   app.approve("cart")
   choose_parent(edit app, de, fr)
   Fs.failing_changes = [each(0..60)]
-  losses = run(app, "app")
+  report = run(app, "app")
   Fs.failing_changes = []
 
-  if losses.any(loss => loss.starts_with("the worklists:")) { return }
+  if report.any(line => line.starts_with("the worklists:")) { return }
   for language in [de, fr, fr_ca] {
     expect io.read_text("app/worklists/{on_disk().name(language)}.txt")
       == worklist.text(on_disk(), language)

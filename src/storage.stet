@@ -19,7 +19,7 @@ pub type Reading {
   pub readonly has_record: Bool = false,
   // The last bytes of each deleted file that the user chose to keep. It's in `contents` as it was
   // last known, and the next write puts it back.
-  pub readonly kept: Map<File, List<u8>> = Map(),
+  pub readonly to_restore: Map<File, List<u8>> = Map(),
 }
 
 // `source` names the source language, if the user did.
@@ -30,21 +30,21 @@ pub fn load(folder: Path, source: Str?) -> Reading fails Problem | io.Error {
   reading
 }
 
-// Like `load`, but a file that can't be read is taken to be as it was in `last`, and isn't written.
-// If the folder can't be listed, it's taken to have the same languages.
-pub fn load_what_it_can(folder: Path, last: Contents) -> Reading {
-  var reading = Reading.empty(last.record.source)
-  names = language_names(folder) catch _ { last.messages.keys() }
+// Like `load`, but a file that can't be read is taken to be as it was in `assumed`, and isn't
+// written. If the folder can't be listed, it's taken to have the same languages.
+pub fn load_what_it_can(folder: Path, assumed: Contents) -> Reading {
+  var reading = Reading.empty(assumed.record.source)
+  names = language_names(folder) catch _ { assumed.messages.keys() }
   for name in names {
     if failure_of(() => reading.read_language(folder, name)) is some(reason) {
       reading.unreadable["{name}.json"] = reason
-      reading.contents.messages[name] = last.messages.get(name) else Map()
+      reading.contents.messages[name] = assumed.messages.get(name) else Map()
     }
   }
 
-  if failure_of(() => reading.read_record(folder, last.record.source)) is some(reason) {
+  if failure_of(() => reading.read_record(folder, assumed.record.source)) is some(reason) {
     reading.unreadable[record_name] = reason
-    reading.contents.record = last.record
+    reading.contents.record = assumed.record
     reading.has_record = true
   }
 
@@ -65,36 +65,36 @@ pub fn Reading.has(self, file: File) -> Bool {
   }
 }
 
-// Takes those of the files that are missing here to be as they were in `last`.
-pub fn Reading.put_back(edit self, last: Reading, files: Set<File>) {
-  claim @adds_to(old self, last)
+// Takes those of the files that are missing here to be as they were in `known`.
+pub fn Reading.put_back(edit self, known: Reading, files: Set<File>) {
+  claim @adds_to(old self, known)
   claim every file: File {
-    @has(file) == ((old self).has(file) or (files.has(file) and last.has(file)))
+    @has(file) == ((old self).has(file) or (files.has(file) and known.has(file)))
   }
 
   for file in files {
-    invariant @adds_to(old self, last)
+    invariant @adds_to(old self, known)
     invariant every each: File {
       @has(each)
-        == ((old self).has(each) or (files.has(each) and not _rest.has(each) and last.has(each)))
+        == ((old self).has(each) or (files.has(each) and not _rest.has(each) and known.has(each)))
     }
 
-    if @has(file) or not last.has(file) { continue }
-    @copy_contents(last, file)
-    @kept[file] = last.last_bytes(file)
+    if @has(file) or not known.has(file) { continue }
+    @copy_contents(known, file)
+    @to_restore[file] = known.last_bytes(file)
   }
 }
 
-// Whether this is `found`, apart from missing files that are put back as they were in `last`.
-pub spec fn Reading.adds_to(self, found: Reading, last: Reading) -> Bool {
+// Whether this is `found`, apart from missing files that are put back as they were in `known`.
+pub spec fn Reading.adds_to(self, found: Reading, known: Reading) -> Bool {
   identical(@snapshots, found.snapshots)
     and identical(@unreadable, found.unreadable)
     and every file: File {
-      @kept.has(file) == (found.kept.has(file) or (@has(file) and not found.has(file)))
+      @to_restore.has(file) == (found.to_restore.has(file) or (@has(file) and not found.has(file)))
     }
     and every name: Text {
       spec origin = if @has(:language(name)) and not found.has(:language(name)) {
-        last
+        known
       } else {
         found
       }
@@ -105,7 +105,7 @@ pub spec fn Reading.adds_to(self, found: Reading, last: Reading) -> Bool {
     and identical(
       @contents.record,
       if @has_record and not found.has_record {
-        last.contents.record
+        known.contents.record
       } else {
         found.contents.record
       },
@@ -130,7 +130,7 @@ fn Reading.copy_contents(edit self, other: Reading, file: File) {
 
 // It's empty for a file that was never read or written.
 fn Reading.last_bytes(self, file: File) -> [u8] {
-  if @kept.get(file) is some(bytes) { return bytes }
+  if @to_restore.get(file) is some(bytes) { return bytes }
   @snapshots.get(file.name())?.bytes else []
 }
 
@@ -141,7 +141,7 @@ fn Reading.last_text(self, file: File) -> Text {
 
 fn Reading.remember(edit self, file: File, take bytes: List<u8>) {
   @snapshots[file.name()] = Snapshot { bytes }
-  _ = @kept.swap_remove(file)
+  _ = @to_restore.swap_remove(file)
 }
 
 fn language_names(folder: Path) -> List<Text> fails io.Error {
@@ -202,11 +202,11 @@ pub fn Reading.write(edit self, folder: Path, wanted: Contents) fails Problem | 
 pub fn Reading.write_language(edit self, folder: Path, name: Str, messages: Messages)
     fails Problem | io.Error {
   claim if succeeds {
-    ((old @contents).messages.get(name) == messages and not (old @kept).has(:language(name)))
+    ((old @contents).messages.get(name) == messages and not (old @to_restore).has(:language(name)))
       or Reading.replace returned _
   }
 
-  if @contents.messages.get(name) == messages and not @kept.has(:language(name)) { return }
+  if @contents.messages.get(name) == messages and not @to_restore.has(:language(name)) { return }
   @replace(folder, :language(name), layout.with_messages(@last_text(:language(name)), messages))
   @contents.messages[name] = messages
 }
@@ -214,11 +214,11 @@ pub fn Reading.write_language(edit self, folder: Path, name: Str, messages: Mess
 // The record is written the first time even if it's bare, so that it remembers the source.
 pub fn Reading.write_record(edit self, folder: Path, record: Record) fails Problem | io.Error {
   claim if succeeds {
-    ((old @contents).record == record and not (old @kept).has(:record))
+    ((old @contents).record == record and not (old @to_restore).has(:record))
       or Reading.replace returned _
   }
 
-  if @has_record and @contents.record == record and not @kept.has(:record) { return }
+  if @has_record and @contents.record == record and not @to_restore.has(:record) { return }
   indent = layout.indent_of(@last_text(:record))
   @replace(folder, :record, json.pretty(json.encode(record), indent) + "\n")
   (@contents.record, @has_record) = (record, true)

@@ -160,14 +160,14 @@ test "each language but the source gets a worklist" {
 test "a damaged file can be passed over, and is then never written" {
   write("en.json", `{"a": "One"}`)
   write("fr.json", `{"a": "Un"}`)
-  last = load("app", none).contents
+  earlier = load("app", none).contents
   write("en.json", `{"a": "Two"}`)
   write("fr.json", "<<<<<<<")
   write(record_name, "")
 
-  var reading = load_what_it_can("app", last)
+  var reading = load_what_it_can("app", earlier)
   expect reading.contents.messages["en"]["a"] == "Two"
-  expect reading.contents.messages["fr"]["a"] == "Un" and reading.contents.record == last.record
+  expect reading.contents.messages["fr"]["a"] == "Un" and reading.contents.record == earlier.record
   expect reading.write("app", reading.contents) succeeds
   expect reading.write_language("app", "fr", Map()) fails Problem { .. }
   expect reading.write_record("app", Record { source: "fr" }) fails Problem { .. }

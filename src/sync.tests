@@ -321,10 +321,10 @@ fn act(edit app: App, action: Action) {
       })
     }
     :hang_up => {
-      losses = rescue.run(app, "app")
+      report = rescue.run(app, "app")
       app = open_app()
       expect_merged(before, theirs, app.catalog(), each => {
-        if losses.any(loss => loss.starts_with("{each.name()},")) { :theirs } else { none }
+        if report.any(line => line.starts_with("{each.name()},")) { :theirs } else { none }
       })
     }
   }
