@@ -10,7 +10,11 @@ import ./storage { Reading }
 import ./twins
 import ./worklist { Task }
 
-pub type Goal = save | save_and_quit | reload
+pub table Goal  | verb: Str {
+  save          | "save"
+  save_and_quit | "save"
+  reload        | "reload"
+}
 
 pub type Dialog =
   | details(key: Text)

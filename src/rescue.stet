@@ -4,15 +4,14 @@
 import io
 import ./app { App }
 import ./contents { Contents, File }
-import ./deletions
 import ./links
 import ./losses { Loss }
 import ./merge { Conflict }
 import ./problems { failure_of }
 import ./storage { Reading }
+import ./sync { Plan }
 
 pub const unsaved_name = "unsaved.txt"
-const lock_wait = 5s
 const source_is_link = "the source is a link to its file"
 
 // What stood in the way of the save. `failures` has the reason for each write that failed, and
@@ -34,16 +33,16 @@ pub fn run(app: App, folder: Path) -> List<Text> {
   if app.is_saved() { return keep_unsaved(app, folder, []) }
 
   // It goes on without the lock, since a file that changes after it's read isn't replaced.
-  _lock: io.Lock? = io.lock("{folder}/", lock_wait) catch _ { none }
-  var reading = storage.load_what_it_can(folder, app.base.contents)
-  mine = app.base.contents.updated(app.catalog())
-  merged = deletions.merge_files(app.base.value, mine, edit reading, :theirs)
-  var obstacles = Obstacles { conflicts: merged.conflicts }
-  write_what_it_can(edit reading, folder, merged.contents, edit obstacles)
+  _lock: io.Lock? = storage.lock(folder) catch _ { none }
+  plan = Plan.new(app, storage.load_what_it_can(folder, app.base.contents), :theirs)
+  var reading = take plan.found
+  var obstacles = Obstacles { conflicts: plan.merged.conflicts }
+  write_what_it_can(edit reading, folder, plan.merged.contents, edit obstacles)
 
   // If a file that I chose to keep couldn't be put back, all of it is lost.
   missing = reading.to_restore.keys()
-  lost = losses.find(app.base.contents.without(missing), mine, reading.contents.without(missing))
+  lost =
+    losses.find(app.base.contents.without(missing), plan.mine, reading.contents.without(missing))
   lines = lost.filter_map(loss => loss.line(try obstacles.reason_for(loss)))
   var report = obstacles.report() + keep_unsaved(app, folder, lines)
 

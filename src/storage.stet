@@ -9,6 +9,7 @@ import ./problems { Problem, failure_of }
 import ./worklist
 
 const default_source = "en"
+const lock_wait = 5s
 
 // What each file held when it was last read or written. `snapshots` has the bytes of each, by its
 // name, and `unreadable` says what's wrong with each file that couldn't be read.
@@ -21,6 +22,9 @@ pub type Reading {
   // last known, and the next write puts it back.
   pub readonly to_restore: Map<File, List<u8>> = Map(),
 }
+
+// Two editors take turns, so that each merges all of what the other saved.
+pub fn lock(folder: Path) -> io.Lock fails io.Error { io.lock("{folder}/", lock_wait) }
 
 // `source` names the source language, if the user did.
 pub fn load(folder: Path, source: Str?) -> Reading fails Problem | io.Error {

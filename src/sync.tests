@@ -1,4 +1,5 @@
 // Runs generated sessions, in which someone else edits the files too, beside a model of the spec.
+import io
 import json
 import system { FakeDisk }
 import ./app { choose_parent, go_to, on_disk, open_app, type_in }
