@@ -3,25 +3,16 @@
 // adds the rest to unsaved.txt.
 import io
 import ./app { App }
-import ./contents { Contents, File }
+import ./contents { Contents }
 import ./links
 import ./losses { Loss }
-import ./merge { Conflict }
+import ./merge
+import ./obstacles { Obstacles }
 import ./problems { failure_of }
 import ./storage { Reading }
 import ./sync { Plan }
 
 pub const unsaved_name = "unsaved.txt"
-const source_is_link = "the source is a link to its file"
-
-// What stood in the way of the save. `failures` has the reason for each write that failed, and
-// `source_target` is the language whose removals would have been the source's too.
-type Obstacles {
-  conflicts: Set<Conflict>,
-  failures: Map<File, Text> = Map(),
-  unsound_parents: List<Text> = [],
-  source_target: Text? = none,
-}
 
 // Returns a short report, with a line about each thing that wasn't saved.
 pub fn run(app: App, folder: Path) -> List<Text> {
@@ -43,7 +34,7 @@ pub fn run(app: App, folder: Path) -> List<Text> {
   missing = reading.to_restore.keys()
   lost =
     losses.find(app.base.contents.without(missing), plan.mine, reading.contents.without(missing))
-  lines = lost.filter_map(loss => loss.line(try obstacles.reason_for(loss)))
+  lines = lost.filter_map(loss => obstacles.line_for(loss))
   var report = obstacles.report() + keep_unsaved(app, folder, lines)
 
   if failure_of(() => write_worklists(folder, reading.contents)) is some(reason) {
@@ -103,51 +94,6 @@ fn add_unsaved(folder: Path, lines: [Text]) fails io.Error {
 }
 
 pub fn has_unsaved(folder: Path) -> Bool fails io.Error { io.exists("{folder}/{unsaved_name}") }
-
-// It's none for my bare approval of a text that they've replaced and approved, which is no loss.
-fn Obstacles.reason_for(self, loss: Loss) -> Text? {
-  changed = "it was changed in the files too"
-  match loss {
-    :text(language, key, _) | :removal(language, key) => {
-      if @was_deleted(language) { return "{language}.json was deleted" }
-      if @conflicts.has(:message(language, key)) { return changed }
-      if loss is :removal(_, _) and @source_target == language { return source_is_link }
-      @failures.get(:language(language)) else changed
-    }
-    :approval(language, key) => {
-      if @conflicts.has(:message(language, key)) or @was_deleted(language) { return changed }
-      @failures.get(:record)
-    }
-    :parent(language, _) => {
-      if @conflicts.has(:parent(language)) { return changed }
-      @failures.get(:record) else "it would be circular or has no file"
-    }
-  }
-}
-
-fn Obstacles.was_deleted(self, name: Str) -> Bool { @conflicts.has(:deleted(:language(name))) }
-
-fn Obstacles.report(self) -> List<Text> {
-  conflicts = @conflicts.filter_map(conflict => match conflict {
-    :message(_, _) | :parent(_) => some("{conflict.name()}, which was changed in the files too")
-    :deleted(:language(name)) => some("the texts in {name}: {name}.json was deleted")
-    // My approvals and parents are saved even so.
-    :deleted(:record) => none
-  })
-
-  failures = @failures.map((file, reason) => match file {
-    :language(name) => "the texts in {name}: {reason}"
-    :record => "the approvals and parents: {reason}"
-  })
-
-  var removals = List<Text>()
-  if @source_target is some(name) { removals.push("the removals in {name}: {source_is_link}") }
-
-  conflicts
-    + failures
-    + removals
-    + @unsound_parents.map(name => "the parent of {name}, which would be circular or has no file")
-}
 
 // A file that can't be read is taken to be as it was in `before`.
 fn write_worklists(folder: Path, before: Contents) {

@@ -1,6 +1,7 @@
 import json
 import system { FakeDisk }
 import ./app { choose_parent, go_to, on_disk, open_app, put_on_disk, type_in }
+import ./merge { Conflict }
 import ./samples { de, fr, fr_ca, shop_contents }
 import ./sync { Decision }
 import ./worklist
