@@ -14,6 +14,9 @@ import ./sync { Plan }
 
 pub const unsaved_name = "unsaved.txt"
 
+// A save in progress. `wanted` starts as the merge, and gives up whatever can't be written.
+type LastSave { reading: Reading, wanted: Contents, obstacles: Obstacles }
+
 // Returns a short report, with a line about each thing that wasn't saved.
 pub fn run(app: App, folder: Path) -> List<Text> {
   // Any write may fail, so the worklists are made from the files as they're found afterward.
@@ -26,48 +29,61 @@ pub fn run(app: App, folder: Path) -> List<Text> {
   // It goes on without the lock, since a file that changes after it's read isn't replaced.
   _lock: io.Lock? = storage.lock(folder) catch _ { none }
   plan = Plan.new(app, storage.load_what_it_can(folder, app.base.contents), :theirs)
-  var reading = take plan.found
-  var obstacles = Obstacles { conflicts: plan.merged.conflicts }
-  write_what_it_can(edit reading, folder, plan.merged.contents, edit obstacles)
+  Plan { found, mine, merged } = take plan
+  var save = LastSave {
+    reading: found,
+    wanted: merged.contents,
+    obstacles: Obstacles { conflicts: merged.conflicts },
+  }
 
-  // If a file that I chose to keep couldn't be put back, all of it is lost.
-  missing = reading.to_restore.keys()
-  lost =
-    losses.find(app.base.contents.without(missing), plan.mine, reading.contents.without(missing))
-  lines = lost.filter_map(loss => obstacles.line_for(loss))
-  var report = obstacles.report() + keep_unsaved(app, folder, lines)
+  save.write_what_it_can(folder)
 
-  if failure_of(() => write_worklists(folder, reading.contents)) is some(reason) {
+  lines = save.lost_lines(app.base.contents, mine)
+  var report = save.obstacles.report() + keep_unsaved(app, folder, lines)
+  if failure_of(() => write_worklists(folder, save.reading.contents)) is some(reason) {
     report.push("the worklists: {reason}")
   }
 
   report
 }
 
-fn write_what_it_can(
-  edit reading: Reading,
-  folder: Path,
-  take saved: Contents,
-  edit obstacles: Obstacles,
-) {
-  for name in saved.messages.keys() {
-    reason = failure_of(() => {
-      if links.spare_source(folder, reading.contents, edit saved, name) {
-        obstacles.source_target = name
-      }
+fn LastSave.write_what_it_can(edit self, folder: Path) {
+  for name in @wanted.messages.keys() {
+    failure = failure_of(() => {
+      @spare_source(folder, name)
+      @reading.write_language(folder, name, @wanted.messages[name])
+    })
 
-      reading.write_language(folder, name, saved.messages[name])
-    }) else continue
-
-    obstacles.failures[:language(name)] = reason
-    saved.set_cells(merge.without_my_texts(saved.language(name), reading.contents.language(name)))
-    if reading.to_restore.has(:language(name)) { _ = saved.messages.swap_remove(name) }
+    if failure is some(reason) { @give_up_texts(name, reason) }
   }
 
-  obstacles.unsound_parents = saved.drop_unsound_parents(reading.contents.record.parents)
-  if failure_of(() => reading.write_record(folder, saved.record)) is some(reason) {
-    obstacles.failures[:record] = reason
+  @obstacles.unsound_parents = @wanted.drop_unsound_parents(@reading.contents.record.parents)
+  if failure_of(() => @reading.write_record(folder, @wanted.record)) is some(reason) {
+    @obstacles.failures[:record] = reason
   }
+}
+
+fn LastSave.spare_source(edit self, folder: Path, name: Str) fails io.Error {
+  if links.spare_source(folder, @reading.contents, edit @wanted, name) {
+    @obstacles.source_target = name
+  }
+}
+
+// The record mustn't approve the texts that weren't written, or name a parent that has no file.
+fn LastSave.give_up_texts(edit self, name: Str, reason: Str) {
+  @obstacles.failures[:language(name)] = reason
+  @wanted.set_cells(
+    merge.without_my_texts(@wanted.language(name), @reading.contents.language(name))
+  )
+  if @reading.to_restore.has(:language(name)) { _ = @wanted.messages.swap_remove(name) }
+}
+
+// Returns the lines for unsaved.txt about the changes from `base` to `mine` that weren't written.
+fn LastSave.lost_lines(self, base: Contents, mine: Contents) -> List<Text> {
+  // If a file that I chose to keep couldn't be put back, all of it is lost.
+  missing = @reading.to_restore.keys()
+  lost = losses.find(base.without(missing), mine, @reading.contents.without(missing))
+  lost.filter_map(loss => @obstacles.line_for(loss))
 }
 
 // Adds the lines to unsaved.txt, with any text from the edit box, and returns what's to be
