@@ -20,8 +20,7 @@ pub type Dialog =
   | details(key: Text)
   | write(key: Text)
   | adopt(count: Size)
-  // `choice` is a row of the list, whose first is for no parent, and the rest for the languages.
-  | parent(choice: Size)
+  | parent(selected: Size?)
   | conflicts(Set<Conflict>, Goal)
   | take_back(Frozen<Intake>, Frozen<Preview>)
   | search
@@ -331,16 +330,14 @@ pub fn App.take_back(edit self, intake: Frozen<Intake>, winner: Side) {
 
 pub fn App.ask_for_parent(edit self) {
   if @column == source { return @warn("The source language has no parent.") }
-  @dialog =
-    :parent(if @catalog().fallbacks.parent(@column) is some(parent) { parent + 1 } else { 0 })
+  @dialog = :parent(@catalog().fallbacks.parent(@column))
 }
 
-pub fn App.set_parent(edit self, choice: Size) {
-  parent = Size.of(choice - 1)
+pub fn App.choose_parent(edit self, parent: Size?) {
   if @catalog().has_chosen_parent(@column) and parent == @catalog().fallbacks.parent(@column) {
     @dialog = none
   } else {
-    @apply(:set_parent(@column, parent))
+    @apply(:choose_parent(@column, parent))
   }
 }
 
@@ -353,7 +350,7 @@ pub fn App.undo(edit self) {
       @select(language, key)
       @tell("Undid a change to {key} in {@catalog().name(language)}.")
     }
-    :adopt(language) | :set_parent(language, _) => {
+    :adopt(language) | :choose_parent(language, _) => {
       @column = language
       @tell("Undid a change to {@catalog().name(language)}.")
     }

@@ -25,5 +25,5 @@ pub fn type_in(edit app: App, language: Size, key: Str, text: Str) {
 
 pub fn choose_parent(edit app: App, language: Size, parent: Size?) {
   go_to(edit app, language)
-  app.set_parent(if parent is some(other) { other + 1 } else { 0 })
+  app.choose_parent(parent)
 }

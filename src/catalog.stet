@@ -161,6 +161,7 @@ pub fn Catalog.shown(self, language: Size, key: Str) -> Str {
   @own_text(language, key) else @languages[@donor(language, key) else source].messages[key]
 }
 
+// This is for loading, and doesn't count as the user's choice.
 pub fn Catalog.set_parent(edit self, language: Size, parent: Size?) {
   require language < @languages.size
   require if parent is some(other) { other < @languages.size }

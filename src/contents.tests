@@ -84,19 +84,25 @@ test "what's remembered about a language is kept while its file is away" {
   expect contents.updated(contents.to_catalog()) == contents
 }
 
-test "a parent is chosen among the languages that will be saved, even one whose file had gone" {
+fn Catalog.give_parent(edit self, language: Size, parent: Size?, is_chosen: Bool) {
+  if is_chosen { @choose_parent(language, parent) } else { @set_parent(language, parent) }
+}
+
+test "a parent, chosen or not, is saved among the table's languages, even one whose file had gone" {
   var edited = with_languages(["en", "fr", "fr-CA"]).to_catalog()
-  edited.set_parent(2, none)
+  edited.give_parent(2, none, is_chosen: each(true, false))
   expect chains(with_languages(["en", "fr-CA"]).updated(edited)) == ["en", "fr", "fr-CA"]
 }
 
 type Position = Int where 0 <= it <= 4
 
-test "whichever parents are chosen, they load again" (choices: List<(Position, Position?)>) {
+test "whichever parents are set or chosen, they load again" (
+  steps: List<(Position, Position?, Bool)>,
+) {
   var contents = with_languages(["en", "de", "fr", "fr-CA", "fr-CA-QC"])
-  for (language, parent) in choices {
+  for (language, parent, is_chosen) in steps {
     var edited = contents.to_catalog()
-    edited.set_parent(language, parent) catch _ { continue }
+    edited.give_parent(language, parent, is_chosen) catch _ { continue }
     contents = contents.updated(edited)
     expect contents.to_catalog().fallbacks.chains == edited.fallbacks.chains
   }

@@ -38,7 +38,7 @@ pub fn show(edit app: App, folder: Path) {
     :details(key) => full_details(edit app, key)
     :write(key) => write(edit app, key)
     :adopt(count) => adopt(edit app, count)
-    :parent(choice) => parent(edit app, choice)
+    :parent(selected) => parent(edit app, selected)
     :conflicts(listed, goal) => conflicts(edit app, folder, listed, goal)
     :take_back(intake, preview) => take_back(edit app, intake, preview)
     :search => search(edit app)
@@ -76,23 +76,25 @@ fn adopt(edit app: App, count: Size) {
   })
 }
 
-fn parent(edit app: App, choice: Size) {
+fn parent(edit app: App, selected: Size?) {
   ui.dialog("parent", "{app.catalog().name(app.column)} falls back to", width: narrow, () => {
-    count = app.catalog().languages.size + 1
-    chosen = ui.list("parents", count, choice, row => {
-      text = if row == 0 {
-        "no parent"
-      } else {
-        app.catalog().names(app.catalog().fallbacks.chains[row - 1]).join(" → ")
-      }
-
-      ui.label(text, style: Style { reverse: row == choice })
+    choices = [none] + List.filled_by(app.catalog().languages.size, language => some(language))
+    selected_row = choices.find(selected) else panic("every language has a row")
+    row = ui.list("parents", choices.size, selected_row, each => {
+      ui.label(chain_from(app.catalog(), choices[each]), style: Style {
+        reverse: each == selected_row,
+      })
     })
 
-    if chosen != choice { app.dialog = :parent(chosen) }
-    if ui.is_pressed(:enter, help: "choose") { app.set_parent(chosen) }
+    if row != selected_row { app.dialog = :parent(choices[row]) }
+    if ui.is_pressed(:enter, help: "choose") { app.choose_parent(choices[row]) }
     footer(edit app)
   })
+}
+
+fn chain_from(catalog: Catalog, parent: Size?) -> Text {
+  language = parent else return "no parent"
+  catalog.names(catalog.fallbacks.chains[language]).join(" → ")
 }
 
 fn conflicts(edit app: App, folder: Path, listed: Set<Conflict>, goal: Goal) {

@@ -12,7 +12,7 @@ pub type Change =
   | adopt(language: Size)
   | fill(language: Size)
   | remove(language: Size, key: Text)
-  | set_parent(language: Size, parent: Size?)
+  | choose_parent(language: Size, parent: Size?)
   | take_back(Frozen<Intake>, winner: Side)
 
 // The catalogs are Frozen so that copying a History is cheap. Each `edit_value` copies a whole one,
@@ -78,7 +78,7 @@ fn make(edit catalog: Catalog, change: Change) {
     :adopt(language) => adopt(edit catalog, language)
     :fill(language) => twins.fill(edit catalog, language)
     :remove(language, key) => catalog.remove(language, key)
-    :set_parent(language, parent) => catalog.choose_parent(language, parent)
+    :choose_parent(language, parent) => catalog.choose_parent(language, parent)
     :take_back(intake, winner) => intake.value.apply(edit catalog, winner)
   }
 }

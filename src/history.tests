@@ -24,7 +24,7 @@ type Step =
   | adopt(Position)
   | fill(Position)
   | remove(Position, Name)
-  | set_parent(Position, Position?)
+  | choose_parent(Position, Position?)
   | take_back(Translated, List<(Name, Word, Word)>, Side)
   | undo
 
@@ -35,7 +35,7 @@ fn Step.change(self) -> Change? {
     :adopt(language) => :adopt(language)
     :fill(language) => :fill(language)
     :remove(language, key) => :remove(language, key.name)
-    :set_parent(language, parent) => :set_parent(language, parent)
+    :choose_parent(language, parent) => :choose_parent(language, parent)
     :take_back(language, rows, winner) => {
       answers = Map.of(
         rows,

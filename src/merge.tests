@@ -30,8 +30,8 @@ test "my approval doesn't vouch for the text that they wrote meanwhile" {
 }
 
 test "a parent that we both chose is a conflict" {
-  mine = after((edit sample) => sample.set_parent(fr_ca, none))
-  theirs = after((edit sample) => sample.set_parent(fr_ca, de))
+  mine = after((edit sample) => sample.choose_parent(fr_ca, none))
+  theirs = after((edit sample) => sample.choose_parent(fr_ca, de))
   merged = merge(shop_contents(), mine, theirs, :mine)
   expect merged.contents == mine and conflict_names(merged) == ["the parent of fr-CA"]
 }

@@ -301,7 +301,7 @@ test "whatever a box holds, its warning and its keys can be seen" (words: WordCo
     :details("cart"),
     :write("cart"),
     :adopt(1),
-    :parent(0),
+    :parent(none),
     :conflicts(listed, :save),
     :take_back(Frozen.of(intake), Frozen.of(intake.preview(editor.app.catalog()))),
     :search,
