@@ -18,8 +18,8 @@ pub data Language { name: Text, messages: Messages, approvals: Map<Text, Approva
 pub type Catalog {
   pub readonly languages: List<Language>,
   pub readonly fallbacks: Fallbacks,
-  // The names of the languages whose parent, or lack of one, the user chose.
-  pub readonly chosen: Set<Text>,
+  // The languages whose parent in `fallbacks`, or lack of one, the user chose.
+  pub readonly chosen: Set<Size>,
 }
   claim @languages.size > 0 and @fallbacks.chains.size == @languages.size
   claim @fallbacks.parent(source) is none
@@ -43,7 +43,7 @@ pub table Refusal   | message: Str {
 }
 
 // The first language is the source. None of them has a parent yet.
-pub fn Catalog.new(take languages: List<Language>, take chosen: Set<Text> = Set()) -> Catalog {
+pub fn Catalog.new(take languages: List<Language>, take chosen: Set<Size> = Set()) -> Catalog {
   require languages.size > 0
   proved require have_distinct_names(languages)
 
@@ -72,11 +72,7 @@ pub fn Catalog.parent_name(self, language: Size) -> Text? {
   @fallbacks.parent(language).map(parent => copy @languages[parent].name)
 }
 
-pub fn Catalog.has_chosen_parent(self, language: Size) -> Bool {
-  require language < @languages.size
-
-  @chosen.has(@languages[language].name)
-}
+pub fn Catalog.has_chosen_parent(self, language: Size) -> Bool { @chosen.has(language) }
 
 pub fn Catalog.wording(self, key: Str) -> Str {
   require @has(key)
@@ -198,7 +194,7 @@ pub fn Catalog.choose_parent(edit self, language: Size, parent: Size?) {
       or (parent is some(other) and (old @fallbacks).chains[other].has(language)))
 
   @set_parent(language, parent)
-  @chosen.add(@languages[language].name)
+  @chosen.add(language)
 }
 
 // Changes the source wording. No approval is touched, which is why changing it back undoes all of

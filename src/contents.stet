@@ -116,7 +116,9 @@ fn Contents.names(self) -> List<Text> {
 pub fn Contents.to_catalog(self) -> Catalog fails Problem {
   claim if succeeds { @agrees_with(result) }
   claim if succeeds {
-    every name: Text { result.chosen.has(name) == @record.parents.has(name) }
+    every at, language in result.languages {
+      result.has_chosen_parent(at) == @record.parents.has(language.name)
+    }
   }
 
   if not @messages.has(@record.source) {
@@ -124,7 +126,8 @@ pub fn Contents.to_catalog(self) -> Catalog fails Problem {
   }
 
   names = @names()
-  var loaded = Catalog.new(names.map(name => @language(name)), Set.of(@record.parents.keys()))
+  chosen = List.filled_by(names.size, at => Size(at)).filter(at => @record.parents.has(names[at]))
+  var loaded = Catalog.new(names.map(name => @language(name)), Set.of(chosen))
   spec languages = loaded.languages
   prove languages.size == names.size
   prove every at, language in languages { language.name == names[at] and @has_cells_of(language) }

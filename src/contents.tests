@@ -84,6 +84,11 @@ test "what's remembered about a language is kept while its file is away" {
   expect contents.updated(contents.to_catalog()) == contents
 }
 
+test "a recorded choice is kept, even if it's what the name implies, or no parent for the source" {
+  contents = with_languages(["en", "fr", "fr-CA"], `{"en": null, "fr-CA": "fr"}`)
+  expect contents.updated(contents.to_catalog()) == contents
+}
+
 fn Catalog.give_parent(edit self, language: Size, parent: Size?, is_chosen: Bool) {
   if is_chosen { @choose_parent(language, parent) } else { @set_parent(language, parent) }
 }
