@@ -125,13 +125,17 @@ spec fn is_approved(cell: Cell) -> Bool {
 }
 
 spec fn is_conflict(base: Cell, mine: Cell, theirs: Cell) -> Bool {
+  // I replaced or removed a text that they've meanwhile approved.
   if mine.text != base.text
       and theirs.approval != base.approval
       and is_approved(Cell { text: base.text, approval: theirs.approval }) {
     return mine != theirs
   }
 
+  // They changed the text, and not to mine. If I only approved it, I have no text to lose.
   if theirs.text != base.text and theirs.text != mine.text { return mine.text != base.text }
+
+  // The texts can be merged, but we each changed the approval, in different ways.
   mine.approval != base.approval
     and theirs.approval != base.approval
     and mine.approval != theirs.approval
@@ -142,8 +146,11 @@ spec fn merged_cell(base: Cell, mine: Cell, theirs: Cell, winner: Side) -> Cell 
     return if winner is :mine { mine } else { theirs }
   }
 
+  // They replaced a text that I at most approved, and theirs is approved. That approval may be the
+  // base's, if they typed an approved text again, and mine still mustn't take its place.
   if mine.text == base.text and theirs.text != base.text and is_approved(theirs) { return theirs }
 
+  // Otherwise the text and the approval each come from the side that changed it.
   Cell {
     text: if mine.text != base.text { mine.text } else { theirs.text },
     approval: if theirs.approval != base.approval { theirs.approval } else { mine.approval },
@@ -213,14 +220,16 @@ fn merge_approvals(
       == merged_cell(cell_in(base, key), cell_in(mine, key), cell_in(theirs, key), winner).approval
   }
 
-  retyped = theirs.approvals.keys().filter(
-    key => theirs.messages.get(key) == theirs.approvals[key].text
-      and theirs.messages.get(key) != base.messages.get(key)
-      and mine.messages.get(key) == base.messages.get(key)
+  retyped = Set.of(
+    theirs.approvals.keys().filter(
+      key => theirs.messages.get(key) == theirs.approvals[key].text
+        and theirs.messages.get(key) != base.messages.get(key)
+        and mine.messages.get(key) == base.messages.get(key)
+    )
   )
 
   merged = merge_keys(base.approvals, mine.approvals, theirs.approvals, conflicts, winner)
-  merge_keys(theirs.approvals, merged, theirs.approvals, Set.of(retyped), :theirs)
+  pick_entries(merged, theirs.approvals, key => not retyped.has(key))
 }
 
 fn Merged.add_parents(
@@ -265,9 +274,11 @@ pub fn without_my_texts(merged: Language, theirs: Language) -> Language {
       }
   }
 
-  keys = theirs.messages.keys() + merged.messages.keys()
-  lost = Set.of(keys.filter(key => merged.messages.get(key) != theirs.messages.get(key)))
-  approvals = merge_keys(theirs.approvals, merged.approvals, theirs.approvals, lost, :theirs)
+  approvals = pick_entries(
+    merged.approvals,
+    theirs.approvals,
+    key => merged.messages.get(key) == theirs.messages.get(key),
+  )
   Language { name: theirs.name, messages: theirs.messages, approvals }
 }
 
@@ -322,7 +333,6 @@ fn conflicting_keys<V: Equal + Copy + Owned>(
   )
 }
 
-// The entries keep their order on the disk, with my new ones at the end.
 fn merge_keys<V: Equal + Copy + Owned>(
   base: Map<Text, V>,
   mine: Map<Text, V>,
@@ -341,21 +351,25 @@ fn merge_keys<V: Equal + Copy + Owned>(
     }
   }
 
-  var merged = copy theirs
-  merged.retain((key, _) => mine.has(key) or not takes_mine(base, theirs, conflicts, winner, key))
-  for key, value in mine {
-    if takes_mine(base, theirs, conflicts, winner, key) { merged[key] = value }
-  }
-
-  merged
+  pick_entries(mine, theirs, key => if conflicts.has(key) {
+    winner is :mine
+  } else {
+    theirs.get(key) == base.get(key)
+  })
 }
 
-fn takes_mine<V: Equal + Copy + Owned>(
-  base: Map<Text, V>,
+// Each key has my entry, or lack of one, if `takes_mine` says so, and otherwise theirs. The entries
+// keep their order on the disk, with my new ones at the end.
+fn pick_entries<V: Copy + Owned>(
+  mine: Map<Text, V>,
   theirs: Map<Text, V>,
-  conflicts: Set<Text>,
-  winner: Side,
-  key: Str,
-) -> Bool {
-  if conflicts.has(key) { winner is :mine } else { theirs.get(key) == base.get(key) }
+  takes_mine: fn(Str) -> Bool,
+) -> Map<Text, V> {
+  var picked = copy theirs
+  picked.retain((key, _) => mine.has(key) or not takes_mine(key))
+  for key, value in mine {
+    if takes_mine(key) { picked[key] = value }
+  }
+
+  picked
 }
