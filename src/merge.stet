@@ -365,6 +365,10 @@ fn pick_entries<V: Copy + Owned>(
   theirs: Map<Text, V>,
   takes_mine: fn(Str) -> Bool,
 ) -> Map<Text, V> {
+  claim every key: Text {
+    result.get(key) == if takes_mine(key) { mine.get(key) } else { theirs.get(key) }
+  }
+
   var picked = copy theirs
   picked.retain((key, _) => mine.has(key) or not takes_mine(key))
   for key, value in mine {
