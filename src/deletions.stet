@@ -70,23 +70,49 @@ pub fn merge_files(known: Reading, mine: Contents, edit found: Reading, winner: 
   deleted = deleted_files(known, mine, found)
   found.put_back(known, Set.of(known.to_restore.keys()))
   if winner is :mine { found.put_back(known, deleted) }
-  prove found.adds_to(old found, known)
 
-  var merged = if winner is :mine or deleted.is_empty() {
-    merge.merge(known.contents, mine, found.contents, winner)
-  } else {
-    (base, changed) = accept(known.contents, mine, deleted)
-    prove every name: Text, key: Text {
-      base.cell(name, key).text == known.contents.cell(name, key).text
-    }
+  plain = merge_messages(known.contents, mine, found.contents, deleted, winner)
+  conflicts = list_conflicts(plain.conflicts, deleted)
+  proof texts_are_kept(known, mine, old found, found, deleted, winner, plain)
+  prove deleted.is_empty() or conflicts.has(:deleted(deleted.keys()[0]))
+  Merged { contents: plain.contents, conflicts }
+}
 
-    merge.merge(base, changed, found.contents, winner)
-  }
+// Taking theirs accepts the deletions before the messages are merged.
+fn merge_messages(
+  known: Contents,
+  mine: Contents,
+  found: Contents,
+  deleted: Set<File>,
+  winner: Side,
+) -> Merged {
+  claim has_merged_texts(known, mine, found, deleted, winner, result)
+  claim every file: File { not result.conflicts.has(:deleted(file)) }
+  claim last merge.merge(base, my, theirs, side) returned plain
+    and identical(theirs, found)
+    and side == winner
+    and identical(result, plain)
+    and ((identical(base, known) and identical(my, mine))
+      or (winner is :theirs and not deleted.is_empty()))
 
-  prove every name: Text, key: Text {
-    spec before = known.contents.cell(name, key).text
+  if winner is :mine or deleted.is_empty() { return merge.merge(known, mine, found, winner) }
+  (base, changed) = accept(known, mine, deleted)
+  prove every name: Text, key: Text { base.cell(name, key).text == known.cell(name, key).text }
+  merge.merge(base, changed, found, winner)
+}
+
+spec fn has_merged_texts(
+  known: Contents,
+  mine: Contents,
+  found: Contents,
+  deleted: Set<File>,
+  winner: Side,
+  merged: Merged,
+) -> Bool {
+  every name: Text, key: Text {
+    spec before = known.cell(name, key).text
     spec my = mine.cell(name, key).text
-    spec their = found.contents.cell(name, key).text
+    spec their = found.cell(name, key).text
     spec after = merged.contents.cell(name, key).text
     if my == before
         or not mine.messages.has(name)
@@ -99,50 +125,6 @@ pub fn merge_files(known: Reading, mine: Contents, edit found: Reading, winner: 
       merged.conflicts.has(:message(name, key))
     }
   }
-
-  prove every name: Text, key: Text {
-    if found.has(:language(name)) and not (old found).has(:language(name)) {
-      found.contents.cell(name, key).text == known.contents.cell(name, key).text
-        and (winner is :mine or not deleted.has(:language(name)))
-    }
-  }
-
-  prove every name: Text, key: Text {
-    if known.has(:language(name)) and mine.messages.has(name) and not found.has(:language(name)) {
-      merged.contents.cell(name, key).text is none
-    }
-  } by {
-    prove found.contents.cell(name, key).text is none
-    prove mine.cell(name, key).text == known.contents.cell(name, key).text
-      or (winner is :theirs and deleted.has(:language(name)))
-  }
-
-  // This step only makes the proof quicker.
-  prove every name: Text, key: Text {
-    if (old found).has(:language(name)) {
-      found.contents.cell(name, key).text == (old found).contents.cell(name, key).text
-        and not deleted.has(:language(name))
-    }
-  }
-
-  spec unlisted = merged.conflicts
-  merged.conflicts = list_conflicts(merged.conflicts, deleted)
-  prove every name: Text, key: Text {
-    if mine.messages.has(name)
-        and found.has(:language(name))
-        and not (old found).has(:language(name))
-        and merged.contents.cell(name, key).text != mine.cell(name, key).text {
-      merged.contents.cell(name, key).text == known.contents.cell(name, key).text
-        and merged.conflicts.has(:message(name, key))
-    }
-  } by {
-    prove found.contents.cell(name, key).text == known.contents.cell(name, key).text
-    prove winner is :mine or not deleted.has(:language(name))
-    prove winner is :theirs and unlisted.has(:message(name, key))
-  }
-
-  prove deleted.is_empty() or merged.conflicts.has(:deleted(deleted.keys()[0]))
-  merged
 }
 
 // A deleted file is one conflict, whatever else was done to its messages.
@@ -271,4 +253,63 @@ fn changed_part(base: Contents, mine: Contents) -> Record {
   }
 
   record
+}
+
+// The reasoning behind what `merge_files` claims of the texts. `restored` is `found` with the files
+// that were put back, and `plain` is the merge of single messages.
+proof fn texts_are_kept(
+  known: Reading,
+  mine: Contents,
+  found: Reading,
+  restored: Reading,
+  deleted: Set<File>,
+  winner: Side,
+  plain: Merged,
+) {
+  require every file: File { deleted.has(file) == needs_asking(known, mine, found, file) }
+  require restored.adds_to(found, known)
+  require every file: File {
+    restored.has(file)
+      == (found.has(file)
+        or (known.has(file)
+          and (known.to_restore.has(file) or (winner is :mine and deleted.has(file)))))
+  }
+
+  require has_merged_texts(known.contents, mine, restored.contents, deleted, winner, plain)
+
+  // A file that stays deleted gets no texts.
+  claim every name: Text, key: Text {
+    if known.has(:language(name))
+        and mine.messages.has(name)
+        and not restored.has(:language(name)) {
+      plain.contents.cell(name, key).text is none
+    }
+  } by {
+    prove restored.contents.cell(name, key).text is none
+    prove mine.cell(name, key).text == known.contents.cell(name, key).text
+      or (winner is :theirs and deleted.has(:language(name)))
+  }
+
+  // A file that's put back has my text, or else the old one and a conflict that will be listed.
+  claim every name: Text, key: Text {
+    if mine.messages.has(name)
+        and restored.has(:language(name))
+        and not found.has(:language(name))
+        and plain.contents.cell(name, key).text != mine.cell(name, key).text {
+      plain.contents.cell(name, key).text == known.contents.cell(name, key).text
+        and plain.conflicts.has(:message(name, key))
+        and not deleted.has(:language(name))
+    }
+  } by {
+    prove restored.contents.cell(name, key).text == known.contents.cell(name, key).text
+    prove winner is :mine or not deleted.has(:language(name))
+  }
+
+  // A file that's there is merged as it was found.
+  claim every name: Text, key: Text {
+    if found.has(:language(name)) {
+      restored.contents.cell(name, key).text == found.contents.cell(name, key).text
+        and not deleted.has(:language(name))
+    }
+  }
 }
