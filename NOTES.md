@@ -43,21 +43,33 @@
   skips it, and `f` doesn't copy, count or fill it, even if it's approved.
 - Typing exactly the text that a cell would inherit is refused. Text that a region already has stays
   its own, even if it equals its parent's.
-- A filled message has its own approval, and doesn't follow its twin afterward. `f` counts the
-  messages whose twins disagree apart from those whose twins are all outdated or inherited.
-- Texts that were filled or taken from answers are saved, merged and rescued as typed ones are.
+- In a long message, the panel skips the unchanged words that are far from a change.
+- Twins' sources are exactly the same, including case, spaces and punctuation. `f` covers the rows that
+  a search hides. It leaves a message missing if its twins disagree, even if one is outdated or
+  inherited, or if none is current, and counts those two kinds apart. A filled message has its own
+  approval, and doesn't follow its twin afterward.
+- Texts that were filled or taken from answers are unsaved changes, and are saved, merged and rescued
+  as typed ones are.
 
 ### Parents
+- A language with no chosen parent falls back to the longest shorter form of its name that has a file,
+  as zh-TW does to zh.
 - The source language has no parent, but may be one. Then nothing is missing in its child, which
   suits en-GB.
 - Choosing a parent, or none, is an unsaved change even if the name already implies it. Repeating a
   choice changes nothing. Each parent in .stale.json counts as chosen.
 
+### Links
+- A linked file's texts can be approved, but editing, filling or removing one is refused at once, even
+  in the source. A change to its target reaches its column and its worklist at the save.
+- `x` is refused in a language if the source's file, or that of a language that it falls back to, is a
+  link to its own. If the source becomes such a link after `x`, saving the removal would break rule 6.
+  So `s` refuses, and the last save lists it in unsaved.txt and saves my other changes to that file.
+
 ### Undo
 - A fill, an intake of answers and a choice of parent are each one step, or none if they change
-  nothing. Undoing a language's first choice lets it follow its name again.
-- Undo goes back past a save, but not past one that changed a link's column, nor past a save or a
-  reload that took in someone else's changes.
+  nothing. Undoing a language's first choice lets it follow its name again. Undo goes back past a
+  save, but not past a save or a reload that took in someone else's changes.
 
 ### Saving
 - A save rewrites only the files that changed. A language's file keeps every byte apart from the
@@ -94,22 +106,23 @@
   It also drops a parent that would now be circular or has no file, and what belongs in a file that's
   damaged or can't be written, which is left as it is. The worklists then follow the files. A further
   hangup or signal of rule 8 doesn't cut it short.
-- If the source becomes a link to a file from which I've removed a text, saving that would break
-  rule 6. So `s` refuses, and the last save drops those removals and saves my other changes there.
 - Standard error lists what the last save drops, and unsaved.txt gets a line with the reason for each
   text, removal, approval or parent. A dropped text's approval gets no line of its own. A text that
-  I've changed in an open edit box goes there too, and is neither saved nor approved. If unsaved.txt
-  can't be written, its lines go to standard error.
+  I've changed in an open edit box goes there too, and is neither saved nor approved. Texts are quoted
+  as in JSON. If unsaved.txt can't be written, its lines go to standard error.
 
 ### Translators
 - A message that's missing in a language with a parent is listed in its worklist as waiting, and is
   to be translated by the last language in the chain.
-- A hand-out is made from the table as it stands, in the source's order, and saves nothing else. An
-  outdated entry gives the approved wording if that isn't today's. Every character survives the round
-  trip. If a file can't be written, `h` stops there, and says which it did write.
+- A hand-out is made from the table as it stands, in the source's order, and saves nothing else. On
+  the source's column, `h` writes one for every other language. Each entry has its key as the
+  `msgctxt`. An outdated one is fuzzy, and gives the approved wording if that isn't today's. Every
+  character survives the round trip. If a file can't be written, `h` stops there, and says which it
+  did write.
 - The box lists the clashes first, and then the other answers that are late or skipped, in the
   file's order. An answer whose key isn't in the source isn't called late. The box decides the answers
-  as `i` read them, even if the file changes meanwhile. The editor never changes that file.
+  as `i` read them, even if the file changes meanwhile, and Escape changes nothing. The editor never
+  changes that file.
 - A PO file is refused whole if it's malformed, isn't UTF-8, repeats a key or its header, has a
   plural entry or a message with no key, or if its header names another language. Fuzzy and empty
   entries count for that, and obsolete ones (`#~`) don't. An empty `Language` names none. The bytes
