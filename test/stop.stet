@@ -123,8 +123,9 @@ fn main() {
     stop_while_busy(stop, (down + "a").repeat(100))
   }
 
-  // Each of these would take minutes to work through.
+  // Each of these would take minutes to work through. They keep off the row that's checked, since
+  // the signal may follow any key, and a removal that isn't undone yet is rightly saved.
   for keys in ["xu", down + append("!"), "/zz" + enter] {
-    stop_while_busy(:signal(:term), keys.repeat(600))
+    stop_while_busy(:signal(:term), down + keys.repeat(600))
   }
 }
