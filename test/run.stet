@@ -35,7 +35,7 @@ fn edit_and_save() {
 }
 
 // The last save has to wait for the lock, which takes longer than a signal's grace period. The
-// simulated machine in src/main.tests doesn't enforce that period.
+// simulated machine of the scenes doesn't enforce that period.
 fn stop_while_the_folder_is_locked() {
   var editor = Editor.start()
   editor.press(right + append(", rescued"), "unsaved")
